@@ -195,3 +195,5 @@ pub fn letter(cylinder: Size) -> Text { "{Char(u8('A' + cylinder))}" }
 
 // Such as "A+" for A's outward stroke, and "A−" for its return.
 pub fn Stroke.name(self) -> Text { "{letter(@cylinder)}{@to.sign}" }
+
+pub fn Stroke.opposite_name(self) -> Text { "{letter(@cylinder)}{@to.opposite().sign}" }
