@@ -1,0 +1,93 @@
+// The circuit that runs a sequence.
+//
+// Each cylinder has a valve with a pilot on either side, and stays as it is unless exactly one
+// pilot has air. Start is a switch that stays on, so the machine goes round until it is stopped.
+import ./sequence { End, Sequence, Stroke }
+import ./switches { Instant, Trigger, switches_after }
+
+// `lines` has the supply line that is live during each step.
+pub type Circuit { pub readonly sequence: Sequence, pub readonly lines: List<Size> }
+  claim @lines.size == @sequence.step_count
+
+// The obvious circuit, in which every switch has air all the time.
+pub fn Circuit.direct(take sequence: Sequence) -> Circuit {
+  claim result.sequence == old sequence and every line in result.lines { line == 0 }
+
+  lines = List.filled(sequence.step_count, Size(0))
+  Circuit { sequence, lines }
+}
+
+// The signal that a step may begin, which comes from the switches that the step before it reached.
+pub fn Circuit.trigger(self, step: Size) -> Trigger {
+  previous = @sequence.previous_step(step)
+  Trigger {
+    line: @lines[previous],
+    switches: switches_after(@sequence, previous),
+    needs_start: step == 0,
+  }
+}
+
+// The instant at which a step is due, if all has gone by the diagram until then.
+pub fn Circuit.instant_of(self, step: Size) -> Instant {
+  Instant {
+    ends: @sequence.cylinders.map(cylinder => some(cylinder.ends[step])),
+    live_line: @lines[step],
+    is_started: true,
+  }
+}
+
+// What it means for a step's trigger to be live, in terms of the diagram.
+pub spec fn Circuit.is_triggered(self, step: Size, instant: Instant) -> Bool {
+  previous = @sequence.previous_step(step)
+  @lines[previous] == instant.live_line
+    and (instant.is_started or step != 0)
+    and every cylinder in 0..@sequence.cylinders.size {
+      not @sequence.moves(previous, cylinder)
+        or instant.ends[cylinder] == @sequence.end_before(step, cylinder)
+    }
+}
+
+// Whether there is air at the pilots that make this step's strokes.
+pub fn Circuit.is_calling(self, step: Size, instant: Instant) -> Bool {
+  require step < @sequence.step_count and instant.ends.size == @sequence.cylinders.size
+  claim result == @is_triggered(step, instant)
+
+  @trigger(step).is_live(instant)
+}
+
+// Finds a stroke whose signal is telling the cylinder's valve to send the rod to this end.
+pub fn Circuit.order(self, cylinder: Size, to: End, instant: Instant) -> Stroke? {
+  require cylinder < @sequence.cylinders.size and instant.ends.size == @sequence.cylinders.size
+  claim if result is some(stroke) {
+    @sequence.has(stroke)
+      and stroke.cylinder == cylinder
+      and stroke.to == to
+      and @is_triggered(stroke.step, instant)
+  }
+
+  claim if result is none {
+    every step in 0..@sequence.step_count {
+      not (@sequence.has(Stroke { step, cylinder, to }) and @is_triggered(step, instant))
+    }
+  }
+
+  for step in 0..@sequence.step_count {
+    stroke = Stroke { step, cylinder, to }
+    if @sequence.has(stroke) and @is_calling(step, instant) { return stroke }
+  }
+
+  none
+}
+
+// Finds the stroke whose trigger is still pushing the valve the other way when this one is due.
+pub fn Circuit.opponent(self, stroke: Stroke) -> Stroke? {
+  @order(stroke.cylinder, stroke.to.opposite(), @instant_of(stroke.step))
+}
+
+// Finds a stroke that would set off in this step, although the diagram has its rod standing still.
+pub fn Circuit.early_stroke(self, step: Size, cylinder: Size) -> Stroke? {
+  here = @sequence.end_before(step, cylinder)
+  instant = @instant_of(step)
+  if @sequence.moves(step, cylinder) or @order(cylinder, here, instant) is not none { return none }
+  @order(cylinder, here.opposite(), instant)
+}

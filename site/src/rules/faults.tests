@@ -1,0 +1,44 @@
+import ./notation
+import ./samples { Row, sequence_from }
+
+fn jams_in(text: Str) -> List<Text> {
+  jams(notation.read(text)).map(jam => {
+    "{jam.stroke.step + 1} {jam.stroke.name()} {jam.calling.name()} {jam.holding.name()}"
+  })
+}
+
+fn false_start_in(text: Str) -> Text? {
+  first_false_start(notation.read(text)).map(it => "{it.stroke.name()} in {it.step + 1}")
+}
+
+test "cylinders that return in the order they went out don't jam" {
+  for text in ["A+ A-", "A+ B+ A- B-", "A+ B+ C+ A- B- C-", "(A+ B-) (A- B+)"] {
+    expect jams_in(text).is_empty() and false_start_in(text) is none
+  }
+}
+
+test "the textbook clamp and drill jams twice" {
+  expect jams_in("A+ B+ B- A-") == ["1 A+ a0 b0", "3 B− b1 a1"]
+  expect false_start_in("A+ B+ B- A-") is none
+}
+
+test "a switch in series opposes only when its partners are pressed too" {
+  // b0 is pressed when A+ is due, but A− also needs c1.
+  expect jams_in("A+ B+ (B- C+) A- C-") == ["3 B− b1 a1"]
+}
+
+test "a rod that reaches one end twice has two switches there" {
+  expect jams_in("A+ B+ A- A+ B- A-").has("5 B− a1′ a1")
+}
+
+test "a switch that is pressed at rest sets its stroke off early" {
+  expect false_start_in("A+ A- B+ B-") == "B+ in 1"
+  expect jams_in("A+ A- B+ B-") == ["2 A− a1 b0", "4 B− b1 a0"]
+}
+
+test "jams come in order, and their two switches differ by name" (first: Row, others: List<Row>) {
+  found = jams(sequence_from(first, others))
+  steps = found.map(jam => jam.stroke.step)
+  expect steps == steps.sorted()
+  expect found.all(jam => jam.calling.name() != jam.holding.name())
+}
