@@ -1,0 +1,144 @@
+// The cascade method: the cycle is cut into groups, and each group gets a supply line of its own.
+import ./sequence { Sequence, Stroke }
+
+// The cycle is a ring, so the first group may open before step 0 and take in the cycle's last
+// steps. A step's place is how far it comes after `first_step`, and `lines` has the line for each
+// place.
+pub type Grouping {
+  pub readonly sequence: Sequence,
+  pub readonly first_step: Size,
+  pub readonly lines: List<Size>,
+}
+  claim @first_step < @sequence.step_count and @lines.size == @sequence.step_count
+  // Each group is an unbroken run of steps.
+  claim every later in 0..@lines.size {
+    every earlier in 0..later { @lines[earlier] <= @lines[later] }
+  }
+  // No cylinder moves twice within a group.
+  claim every later in 0..@lines.size {
+    every earlier in 0..later {
+      @lines[earlier] != @lines[later] or not clash(@sequence, @first_step, earlier, later)
+    }
+  }
+
+// Divides the sequence into as few groups as it can.
+pub fn Grouping.propose(sequence: Sequence) -> Grouping {
+  claim result.sequence == sequence
+
+  // A tie goes to the earliest one tried, which keeps step 0 in the first group.
+  var best = fill_from(sequence, 0)
+  for first_step in reverse 1..sequence.step_count {
+    other = fill_from(sequence, first_step)
+    if other.count() < best.count() { best = other }
+  }
+
+  best
+}
+
+// Makes each group as long as it can be, going once round the cycle from `first_step`.
+fn fill_from(sequence: Sequence, first_step: Size) -> Grouping {
+  proved require first_step < sequence.step_count
+  claim result.sequence == sequence
+
+  var lines = List<Size>()
+  var line: Size = 0
+  for place in 0..sequence.step_count {
+    invariant lines.size == place and line <= place and every used in lines { used <= line }
+    invariant every later in 0..place {
+      every earlier in 0..later {
+        lines[earlier] < lines[later]
+          or (lines[earlier] == lines[later] and not clash(sequence, first_step, earlier, later))
+      }
+    }
+
+    if would_clash(sequence, first_step, lines, line) { line += 1 }
+    lines.push(line)
+  }
+
+  Grouping { sequence, first_step, lines }
+}
+
+// Whether the place after those in `lines` clashes with one that is already on this line.
+fn would_clash(sequence: Sequence, first_step: Size, lines: [Size], line: Size) -> Bool {
+  proved require first_step < sequence.step_count and lines.size < sequence.step_count
+  claim result == any earlier in 0..lines.size {
+    lines[earlier] == line and clash(sequence, first_step, earlier, lines.size)
+  }
+
+  next = step_at(sequence, first_step, lines.size)
+  for earlier, used in lines {
+    if used == line and share_a_cylinder(sequence, step_at(sequence, first_step, earlier), next) {
+      return true
+    }
+  }
+
+  false
+}
+
+fn share_a_cylinder(sequence: Sequence, step: Size, other: Size) -> Bool {
+  for cylinder in 0..sequence.cylinders.size {
+    if sequence.moves(step, cylinder) and sequence.moves(other, cylinder) { return true }
+  }
+
+  false
+}
+
+// Some cylinder moves at both places.
+spec fn clash(sequence: Sequence, first_step: Size, place: Size, other: Size) -> Bool {
+  any cylinder in 0..sequence.cylinders.size {
+    sequence.moves(step_at(sequence, first_step, place), cylinder)
+      and sequence.moves(step_at(sequence, first_step, other), cylinder)
+  }
+}
+
+pub proof fn moves_once_in_a_group(grouping: Grouping, one: Stroke, other: Stroke) {
+  require grouping.sequence.has(one) and grouping.sequence.has(other)
+  claim if one.cylinder == other.cylinder
+      and grouping.line_of(one.step) == grouping.line_of(other.step) {
+    one == other
+  }
+
+  prove step_at(grouping.sequence, grouping.first_step, grouping.place_of(one.step)) == one.step
+  prove step_at(grouping.sequence, grouping.first_step, grouping.place_of(other.step)) == other.step
+}
+
+fn step_at(sequence: Sequence, first_step: Size, place: Size) -> Size {
+  steps_left = sequence.step_count - first_step
+  if place < steps_left { first_step + place } else { place - steps_left }
+}
+
+pub fn Grouping.place_of(self, step: Size) -> Size {
+  if step >= @first_step { step - @first_step } else { @sequence.step_count - @first_step + step }
+}
+
+pub fn Grouping.line_of(self, step: Size) -> Size { @lines[@place_of(step)] }
+
+pub fn Grouping.count(self) -> Size { @lines[@lines.size - 1] + 1 }
+
+// The strokes of one group, in the order that they are made.
+pub fn Grouping.strokes_on(self, line: Size) -> List<Stroke> {
+  claim every stroke: Stroke {
+    result.has(stroke) == (@sequence.has(stroke) and @line_of(stroke.step) == line)
+  }
+
+  // A group never contains both strokes of one cylinder.
+  claim every one in result {
+    every other in result { one.cylinder != other.cylinder or one == other }
+  }
+
+  var strokes = @sequence.strokes().filter(stroke => @line_of(stroke.step) == line)
+  strokes.sort_by(stroke => @place_of(stroke.step))
+  prove every one in strokes {
+    every other in strokes { one.cylinder != other.cylinder or one == other }
+  } by {
+    moves_once_in_a_group(self, one, other)
+  }
+
+  strokes
+}
+
+// Groups and their lines are numbered in Roman numerals, from I. There are never more than twenty.
+pub fn numeral(line: Size) -> Text {
+  units = ["", "I", "II", "III", "IV", "V", "VI", "VII", "VIII", "IX"]
+  "X".repeat((line + 1) / 10) + units[(line + 1) % 10]
+}
