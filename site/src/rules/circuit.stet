@@ -2,6 +2,7 @@
 //
 // Each cylinder has a valve with a pilot on either side, and stays as it is unless exactly one
 // pilot has air. Start is a switch that stays on, so the machine goes round until it is stopped.
+import ./grouping { Grouping }
 import ./sequence { End, Sequence, Stroke }
 import ./switches { Instant, Trigger, switches_after }
 
@@ -17,6 +18,23 @@ pub fn Circuit.direct(take sequence: Sequence) -> Circuit {
   Circuit { sequence, lines }
 }
 
+// The cure, in which each switch has air only while its own group is running.
+pub fn Circuit.cascade(grouping: Grouping) -> Circuit {
+  claim result.sequence == grouping.sequence
+  claim every step, line in result.lines { line == grouping.line_of(step) }
+
+  lines = List.filled_by(grouping.sequence.step_count, step => grouping.line_of(step))
+  Circuit { sequence: grouping.sequence, lines }
+}
+
+pub fn Circuit.line_count(self) -> Size { (@lines.max() else 0) + 1 }
+
+// The trigger of a step that opens a group doesn't go to a cylinder's valve. It changes the supply
+// over to the group's line, and that line makes the step's strokes.
+pub fn Circuit.opens_group(self, step: Size) -> Bool {
+  @lines[step] != @lines[@sequence.previous_step(step)]
+}
+
 // The signal that a step may begin, which comes from the switches that the step before it reached.
 pub fn Circuit.trigger(self, step: Size) -> Trigger {
   previous = @sequence.previous_step(step)
@@ -27,8 +45,17 @@ pub fn Circuit.trigger(self, step: Size) -> Trigger {
   }
 }
 
+// The way that air gets to the pilots that make this step's strokes.
+pub fn Circuit.pilot_feed(self, step: Size) -> Trigger {
+  if not @opens_group(step) { return @trigger(step) }
+  Trigger { line: @lines[step], switches: [], needs_start: false }
+}
+
 // The instant at which a step is due, if all has gone by the diagram until then.
 pub fn Circuit.instant_of(self, step: Size) -> Instant {
+  require step < @sequence.step_count
+  claim never panics
+
   Instant {
     ends: @sequence.cylinders.map(cylinder => some(cylinder.ends[step])),
     live_line: @lines[step],
@@ -47,12 +74,16 @@ pub spec fn Circuit.is_triggered(self, step: Size, instant: Instant) -> Bool {
     }
 }
 
+pub spec fn Circuit.is_fed(self, step: Size, instant: Instant) -> Bool {
+  if @opens_group(step) { @lines[step] == instant.live_line } else { @is_triggered(step, instant) }
+}
+
 // Whether there is air at the pilots that make this step's strokes.
 pub fn Circuit.is_calling(self, step: Size, instant: Instant) -> Bool {
   require step < @sequence.step_count and instant.ends.size == @sequence.cylinders.size
-  claim result == @is_triggered(step, instant)
+  claim result == @is_fed(step, instant)
 
-  @trigger(step).is_live(instant)
+  @pilot_feed(step).is_live(instant)
 }
 
 // Finds a stroke whose signal is telling the cylinder's valve to send the rod to this end.
@@ -62,12 +93,12 @@ pub fn Circuit.order(self, cylinder: Size, to: End, instant: Instant) -> Stroke?
     @sequence.has(stroke)
       and stroke.cylinder == cylinder
       and stroke.to == to
-      and @is_triggered(stroke.step, instant)
+      and @is_fed(stroke.step, instant)
   }
 
   claim if result is none {
     every step in 0..@sequence.step_count {
-      not (@sequence.has(Stroke { step, cylinder, to }) and @is_triggered(step, instant))
+      not (@sequence.has(Stroke { step, cylinder, to }) and @is_fed(step, instant))
     }
   }
 

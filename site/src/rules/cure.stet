@@ -1,0 +1,103 @@
+// The proof that the cascade cures every sequence. Nothing here is built into the page.
+import ./circuit { Circuit }
+import ./grouping { Grouping, moves_once_in_a_group }
+import ./sequence { Stroke }
+
+// With the cascade, no stroke is ever opposed.
+pub proof fn cascade_never_jams(grouping: Grouping, stroke: Stroke) {
+  require grouping.sequence.has(stroke)
+  claim Circuit.cascade(grouping).opponent(stroke) is none
+
+  if Circuit.cascade(grouping).opponent(stroke) is some(opponent) {
+    moves_once_in_a_group(grouping, stroke, opponent)
+  }
+}
+
+// In either circuit, a stroke gets its signal when it is due.
+pub proof fn every_stroke_is_called(circuit: Circuit, step: Size) {
+  require step < circuit.sequence.step_count
+  claim circuit.is_calling(step, circuit.instant_of(step))
+}
+
+// With the cascade, no stroke sets off out of turn.
+pub proof fn cascade_has_no_false_start(grouping: Grouping, step: Size, cylinder: Size) {
+  require step < grouping.sequence.step_count and cylinder < grouping.sequence.cylinders.size
+  claim Circuit.cascade(grouping).early_stroke(step, cylinder) is none
+
+  if Circuit.cascade(grouping).early_stroke(step, cylinder) is some(stroke) {
+    if grouping.place_of(stroke.step) < grouping.place_of(step) {
+      // The stroke has been made, and its rod is still where it went.
+      stays_arrived(grouping, stroke, step)
+    } else {
+      // The stroke is yet to come, and so is the step that presses its switches.
+      waits_for(grouping, grouping.sequence.previous_step(stroke.step), step)
+    }
+  }
+}
+
+// Until a step of the running group has been made, one of its switches is still open.
+proof fn waits_for(grouping: Grouping, later: Size, step: Size) {
+  spec sequence = grouping.sequence
+
+  require step < sequence.step_count and later < sequence.step_count
+  require grouping.line_of(step) == grouping.line_of(later)
+  require grouping.place_of(step) <= grouping.place_of(later)
+
+  claim any cylinder in 0..sequence.cylinders.size {
+    sequence.moves(later, cylinder)
+      and sequence.end_before(step, cylinder) != sequence.end_after(later, cylinder)
+  }
+
+  not_yet_left(grouping, sequence.strokes_in(later)[0], step)
+}
+
+// From a stroke to the end of its group, the rod stays where the stroke took it.
+proof fn stays_arrived(grouping: Grouping, stroke: Stroke, step: Size) {
+  spec sequence = grouping.sequence
+
+  require sequence.has(stroke) and step < sequence.step_count
+  require grouping.line_of(step) == grouping.line_of(stroke.step)
+  require grouping.place_of(stroke.step) < grouping.place_of(step)
+
+  claim sequence.end_before(step, stroke.cylinder) == stroke.to
+
+  decreases grouping.place_of(step)
+
+  previous = sequence.previous_step(step)
+  if previous != stroke.step {
+    stays_arrived(grouping, stroke, previous)
+    stands_still(grouping, stroke, previous)
+  }
+}
+
+// From the start of its group until a stroke, the rod stays at the end that the stroke leaves.
+proof fn not_yet_left(grouping: Grouping, stroke: Stroke, step: Size) {
+  spec sequence = grouping.sequence
+
+  require sequence.has(stroke) and step < sequence.step_count
+  require grouping.line_of(step) == grouping.line_of(stroke.step)
+  require grouping.place_of(step) <= grouping.place_of(stroke.step)
+
+  claim sequence.end_before(step, stroke.cylinder) != stroke.to
+
+  decreases grouping.place_of(stroke.step) - grouping.place_of(step)
+
+  if step != stroke.step {
+    not_yet_left(grouping, stroke, sequence.next_step(step))
+    stands_still(grouping, stroke, step)
+  }
+}
+
+proof fn stands_still(grouping: Grouping, stroke: Stroke, step: Size) {
+  spec sequence = grouping.sequence
+
+  require sequence.has(stroke) and step < sequence.step_count and step != stroke.step
+  require grouping.line_of(step) == grouping.line_of(stroke.step)
+
+  claim not sequence.moves(step, stroke.cylinder)
+
+  if sequence.moves(step, stroke.cylinder) {
+    to = sequence.end_after(step, stroke.cylinder)
+    moves_once_in_a_group(grouping, stroke, Stroke { step, cylinder: stroke.cylinder, to })
+  }
+}
