@@ -1,0 +1,36 @@
+svg {
+  position: absolute;
+  inset: 0;
+  width: 100%;
+  height: 100%;
+  pointer-events: none;
+}
+
+.trace {
+  fill: none;
+  stroke: var(--hue);
+  stroke-width: 3;
+  stroke-linejoin: round;
+  vector-effect: non-scaling-stroke;
+  transition: d 200ms;
+}
+
+.stroke {
+  position: absolute;
+  translate: -50% -50%;
+  width: 2.5rem;
+  height: 1.75rem;
+  min-height: 0;
+  padding: 0;
+  border: 2px solid var(--card);
+  border-radius: 1rem;
+  background: var(--hue);
+  color: var(--card);
+  font: 700 0.875rem var(--mono);
+  box-shadow: 0 1px 4px rgb(0 0 0 / 0.35);
+  transition: left 200ms;
+}
+
+@media (prefers-reduced-motion: reduce) {
+  .trace, .stroke { transition: none }
+}
