@@ -1,7 +1,8 @@
 import ./diagram/diagram { Diagram }
+import ./diagram/hand
 
 view Page() {
-  <div class="page">
+  <div class="page" on.keydown.escape={hand.abandon()}>
     <header class="top">
       <img src="/icon.svg" alt="" width="36" height="36"/>
       <hgroup>

@@ -4,7 +4,7 @@
   align-items: end;
 }
 
-.scroller { overflow: auto hidden }
+#timeline { overflow: auto hidden }
 
 #plot, .headings { position: relative }
 
@@ -15,3 +15,6 @@
 .border, .level { position: absolute }
 .border { inset-block: 0; border-left: 1px solid var(--border) }
 .level { inset-inline: 0; border-top: 1px dotted var(--border) }
+
+.hint { padding-top: 0.5rem; color: var(--muted-foreground); font-size: 0.8125rem }
+.hint b { color: var(--foreground); font-family: var(--mono); line-height: 1 }

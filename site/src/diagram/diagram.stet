@@ -1,6 +1,9 @@
 // The stroke diagram, which has a row for each cylinder and a column for each step.
+import ../rules/faults
+import ../rules/notation
 import ../rules/sequence { End, Sequence, letter }
 import ../work
+import ./hand
 import ./layout { level, percent_at, percent_wide, row_height }
 import ./notation_field { NotationField }
 import ./strokes { Strokes }
@@ -21,7 +24,7 @@ pub view Diagram() {
           </div>
         }
       </div>
-      <div class="scroller">
+      <div id="timeline">
         <div style.min-width="{@sequence.step_count * 54}px">
           <StepHeadings sequence={@sequence}/>
           <div id="plot" style.height="{@sequence.cylinders.size * row_height}px">
@@ -31,7 +34,21 @@ pub view Diagram() {
         </div>
       </div>
     </div>
+    <Hint/>
   </section>
+}
+
+view Hint() {
+  <p class="hint" id="drag-hint">
+    if hand.outcome is some(outcome) {
+      jam_count = faults.jams(outcome).size
+      "Let go for "
+      <b>{notation.write(outcome)}</b>
+      ", which has {if jam_count == 0 { "no jams" } else { jam_count.with_noun("jam", "jams") }}."
+    } else {
+      "Drag a stroke onto a line to give it its own step, or into a step to share it. Arrow keys work too."
+    }
+  </p>
 }
 
 view StepHeadings(sequence: Sequence) {

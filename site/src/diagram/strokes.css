@@ -28,8 +28,26 @@ svg {
   color: var(--card);
   font: 700 0.875rem var(--mono);
   box-shadow: 0 1px 4px rgb(0 0 0 / 0.35);
-  transition: left 200ms;
+  cursor: grab;
+  touch-action: none;
+  user-select: none;
+  transition: left 200ms, scale 120ms;
 }
+
+.stroke:hover { scale: 1.1 }
+.stroke.held { z-index: 1; scale: 1.2; cursor: grabbing }
+.stroke.held, .trace.held { transition: none }
+
+.target {
+  position: absolute;
+  inset-block: 0;
+  min-width: 4px;
+  translate: -50%;
+  border-radius: 2px;
+  background: var(--hue);
+}
+
+.target.shared { opacity: 0.16 }
 
 @media (prefers-reduced-motion: reduce) {
   .trace, .stroke { transition: none }

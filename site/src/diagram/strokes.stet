@@ -1,8 +1,12 @@
 // Each rod's line, and a handle on each of its strokes.
-import ../rules/sequence { Sequence }
-import ./layout { middle, percent_at, row_height, spans_of, trace }
+import ../rules/editing { Handle }
+import ../rules/sequence { Sequence, Stroke }
+import ../work
+import ./hand { Held }
+import ./layout { middle, percent_at, percent_wide, row_height }
 
 pub view Strokes(sequence: Sequence) {
+  if hand.held is some(held) { <Target sequence={sequence} held={held}/> }
   <svg
     viewBox="0 0 100 {sequence.cylinders.size * row_height}"
     preserveAspectRatio="none"
@@ -11,20 +15,57 @@ pub view Strokes(sequence: Sequence) {
     for cylinder in 0..sequence.cylinders.size {
       <path
         class="trace cylinder-{cylinder}"
-        d={trace(sequence, cylinder, spans_of(sequence, cylinder))}
+        class.held={hand.held?.handle.cylinder == cylinder}
+        d={trace(sequence, cylinder, hand.held)}
       />
     }
   </svg>
   for cylinder in 0..sequence.cylinders.size {
     for nth, stroke in sequence.strokes_of(cylinder) key nth {
-      <button
-        class="stroke cylinder-{cylinder}"
-        aria-label="{stroke.name()} in step {stroke.step + 1}"
-        style.left="{percent_at(sequence, F64(stroke.step) + 0.5)}%"
-        style.top="{middle(cylinder)}px"
-      >
-        {stroke.name()}
-      </button>
+      <StrokeHandle sequence={sequence} stroke={stroke} handle={Handle { cylinder, nth }}/>
     }
   }
+}
+
+fn trace(sequence: Sequence, cylinder: Size, held: Held?) -> Text {
+  var spans = layout.spans_of(sequence, cylinder)
+  if held is some(it) and it.handle.cylinder == cylinder {
+    layout.slide(edit spans, it.handle.nth, it.position)
+  }
+
+  layout.trace(sequence, cylinder, spans)
+}
+
+// Marks the step or the border where the held stroke would land.
+view Target(sequence: Sequence, held: Held) {
+  live is_shared = held.slot() % 2 == 1
+
+  <div
+    class="target cylinder-{held.handle.cylinder}"
+    class.shared={@is_shared}
+    style.left="{percent_at(sequence, layout.position_of(held.slot()))}%"
+    style.width="{if @is_shared { percent_wide(sequence, 1.0) } else { 0.0 }}%"
+  ></div>
+}
+
+view StrokeHandle(sequence: Sequence, stroke: Stroke, handle: Handle) {
+  live held_at = if hand.held?.handle == handle { hand.held?.position } else { none }
+
+  fn nudge(direction: Int) {
+    work.change_to(editing.nudge(work.sequence, handle, direction))
+  }
+
+  <button
+    class="stroke cylinder-{stroke.cylinder}"
+    class.held={@held_at is not none}
+    aria-label="{stroke.name()} in step {stroke.step + 1}"
+    aria-describedby="drag-hint"
+    style.left="{percent_at(sequence, @held_at else (F64(stroke.step) + 0.5))}%"
+    style.top="{middle(stroke.cylinder)}px"
+    on.pointerdown={hand.press(handle, event)}
+    on.keydown.left.prevent={nudge(-1)}
+    on.keydown.right.prevent={nudge(1)}
+  >
+    {stroke.name()}
+  </button>
 }
