@@ -115,6 +115,10 @@ pub fn Circuit.opponent(self, stroke: Stroke) -> Stroke? {
   @order(stroke.cylinder, stroke.to.opposite(), @instant_of(stroke.step))
 }
 
+pub fn Circuit.is_jammed(self, step: Size) -> Bool {
+  @sequence.strokes_in(step).any(stroke => @opponent(stroke) is not none)
+}
+
 // Finds a stroke that would set off in this step, although the diagram has its rod standing still.
 pub fn Circuit.early_stroke(self, step: Size, cylinder: Size) -> Stroke? {
   here = @sequence.end_before(step, cylinder)

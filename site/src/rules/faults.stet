@@ -96,7 +96,7 @@ pub fn first_false_start(sequence: Sequence) -> FalseStart? {
       if circuit.early_stroke(step, cylinder) is some(stroke) { return FalseStart { step, stroke } }
     }
 
-    if sequence.strokes_in(step).any(stroke => circuit.opponent(stroke) is not none) { break }
+    if circuit.is_jammed(step) { break }
   }
 
   none

@@ -1,0 +1,83 @@
+// How far the preview has got. The rods follow the diagram, and stop at a step that is jammed.
+import ./circuit { Circuit }
+import ./sequence { End }
+import ./switches { Instant }
+
+// These are milliseconds into a step. The supply changes line first, if it has to. Then the valves
+// shift, and then the rods travel.
+pub const line_changed = 250
+pub const valves_shifted = 500
+pub const rods_arrived = 1400
+
+pub type Elapsed = Int where 0 <= it < rods_arrived
+
+pub data Playhead { step: Size = 0, elapsed: Elapsed = 0, is_started: Bool = false }
+
+// A step with its signals given, just before its rods move.
+pub fn Playhead.at(step: Size) -> Playhead {
+  Playhead { step, elapsed: valves_shifted, is_started: true }
+}
+
+// Time that is left over at the end of a step is dropped, so that no step can be skipped.
+pub fn Playhead.after(self, circuit: Circuit, ms: u16) -> Playhead {
+  require @step < circuit.sequence.step_count
+  claim result.step < circuit.sequence.step_count
+
+  // No rod moves in a jammed step, and the preview never gets past one.
+  claim if circuit.is_jammed(@step) { result.step == @step and result.elapsed <= valves_shifted }
+
+  // Nothing else stops it.
+  claim if not circuit.is_jammed(@step) and ms > 0 {
+    (result.step == @step and result.elapsed > @elapsed)
+      or result.step == circuit.sequence.next_step(@step)
+  }
+
+  elapsed = @elapsed + ms
+  if circuit.is_jammed(@step) {
+    Playhead { step: @step, elapsed: min(elapsed, valves_shifted), is_started: true }
+  } else if elapsed < rods_arrived {
+    Playhead { step: @step, elapsed, is_started: true }
+  } else {
+    Playhead { step: circuit.sequence.next_step(@step), elapsed: 0, is_started: true }
+  }
+}
+
+pub fn Playhead.is_stalled(self, circuit: Circuit) -> Bool {
+  @elapsed == valves_shifted and circuit.is_jammed(@step)
+}
+
+// How much of this step's strokes has been made, from 0 to 1.
+pub fn Playhead.travel(self) -> F64 {
+  F64(max(@elapsed - valves_shifted, 0)) / F64(rods_arrived - valves_shifted)
+}
+
+// How far out a rod is, from 0 to 1.
+pub fn Playhead.extension(self, circuit: Circuit, cylinder: Size) -> F64 {
+  from = F64(Int(circuit.sequence.end_before(@step, cylinder)))
+  to = F64(Int(circuit.sequence.end_after(@step, cylinder)))
+  from + (to - from) * @travel()
+}
+
+pub fn Playhead.is_travelling(self, circuit: Circuit, cylinder: Size) -> Bool {
+  @elapsed > valves_shifted and circuit.sequence.moves(@step, cylinder)
+}
+
+// The end that a cylinder's valve is sending its rod to.
+pub fn Playhead.valve(self, circuit: Circuit, cylinder: Size) -> End {
+  if @elapsed < line_changed or circuit.is_jammed(@step) {
+    circuit.sequence.end_before(@step, cylinder)
+  } else {
+    circuit.sequence.end_after(@step, cylinder)
+  }
+}
+
+pub fn Playhead.instant(self, circuit: Circuit) -> Instant {
+  var instant = circuit.instant_of(@step)
+  instant.is_started = @is_started
+  if @elapsed < line_changed { instant.live_line = circuit.trigger(@step).line }
+  for cylinder in 0..instant.ends.size {
+    if @is_travelling(circuit, cylinder) { instant.ends[cylinder] = none }
+  }
+
+  instant
+}
