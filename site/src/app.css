@@ -3,3 +3,5 @@
 .top { display: flex; flex-wrap: wrap; align-items: center; gap: 0.5rem 0.75rem; margin-bottom: 0.75rem }
 .top h1 { margin: 0; font-size: 1.125rem; line-height: 1.25 }
 .top p { margin: 0; font-size: 0.8125rem }
+
+main { display: grid; gap: 0.75rem }

@@ -1,5 +1,6 @@
 import ./diagram/diagram { Diagram }
 import ./diagram/hand
+import ./machine/machine { Machine }
 
 view Page() {
   <div class="page" on.keydown.escape={hand.abandon()}>
@@ -10,6 +11,9 @@ view Page() {
         <p>"Draw the strokes, find where the air jams, and cure it."</p>
       </hgroup>
     </header>
-    <main><Diagram/></main>
+    <main>
+      <Diagram/>
+      <Machine/>
+    </main>
   </div>
 }

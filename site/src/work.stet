@@ -1,7 +1,12 @@
-// The sequence that is being worked on.
+// The sequence that is being worked on, and all that follows from it.
+import ./rules/circuit { Circuit }
 import ./rules/examples { Example }
+import ./rules/faults
 import ./rules/sequence { Sequence }
 
 pub var sequence = Example.station.sequence()
+
+pub live jams = faults.jams(@sequence)
+pub live circuit = Circuit.direct(@sequence)
 
 pub fn change_to(changed: Sequence) { @sequence = changed }

@@ -1,0 +1,21 @@
+.title { fill: var(--hue); font-size: 18px; font-weight: 700 }
+.title tspan { fill: var(--steel); font-size: 14px; font-weight: 500 }
+
+.part { fill: #8a6f4a; stroke: #c7a774 }
+.barrel { fill: var(--shade); stroke: var(--steel); stroke-width: 2 }
+.pressure { fill: var(--air); opacity: 0.3 }
+.rod { fill: #dbe5ee }
+.piston { fill: var(--hue) }
+.tool { fill: var(--steel); stroke: var(--card); stroke-width: 0.5 }
+.flutes { stroke: var(--shade); stroke-width: 1.5 }
+
+.roller { --face: var(--shade); --ink: var(--steel) }
+.roller.pressed { --face: var(--hue); --ink: var(--shade) }
+.roller :is(line, circle, rect) { fill: var(--face); stroke: var(--hue); stroke-width: 1.5 }
+
+.roller text {
+  fill: var(--ink);
+  font: 700 14px var(--mono);
+  text-anchor: middle;
+  dominant-baseline: central;
+}

@@ -1,0 +1,71 @@
+// Running the machine.
+import ./rules/circuit { Circuit }
+import ./rules/playhead { Playhead }
+import ./work
+
+pub table Speed | label: Str | factor: F64 {
+  slow          | "Slow"     | 0.4
+  normal        | "Normal"   | 1.0
+  fast          | "Fast"     | 2.5
+}
+
+type Motion = paused | running | finishing_step
+
+data Run { circuit: Circuit, playhead: Playhead, motion: Motion }
+
+var latest: Run? = none
+pub var speed = Speed.normal
+
+// A run belongs to the circuit that it began on, so any edit puts the machine back at rest.
+live run = if @latest?.circuit == work.circuit { @latest } else { none }
+
+pub live playhead = @run?.playhead else Playhead {}
+pub live instant = @playhead.instant(work.circuit)
+pub live is_stalled = @playhead.is_stalled(work.circuit)
+pub live is_moving = (@run?.motion else :paused) != :paused and not @is_stalled
+
+pub fn set_speed(chosen: Speed) { @speed = chosen }
+
+pub fn reset() { @latest = none }
+
+// A machine that has stalled can't go on, so it starts again from rest.
+pub fn play() {
+  set(if @is_stalled { Playhead {} } else { @playhead }, :running)
+}
+
+pub fn pause() { set(@playhead, :paused) }
+
+pub fn step() { set(@playhead, :finishing_step) }
+
+pub fn show_step(shown: Size) { set(Playhead.at(shown), :paused) }
+
+fn set(place: Playhead, motion: Motion) {
+  @latest = Run { circuit: work.circuit, playhead: place, motion }
+}
+
+fn advance(ms: u16) {
+  before = @run else return
+  after = before.playhead.after(before.circuit, ms)
+  is_done = before.motion == :finishing_step and after.step != before.playhead.step
+  set(after, if is_done { :paused } else { before.motion })
+}
+
+task animate {
+  run while @is_moving
+
+  var last_frame = await Window.next_frame()
+  loop {
+    now = await Window.next_frame()
+
+    // A hidden tab gets no frames, so the gap is limited.
+    advance(u16(((now - last_frame) * @speed.factor).to_int_clamped(0, 250)))
+    last_frame = now
+  }
+}
+
+// Without this, undoing an edit would bring back the run that the edit stopped.
+task forget_old_run {
+  run while @latest is not none and @run is none
+
+  reset()
+}
