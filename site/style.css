@@ -11,7 +11,7 @@
   --mono: ui-monospace, "SF Mono", Menlo, Consolas, "DejaVu Sans Mono", monospace;
 }
 
-body { background: var(--page) }
+html, body { background: var(--page) }
 
 /* Red and amber are kept for faults, so no cylinder has them. */
 .cylinder-0 { --hue: light-dark(#1766c2, #6cb2ff) }

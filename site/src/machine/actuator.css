@@ -9,13 +9,4 @@
 .tool { fill: var(--steel); stroke: var(--card); stroke-width: 0.5 }
 .flutes { stroke: var(--shade); stroke-width: 1.5 }
 
-.roller { --face: var(--shade); --ink: var(--steel) }
-.roller.pressed { --face: var(--hue); --ink: var(--shade) }
-.roller :is(line, circle, rect) { fill: var(--face); stroke: var(--hue); stroke-width: 1.5 }
-
-.roller text {
-  fill: var(--ink);
-  font: 700 14px var(--mono);
-  text-anchor: middle;
-  dominant-baseline: central;
-}
+.roller :is(line, circle) { fill: var(--face); stroke: var(--hue); stroke-width: 1.5 }

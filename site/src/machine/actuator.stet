@@ -62,7 +62,7 @@ view Roller(switch: Switch) {
   wheel_y = 72 + side * if is_pressed { 18 } else { 13 }
   body_y = 72 + side * 39
 
-  <g class="roller" class.pressed={is_pressed}>
+  <g class="roller tag" class.pressed={is_pressed}>
     <line x1={x} x2={x} y1={wheel_y} y2={body_y}/>
     <circle cx={x} cy={wheel_y} r="4"/>
     <rect x={x - 17.0} y={body_y - 10} width="34" height="20" rx="4"/>

@@ -12,3 +12,25 @@
 .run { min-width: 5.75rem }
 
 svg { display: block; width: 100% }
+
+/* Pipes and the tags of switches look the same wherever on the bench they are drawn. */
+:where(svg) :global(.pipe) {
+  fill: none;
+  stroke: var(--idle);
+  stroke-width: 2.5;
+  stroke-linejoin: round;
+}
+
+:where(svg) :global(.pipe.live) { stroke: var(--pipe, var(--air)) }
+
+svg :global(.tag) { --face: var(--shade); --ink: var(--steel) }
+svg :global(.tag.pressed) { --face: var(--hue); --ink: var(--shade) }
+svg :global(.tag.start) { --hue: #e8eef4 }
+svg :global(.tag rect) { fill: var(--face); stroke: var(--hue); stroke-width: 1.5 }
+
+svg :global(.tag text) {
+  fill: var(--ink);
+  font: 700 14px var(--mono);
+  text-anchor: middle;
+  dominant-baseline: central;
+}

@@ -3,25 +3,38 @@ import icons { Icon }
 import ../preview { Speed }
 import ../work
 import ./actuator { Actuator }
+import ./piping { SupplyLines }
+import ./valve { Valve }
 
+const left_margin = 24
 const station_width = 280
 
 pub view Machine() {
-  live count = work.sequence.cylinders.size
-
   <section class="panel dark bench" aria-label="Machine">
     <header>
       <h2>"Machine"</h2>
       <Controls/>
     </header>
-    <svg viewBox="0 0 {max(@count, 3) * station_width} 140" role="img" aria-label="The circuit">
-      for cylinder in 0..@count {
-        <g class="cylinder-{cylinder}" transform="translate({cylinder * station_width} 0)">
-          <Actuator cylinder={cylinder}/>
-        </g>
-      }
-    </svg>
+    <Drawing/>
   </section>
+}
+
+view Drawing() {
+  count = work.sequence.cylinders.size
+  width = left_margin + max(count, 3) * station_width
+
+  <svg viewBox="0 16 {width} {piping.bench_height - 16}" role="img" aria-label="The circuit">
+    <SupplyLines width={width}/>
+    for cylinder in 0..count {
+      <g
+        class="cylinder-{cylinder}"
+        transform="translate({left_margin + cylinder * station_width} 0)"
+      >
+        <Valve cylinder={cylinder}/>
+        <Actuator cylinder={cylinder}/>
+      </g>
+    }
+  </svg>
 }
 
 view Controls() {

@@ -1,0 +1,87 @@
+// The supply lines along the bottom of the bench, and the pipes that rise from them.
+import ../preview
+import ../rules/circuit { Circuit }
+import ../rules/switches { Instant, Trigger }
+import ../work
+
+const first_gate_y = 216
+const gate_spacing = 27
+const line_spacing = 18
+
+// Start or an end switch, which lets air up a pipe while it is pressed.
+data Gate { name: Text, cylinder: Size?, is_pressed: Bool }
+
+// The lines are low enough to leave room for the longest chain of switches.
+live first_line_y = first_gate_y + 4 + gate_spacing * longest_chain(work.circuit)
+
+pub live bench_height = @first_line_y + line_spacing * work.circuit.line_count() - 4
+
+pub fn line_y(line: Size) -> Int { @first_line_y + line_spacing * line }
+
+fn longest_chain(circuit: Circuit) -> Size {
+  triggers = List.filled_by(circuit.sequence.step_count, step => circuit.trigger(step))
+  triggers.map(trigger => trigger.switches.size + Int(trigger.needs_start)).max() else 0
+}
+
+// A trigger's gates, in the order that the air meets them.
+fn gates_of(trigger: Trigger, instant: Instant) -> List<Gate> {
+  var gates = trigger.switches.map(switch => Gate {
+    name: switch.name(),
+    cylinder: switch.arrival.cylinder,
+    is_pressed: switch.is_pressed(instant),
+  })
+
+  if trigger.needs_start {
+    gates.insert(0, Gate { name: "Start", cylinder: none, is_pressed: instant.is_started })
+  }
+
+  gates
+}
+
+pub view SupplyLines(width: Int) {
+  for line in 0..work.circuit.line_count() {
+    <g class="line" class.live={line == preview.instant.live_line}>
+      <path
+        class="pipe"
+        class.live={line == preview.instant.live_line}
+        d="M36 {line_y(line)} H{width - 6}"
+      />
+      <text x="30" y={line_y(line)}>"Air"</text>
+    </g>
+  }
+}
+
+// A pipe that rises from its line through its gates. `outlet` is the rest of its path from there.
+// Each length of it has air if the line has, and every gate below it is pressed.
+pub view Feed(x: Int, trigger: Trigger, outlet: Str) {
+  gates = gates_of(trigger, preview.instant)
+  is_supplied = trigger.line == preview.instant.live_line
+  stops = [line_y(trigger.line)] + List.filled_by(gates.size, at => gate_y(gates.size, at))
+
+  <g class="feed" class.calling={trigger.is_live(preview.instant)}>
+    for at, y in stops key at {
+      <path
+        class="pipe"
+        class.live={is_supplied and gates[..at].all(gate => gate.is_pressed)}
+        d="M{x} {y} {if stops.get(at + 1) is some(next) { "V{next}" } else { outlet }}"
+      />
+    }
+    <circle class="joint" class.live={is_supplied} cx={x} cy={line_y(trigger.line)} r="4"/>
+    for at, gate in gates key at {
+      <GateTag x={x} y={gate_y(gates.size, at)} gate={gate}/>
+    }
+  </g>
+}
+
+fn gate_y(count: Size, at: Size) -> Int { first_gate_y + gate_spacing * (count - 1 - at) }
+
+view GateTag(x: Int, y: Int, gate: Gate) {
+  <g
+    class="tag cylinder-{gate.cylinder else 0}"
+    class.start={gate.cylinder is none}
+    class.pressed={gate.is_pressed}
+  >
+    <rect x={x - 24} y={y - 10} width="48" height="20" rx="4"/>
+    <text x={x} y={y}>{gate.name}</text>
+  </g>
+}

@@ -1,0 +1,26 @@
+/* A valve with air on both pilots can't move, which is a jam if its rod is due to. */
+.torn { --signal: var(--early) }
+.jammed { --signal: var(--jam) }
+
+.housing { fill: var(--shade); stroke: var(--signal, var(--idle)); stroke-width: 2 }
+
+.pilot rect { fill: var(--signal, var(--air)); opacity: 0 }
+.pilot.live rect { opacity: 0.55 }
+.pilot text { fill: var(--steel); font: 600 13px var(--mono); text-anchor: middle }
+.pilot.live text { fill: var(--signal, var(--air)) }
+
+.spool { translate: -22px }
+.spool.out { translate: 22px }
+.spool rect { fill: #1b3852; stroke: var(--steel); stroke-width: 1.5 }
+.spool path { fill: none; stroke: var(--steel); stroke-width: 1.5; stroke-linejoin: round }
+.spool path.live { stroke: var(--air); stroke-width: 2 }
+
+@media (prefers-reduced-motion: no-preference) {
+  .spool { transition: translate 150ms }
+  .jammed .shaker { animation: strain 120ms linear 8 }
+}
+
+@keyframes strain {
+  25% { translate: -2px }
+  75% { translate: 2px }
+}

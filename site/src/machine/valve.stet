@@ -1,0 +1,69 @@
+// A cylinder's 5/2 valve, with its pipes up to the cylinder and its pilots on either side.
+import ../preview
+import ../rules/sequence { End, Stroke, letter }
+import ../work
+import ./piping { Feed }
+
+pub view Valve(cylinder: Size) {
+  if cylinder >= work.sequence.cylinders.size { return }
+
+  position = preview.playhead.valve(work.circuit, cylinder)
+  is_torn = End.all.all(to => work.circuit.order(cylinder, to, preview.instant) is not none)
+  is_jammed = preview.is_stalled and work.jams.any(jam => {
+    jam.stroke.step == preview.playhead.step and jam.stroke.cylinder == cylinder
+  })
+
+  <g class="valve" id="valve-{cylinder}" class.torn={is_torn} class.jammed={is_jammed}>
+    <path class="pipe" class.live={position == :extended} d="M18 93 V134 H120 V146"/>
+    <path class="pipe" class.live={position == :retracted} d="M106 93 V127 H150 V146"/>
+    <path class="pipe live" d="M135 182 v8 l-5 8 h10 l-5 -8"/>
+    <rect class="housing" x="53" y="146" width="164" height="36" rx="4"/>
+    for to in End.all {
+      <Pilot cylinder={cylinder} to={to}/>
+    }
+    <g class="shaker"><Spool position={position}/></g>
+    for nth, stroke in work.sequence.strokes_of(cylinder) key nth {
+      <PilotPipe stroke={stroke} is_second={nth >= 2}/>
+    }
+  </g>
+}
+
+// Air on the left pilot pushes the spool to the right, which sends the rod out.
+view Pilot(cylinder: Size, to: End) {
+  if cylinder >= work.sequence.cylinders.size { return }
+
+  x = if to == :extended { 55 } else { 155 }
+
+  <g class="pilot" class.live={work.circuit.order(cylinder, to, preview.instant) is not none}>
+    <rect x={x} y="148" width="60" height="32" rx="2"/>
+    <text x={if to == :extended { 40 } else { 230 }} y="154">
+      "{letter(cylinder)}{to.sign}"
+    </text>
+  </g>
+}
+
+// The standard symbol has a box for each position, and the one under the pipes is in use.
+view Spool(position: End) {
+  <g class="spool" class.out={position == :extended}>
+    <rect x="91" y="148" width="44" height="32"/>
+    <rect x="135" y="148" width="44" height="32"/>
+    <path class.live={position == :extended} d="M113 178 L99 151 m0 7 v-7 l6 4"/>
+    <path d="M128 151 V177 m-3.5 -6 l3.5 6 l3.5 -6"/>
+    <path class.live={position == :retracted} d="M157 178 L171 151 m0 7 v-7 l-6 4"/>
+    <path d="M142 151 V177 m-3.5 -6 l3.5 6 l3.5 -6"/>
+  </g>
+}
+
+// A cylinder's second pair of strokes has its pipes inside those of its first.
+view PilotPipe(stroke: Stroke, is_second: Bool) {
+  if not work.sequence.has(stroke) { return }
+
+  side = if stroke.to == :extended { -1 } else { 1 }
+  bends = if is_second { "V194 H{135 + side * 94} V174" } else { "V164" }
+
+  <Feed
+    x={135 + side * if is_second { 50 } else { 106 }}
+    trigger={work.circuit.pilot_feed(stroke.step)}
+    outlet="{bends} H{135 + side * 82}"
+  />
+}

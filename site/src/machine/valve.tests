@@ -1,0 +1,30 @@
+import test_tabs { css, wait }
+import ../visits { open_with }
+
+with test_tabs
+
+test "each pilot is piped through the switches of the step before its stroke" {
+  tab = open_with("A+ B+ (A- B-)")
+  expect tab.texts(css("#valve-0 .tag")) == ["Start", "a0", "b0", "b1"]
+  expect tab.texts(css("#valve-1 .tag")) == ["a1", "b1"]
+}
+
+test "a pilot has air only while all its switches are pressed" {
+  tab = open_with("A+ B+ A- B-")
+  expect tab.texts(css(".pilot.live")) == ["B−"]
+  tab.click("Step")
+  wait(100ms)
+  expect tab.texts(css(".pilot.live")) == ["A+", "B−"]
+  wait(2s)
+  expect tab.texts(css(".pilot.live")) == ["A+", "B+"]
+  expect tab.count(css("#valve-0 .spool.out")) == 1 and tab.count(css("#valve-1 .spool.out")) == 0
+}
+
+test "a jammed valve has air on both pilots, through the two switches that are pressed" {
+  tab = open_with("A+ B+ B- A-")
+  expect tab.count(css(".valve.jammed")) == 0
+  tab.click("Run")
+  wait(2s)
+  expect tab.texts(css(".valve.jammed .pilot.live")) == ["A−", "A+"]
+  expect tab.texts(css(".valve.jammed .calling .tag.pressed")) == ["Start", "a0", "b0"]
+}
