@@ -6,11 +6,19 @@
 
 #timeline { overflow: auto hidden }
 
-#plot, .headings { position: relative }
+#plot { position: relative }
 
-.headings { height: 2.75rem }
+.name { display: flex; justify-content: space-between }
 
-.heading { position: absolute; inset-block: 0; text-align: center }
+.scale { position: relative; width: 1.75rem; color: var(--muted-foreground); font-size: 0.6875rem }
+.scale span { position: absolute; right: 0.25rem; translate: 0 -50% }
+.scale .sign { font-size: 0.625rem }
+
+.signals { transition: opacity 150ms }
+.signals.faded { opacity: 0.15 }
+
+.cursor { position: absolute; inset-block: 0; width: 3px; translate: -50%; background: var(--foreground) }
+.cursor.stalled { background: var(--jam) }
 
 .border, .level { position: absolute }
 .border { inset-block: 0; border-left: 1px solid var(--border) }

@@ -1,11 +1,14 @@
 // The stroke diagram, which has a row for each cylinder and a column for each step.
+import ../preview
 import ../rules/faults
 import ../rules/notation
 import ../rules/sequence { End, Sequence, letter }
 import ../work
 import ./hand
-import ./layout { level, percent_at, percent_wide, row_height }
+import ./headings { Headings }
+import ./layout { lane, level, percent_at, row_height }
 import ./notation_field { NotationField }
+import ./signals { Signals }
 import ./strokes { Strokes }
 
 pub view Diagram() {
@@ -21,14 +24,19 @@ pub view Diagram() {
         for cylinder, it in @sequence.cylinders key cylinder {
           <div class="name cylinder-{cylinder}" style.height="{row_height}px">
             "{letter(cylinder)} {it.tool.label}"
+            <Scale/>
           </div>
         }
       </div>
       <div id="timeline">
-        <div style.min-width="{@sequence.step_count * 54}px">
-          <StepHeadings sequence={@sequence}/>
+        <div style.min-width="{@sequence.step_count * 72}px">
+          <Headings circuit={work.circuit}/>
           <div id="plot" style.height="{@sequence.cylinders.size * row_height}px">
             <Grid sequence={@sequence}/>
+            <Cursor sequence={@sequence}/>
+            <div class="signals" class.faded={hand.held is not none} aria-hidden="true">
+              <Signals circuit={work.circuit}/>
+            </div>
             <Strokes sequence={@sequence}/>
           </div>
         </div>
@@ -51,18 +59,28 @@ view Hint() {
   </p>
 }
 
-view StepHeadings(sequence: Sequence) {
-  <div class="headings">
-    for step in 0..sequence.step_count {
-      <div
-        class="heading"
-        style.left="{percent_at(sequence, F64(step))}%"
-        style.width="{percent_wide(sequence, 1.0)}%"
-      >
-        "{step + 1}"
-      </div>
+// The labels of a row's two levels and its two signal bars.
+view Scale() {
+  <div class="scale" aria-hidden="true">
+    for end in End.all {
+      <span style.top="{level(0, end)}px">
+        if end == :extended { "out" } else { "in" }
+      </span>
+      <span class="sign" style.top="{lane(0, end) + 2}px">{end.sign}</span>
     }
   </div>
+}
+
+view Cursor(sequence: Sequence) {
+  if not preview.playhead.is_started { return }
+
+  position = F64(preview.playhead.step) + preview.playhead.travel()
+
+  <div
+    class="cursor"
+    class.stalled={preview.is_stalled}
+    style.left="{percent_at(sequence, position)}%"
+  ></div>
 }
 
 view Grid(sequence: Sequence) {

@@ -3,7 +3,7 @@
 import ../rules/editing { Slot, slot_in }
 import ../rules/sequence { End, Sequence }
 
-pub const row_height = 76
+pub const row_height = 70
 
 // There is room before the first step and after the last, so a stroke can be dropped there.
 const margin = 0.25
@@ -37,7 +37,12 @@ pub fn slot_near(position: F64) -> Slot {
 fn whole(position: F64) -> Int { position.to_int() else panic("a position isn't a number") }
 
 pub fn level(cylinder: Size, end: End) -> Int {
-  cylinder * row_height + if end == :extended { 14 } else { 50 }
+  cylinder * row_height + if end == :extended { 11 } else { 41 }
+}
+
+// The top of the bar that shows the signal for a stroke to this end.
+pub fn lane(cylinder: Size, to: End) -> Int {
+  cylinder * row_height + if to == :extended { 51 } else { 58 }
 }
 
 pub fn middle(cylinder: Size) -> Int {

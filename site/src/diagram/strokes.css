@@ -17,6 +17,7 @@ svg {
 
 .stroke {
   position: absolute;
+  z-index: 1;
   translate: -50% -50%;
   width: 2.5rem;
   height: 1.75rem;
@@ -34,8 +35,20 @@ svg {
   transition: left 200ms, scale 120ms;
 }
 
+.stroke.jammed { box-shadow: 0 0 0 2.5px var(--jam) }
+
+.stroke.jammed::after {
+  content: "!";
+  position: absolute;
+  inset: -0.625rem -0.625rem auto auto;
+  width: 1rem;
+  border-radius: 50%;
+  background: var(--jam);
+  font: 700 0.75rem / 1rem var(--font-sans);
+}
+
 .stroke:hover { scale: 1.1 }
-.stroke.held { z-index: 1; scale: 1.2; cursor: grabbing }
+.stroke.held { z-index: 2; scale: 1.2; cursor: grabbing }
 .stroke.held, .trace.held { transition: none }
 
 .target {

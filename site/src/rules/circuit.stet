@@ -63,6 +63,13 @@ pub fn Circuit.instant_of(self, step: Size) -> Instant {
   }
 }
 
+// Any instant at which a step's rods are on their way.
+pub fn Circuit.instant_during(self, step: Size) -> Instant {
+  var instant = @instant_of(step)
+  for stroke in @sequence.strokes_in(step) { instant.ends[stroke.cylinder] = none }
+  instant
+}
+
 // What it means for a step's trigger to be live, in terms of the diagram.
 pub spec fn Circuit.is_triggered(self, step: Size, instant: Instant) -> Bool {
   previous = @sequence.previous_step(step)

@@ -58,10 +58,6 @@ pub fn Playhead.extension(self, circuit: Circuit, cylinder: Size) -> F64 {
   from + (to - from) * @travel()
 }
 
-pub fn Playhead.is_travelling(self, circuit: Circuit, cylinder: Size) -> Bool {
-  @elapsed > valves_shifted and circuit.sequence.moves(@step, cylinder)
-}
-
 // The end that a cylinder's valve is sending its rod to.
 pub fn Playhead.valve(self, circuit: Circuit, cylinder: Size) -> End {
   if @elapsed < line_changed or circuit.is_jammed(@step) {
@@ -72,12 +68,9 @@ pub fn Playhead.valve(self, circuit: Circuit, cylinder: Size) -> End {
 }
 
 pub fn Playhead.instant(self, circuit: Circuit) -> Instant {
+  if @elapsed > valves_shifted { return circuit.instant_during(@step) }
   var instant = circuit.instant_of(@step)
   instant.is_started = @is_started
   if @elapsed < line_changed { instant.live_line = circuit.trigger(@step).line }
-  for cylinder in 0..instant.ends.size {
-    if @is_travelling(circuit, cylinder) { instant.ends[cylinder] = none }
-  }
-
   instant
 }
