@@ -4,4 +4,10 @@
 .top h1 { margin: 0; font-size: 1.125rem; line-height: 1.25 }
 .top p { margin: 0; font-size: 0.8125rem }
 
-main { display: grid; gap: 0.75rem }
+main { display: grid; grid-template-columns: minmax(0, 1fr) 21rem; gap: 0.75rem; align-items: start }
+
+.column { display: grid; grid-template-columns: minmax(0, 1fr); gap: 0.75rem }
+
+@media (width < 64rem) {
+  main { grid-template-columns: minmax(0, 1fr) }
+}

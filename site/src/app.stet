@@ -1,6 +1,7 @@
 import ./diagram/diagram { Diagram }
 import ./diagram/hand
 import ./machine/machine { Machine }
+import ./report/findings { Findings }
 
 view Page() {
   <div class="page" on.keydown.escape={hand.abandon()}>
@@ -12,8 +13,11 @@ view Page() {
       </hgroup>
     </header>
     <main>
-      <Diagram/>
-      <Machine/>
+      <div class="column">
+        <Diagram/>
+        <Machine/>
+      </div>
+      <div class="column"><Findings/></div>
     </main>
   </div>
 }

@@ -14,7 +14,7 @@ pub fn enter(tab: BrowserTab, sequence: Str) {
 
 // How far each rod is out, of the 70 units that it can go.
 pub fn rods(tab: BrowserTab) -> List<Text> {
-  List.filled_by(tab.count(css(".piston")) / 2, cylinder => {
+  List.filled_by(tab.count(css(".barrel")), cylinder => {
     transform = tab.attribute(css("#rod-{cylinder}"), "transform") else "none"
     transform.replace("translate(", "").replace(".0 0)", "")
   })

@@ -1,6 +1,9 @@
 // The phrases that describe a circuit.
 import ./rules/circuit { Circuit }
-import ./rules/switches { Trigger }
+import ./rules/faults { FalseStart, Jam }
+import ./rules/notation
+import ./rules/sequence { Sequence, Stroke }
+import ./rules/switches { Switch, Trigger }
 
 // Such as "Start·a0", where the dot means that both are needed.
 pub fn chain(trigger: Trigger) -> Text {
@@ -11,3 +14,34 @@ pub fn chain(trigger: Trigger) -> Text {
 
 // What makes a step's strokes.
 pub fn feed(circuit: Circuit, step: Size) -> Text { chain(circuit.pilot_feed(step)) }
+
+// The switch that a jam names, with any others that its air also comes through.
+fn switch_and_partners(circuit: Circuit, named: Switch, stroke: Stroke) -> Text {
+  partners = circuit.trigger(stroke.step).switches.filter(switch => switch != named)
+  if partners.is_empty() { return named.name() }
+  "{named.name()} (with {partners.map(switch => switch.name()).join(" and ")})"
+}
+
+pub fn jam(circuit: Circuit, it: Jam) -> Text {
+  calling = switch_and_partners(circuit, it.calling, it.stroke)
+  holding = switch_and_partners(circuit, it.holding, it.opponent)
+  "{calling} calls for {it.stroke.name()}, but {holding} is still pressed and calls for {it.opponent.name()}."
+}
+
+pub fn false_start(circuit: Circuit, it: FalseStart) -> Text {
+  trigger = chain(circuit.trigger(it.stroke.step))
+  "{trigger} is already pressed and nothing opposes it, so {it.stroke.name()} won’t wait for step {it.stroke.step + 1}."
+}
+
+// Such as "Drill goes in".
+pub fn deed(sequence: Sequence, stroke: Stroke) -> Text {
+  tool = sequence.cylinders[stroke.cylinder].tool
+  "{tool.label} {if stroke.to == :extended { tool.going_out } else { tool.coming_back }}"
+}
+
+// Such as "a1 starts B+. Clamp grips the part."
+pub fn step(circuit: Circuit, at: Size) -> Text {
+  sequence = circuit.sequence
+  deeds = sequence.strokes_in(at).map(stroke => "{deed(sequence, stroke)}.").join(" ")
+  "{feed(circuit, at)} starts {notation.write_step(sequence, at)}. {deeds}"
+}

@@ -10,3 +10,6 @@
 .flutes { stroke: var(--shade); stroke-width: 1.5 }
 
 .roller :is(line, circle) { fill: var(--face); stroke: var(--hue); stroke-width: 1.5 }
+
+.phantom :is(rect, path) { fill: none; stroke: var(--early); stroke-width: 1.25; stroke-dasharray: 3 2 }
+.phantom text { fill: var(--early); font-size: 13px }

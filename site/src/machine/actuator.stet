@@ -1,6 +1,6 @@
 // One cylinder, with its tool and the switches that its rod presses.
 import ../preview
-import ../rules/sequence { End, letter }
+import ../rules/sequence { End, Stroke, letter }
 import ../rules/switches { Switch, switch_at }
 import ../rules/tools { Tool }
 import ../work
@@ -23,15 +23,33 @@ pub view Actuator(cylinder: Size) {
   } else {
     <rect class="pressure" x={32.0 + reach} y="54" width={80.0 - reach} height="36"/>
   }
+  if preview.playhead.is_started
+      and work.circuit.early_stroke(preview.playhead.step, cylinder) is some(early) {
+    <Phantom tool={tool} stroke={early}/>
+  }
   <g id="rod-{cylinder}" transform="translate({reach.to_fixed(1)} 0)">
-    <rect class="rod" x="30" y="68" width="108" height="8"/>
-    <rect class="piston" x="22" y="54" width="10" height="36" rx="1"/>
-    <path class="piston" d="M121 72 l5 -14 h8 l5 14 l-5 14 h-8 z"/>
-    <ToolHead tool={tool}/>
+    <Rod tool={tool}/>
   </g>
   for stroke in work.sequence.strokes_of(cylinder) key stroke.step {
     <Roller switch={switch_at(work.sequence, stroke)}/>
   }
+}
+
+view Rod(tool: Tool) {
+  <rect class="rod" x="30" y="68" width="108" height="8"/>
+  <rect class="piston" x="22" y="54" width="10" height="36" rx="1"/>
+  <path class="piston" d="M121 72 l5 -14 h8 l5 14 l-5 14 h-8 z"/>
+  <ToolHead tool={tool}/>
+}
+
+// The preview keeps each rod to the diagram, and outlines where a real one would go out of turn.
+view Phantom(tool: Tool, stroke: Stroke) {
+  <g class="phantom">
+    <g transform="translate({if stroke.to == :extended { stroke_length } else { 0.0 }} 0)">
+      <Rod tool={tool}/>
+    </g>
+    <text x="160" y="137">"{stroke.name()} would go now"</text>
+  </g>
 }
 
 // Each tool is drawn with its rod in, and meets the part when the rod is out.

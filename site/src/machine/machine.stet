@@ -3,6 +3,7 @@ import icons { Icon }
 import ../preview { Speed }
 import ../work
 import ./actuator { Actuator }
+import ./caption { Caption }
 import ./piping { SupplyLines }
 import ./valve { Valve }
 
@@ -16,6 +17,7 @@ pub view Machine() {
       <Controls/>
     </header>
     <Drawing/>
+    <Caption/>
   </section>
 }
 

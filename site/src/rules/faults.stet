@@ -87,6 +87,17 @@ pub fn jams(sequence: Sequence) -> List<Jam> {
   found
 }
 
+// Finds another stroke of the jam's step that is free to move, and that would take its rod off a
+// switch of the opposing signal.
+pub fn release_of(sequence: Sequence, jam: Jam) -> Stroke? {
+  circuit = Circuit.direct(sequence)
+  opposing = circuit.trigger(jam.opponent.step).switches
+  sequence.strokes_in(jam.stroke.step).first_where(stroke => {
+    circuit.opponent(stroke) is none
+      and opposing.any(switch => switch.arrival.cylinder == stroke.cylinder)
+  })
+}
+
 // The first stroke to set off out of turn, if one does before the machine has passed a jam. Later
 // ones aren't worth reporting, since a real machine has left the diagram by then.
 pub fn first_false_start(sequence: Sequence) -> FalseStart? {

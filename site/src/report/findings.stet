@@ -1,0 +1,75 @@
+// What is wrong with the sequence when it is wired directly.
+import icons { Icon }
+import ../preview
+import ../rules/faults { FalseStart, Jam }
+import ../rules/sequence { letter }
+import ../words
+import ../work
+
+pub view Findings() {
+  <section class="panel" aria-label="Jams">
+    <header><Verdict/></header>
+    if work.jams.is_empty() and work.false_start is none {
+      <p>
+        "Each switch is let go before it can get in the way. Drag a stroke and see if you can jam it."
+      </p>
+    }
+    <ul>
+      if work.false_start is some(false_start) { <FalseStartCard false_start={false_start}/> }
+      for jam in work.jams key (jam.stroke.step, jam.stroke.cylinder) {
+        <JamCard jam={jam}/>
+      }
+    </ul>
+  </section>
+}
+
+view Verdict() {
+  <h2 id="verdict" aria-live="polite">
+    if not work.jams.is_empty() {
+      <span class="jammed"><Icon name={icons.octagon_x}/></span>
+      "{work.jams.size.with_noun("jam", "jams")} when wired directly"
+    } else if work.false_start is not none {
+      <span class="early"><Icon name={icons.triangle_alert}/></span>
+      "No jams, but a stroke won’t wait"
+    } else {
+      <span class="clear"><Icon name={icons.circle_check}/></span>
+      "No jams. It runs as drawn."
+    }
+  </h2>
+}
+
+view JamCard(jam: Jam) {
+  if not work.jams.has(jam) { return }
+
+  <li class="fault jammed">
+    <Heading step={jam.stroke.step} title="valve {letter(jam.stroke.cylinder)} is told both ways"/>
+    <p>{words.jam(work.direct, jam)}</p>
+    if faults.release_of(work.sequence, jam) is some(release) {
+      <p class="muted">
+        "{release.name()} lets that signal go, so on a real bench {jam.stroke.name()} may only be late."
+      </p>
+    }
+  </li>
+}
+
+view FalseStartCard(false_start: FalseStart) {
+  if work.false_start != false_start { return }
+
+  <li class="fault early">
+    <Heading step={false_start.step} title="{false_start.stroke.name()} jumps its turn"/>
+    <p>{words.false_start(work.direct, false_start)}</p>
+  </li>
+}
+
+view Heading(step: Size, title: Str) {
+  <div class="heading">
+    <h3>"Step {step + 1}: {title}"</h3>
+    <button
+      class="small ghost"
+      aria-label="Show that {title} in step {step + 1}"
+      on.click={preview.show_step(step)}
+    >
+      "Show"
+    </button>
+  </div>
+}

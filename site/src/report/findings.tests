@@ -1,0 +1,55 @@
+import test_tabs { css, open_tab, wait }
+import ../visits { open_with, rods }
+
+with test_tabs
+
+test "each jam names the two switches that are pressed" {
+  tab = open_tab("/")
+  expect tab.texts(css("#verdict")) == ["2 jams when wired directly"]
+  expect tab.texts(css(".fault h3"))
+    == ["Step 2: valve B is told both ways", "Step 5: valve C is told both ways"]
+  expect tab.texts(css(".fault p")) == [
+    "a1 calls for B+, but c0 is still pressed and calls for B−.",
+    "a0 calls for C−, but b1 is still pressed and calls for C+.",
+  ]
+}
+
+test "Show takes the machine to a later jam, where both switches are down" {
+  tab = open_tab("/")
+  tab.click("Show that valve C is told both ways in step 5")
+  expect rods(tab) == ["0", "70", "70"] and tab.texts(css(".roller.pressed")) == ["a0", "b1", "c1"]
+  expect tab.texts(css(".caption"))
+    == ["Stalled in step 5. a0 calls for C−, but b1 is still pressed and calls for C+."]
+}
+
+test "a sound sequence has nothing to report, and the caption follows it" {
+  tab = open_with("A+ B+ A- B-")
+  expect tab.texts(css("#verdict")) == ["No jams. It runs as drawn."]
+  expect tab.count(css(".fault")) == 0
+  tab.click("Run")
+  wait(2s)
+  expect tab.texts(css(".caption")) == ["Step 2. a1 starts B+. Clamp grips the part."]
+}
+
+test "switches in series are named with their partners" {
+  tab = open_with("A+ B+ (A- C+) C- B-")
+  expect tab.texts(css(".fault p"))[1]
+    == "a0 (with c1) calls for C−, but b1 is still pressed and calls for C+."
+}
+
+test "a jam that its own step would clear says so" {
+  tab = open_with("A+ B+ (A- B-)")
+  expect tab.texts(css(".fault p")) == [
+    "b1 calls for B−, but a1 is still pressed and calls for B+.",
+    "A− lets that signal go, so on a real bench B− may only be late.",
+  ]
+}
+
+test "a stroke that jumps its turn is reported, and drawn as a ghost" {
+  tab = open_with("A+ A- B+ B-")
+  expect tab.texts(css(".fault.early p"))
+    == ["a0 is already pressed and nothing opposes it, so B+ won’t wait for step 3."]
+  expect tab.count(css(".phantom")) == 0
+  tab.click("Show that B+ jumps its turn in step 1")
+  expect tab.texts(css(".phantom")) == ["B+ would go now"]
+}
