@@ -38,4 +38,4 @@ html, body { background: var(--page) }
 }
 
 .panel h2 { margin: 0; font-size: 1rem }
-.panel p { margin: 0 }
+:where(.panel p) { margin: 0 }

@@ -1,6 +1,7 @@
 import ./diagram/diagram { Diagram }
 import ./diagram/hand
 import ./machine/machine { Machine }
+import ./report/cure { Cure }
 import ./report/findings { Findings }
 
 view Page() {
@@ -17,7 +18,10 @@ view Page() {
         <Diagram/>
         <Machine/>
       </div>
-      <div class="column"><Findings/></div>
+      <div class="column">
+        <Findings/>
+        <Cure/>
+      </div>
     </main>
   </div>
 }

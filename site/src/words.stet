@@ -1,6 +1,7 @@
 // The phrases that describe a circuit.
 import ./rules/circuit { Circuit }
 import ./rules/faults { FalseStart, Jam }
+import ./rules/grouping { numeral }
 import ./rules/notation
 import ./rules/sequence { Sequence, Stroke }
 import ./rules/switches { Switch, Trigger }
@@ -13,7 +14,11 @@ pub fn chain(trigger: Trigger) -> Text {
 }
 
 // What makes a step's strokes.
-pub fn feed(circuit: Circuit, step: Size) -> Text { chain(circuit.pilot_feed(step)) }
+pub fn feed(circuit: Circuit, step: Size) -> Text {
+  if circuit.opens_group(step) { line(circuit, step) } else { chain(circuit.trigger(step)) }
+}
+
+fn line(circuit: Circuit, at: Size) -> Text { "line {numeral(circuit.lines[at])}" }
 
 // The switch that a jam names, with any others that its air also comes through.
 fn switch_and_partners(circuit: Circuit, named: Switch, stroke: Stroke) -> Text {
@@ -33,6 +38,13 @@ pub fn false_start(circuit: Circuit, it: FalseStart) -> Text {
   "{trigger} is already pressed and nothing opposes it, so {it.stroke.name()} won’t wait for step {it.stroke.step + 1}."
 }
 
+// Why a jam of the direct circuit doesn't happen in the cascade.
+pub fn cure(cascade: Circuit, it: Jam) -> Text {
+  (empty_line, live_line) = (line(cascade, it.opponent.step), line(cascade, it.stroke.step))
+  "{it.holding.name()} is still pressed, but {it.opponent.name()} is now fed from {empty_line}, "
+    + "and only {live_line} has air."
+}
+
 // Such as "Drill goes in".
 pub fn deed(sequence: Sequence, stroke: Stroke) -> Text {
   tool = sequence.cylinders[stroke.cylinder].tool
@@ -43,5 +55,7 @@ pub fn deed(sequence: Sequence, stroke: Stroke) -> Text {
 pub fn step(circuit: Circuit, at: Size) -> Text {
   sequence = circuit.sequence
   deeds = sequence.strokes_in(at).map(stroke => "{deed(sequence, stroke)}.").join(" ")
-  "{feed(circuit, at)} starts {notation.write_step(sequence, at)}. {deeds}"
+  var cause = chain(circuit.trigger(at))
+  if circuit.opens_group(at) { cause.add(" switches the air to {line(circuit, at)}, which") }
+  "{cause} starts {notation.write_step(sequence, at)}. {deeds}"
 }

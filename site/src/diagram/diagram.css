@@ -6,7 +6,10 @@
 
 #timeline { overflow: auto hidden }
 
-#plot { position: relative }
+#plot, .steps { position: relative }
+
+/* The groups' labels go in this padding. */
+.steps.grouped { padding-top: 1.25rem }
 
 .name { display: flex; justify-content: space-between }
 

@@ -4,6 +4,7 @@ import ../rules/faults
 import ../rules/notation
 import ../rules/sequence { End, Sequence, letter }
 import ../work
+import ./bands { Bands }
 import ./hand
 import ./headings { Headings }
 import ./layout { lane, level, percent_at, row_height }
@@ -29,7 +30,12 @@ pub view Diagram() {
         }
       </div>
       <div id="timeline">
-        <div style.min-width="{@sequence.step_count * 72}px">
+        <div
+          class="steps"
+          class.grouped={work.wiring == :cascade}
+          style.min-width="{@sequence.step_count * 72}px"
+        >
+          <Bands circuit={work.circuit}/>
           <Headings circuit={work.circuit}/>
           <div id="plot" style.height="{@sequence.cylinders.size * row_height}px">
             <Grid sequence={@sequence}/>

@@ -2,7 +2,6 @@
 
 .signal { height: 5px; background: var(--hue); opacity: 0.35 }
 .signal.brief { border-radius: 0 3px 3px 0 }
-.signal.torn { background: var(--early); opacity: 0.6 }
 .signal.jammed { background: var(--jam); opacity: 1 }
 
 .arrow { border-left: 1px solid var(--muted-foreground) }

@@ -29,7 +29,6 @@ view Lane(circuit: Circuit, cylinder: Size, to: End) {
     <div
       class="signal cylinder-{cylinder}"
       class.brief={not lasts}
-      class.torn={is_opposed}
       class.jammed={is_opposed and sequence.moves(step, cylinder)}
       data-signal="{Stroke { step, cylinder, to }.name()}{step + 1}"
       style.left="{percent_at(sequence, F64(step))}%"

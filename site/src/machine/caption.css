@@ -1,4 +1,5 @@
 .caption {
+  margin-top: 0.5rem;
   padding: 0.375rem 0.75rem;
   border-radius: 6px;
   background: var(--shade);

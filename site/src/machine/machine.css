@@ -1,5 +1,8 @@
 .bench {
   --card: #10263a;
+  --secondary: #1f3d57;
+  --muted: #0a1a29;
+  --accent: #2a4f6e;
   --air: #5fd4ff;
   --steel: #a9bccd;
   --idle: #46617a;
@@ -9,6 +12,7 @@
 
 .controls { --gap: 0.375rem }
 .controls select { width: auto }
+.wiring { margin-left: auto }
 .run { min-width: 5.75rem }
 
 svg { display: block; width: 100% }

@@ -1,20 +1,29 @@
 // The test bench, on which the circuit runs.
 import icons { Icon }
 import ../preview { Speed }
-import ../work
+import ../work { Wiring }
 import ./actuator { Actuator }
 import ./caption { Caption }
 import ./piping { SupplyLines }
+import ./selector { Selector, selector_width }
 import ./valve { Valve }
 
 const left_margin = 24
 const station_width = 280
+const least_width = 860
 
 pub view Machine() {
   <section class="panel dark bench" aria-label="Machine">
     <header>
       <h2>"Machine"</h2>
       <Controls/>
+      <div class="segmented wiring" role="group" aria-label="Wiring">
+        for wiring in Wiring.all {
+          <button aria-pressed={wiring == work.wiring} on.click={work.rewire(wiring)}>
+            {wiring.label}
+          </button>
+        }
+      </div>
     </header>
     <Drawing/>
     <Caption/>
@@ -23,9 +32,17 @@ pub view Machine() {
 
 view Drawing() {
   count = work.sequence.cylinders.size
-  width = left_margin + max(count, 3) * station_width
+  selector_x = left_margin + count * station_width
+  width = selector_x + selector_width(work.circuit.line_count())
 
-  <svg viewBox="0 16 {width} {piping.bench_height - 16}" role="img" aria-label="The circuit">
+  // A small machine is centered, and not blown up to fill the bench.
+  padding = max(least_width - width, 0) / 2
+
+  <svg
+    viewBox="{-padding} 16 {width + 2 * padding} {piping.bench_height - 16}"
+    role="img"
+    aria-label="The circuit"
+  >
     <SupplyLines width={width}/>
     for cylinder in 0..count {
       <g
@@ -36,6 +53,7 @@ view Drawing() {
         <Actuator cylinder={cylinder}/>
       </g>
     }
+    <g transform="translate({selector_x} 0)"><Selector/></g>
   </svg>
 }
 

@@ -1,6 +1,7 @@
 // The supply lines along the bottom of the bench, and the pipes that rise from them.
 import ../preview
 import ../rules/circuit { Circuit }
+import ../rules/grouping { numeral }
 import ../rules/switches { Instant, Trigger }
 import ../work
 
@@ -46,7 +47,9 @@ pub view SupplyLines(width: Int) {
         class.live={line == preview.instant.live_line}
         d="M36 {line_y(line)} H{width - 6}"
       />
-      <text x="30" y={line_y(line)}>"Air"</text>
+      <text x="30" y={line_y(line)}>
+        if work.wiring == :direct { "Air" } else { {numeral(line)} }
+      </text>
     </g>
   }
 }

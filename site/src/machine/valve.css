@@ -1,5 +1,3 @@
-/* A valve with air on both pilots can't move, which is a jam if its rod is due to. */
-.torn { --signal: var(--early) }
 .jammed { --signal: var(--jam) }
 
 .housing { fill: var(--shade); stroke: var(--signal, var(--idle)); stroke-width: 2 }

@@ -8,12 +8,11 @@ pub view Valve(cylinder: Size) {
   if cylinder >= work.sequence.cylinders.size { return }
 
   position = preview.playhead.valve(work.circuit, cylinder)
-  is_torn = End.all.all(to => work.circuit.order(cylinder, to, preview.instant) is not none)
   is_jammed = preview.is_stalled and work.jams.any(jam => {
     jam.stroke.step == preview.playhead.step and jam.stroke.cylinder == cylinder
   })
 
-  <g class="valve" id="valve-{cylinder}" class.torn={is_torn} class.jammed={is_jammed}>
+  <g class="valve" id="valve-{cylinder}" class.jammed={is_jammed}>
     <path class="pipe" class.live={position == :extended} d="M18 93 V134 H120 V146"/>
     <path class="pipe" class.live={position == :retracted} d="M106 93 V127 H150 V146"/>
     <path class="pipe live" d="M135 182 v8 l-5 8 h10 l-5 -8"/>

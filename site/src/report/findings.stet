@@ -9,15 +9,17 @@ import ../work
 pub view Findings() {
   <section class="panel" aria-label="Jams">
     <header><Verdict/></header>
-    if work.jams.is_empty() and work.false_start is none {
+    if not work.is_faulty {
       <p>
         "Each switch is let go before it can get in the way. Drag a stroke and see if you can jam it."
       </p>
     }
     <ul>
-      if work.false_start is some(false_start) { <FalseStartCard false_start={false_start}/> }
+      if work.wiring == :direct and work.false_start is some(false_start) {
+        <FalseStartCard false_start={false_start}/>
+      }
       for jam in work.jams key (jam.stroke.step, jam.stroke.cylinder) {
-        <JamCard jam={jam}/>
+        if work.wiring == :direct { <JamCard jam={jam}/> } else { <CuredCard jam={jam}/> }
       }
     </ul>
   </section>
@@ -25,7 +27,11 @@ pub view Findings() {
 
 view Verdict() {
   <h2 id="verdict" aria-live="polite">
-    if not work.jams.is_empty() {
+    if work.is_faulty and work.wiring == :cascade {
+      <span class="clear"><Icon name={icons.circle_check}/></span>
+      if work.jams.is_empty() { "False start" } else { {work.jams.size.with_noun("jam", "jams")} }
+      " cured by the cascade"
+    } else if not work.jams.is_empty() {
       <span class="jammed"><Icon name={icons.octagon_x}/></span>
       "{work.jams.size.with_noun("jam", "jams")} when wired directly"
     } else if work.false_start is not none {
@@ -43,7 +49,7 @@ view JamCard(jam: Jam) {
 
   <li class="fault jammed">
     <Heading step={jam.stroke.step} title="valve {letter(jam.stroke.cylinder)} is told both ways"/>
-    <p>{words.jam(work.direct, jam)}</p>
+    <p>{words.jam(work.circuit, jam)}</p>
     if faults.release_of(work.sequence, jam) is some(release) {
       <p class="muted">
         "{release.name()} lets that signal go, so on a real bench {jam.stroke.name()} may only be late."
@@ -52,12 +58,21 @@ view JamCard(jam: Jam) {
   </li>
 }
 
+view CuredCard(jam: Jam) {
+  if not work.jams.has(jam) { return }
+
+  <li class="fault clear">
+    <Heading step={jam.stroke.step} title="{jam.stroke.name()} is free to go"/>
+    <p>{words.cure(work.circuit, jam)}</p>
+  </li>
+}
+
 view FalseStartCard(false_start: FalseStart) {
   if work.false_start != false_start { return }
 
   <li class="fault early">
     <Heading step={false_start.step} title="{false_start.stroke.name()} jumps its turn"/>
-    <p>{words.false_start(work.direct, false_start)}</p>
+    <p>{words.false_start(work.circuit, false_start)}</p>
   </li>
 }
 

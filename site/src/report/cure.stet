@@ -1,0 +1,54 @@
+// The groups that the page proposes, and the switch between the two ways of wiring.
+import icons { Icon }
+import ../preview
+import ../rules/grouping { numeral }
+import ../words
+import ../work
+
+pub view Cure() {
+  <section class="panel stack" aria-label="Cascade">
+    <h2>
+      if work.is_faulty { "The cure: a cascade" } else { "A cascade isn’t needed" }
+    </h2>
+    <p>
+      "Cut the cycle wherever a cylinder would move twice, and give each group its own air line. "
+      "A switch can then only act while its group is running."
+    </p>
+    if work.wiring == :cascade {
+      <Groups/>
+      <button on.click={work.rewire(:direct)}>"Go back to direct wiring"</button>
+    } else {
+      <button
+        class.primary={work.is_faulty}
+        on.click={
+          work.rewire(:cascade)
+          preview.play()
+        }
+      >
+        <Icon name={icons.scissors}/>
+        "Divide into groups and run"
+      </button>
+    }
+  </section>
+}
+
+view Groups() {
+  <ol>
+    for line in 0..work.grouping.count() {
+      strokes = work.grouping.strokes_on(line)
+      is_live = preview.playhead.is_started and preview.instant.live_line == line
+
+      <li class="group" aria-current={is_live}>
+        <b class="numeral">{numeral(line)}</b>
+        <div>
+          <div class="strokes">
+            for stroke in strokes key stroke {
+              <span class="cylinder-{stroke.cylinder}">"{stroke.name()} "</span>
+            }
+          </div>
+          <small>"Switched on by {words.chain(work.circuit.trigger(strokes[0].step))}"</small>
+        </div>
+      </li>
+    }
+  </ol>
+}
