@@ -20,6 +20,14 @@ pub var speed = Speed.normal
 live run = if @latest?.circuit == work.circuit { @latest } else { none }
 
 pub live playhead = @run?.playhead else Playhead {}
+
+// The playhead changes at every frame, and these only now and then. Most views read just these, so
+// that little is redrawn while a rod travels.
+pub live due_step = if @playhead.is_started { some(@playhead.step) } else { none }
+
+pub live valves =
+  List.filled_by(work.sequence.cylinders.size, cylinder => @playhead.valve(work.circuit, cylinder))
+
 pub live instant = @playhead.instant(work.circuit)
 pub live is_stalled = @playhead.is_stalled(work.circuit)
 pub live is_moving = (@run?.motion else :paused) != :paused and not @is_stalled

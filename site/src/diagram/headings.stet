@@ -11,7 +11,7 @@ pub view Headings(circuit: Circuit) {
         class="plain heading"
         class.jammed={circuit.is_jammed(step)}
         aria-label="Show step {step + 1}"
-        aria-pressed={preview.playhead.is_started and preview.playhead.step == step}
+        aria-pressed={preview.due_step == step}
         style.left="{percent_at(circuit.sequence, F64(step))}%"
         style.width="{percent_wide(circuit.sequence, 1.0)}%"
         on.click={preview.show_step(step)}

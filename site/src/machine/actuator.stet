@@ -11,28 +11,29 @@ const stroke_length = 70.0
 const cam_x = 130.0
 
 pub view Actuator(cylinder: Size) {
-  tool = work.sequence.cylinders.get(cylinder)?.tool else return
-  reach = stroke_length * preview.playhead.extension(work.circuit, cylinder)
-  valve = preview.playhead.valve(work.circuit, cylinder)
+  tool = work.sequence.cylinders[cylinder].tool
 
   <text class="title" x="10" y="40">"{letter(cylinder)} " <tspan>{tool.label}</tspan></text>
   <rect class="part" x="238" y="50" width="26" height="44" rx="3"/>
   <rect class="barrel" x="10" y="52" width="104" height="40" rx="3"/>
-  if valve == :extended {
+  if preview.due_step is some(step) and work.circuit.early_stroke(step, cylinder) is some(early) {
+    <Phantom tool={tool} stroke={early}/>
+  }
+  <MovingParts cylinder={cylinder} tool={tool}/>
+  for stroke in work.sequence.strokes_of(cylinder) key stroke.step {
+    <Roller switch={switch_at(work.sequence, stroke)}/>
+  }
+}
+
+view MovingParts(cylinder: Size, tool: Tool) {
+  reach = stroke_length * preview.playhead.extension(work.circuit, cylinder)
+
+  if preview.valves[cylinder] == :extended {
     <rect class="pressure" x="12" y="54" width={10.0 + reach} height="36"/>
   } else {
     <rect class="pressure" x={32.0 + reach} y="54" width={80.0 - reach} height="36"/>
   }
-  if preview.playhead.is_started
-      and work.circuit.early_stroke(preview.playhead.step, cylinder) is some(early) {
-    <Phantom tool={tool} stroke={early}/>
-  }
-  <g id="rod-{cylinder}" transform="translate({reach.to_fixed(1)} 0)">
-    <Rod tool={tool}/>
-  </g>
-  for stroke in work.sequence.strokes_of(cylinder) key stroke.step {
-    <Roller switch={switch_at(work.sequence, stroke)}/>
-  }
+  <g id="rod-{cylinder}" transform="translate({reach.to_fixed(1)} 0)"><Rod tool={tool}/></g>
 }
 
 view Rod(tool: Tool) {

@@ -4,7 +4,7 @@ import ../words
 import ../work
 
 pub view Caption() {
-  step = preview.playhead.step
+  step = preview.due_step else 0
 
   // A screen reader isn't made to keep up with a machine that is running.
   <p
@@ -12,7 +12,7 @@ pub view Caption() {
     class.stalled={preview.is_stalled}
     aria-live={if preview.is_moving { "off" } else { "polite" }}
   >
-    if not preview.playhead.is_started {
+    if preview.due_step is none {
       "At rest. Run turns Start on, and the cycle repeats until you stop it."
     } else if preview.is_stalled {
       <b>"Stalled in step {step + 1}."</b>

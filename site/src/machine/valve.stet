@@ -5,11 +5,9 @@ import ../work
 import ./piping { Feed }
 
 pub view Valve(cylinder: Size) {
-  if cylinder >= work.sequence.cylinders.size { return }
-
-  position = preview.playhead.valve(work.circuit, cylinder)
+  position = preview.valves[cylinder]
   is_jammed = preview.is_stalled and work.jams.any(jam => {
-    jam.stroke.step == preview.playhead.step and jam.stroke.cylinder == cylinder
+    jam.stroke.step == preview.due_step and jam.stroke.cylinder == cylinder
   })
 
   <g class="valve" id="valve-{cylinder}" class.jammed={is_jammed}>
@@ -29,8 +27,6 @@ pub view Valve(cylinder: Size) {
 
 // Air on the left pilot pushes the spool to the right, which sends the rod out.
 view Pilot(cylinder: Size, to: End) {
-  if cylinder >= work.sequence.cylinders.size { return }
-
   x = if to == :extended { 55 } else { 155 }
 
   <g class="pilot" class.live={work.circuit.order(cylinder, to, preview.instant) is not none}>
@@ -55,8 +51,6 @@ view Spool(position: End) {
 
 // A cylinder's second pair of strokes has its pipes inside those of its first.
 view PilotPipe(stroke: Stroke, is_second: Bool) {
-  if not work.sequence.has(stroke) { return }
-
   side = if stroke.to == :extended { -1 } else { 1 }
   bends = if is_second { "V194 H{135 + side * 94} V174" } else { "V164" }
 

@@ -36,7 +36,7 @@ view Groups() {
   <ol>
     for line in 0..work.grouping.count() {
       strokes = work.grouping.strokes_on(line)
-      is_live = preview.playhead.is_started and preview.instant.live_line == line
+      is_live = preview.due_step is not none and preview.instant.live_line == line
 
       <li class="group" aria-current={is_live}>
         <b class="numeral">{numeral(line)}</b>

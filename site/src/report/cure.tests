@@ -5,6 +5,7 @@ with test_tabs
 
 test "the cure divides the sequence, and the machine runs past its jams" {
   tab = open_tab("/")
+  tab.set_frame_rate(10)
   tab.click("Run")
   wait(3s)
   tab.click("Divide into groups and run")

@@ -45,8 +45,6 @@ view Verdict() {
 }
 
 view JamCard(jam: Jam) {
-  if not work.jams.has(jam) { return }
-
   <li class="fault jammed">
     <Heading step={jam.stroke.step} title="valve {letter(jam.stroke.cylinder)} is told both ways"/>
     <p>{words.jam(work.circuit, jam)}</p>
@@ -59,8 +57,6 @@ view JamCard(jam: Jam) {
 }
 
 view CuredCard(jam: Jam) {
-  if not work.jams.has(jam) { return }
-
   <li class="fault clear">
     <Heading step={jam.stroke.step} title="{jam.stroke.name()} is free to go"/>
     <p>{words.cure(work.circuit, jam)}</p>
@@ -68,8 +64,6 @@ view CuredCard(jam: Jam) {
 }
 
 view FalseStartCard(false_start: FalseStart) {
-  if work.false_start != false_start { return }
-
   <li class="fault early">
     <Heading step={false_start.step} title="{false_start.stroke.name()} jumps its turn"/>
     <p>{words.false_start(work.circuit, false_start)}</p>

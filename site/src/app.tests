@@ -1,0 +1,19 @@
+import test_tabs { css, wait }
+import ./visits { enter, open_with, rods }
+
+with test_tabs
+
+const longest = "A+ B+ B- B+ B- C+ C- C+ C- D+ D- D+ D- E+ E- E+ E- A- A+ A-"
+
+test "the longest sequence runs, and can be swapped for the shortest on the way" {
+  tab = open_with(longest)
+  tab.click("Cascade")
+  tab.click("Show step 16")
+  tab.click("Step")
+  wait(1s)
+  expect rods(tab) == ["70", "0", "0", "0", "70"] and tab.count(css(".group")) == 15
+  tab.click("Direct")
+  tab.click("Show step 20")
+  enter(tab, "A- A+")
+  expect rods(tab) == ["70"] and tab.count(css(".fault")) == 0
+}
