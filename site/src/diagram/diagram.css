@@ -11,12 +11,6 @@
 /* The groups' labels go in this padding. */
 .steps.grouped { padding-top: 1.25rem }
 
-.name { display: flex; justify-content: space-between }
-
-.scale { position: relative; width: 1.75rem; color: var(--muted-foreground); font-size: 0.6875rem }
-.scale span { position: absolute; right: 0.25rem; translate: 0 -50% }
-.scale .sign { font-size: 0.625rem }
-
 .signals { transition: opacity 150ms }
 .signals.faded { opacity: 0.15 }
 
@@ -27,5 +21,20 @@
 .border { inset-block: 0; border-left: 1px solid var(--border) }
 .level { inset-inline: 0; border-top: 1px dotted var(--border) }
 
-.hint { padding-top: 0.5rem; color: var(--muted-foreground); font-size: 0.8125rem }
+footer {
+  display: flex;
+  flex-wrap: wrap;
+  justify-content: space-between;
+  gap: 0 1rem;
+  padding-top: 0.375rem;
+  color: var(--muted-foreground);
+  font-size: 0.8125rem;
+}
+
 .hint b { color: var(--foreground); font-family: var(--mono); line-height: 1 }
+
+.legend, .bar { display: flex; align-items: center }
+.legend { gap: 1rem }
+.bar { gap: 0.375rem }
+.bar::before { content: ""; width: 1.25rem; height: 5px; background: var(--primary-text); opacity: 0.35 }
+.bar.jammed::before { background: var(--jam); opacity: 1 }

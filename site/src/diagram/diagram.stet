@@ -1,14 +1,17 @@
 // The stroke diagram, which has a row for each cylinder and a column for each step.
+import icons { Icon }
 import ../preview
+import ../rules/editing
 import ../rules/faults
 import ../rules/notation
-import ../rules/sequence { End, Sequence, letter }
+import ../rules/sequence { End, Sequence }
 import ../work
 import ./bands { Bands }
 import ./hand
 import ./headings { Headings }
-import ./layout { lane, level, percent_at, row_height }
+import ./layout { level, percent_at, row_height }
 import ./notation_field { NotationField }
+import ./row_label { RowLabel }
 import ./signals { Signals }
 import ./strokes { Strokes }
 
@@ -19,14 +22,18 @@ pub view Diagram() {
     <header>
       <h2>"Stroke diagram"</h2>
       <NotationField/>
+      <button
+        disabled={not editing.can_add_cylinder(@sequence)}
+        on.click={work.change_to(editing.add_cylinder(@sequence))}
+      >
+        <Icon name={icons.plus}/>
+        "Add a cylinder"
+      </button>
     </header>
     <div class="sheet">
       <div class="names">
-        for cylinder, it in @sequence.cylinders key cylinder {
-          <div class="name cylinder-{cylinder}" style.height="{row_height}px">
-            "{letter(cylinder)} {it.tool.label}"
-            <Scale/>
-          </div>
+        for cylinder in 0..@sequence.cylinders.size {
+          <RowLabel sequence={@sequence} cylinder={cylinder}/>
         }
       </div>
       <div id="timeline">
@@ -48,7 +55,13 @@ pub view Diagram() {
         </div>
       </div>
     </div>
-    <Hint/>
+    <footer>
+      <Hint/>
+      <p class="legend">
+        <span class="bar">"Air on a pilot"</span>
+        <span class="bar jammed">"Jam"</span>
+      </p>
+    </footer>
   </section>
 }
 
@@ -60,21 +73,9 @@ view Hint() {
       <b>{notation.write(outcome)}</b>
       ", which has {if jam_count == 0 { "no jams" } else { jam_count.with_noun("jam", "jams") }}."
     } else {
-      "Drag a stroke onto a line to give it its own step, or into a step to share it. Arrow keys work too."
+      "Drag a stroke onto a grid line for a step of its own, or into a step to share it."
     }
   </p>
-}
-
-// The labels of a row's two levels and its two signal bars.
-view Scale() {
-  <div class="scale" aria-hidden="true">
-    for end in End.all {
-      <span style.top="{level(0, end)}px">
-        if end == :extended { "out" } else { "in" }
-      </span>
-      <span class="sign" style.top="{lane(0, end) + 2}px">{end.sign}</span>
-    }
-  </div>
 }
 
 view Cursor(sequence: Sequence) {
