@@ -1,8 +1,10 @@
+import widgets/tooltips { Tooltips }
 import ./diagram/diagram { Diagram }
 import ./diagram/hand
 import ./machine/machine { Machine }
 import ./report/cure { Cure }
 import ./report/findings { Findings }
+import ./toolbar { Toolbar }
 
 view Page() {
   <div class="page" on.keydown.escape={hand.abandon()}>
@@ -12,6 +14,7 @@ view Page() {
         <h1>"Cylinder Sequence Trainer"</h1>
         <p>"Draw the strokes, find where the air jams, and cure it."</p>
       </hgroup>
+      <Toolbar/>
     </header>
     <main>
       <div class="column">
@@ -23,5 +26,6 @@ view Page() {
         <Cure/>
       </div>
     </main>
+    <Tooltips/>
   </div>
 }

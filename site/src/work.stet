@@ -1,17 +1,26 @@
 // The sequence that is being worked on, and all that follows from it.
+import storage
+import extra/undo { History }
 import ./rules/circuit { Circuit }
 import ./rules/examples { Example }
 import ./rules/faults
 import ./rules/grouping { Grouping }
 import ./rules/sequence { Sequence }
+import ./rules/written { Written }
 
 pub table Wiring | label: Str {
   direct         | "Direct"
   cascade        | "Cascade"
 }
 
-pub var sequence = Example.station.sequence()
+live saved = storage.slot("sequence", Written {}, on.outside_change: follow_other_tab())
+
+pub var sequence = saved_sequence()
+var history = History<Sequence>.new()
 pub var wiring = Wiring.direct
+
+pub live can_undo = @history.can_undo()
+pub live can_redo = @history.can_redo()
 
 pub live jams = faults.jams(@sequence)
 pub live false_start = faults.first_false_start(@sequence)
@@ -25,4 +34,32 @@ pub live circuit = match @wiring {
 
 pub fn rewire(chosen: Wiring) { @wiring = chosen }
 
-pub fn change_to(changed: Sequence) { @sequence = changed }
+pub fn change_to(changed: Sequence) {
+  if changed == @sequence { return }
+  @history.record(replace(edit @sequence, changed))
+  save()
+}
+
+// A new sequence begins with direct wiring, so that its faults are seen before their cure.
+pub fn open(opened: Sequence) {
+  change_to(opened)
+  @wiring = :direct
+}
+
+pub fn undo() {
+  if @history.undo(edit @sequence) { save() }
+}
+
+pub fn redo() {
+  if @history.redo(edit @sequence) { save() }
+}
+
+fn save() { @saved.set(Written.of(@sequence)) }
+
+fn saved_sequence() -> Sequence { @saved.value.sequence() else Example.station.sequence() }
+
+// The history is cleared, or Undo would erase what the other tab did.
+fn follow_other_tab() {
+  @sequence = saved_sequence()
+  @history.clear()
+}

@@ -16,8 +16,7 @@ pub view NotationField() {
 
   fn accept() {
     text = @draft else return
-    tools = work.sequence.cylinders.map(cylinder => cylinder.tool)
-    typed = notation.read(text, tools) catch mistake {
+    typed = notation.read(text, work.sequence.tools()) catch mistake {
       @complaint = mistake.message()
       return
     }

@@ -43,7 +43,7 @@ pub fn can_remove_cylinder(sequence: Sequence) -> Bool { sequence.cylinders.size
 // The new cylinder goes out and back at the end of the cycle.
 pub fn add_cylinder(sequence: Sequence) -> Sequence {
   if not can_add_cylinder(sequence) { return sequence }
-  tool = Tool.first_unused(sequence.cylinders.map(cylinder => cylinder.tool))
+  tool = Tool.first_unused(sequence.tools())
   last = slot_in(sequence.step_count)
   rebuild(sequence, tracks => tracks.push(Track {
     tool,

@@ -7,7 +7,7 @@ fn complaint(text: Str) -> Text {
 
 test "what is written reads back the same" (first: Row, others: List<Row>) {
   sequence = sequence_from(first, others)
-  expect read(write(sequence), sequence.cylinders.map(cylinder => cylinder.tool)) == sequence
+  expect read(write(sequence), sequence.tools()) == sequence
 }
 
 test "any text is read or refused, and never panics" (picks: List<u8>) {
@@ -22,7 +22,7 @@ test "case, spacing, dashes and group marks are forgiven" {
 
 test "cylinders keep their tools, and a new one gets a spare" {
   sequence = read("A+ B+ C+ A- B- C-", [Tool.drill])
-  expect sequence.cylinders.map(cylinder => cylinder.tool) == [Tool.drill, :clamp, :feeder]
+  expect sequence.tools() == [Tool.drill, :clamp, :feeder]
 }
 
 test "each mistake is explained" {

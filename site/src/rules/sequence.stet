@@ -88,6 +88,8 @@ fn Cylinder.end_after(self, step: Size) -> End {
 
 fn Cylinder.moves_in(self, step: Size) -> Bool { @ends[step] != @end_after(step) }
 
+pub fn Sequence.tools(self) -> List<Tool> { @cylinders.map(cylinder => cylinder.tool) }
+
 pub fn Sequence.next_step(self, step: Size) -> Size {
   if step + 1 < @step_count { step + 1 } else { 0 }
 }

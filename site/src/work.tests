@@ -1,0 +1,64 @@
+import test_tabs { css, open_tab, wait }
+import ./visits { enter, open_with }
+
+with test_tabs
+
+const first_sequence = "A+ B+ C+ A− C− B−"
+
+test "edits are undone and redone, and one that changes nothing isn't a step" {
+  tab = open_tab("/")
+  enter(tab, "a+b+c+a-c-b-")
+  tab.press_in("A+ in step 1", "left")
+  expect tab.is_disabled("Undo") and tab.is_disabled("Redo")
+  enter(tab, "A+ A-")
+  tab.click("Add a cylinder")
+  tab.click("Undo")
+  expect tab.value("Sequence") == "A+ A−"
+  tab.click("Undo")
+  expect tab.value("Sequence") == first_sequence
+  tab.click("Redo")
+  tab.reload()
+  expect tab.value("Sequence") == "A+ A−"
+}
+
+test "an example opens wired directly, is saved with its tools, and can be undone" {
+  tab = open_tab("/")
+  tab.click("Cascade")
+  tab.click("Examples")
+  tab.click("Stamp and eject")
+  expect tab.texts(css("#verdict")) == ["2 jams when wired directly"]
+  expect open_tab("/").texts(css(".name .tool")) == ["Stamp", "Ejector"]
+  tab.click("Undo")
+  expect tab.value("Sequence") == first_sequence
+}
+
+test "a half-typed sequence is dropped when another is opened" {
+  tab = open_tab("/")
+  tab.type("Sequence", "A+ B")
+  tab.click("Examples")
+  expect tab.texts(css("#complaint")) == ["B needs a + or a − after it."]
+  tab.click("Clamp and drill")
+  expect tab.value("Sequence") == "A+ B+ B− A−" and not tab.has_text(css("form"), "needs")
+}
+
+test "two tabs show the same work, and Undo in one can't erase the other's" {
+  one = open_with("A+ A-")
+  other = open_with("A+ B+ A- B-")
+  wait(1s)
+  expect one.value("Sequence") == "A+ B+ A− B−" and one.is_disabled("Undo")
+  expect not other.is_disabled("Undo")
+}
+
+test "a damaged save gives the first example" {
+  tab = open_with("A+ A-")
+  tab.store(:local, "sequence", `{"strokes":"A+ A+","tools":[]}`)
+  tab.reload()
+  expect tab.value("Sequence") == first_sequence
+}
+
+test "editing goes on when nothing can be saved" {
+  tab = open_tab("/")
+  tab.set_storage_full(true)
+  enter(tab, "A+ A-")
+  expect tab.count(css(".stroke")) == 2
+}
