@@ -1,10 +1,14 @@
+import widgets/toasts { ToastList }
 import widgets/tooltips { Tooltips }
 import ./diagram/diagram { Diagram }
 import ./diagram/hand
 import ./machine/machine { Machine }
 import ./report/cure { Cure }
 import ./report/findings { Findings }
+import ./sharing
 import ./toolbar { Toolbar }
+
+task follow_link { sharing.open_link() }
 
 view Page() {
   <div class="page" on.keydown.escape={hand.abandon()}>
@@ -26,6 +30,7 @@ view Page() {
         <Cure/>
       </div>
     </main>
+    <ToastList/>
     <Tooltips/>
   </div>
 }

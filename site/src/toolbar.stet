@@ -2,6 +2,7 @@
 import icons { Icon }
 import widgets/menus { Menu, MenuItem }
 import ./rules/examples { Example }
+import ./sharing
 import ./work
 
 pub view Toolbar() {
@@ -34,6 +35,14 @@ pub view Toolbar() {
       on.click={work.redo()}
     >
       <Icon name={icons.redo_2}/>
+    </button>
+    <button
+      class="ghost icon"
+      aria-label="Copy a link"
+      data-tip="Copy a link"
+      on.click={sharing.copy_link()}
+    >
+      <Icon name={icons.link}/>
     </button>
   </div>
 }

@@ -1,0 +1,32 @@
+import test_tabs { css, open_tab }
+import ./visits { enter, open_with }
+
+with test_tabs
+
+test "a copied link opens the same sequence and tools for someone else" {
+  tab = open_tab("/")
+  tab.click("Examples")
+  tab.click("Stamp and eject")
+  enter(tab, "A+ B- (A- B+)")
+  tab.click("Copy a link")
+  query = (tab.copied() else "").cut('?').1 else ""
+  friend = open_tab("/?{query}", browser: "friend")
+  expect friend.value("Sequence") == "A+ B− (A− B+)"
+  expect friend.texts(css(".name .tool")) == ["Stamp", "Ejector"]
+}
+
+test "Undo brings back the work that a link replaced, and a reload keeps it" {
+  tab = open_with("A- A+")
+  tab.visit("/?strokes=A%2BB%2BB-A-")
+  expect tab.value("Sequence") == "A+ B+ B− A−"
+  tab.click("Undo")
+  tab.reload()
+  expect tab.value("Sequence") == "A− A+"
+}
+
+test "a broken link says so, and leaves the work alone" {
+  tab = open_with("A- A+")
+  tab.visit("/?strokes=A%2BB")
+  expect tab.is_visible("The sequence in that link can’t be read.")
+  expect tab.value("Sequence") == "A− A+"
+}
