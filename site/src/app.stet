@@ -5,6 +5,7 @@ import ./diagram/hand
 import ./machine/machine { Machine }
 import ./report/cure { Cure }
 import ./report/findings { Findings }
+import ./report/triggers { Triggers }
 import ./sharing
 import ./toolbar { Toolbar }
 
@@ -24,6 +25,7 @@ view Page() {
       <div class="column">
         <Diagram/>
         <Machine/>
+        <Triggers/>
       </div>
       <div class="column">
         <Findings/>

@@ -18,6 +18,12 @@ pub fn feed(circuit: Circuit, step: Size) -> Text {
   if circuit.opens_group(step) { line(circuit, step) } else { chain(circuit.trigger(step)) }
 }
 
+// The same, but for a step that opens a group it also says what brings the line on.
+pub fn route(circuit: Circuit, at: Size) -> Text {
+  trigger = chain(circuit.trigger(at))
+  if circuit.opens_group(at) { "{trigger} → {line(circuit, at)}" } else { trigger }
+}
+
 fn line(circuit: Circuit, at: Size) -> Text { "line {numeral(circuit.lines[at])}" }
 
 // The switch that a jam names, with any others that its air also comes through.

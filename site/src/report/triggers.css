@@ -1,0 +1,2 @@
+.code { color: var(--hue, inherit); font-family: var(--mono); white-space: nowrap }
+.jammed { color: var(--jam) }
