@@ -39,3 +39,8 @@ html, body { background: var(--page) }
 
 .panel h2 { margin: 0; font-size: 1rem }
 :where(.panel p) { margin: 0 }
+
+@media (width < 40rem) {
+  .panel { padding-inline: 0.75rem }
+  .panel > header { column-gap: 0.5rem }
+}

@@ -4,10 +4,27 @@
 .top h1 { margin: 0; font-size: 1.125rem; line-height: 1.25 }
 .top p { margin: 0; font-size: 0.8125rem }
 
-main { display: grid; grid-template-columns: minmax(0, 1fr) 21rem; gap: 0.75rem; align-items: start }
+main, main > div { display: grid; grid-template-columns: minmax(0, 1fr); gap: 0.75rem }
 
-.column { display: grid; grid-template-columns: minmax(0, 1fr); gap: 0.75rem }
+@media (width >= 64rem) {
+  main {
+    grid-template-columns: minmax(0, 1fr) 21rem;
+    grid-template-rows: auto auto 1fr;
+    grid-template-areas: "diagram findings" "machine cure" "triggers cure";
+  }
 
-@media (width < 64rem) {
-  main { grid-template-columns: minmax(0, 1fr) }
+  /* A machine with many cylinders needs the whole width. */
+  main.large { --list-height: 26.5rem; grid-template-areas: "diagram findings" "machine machine" "triggers cure" }
+
+  .diagram { grid-area: diagram }
+  .machine { grid-area: machine }
+  .findings { grid-area: findings }
+  .cure { grid-area: cure; align-self: start }
+  .triggers { grid-area: triggers; align-self: start }
+}
+
+@media (width < 40rem) {
+  .page { padding-inline: 0.375rem }
+  .top { padding-inline: 0.375rem }
+  .top p { display: none }
 }

@@ -8,6 +8,7 @@ import ./report/findings { Findings }
 import ./report/triggers { Triggers }
 import ./sharing
 import ./toolbar { Toolbar }
+import ./work
 
 task follow_link { sharing.open_link() }
 
@@ -21,16 +22,12 @@ view Page() {
       </hgroup>
       <Toolbar/>
     </header>
-    <main>
-      <div class="column">
-        <Diagram/>
-        <Machine/>
-        <Triggers/>
-      </div>
-      <div class="column">
-        <Findings/>
-        <Cure/>
-      </div>
+    <main class.large={work.sequence.cylinders.size > 3}>
+      <div class="diagram"><Diagram/></div>
+      <div class="machine"><Machine/></div>
+      <div class="findings"><Findings/></div>
+      <div class="cure"><Cure/></div>
+      <div class="triggers"><Triggers/></div>
     </main>
     <ToastList/>
     <Tooltips/>

@@ -1,4 +1,4 @@
-import test_tabs { css, wait }
+import test_tabs { becomes_true, css, wait }
 import ./visits { enter, open_with, rods }
 
 with test_tabs
@@ -16,4 +16,14 @@ test "the longest sequence runs, and can be swapped for the shortest on the way"
   tab.click("Show step 20")
   enter(tab, "A- A+")
   expect rods(tab) == ["70"] and tab.count(css(".fault")) == 0
+}
+
+test "on a phone the page fits, and the bench scrolls to the rod that is moving" {
+  tab = open_with(longest)
+  tab.resize(390, 800)
+  tab.click("Cascade")
+  expect not tab.overflows_horizontally(css("html"))
+  expect tab.bounding_box(css("#valve-3")).x > 390.0
+  tab.click("Show step 10")
+  expect becomes_true(10s, () => 0.0 < tab.bounding_box(css("#valve-3")).x < 200.0)
 }

@@ -8,6 +8,12 @@
 
 #plot, .steps { position: relative }
 
+.steps { min-width: calc(var(--steps) * 4.25rem) }
+
+@media (width < 40rem) {
+  .steps { min-width: calc(var(--steps) * 2.875rem) }
+}
+
 /* The groups' labels go in this padding. */
 .steps.grouped { padding-top: 1.25rem }
 

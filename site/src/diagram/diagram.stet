@@ -20,14 +20,15 @@ pub view Diagram() {
 
   <section class="panel" aria-label="Stroke diagram">
     <header>
-      <h2>"Stroke diagram"</h2>
+      <h2 class="wide-only">"Stroke diagram"</h2>
       <NotationField/>
       <button
+        aria-label="Add a cylinder"
         disabled={not editing.can_add_cylinder(@sequence)}
         on.click={work.change_to(editing.add_cylinder(@sequence))}
       >
         <Icon name={icons.plus}/>
-        "Add a cylinder"
+        <span class="wide-only">"Add a cylinder"</span>
       </button>
     </header>
     <div class="sheet">
@@ -40,7 +41,7 @@ pub view Diagram() {
         <div
           class="steps"
           class.grouped={work.wiring == :cascade}
-          style.min-width="{@sequence.step_count * 72}px"
+          style.--steps={@sequence.step_count}
         >
           <Bands circuit={work.circuit}/>
           <Headings circuit={work.circuit}/>

@@ -25,3 +25,8 @@
 
 .heading:hover, .heading[aria-pressed="true"] { background: var(--muted) }
 .heading.jammed :is(b, small) { color: var(--jam) }
+
+@media (width < 40rem) {
+  .heading { padding: 0 }
+  .heading small { font: 0.6875rem / 1.2 var(--font-sans) }
+}

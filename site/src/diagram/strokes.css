@@ -62,6 +62,13 @@ svg {
 
 .target.shared { opacity: 0.16 }
 
+@media (width < 40rem) {
+  .stroke { width: 1.875rem; height: 1.5rem; font-size: 0.75rem }
+
+  /* A finger gets more to aim at than it can see. */
+  .stroke::before { content: ""; position: absolute; inset: -0.625rem }
+}
+
 @media (prefers-reduced-motion: reduce) {
   .trace, .stroke { transition: none }
 }

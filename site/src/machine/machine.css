@@ -15,7 +15,18 @@
 .wiring { margin-left: auto }
 .run { min-width: 5.75rem }
 
-svg { display: block; width: 100% }
+@media (width < 40rem) {
+  .controls { order: 1; width: 100% }
+  .controls button { flex: 1; min-width: 0; padding-inline: 0.5rem }
+}
+
+#bench-window { overflow-x: auto }
+
+@media (prefers-reduced-motion: no-preference) {
+  #bench-window { scroll-behavior: smooth }
+}
+
+svg { display: block; width: 100%; margin-inline: auto }
 
 /* Pipes and the tags of switches look the same wherever on the bench they are drawn. */
 :where(svg) :global(.pipe) {

@@ -10,10 +10,21 @@ import ./valve { Valve }
 
 const left_margin = 24
 const station_width = 280
-const least_width = 860
+
+// Below this scale the labels can't be read, so on a narrow screen the drawing scrolls instead.
+const least_scale = 0.62
+const greatest_scale = 1.25
+
+task keep_moving_rod_in_view {
+  restart on preview.due_step
+
+  cylinder = work.sequence.strokes_in(preview.due_step else 0)[0].cylinder
+  left = least_scale * F64(cylinder * station_width - station_width / 3)
+  Window.scroll("bench-window", left.to_int_clamped(0, 9999), 0)
+}
 
 pub view Machine() {
-  <section class="panel dark bench" aria-label="Machine">
+  <section class="panel dark bench" id="bench" aria-label="Machine">
     <header>
       <h2>"Machine"</h2>
       <Controls/>
@@ -25,7 +36,7 @@ pub view Machine() {
         }
       </div>
     </header>
-    <Drawing/>
+    <div id="bench-window" tabindex="0" role="group" aria-label="The circuit"><Drawing/></div>
     <Caption/>
   </section>
 }
@@ -35,13 +46,12 @@ view Drawing() {
   selector_x = left_margin + count * station_width
   width = selector_x + selector_width(work.circuit.line_count())
 
-  // A small machine is centered, and not blown up to fill the bench.
-  padding = max(least_width - width, 0) / 2
-
   <svg
-    viewBox="{-padding} 16 {width + 2 * padding} {piping.bench_height - 16}"
+    viewBox="0 16 {width} {piping.bench_height - 16}"
     role="img"
-    aria-label="The circuit"
+    aria-label="Cylinders, valves and piping"
+    style.min-width="{least_scale * F64(width)}px"
+    style.max-width="{greatest_scale * F64(width)}px"
   >
     <SupplyLines width={width}/>
     for cylinder in 0..count {

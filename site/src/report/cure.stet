@@ -23,6 +23,7 @@ pub view Cure() {
         on.click={
           work.rewire(:cascade)
           preview.play()
+          Window.scroll_into_view("bench")
         }
       >
         <Icon name={icons.scissors}/>

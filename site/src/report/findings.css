@@ -20,3 +20,8 @@ p { font-size: 0.875rem }
 
 .heading { display: flex; align-items: center; justify-content: space-between }
 .heading h3 { margin: 0; color: var(--tone); font-size: 0.875rem }
+
+/* Beside the diagram, a long list scrolls, so that it doesn't push the machine off the screen. */
+@media (width >= 64rem) {
+  ul { max-height: var(--list-height, 22rem); overflow-y: auto }
+}

@@ -76,7 +76,10 @@ view Heading(step: Size, title: Str) {
     <button
       class="small ghost"
       aria-label="Show that {title} in step {step + 1}"
-      on.click={preview.show_step(step)}
+      on.click={
+        preview.show_step(step)
+        Window.scroll_into_view("bench")
+      }
     >
       "Show"
     </button>

@@ -10,7 +10,7 @@ import ../words
 import ../work
 
 data Entry {
-  step: Int,
+  step: Text,
   cylinder: Int,
   stroke: Text,
   deed: Text,
@@ -24,7 +24,7 @@ Entry is fields.Fields
 
 fn entry_for(circuit: Circuit, jams: [Jam], stroke: Stroke) -> Entry {
   Entry {
-    step: stroke.step + 1,
+    step: "{stroke.step + 1}",
     cylinder: stroke.cylinder,
     stroke: stroke.name(),
     deed: words.deed(circuit.sequence, stroke),
@@ -42,13 +42,13 @@ pub view Triggers() {
   live columns = [
     column("step", "Step", sortable: false),
     column("stroke", "Stroke", sortable: false),
-    column("deed", "What happens", sortable: false),
     column("trigger", "Started by", sortable: false),
-    column("arrival", "Then presses", sortable: false),
     match work.wiring {
       :direct => column("opposed_by", "Jammed by", sortable: false)
       :cascade => column("group", "Group", sortable: false)
     },
+    column("arrival", "Then presses", sortable: false),
+    column("deed", "What happens", sortable: false),
   ]
   live table = data_table.table(@entries, entry => "{entry.step}{entry.stroke}", @columns)
 

@@ -10,12 +10,12 @@ fn rows(tab: BrowserTab) -> List<Text> {
 test "the table lists each stroke's trigger, and the switch that jams it" {
   tab = open_with("A+ B+ (A- C+) C- B-")
   expect rows(tab) == [
-    "1 | A+ | Feeder feeds a part | Start·b0 | a1 | ",
-    "2 | B+ | Clamp grips the part | a1 | b1 | c0",
-    "3 | A− | Feeder draws back | b1 | a0 | ",
-    "3 | C+ | Drill goes in | b1 | c1 | ",
-    "4 | C− | Drill backs out | a0·c1 | c0 | b1",
-    "5 | B− | Clamp releases the part | c0 | b0 | ",
+    "1 | A+ | Start·b0 |  | a1 | Feeder feeds a part",
+    "2 | B+ | a1 | c0 | b1 | Clamp grips the part",
+    "3 | A− | b1 |  | a0 | Feeder draws back",
+    "3 | C+ | b1 |  | c1 | Drill goes in",
+    "4 | C− | a0·c1 | b1 | c0 | Drill backs out",
+    "5 | B− | c0 |  | b0 | Clamp releases the part",
   ]
 }
 
@@ -23,9 +23,9 @@ test "in a cascade, it gives each stroke's group and the switches that change li
   tab = open_with("A+ B+ B- A-")
   tab.click("Cascade")
   expect rows(tab) == [
-    "1 | A+ | Feeder feeds a part | Start·a0 → line I | a1 | I",
-    "2 | B+ | Clamp grips the part | a1 | b1 | I",
-    "3 | B− | Clamp releases the part | b1 → line II | b0 | II",
-    "4 | A− | Feeder draws back | b0 | a0 | II",
+    "1 | A+ | Start·a0 → line I | I | a1 | Feeder feeds a part",
+    "2 | B+ | a1 | I | b1 | Clamp grips the part",
+    "3 | B− | b1 → line II | II | b0 | Clamp releases the part",
+    "4 | A− | b0 | II | a0 | Feeder draws back",
   ]
 }
