@@ -7,10 +7,12 @@ import ./rules/sequence { Sequence, Stroke }
 import ./rules/switches { Switch, Trigger }
 
 // Such as "Start·a0", where the dot means that both are needed.
-pub fn chain(trigger: Trigger) -> Text {
+pub fn chain(trigger: Trigger) -> Text { gate_names(trigger).join("·") }
+
+fn gate_names(trigger: Trigger) -> List<Text> {
   var names = trigger.switches.map(switch => switch.name())
   if trigger.needs_start { names.insert(0, "Start") }
-  names.join("·")
+  names
 }
 
 // What makes a step's strokes.
@@ -28,9 +30,9 @@ fn line(circuit: Circuit, at: Size) -> Text { "line {numeral(circuit.lines[at])}
 
 // The switch that a jam names, with any others that its air also comes through.
 fn switch_and_partners(circuit: Circuit, named: Switch, stroke: Stroke) -> Text {
-  partners = circuit.trigger(stroke.step).switches.filter(switch => switch != named)
+  partners = gate_names(circuit.trigger(stroke.step)).filter(name => name != named.name())
   if partners.is_empty() { return named.name() }
-  "{named.name()} (with {partners.map(switch => switch.name()).join(" and ")})"
+  "{named.name()} (with {partners.join(" and ")})"
 }
 
 pub fn jam(circuit: Circuit, it: Jam) -> Text {

@@ -23,8 +23,8 @@ pub live can_undo = @history.can_undo()
 pub live can_redo = @history.can_redo()
 
 pub live jams = faults.jams(@sequence)
-pub live false_start = faults.first_false_start(@sequence)
-pub live is_faulty = not @jams.is_empty() or @false_start is not none
+pub live false_starts = faults.false_starts(@sequence)
+pub live is_faulty = not @jams.is_empty() or not @false_starts.is_empty()
 pub live grouping = Grouping.propose(@sequence)
 
 pub live circuit = match @wiring {

@@ -15,10 +15,10 @@ pub view Findings() {
       </p>
     }
     <ul>
-      if work.wiring == :direct and work.false_start is some(false_start) {
-        <FalseStartCard false_start={false_start}/>
+      for false_start in work.false_starts key false_start.stroke {
+        if work.wiring == :direct { <FalseStartCard false_start={false_start}/> }
       }
-      for jam in work.jams key (jam.stroke.step, jam.stroke.cylinder) {
+      for jam in work.jams key jam.stroke {
         if work.wiring == :direct { <JamCard jam={jam}/> } else { <CuredCard jam={jam}/> }
       }
     </ul>
@@ -29,12 +29,12 @@ view Verdict() {
   <h2 id="verdict" aria-live="polite">
     if work.is_faulty and work.wiring == :cascade {
       <span class="clear"><Icon name={icons.circle_check}/></span>
-      if work.jams.is_empty() { "False start" } else { {work.jams.size.with_noun("jam", "jams")} }
+      if work.jams.is_empty() { "Early strokes" } else { {work.jams.size.with_noun("jam", "jams")} }
       " cured by the cascade"
     } else if not work.jams.is_empty() {
       <span class="jammed"><Icon name={icons.octagon_x}/></span>
       "{work.jams.size.with_noun("jam", "jams")} when wired directly"
-    } else if work.false_start is not none {
+    } else if work.is_faulty {
       <span class="early"><Icon name={icons.triangle_alert}/></span>
       "No jams, but a stroke won’t wait"
     } else {

@@ -37,6 +37,12 @@ test "switches in series are named with their partners" {
     == "a0 (with c1) calls for C−, but b1 is still pressed and calls for C+."
 }
 
+test "a jam that needs Start to be on says so" {
+  tab = open_with("A+ A- B+ B-")
+  expect tab.texts(css(".fault.jammed p"))[0]
+    == "a1 calls for A−, but b0 (with Start) is still pressed and calls for A+."
+}
+
 test "a jam that its own step would clear says so" {
   tab = open_with("A+ B+ (A- B-)")
   expect tab.texts(css(".fault p")) == [

@@ -56,7 +56,7 @@ test "the cascade's hardware runs any sequence as it is drawn" (first: Row, othe
 
 test "direct hardware goes wrong exactly when a fault is reported" (first: Row, others: List<Row>) {
   sequence = sequence_from(first, others)
-  is_clear = faults.jams(sequence).is_empty() and faults.first_false_start(sequence) is none
+  is_clear = faults.jams(sequence).is_empty() and faults.false_starts(sequence).is_empty()
   expect runs_as_drawn(Circuit.direct(sequence)) == is_clear
 }
 

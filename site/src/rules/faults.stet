@@ -98,17 +98,20 @@ pub fn release_of(sequence: Sequence, jam: Jam) -> Stroke? {
   })
 }
 
-// The first stroke to set off out of turn, if one does before the machine has passed a jam. Later
+// The first strokes to set off out of turn, if any do before the machine has passed a jam. Later
 // ones aren't worth reporting, since a real machine has left the diagram by then.
-pub fn first_false_start(sequence: Sequence) -> FalseStart? {
+pub fn false_starts(sequence: Sequence) -> List<FalseStart> {
   circuit = Circuit.direct(sequence)
+  var found = List<FalseStart>()
   for step in 0..sequence.step_count {
     for cylinder in 0..sequence.cylinders.size {
-      if circuit.early_stroke(step, cylinder) is some(stroke) { return FalseStart { step, stroke } }
+      if circuit.early_stroke(step, cylinder) is some(stroke) {
+        found.push(FalseStart { step, stroke })
+      }
     }
 
-    if circuit.is_jammed(step) { break }
+    if not found.is_empty() or circuit.is_jammed(step) { break }
   }
 
-  none
+  found
 }

@@ -7,19 +7,19 @@ fn jams_in(text: Str) -> List<Text> {
   })
 }
 
-fn false_start_in(text: Str) -> Text? {
-  first_false_start(notation.read(text)).map(it => "{it.stroke.name()} in {it.step + 1}")
+fn false_starts_in(text: Str) -> List<Text> {
+  false_starts(notation.read(text)).map(it => "{it.stroke.name()} in {it.step + 1}")
 }
 
 test "cylinders that return in the order they went out don't jam" {
   for text in ["A+ A-", "A+ B+ A- B-", "A+ B+ C+ A- B- C-", "(A+ B-) (A- B+)"] {
-    expect jams_in(text).is_empty() and false_start_in(text) is none
+    expect jams_in(text).is_empty() and false_starts_in(text).is_empty()
   }
 }
 
 test "the textbook clamp and drill jams twice" {
   expect jams_in("A+ B+ B- A-") == ["1 A+ a0 b0", "3 B− b1 a1"]
-  expect false_start_in("A+ B+ B- A-") is none
+  expect false_starts_in("A+ B+ B- A-").is_empty()
 }
 
 test "a switch in series opposes only when its partners are pressed too" {
@@ -32,7 +32,8 @@ test "a rod that reaches one end twice has two switches there" {
 }
 
 test "a switch that is pressed at rest sets its stroke off early" {
-  expect false_start_in("A+ A- B+ B-") == "B+ in 1"
+  expect false_starts_in("A+ A- B+ B-") == ["B+ in 1"]
+  expect false_starts_in("A+ A- B+ B- C+ C-") == ["B+ in 1", "C+ in 1"]
   expect jams_in("A+ A- B+ B-") == ["2 A− a1 b0", "4 B− b1 a0"]
 }
 
