@@ -41,6 +41,11 @@ pub fn play() {
   set(if @is_stalled { Playhead {} } else { @playhead }, :running)
 }
 
+pub fn run_cascade() {
+  work.rewire(:cascade)
+  set(Playhead {}, :running)
+}
+
 pub fn pause() { set(@playhead, :paused) }
 
 pub fn step() { set(@playhead, :finishing_step) }

@@ -1,9 +1,16 @@
 .caption {
+  display: flex;
+  align-items: center;
+  justify-content: space-between;
+  gap: 0.75rem;
+  min-height: 2.25rem;
   margin-top: 0.5rem;
-  padding: 0.375rem 0.75rem;
-  border-radius: 6px;
+  padding: 0.25rem 0.25rem 0.25rem 0.75rem;
+  border-radius: 8px;
   background: var(--shade);
   font-size: 0.875rem;
 }
 
 .stalled { background: #4a1d22 }
+
+button { flex: none; background: #ffe3e0; color: #4a1d22 }

@@ -4,24 +4,35 @@ import ../words
 import ../work
 
 pub view Caption() {
-  step = preview.due_step else 0
-
-  // A screen reader isn't made to keep up with a machine that is running.
-  <p
-    class="caption"
-    class.stalled={preview.is_stalled}
-    aria-live={if preview.is_moving { "off" } else { "polite" }}
-  >
-    if preview.due_step is none {
-      "At rest. Run turns Start on, and the cycle repeats until you stop it."
-    } else if preview.is_stalled {
-      <b>"Stalled in step {step + 1}."</b>
-      for jam in work.jams key jam.stroke {
-        if jam.stroke.step == step { " {words.jam(work.circuit, jam)}" }
+  <div class="caption" class.stalled={preview.is_stalled}>
+    // A screen reader isn't made to keep up with a machine that is running.
+    <p aria-live={if preview.is_moving { "off" } else { "polite" }}>
+      match preview.due_step {
+        none => "At rest. Run turns Start on and leaves it on, so the cycle repeats."
+        some(step) if preview.is_stalled => <Stall step={step}/>
+        some(step) => {
+          <b>"Step {step + 1}."</b>
+          " {words.step(work.circuit, step)}"
+        }
       }
-    } else {
-      <b>"Step {step + 1}."</b>
-      " {words.step(work.circuit, step)}"
+    </p>
+    if preview.is_stalled {
+      <button
+        class="small"
+        on.click={
+          preview.run_cascade()
+          Window.focus("run")
+        }
+      >
+        "Cure it"
+      </button>
     }
-  </p>
+  </div>
+}
+
+view Stall(step: Size) {
+  <b>"Stalled in step {step + 1}."</b>
+  for jam in work.jams key jam.stroke {
+    if jam.stroke.step == step { " {words.jam(work.circuit, jam)}" }
+  }
 }

@@ -13,11 +13,11 @@
 .controls { --gap: 0.375rem }
 .controls select { width: auto }
 .wiring { margin-left: auto }
-.run { min-width: 5.75rem }
+#run { min-width: 5.75rem }
 
 @media (width < 40rem) {
   .controls { order: 1; width: 100% }
-  .controls button { flex: 1; min-width: 0; padding-inline: 0.5rem }
+  .controls :is(button, #run) { flex: 1; min-width: 0; padding-inline: 0.5rem }
 }
 
 #bench-window { overflow-x: auto }

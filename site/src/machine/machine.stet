@@ -70,7 +70,8 @@ view Drawing() {
 view Controls() {
   <div class="row controls">
     <button
-      class="primary run"
+      id="run"
+      class="primary"
       on.click={if preview.is_moving { preview.pause() } else { preview.play() }}
     >
       if preview.is_moving {

@@ -21,8 +21,7 @@ pub view Cure() {
       <button
         class.primary={work.is_faulty}
         on.click={
-          work.rewire(:cascade)
-          preview.play()
+          preview.run_cascade()
           Window.scroll_into_view("bench")
         }
       >

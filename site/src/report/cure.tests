@@ -40,7 +40,7 @@ test "a group's first stroke comes from its line, and its last switch selects th
   expect [0, 1, 2].map(line => tab.texts(css("#cell-{line} .tag")).join(" "))
     == ["Start a0", "b1", "c1"]
   tab.click("Show step 3")
-  expect tab.texts(css(".caption"))
+  expect tab.texts(css(".caption p"))
     == ["Step 3. b1 switches the air to line II, which starts B−. Clamp releases the part."]
 }
 
@@ -52,4 +52,14 @@ test "the groups follow an edit, and may run over the end of the cycle" {
   expect tab.texts(css(".band")) == ["Group I", "Group II", "Group I"]
   widths = tab.bounding_boxes(css(".band")).map(box => box.width)
   expect widths.map(width => (width / widths[0]).to_fixed(1)) == ["1.0", "2.0", "1.0"]
+}
+
+test "a machine that has stalled offers the cure on the spot" {
+  tab = open_with("A+ B+ B- A-")
+  expect not tab.is_visible("Cure it")
+  tab.click("Run")
+  wait(1s)
+  tab.click("Cure it")
+  wait(1.6s)
+  expect rods(tab) == ["70", "0"] and tab.is_focused("Pause")
 }

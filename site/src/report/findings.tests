@@ -18,7 +18,7 @@ test "Show takes the machine to a later jam, where both switches are down" {
   tab = open_tab("/")
   tab.click("Show that valve C is told both ways in step 5")
   expect rods(tab) == ["0", "70", "70"] and tab.texts(css(".roller.pressed")) == ["a0", "b1", "c1"]
-  expect tab.texts(css(".caption"))
+  expect tab.texts(css(".caption p"))
     == ["Stalled in step 5. a0 calls for C−, but b1 is still pressed and calls for C+."]
 }
 
@@ -28,7 +28,7 @@ test "a sound sequence has nothing to report, and the caption follows it" {
   expect tab.count(css(".fault")) == 0
   tab.click("Run")
   wait(2s)
-  expect tab.texts(css(".caption")) == ["Step 2. a1 starts B+. Clamp grips the part."]
+  expect tab.texts(css(".caption p")) == ["Step 2. a1 starts B+. Clamp grips the part."]
 }
 
 test "switches in series are named with their partners" {
