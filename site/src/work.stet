@@ -19,13 +19,17 @@ pub var sequence = saved_sequence()
 var history = History<Sequence>.new()
 pub var wiring = Wiring.direct
 
+// Groups that were cut by hand. They stand in for the proposal while their sequence is on show.
+var own: Grouping? = none
+
 pub live can_undo = @history.can_undo()
 pub live can_redo = @history.can_redo()
 
 pub live jams = faults.jams(@sequence)
 pub live false_starts = faults.false_starts(@sequence)
 pub live is_faulty = not @jams.is_empty() or not @false_starts.is_empty()
-pub live grouping = Grouping.propose(@sequence)
+pub live proposal = Grouping.propose(@sequence)
+pub live grouping = if @own is some(own) and own.sequence == @sequence { own } else { @proposal }
 
 pub live circuit = match @wiring {
   :direct => Circuit.direct(@sequence)
@@ -33,6 +37,8 @@ pub live circuit = match @wiring {
 }
 
 pub fn rewire(chosen: Wiring) { @wiring = chosen }
+
+pub fn use_own(chosen: Grouping?) { @own = chosen }
 
 pub fn change_to(changed: Sequence) {
   if changed == @sequence { return }

@@ -1,5 +1,7 @@
 section { --gap: 0.625rem }
 
+section > button { width: 100% }
+
 p { font-size: 0.875rem }
 
 ol { display: grid; gap: 0.25rem; margin: 0; padding: 0; list-style: none }

@@ -4,8 +4,18 @@ import ../preview
 import ../rules/grouping { numeral }
 import ../words
 import ../work
+import ./practice { Practice }
 
 pub view Cure() {
+  var is_practicing = false
+
+  // One button does both, so that it keeps the focus.
+  fn switch_wiring() {
+    if work.wiring == :cascade { return work.rewire(:direct) }
+    preview.run_cascade()
+    Window.scroll_into_view("bench")
+  }
+
   <section class="panel stack" aria-label="Cascade">
     <h2>
       if work.is_faulty { "The cure: a cascade" } else { "A cascade isn’t needed" }
@@ -14,22 +24,18 @@ pub view Cure() {
       "Cut the cycle wherever a cylinder would move twice, and give each group its own air line. "
       "A switch can then only act while its group is running."
     </p>
-    if work.wiring == :cascade {
-      <Groups/>
-      <button on.click={work.rewire(:direct)}>"Go back to direct wiring"</button>
-    } else {
-      <button
-        class.primary={work.is_faulty}
-        on.click={
-          preview.run_cascade()
-          Window.scroll_into_view("bench")
-        }
-      >
-        <Icon name={icons.scissors}/>
-        "Divide into groups and run"
-      </button>
-    }
+    if work.wiring == :cascade { <Groups/> }
+    <button class.primary={work.is_faulty and work.wiring == :direct} on.click={switch_wiring()}>
+      match work.wiring {
+        :direct => "Divide into groups and run"
+        :cascade => "Go back to direct wiring"
+      }
+    </button>
+    <button on.click={@is_practicing = true}><Icon name={icons.scissors}/>"Try it yourself"</button>
   </section>
+  if @is_practicing {
+    <Practice key={work.sequence} sequence={work.sequence} on.close={@is_practicing = false}/>
+  }
 }
 
 view Groups() {
@@ -51,4 +57,10 @@ view Groups() {
       </li>
     }
   </ol>
+  if work.grouping.count() > work.proposal.count() {
+    <p>
+      "These are your own cuts. "
+      <button class="link" on.click={work.use_own(none)}>"Use the fewest groups"</button>
+    </p>
+  }
 }

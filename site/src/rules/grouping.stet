@@ -26,17 +26,31 @@ pub fn Grouping.propose(sequence: Sequence) -> Grouping {
   claim result.sequence == sequence
 
   // A tie goes to the earliest one tried, which keeps step 0 in the first group.
-  var best = fill_from(sequence, 0)
+  var best = fill_from(sequence, 0, Set())
   for first_step in reverse 1..sequence.step_count {
-    other = fill_from(sequence, first_step)
+    other = fill_from(sequence, first_step, Set())
     if other.count() < best.count() { best = other }
   }
 
   best
 }
 
-// Makes each group as long as it can be, going once round the cycle from `first_step`.
-fn fill_from(sequence: Sequence, first_step: Size) -> Grouping {
+// Opens a group at each of these steps, and at any other where one is needed.
+pub fn Grouping.with_cuts(sequence: Sequence, cuts: Set<Size>) -> Grouping {
+  claim result.sequence == sequence
+
+  // Without a cut at step 0, the first group is the one that opens at the last cut.
+  if not cuts.has(0) {
+    for step in reverse 1..sequence.step_count {
+      if cuts.has(step) { return fill_from(sequence, step, cuts) }
+    }
+  }
+
+  fill_from(sequence, 0, cuts)
+}
+
+// Goes once round the cycle from `first_step`, and makes each group as long as `cuts` lets it be.
+fn fill_from(sequence: Sequence, first_step: Size, cuts: Set<Size>) -> Grouping {
   proved require first_step < sequence.step_count
   claim result.sequence == sequence
 
@@ -51,7 +65,8 @@ fn fill_from(sequence: Sequence, first_step: Size) -> Grouping {
       }
     }
 
-    if would_clash(sequence, first_step, lines, line) { line += 1 }
+    is_cut = place > 0 and cuts.has(step_at(sequence, first_step, place))
+    if is_cut or would_clash(sequence, first_step, lines, line) { line += 1 }
     lines.push(line)
   }
 

@@ -1,0 +1,48 @@
+import test_tabs { BrowserTab, css, wait }
+import ../visits { open_with }
+
+with test_tabs
+
+fn cut(tab: BrowserTab, step: Int) -> Text {
+  tab.click("Cut before step {step}")
+  tab.texts(css(".mark"))[0]
+}
+
+test "each attempt is marked, and only a sound one can be run" {
+  tab = open_with("A+ A- B+ B-")
+  tab.click("Try it yourself")
+  expect cut(tab, 2) == "B+ and B− share a group, so one line would feed both sides of valve B."
+  expect tab.texts(css(".step.clashing")) == ["B+", "B−"] and tab.is_disabled("Run my groups")
+  expect cut(tab, 4).starts_with("That works with 3 groups, but 2 would do.")
+  expect cut(tab, 1) == "That works, and it can’t be done in fewer than 2 groups."
+  expect not tab.is_disabled("Run my groups")
+}
+
+test "a group that runs over the end of the cycle can clash too" {
+  tab = open_with("A+ B+ B- A-")
+  tab.click("Try it yourself")
+  _ = cut(tab, 3)
+  expect cut(tab, 1) == "The cycle repeats, so A− and A+ share a group."
+}
+
+test "one's own groups are wired, until the page's are asked for or the sequence changes" {
+  tab = open_with("A+ B+ B- A-")
+  for finish in ["Use the fewest groups", "Add a cylinder"] {
+    tab.click("Try it yourself")
+    _ = cut(tab, 3) + cut(tab, 4)
+    tab.click("Run my groups")
+    expect tab.texts(css(".group .strokes")) == ["A+ B+", "B−", "A−"] and tab.is_visible("Pause")
+    tab.click(finish)
+    expect tab.texts(css(".group .strokes"))[1].starts_with("B− A−")
+  }
+}
+
+test "the exercise starts over if another tab changes the sequence" {
+  tab = open_with("A+ B+ B- A-")
+  tab.click("Try it yourself")
+  _ = cut(tab, 4)
+  _ = open_with("A+ A-")
+  wait(1s)
+  expect tab.texts(css(".practice .step")) == ["A+", "A−"]
+  expect tab.count(css(".cut[aria-pressed=true]")) == 1
+}
