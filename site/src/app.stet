@@ -1,7 +1,8 @@
 import widgets/toasts { ToastList }
 import widgets/tooltips { Tooltips }
+import ./commands
 import ./diagram/diagram { Diagram }
-import ./diagram/hand
+import ./help { Help }
 import ./machine/machine { Machine }
 import ./report/cure { Cure }
 import ./report/findings { Findings }
@@ -13,7 +14,7 @@ import ./work
 task follow_link { sharing.open_link() }
 
 view Page() {
-  <div class="page" on.keydown.escape={hand.abandon()}>
+  <div class="page" on.keydown={commands.press(event)}>
     <header class="top">
       <img src="/icon.svg" alt="" width="36" height="36"/>
       <hgroup>
@@ -29,6 +30,7 @@ view Page() {
       <div class="cure"><Cure/></div>
       <div class="triggers"><Triggers/></div>
     </main>
+    if commands.is_help_open { <Help on.close={commands.show_help(false)}/> }
     <ToastList/>
     <Tooltips/>
   </div>

@@ -37,16 +37,15 @@ pub fn set_speed(chosen: Speed) { @speed = chosen }
 pub fn reset() { @latest = none }
 
 // A machine that has stalled can't go on, so it starts again from rest.
-pub fn play() {
-  set(if @is_stalled { Playhead {} } else { @playhead }, :running)
+pub fn play_or_pause() {
+  if @is_stalled { return set(Playhead {}, :running) }
+  set(@playhead, if @is_moving { :paused } else { :running })
 }
 
 pub fn run_cascade() {
   work.rewire(:cascade)
   set(Playhead {}, :running)
 }
-
-pub fn pause() { set(@playhead, :paused) }
 
 pub fn step() { set(@playhead, :finishing_step) }
 

@@ -1,6 +1,7 @@
 // The buttons at the top of the page.
 import icons { Icon }
 import widgets/menus { Menu, MenuItem }
+import ./commands
 import ./rules/examples { Example }
 import ./sharing
 import ./work
@@ -18,31 +19,21 @@ pub view Toolbar() {
         </MenuItem>
       }
     </Menu>
-    <button
-      class="ghost icon"
-      aria-label="Undo"
-      data-tip="Undo"
-      disabled={not work.can_undo}
-      on.click={work.undo()}
-    >
+    <IconButton label="Undo" disabled={not work.can_undo} on.click={work.undo()}>
       <Icon name={icons.undo_2}/>
-    </button>
-    <button
-      class="ghost icon"
-      aria-label="Redo"
-      data-tip="Redo"
-      disabled={not work.can_redo}
-      on.click={work.redo()}
-    >
+    </IconButton>
+    <IconButton label="Redo" disabled={not work.can_redo} on.click={work.redo()}>
       <Icon name={icons.redo_2}/>
-    </button>
-    <button
-      class="ghost icon"
-      aria-label="Copy a link"
-      data-tip="Copy a link"
-      on.click={sharing.copy_link()}
-    >
+    </IconButton>
+    <IconButton label="Copy a link" on.click={sharing.copy_link()}>
       <Icon name={icons.link}/>
-    </button>
+    </IconButton>
+    <IconButton label="How it works" on.click={commands.show_help(true)}>
+      <Icon name={icons.circle_question_mark}/>
+    </IconButton>
   </div>
+}
+
+view IconButton(label: Str, children: view(), ...button) {
+  <button class="ghost icon" aria-label={label} data-tip={label} ...>children()</button>
 }

@@ -69,11 +69,7 @@ view Drawing() {
 
 view Controls() {
   <div class="row controls">
-    <button
-      id="run"
-      class="primary"
-      on.click={if preview.is_moving { preview.pause() } else { preview.play() }}
-    >
+    <button id="run" class="primary" on.click={preview.play_or_pause()}>
       if preview.is_moving {
         <Icon name={icons.pause}/>
         "Pause"

@@ -1,0 +1,38 @@
+// A short lesson, and the list of keys.
+import widgets/dialog { Dialog }
+import widgets/shortcuts
+import ./commands
+
+pub view Help(on.close) {
+  <Dialog class="help" aria-label="How it works" on.close={on.close()}>
+    <h2 tabindex="-1" autofocus>"How it works"</h2>
+    <dl class="terms">
+      <Term name="A+  A−">
+        "Cylinder A’s outward and return strokes. Strokes in brackets are made together. Drag one, or focus it and press ← or →."
+      </Term>
+      <Term name="a0  a1">
+        "The switches that A’s rod presses when it is in and when it is out. A rod that goes twice has a second pair, a0′ and a1′."
+      </Term>
+      <Term name="Trigger">
+        "Each stroke is started by the switch that the stroke before it arrives at. A dot, as in Start·a0, means that both are needed. Start stays on for the whole cycle."
+      </Term>
+      <Term name="Pilot">
+        "Air on a valve’s left pilot sends its rod out, and air on the right one brings it back. With neither, the valve stays where it was put."
+      </Term>
+      <Term name="Jam">
+        "A switch can stay pressed long after it has done its job. If it is still holding one pilot when the other gets air, the valve can’t move."
+      </Term>
+      <Term name="Cascade">
+        "The cycle is cut into groups, and only one group’s line has air at a time. A group’s last switch changes over to the next line, which takes the air from every switch left behind."
+      </Term>
+    </dl>
+    <h3>"Keys"</h3>
+    <shortcuts.Sheet commands={commands.all}/>
+    <footer><button class="primary" on.click={on.close()}>"Close"</button></footer>
+  </Dialog>
+}
+
+view Term(name: Str, children: view()) {
+  <dt>{name}</dt>
+  <dd>children()</dd>
+}
