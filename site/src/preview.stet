@@ -69,8 +69,9 @@ task animate {
   loop {
     now = await Window.next_frame()
 
-    // A hidden tab gets no frames, so the gap is limited.
-    advance(u16(((now - last_frame) * @speed.factor).to_int_clamped(0, 250)))
+    // A hidden tab gets no frames, so the gap is limited. On a very fast screen it could round
+    // to 0.
+    advance(u16(((now - last_frame) * @speed.factor).to_int_clamped(1, 250)))
     last_frame = now
   }
 }

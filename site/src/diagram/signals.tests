@@ -38,3 +38,20 @@ test "a step's heading takes the machine there, and stops it" {
   wait(2s)
   expect rods(tab) == ["0", "70"] and tab.count(css(".cursor")) == 1
 }
+
+fn center(tab: BrowserTab, target: Str) -> Int {
+  box = tab.bounding_box(target)
+  (box.x + box.width / 2.0).round().to_int() else -1
+}
+
+test "strokes sit under their headings, and arrows lead to the next stroke" {
+  tab = open_with("A+ B+ (A- B-)")
+  expect center(tab, "B+ in step 2") == center(tab, "Show step 2")
+  expect center(tab, "A− in step 3") == center(tab, "Show step 3")
+
+  // a1 points down to B's lower level, and b1 points up to A's upper one.
+  expect tab.bounding_box(css(".arrow:not(.up)")).height == 100.0
+  expect tab.bounding_box(css(".arrow.up")).height == 70.0
+  tab.click("Show step 3")
+  expect center(tab, css(".cursor")) == center(tab, css(".switch", text: "b1"))
+}

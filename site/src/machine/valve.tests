@@ -28,3 +28,17 @@ test "a jammed valve has air on both pilots, through the two switches that are p
   expect tab.texts(css(".valve.jammed .pilot.live")) == ["A−", "A+"]
   expect tab.texts(css(".valve.jammed .calling .tag.pressed")) == ["Start", "a0", "b0"]
 }
+
+test "in a cascade, each pipe rises from its own group's line" {
+  tab = open_with("A+ B+ B- A-")
+  tab.click("Cascade")
+  tab.click("Show step 3")
+
+  // Line II is live. It feeds B− itself and A− through b0, while a1 is pressed and has no air.
+  expect tab.texts(css(".feed:has(.joint.live) .tag")) == ["b0", "Start", "a0"]
+  expect tab.texts(css(".pilot.live")) == ["B−"]
+    and tab.texts(css("#valve-1 .tag.pressed")) == ["a1"]
+  line_y = tab.attribute(css(".line.live text"), "y") else "none"
+  expect tab.count(css(".joint[cy='{line_y}']")) == 3
+  expect tab.count(css(".joint.live[cy='{line_y}']")) == 3
+}

@@ -123,6 +123,11 @@ pub fn Circuit.opponent(self, stroke: Stroke) -> Stroke? {
 }
 
 pub fn Circuit.is_jammed(self, step: Size) -> Bool {
+  require step < @sequence.step_count
+  claim result == any stroke: Stroke {
+    @sequence.has(stroke) and stroke.step == step and @opponent(stroke) is not none
+  }
+
   @sequence.strokes_in(step).any(stroke => @opponent(stroke) is not none)
 }
 

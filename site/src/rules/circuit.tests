@@ -54,6 +54,16 @@ test "the cascade's hardware runs any sequence as it is drawn" (first: Row, othe
   expect runs_as_drawn(Circuit.cascade(Grouping.propose(sequence_from(first, others))))
 }
 
+test "the same goes for groups that are cut by hand" (
+  first: Row,
+  others: List<Row>,
+  cuts: List<u8>,
+) {
+  sequence = sequence_from(first, others)
+  steps = Set<Size>.of(cuts.map(cut => Size(Int(cut) % sequence.step_count)))
+  expect runs_as_drawn(Circuit.cascade(Grouping.with_cuts(sequence, steps)))
+}
+
 test "direct hardware goes wrong exactly when a fault is reported" (first: Row, others: List<Row>) {
   sequence = sequence_from(first, others)
   is_clear = faults.jams(sequence).is_empty() and faults.false_starts(sequence).is_empty()

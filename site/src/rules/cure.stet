@@ -35,6 +35,22 @@ pub proof fn cascade_has_no_false_start(grouping: Grouping, step: Size, cylinder
   }
 }
 
+// With the cascade, the supply stays on a line until the group's last step has been made.
+pub proof fn line_never_changes_early(grouping: Grouping, step: Size, opening: Size) {
+  spec circuit = Circuit.cascade(grouping)
+
+  require step < grouping.sequence.step_count and opening < grouping.sequence.step_count
+
+  claim if circuit.opens_group(opening) {
+    not circuit.is_triggered(opening, circuit.instant_of(step))
+  }
+
+  last = grouping.sequence.previous_step(opening)
+  if circuit.opens_group(opening) and grouping.line_of(last) == grouping.line_of(step) {
+    waits_for(grouping, last, step)
+  }
+}
+
 // Until a step of the running group has been made, one of its switches is still open.
 proof fn waits_for(grouping: Grouping, later: Size, step: Size) {
   spec sequence = grouping.sequence
