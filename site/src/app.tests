@@ -27,3 +27,11 @@ test "on a phone the page fits, and the bench scrolls to the rod that is moving"
   tab.click("Show step 10")
   expect becomes_true(10s, () => 0.0 < tab.bounding_box(css("#valve-3")).x < 200.0)
 }
+
+test "random use never breaks the page" {
+  set_time_limit(2m)
+  tab = open_with("A+ B+ (A- C+) C- B-")
+  tab.set_frame_rate(4)
+  tab.run_random_steps(120)
+  expect tab.count(css(".stroke")) >= 2
+}

@@ -1,53 +1,70 @@
 // The sequence in writing. Typing here redraws the diagram, and editing the diagram rewrites this.
+//
+// Leaving the field must not move anything, or the click that left it would miss. So the diagram
+// follows each keystroke that gives a whole sequence, and a complaint floats over the page.
 import ../rules/notation
+import ../rules/sequence { Sequence }
 import ../work
 
+// `before` is the sequence that the typing began on, and `drawn` is what it has made of that so
+// far.
+data Draft { text: Text, before: Sequence, drawn: Sequence, complaint: Text = "" }
+
 pub view NotationField() {
-  // What has been typed and not yet accepted.
-  var draft: Text? = none
-  var complaint = ""
+  var draft: Draft? = none
 
-  live written = notation.write(work.sequence)
-
-  fn discard() {
-    @draft = none
-    @complaint = ""
+  fn type_in(text: Str) {
+    before = @draft?.before else work.sequence
+    redraw(before, text)
+    @draft = Draft { text, before, drawn: work.sequence }
   }
 
-  fn accept() {
-    text = @draft else return
-    typed = notation.read(text, work.sequence.tools()) catch mistake {
-      @complaint = mistake.message()
+  fn finish() {
+    typed = @draft else return
+    _ = notation.read(typed.text) catch mistake {
+      @draft = Draft { ..typed, complaint: mistake.message() }
       return
     }
 
-    discard()
-    work.change_to(typed)
+    @draft = none
   }
 
-  // A draft was meant for the sequence that it was typed over.
-  task follow_the_diagram {
-    restart on @written
-
-    discard()
+  fn cancel() {
+    if @draft.take() is some(typed) { go_back_to(typed.before) }
   }
 
-  <form on.submit={accept()}>
+  // A draft is dropped once something else has changed the sequence.
+  task drop_stale_draft {
+    run while @draft is some(typed) and typed.drawn != work.sequence
+
+    @draft = none
+  }
+
+  <form on.submit={finish()}>
     <input
       aria-label="Sequence"
-      aria-invalid={not @complaint.is_empty()}
+      aria-invalid={not (@draft?.complaint else "").is_empty()}
       aria-describedby="complaint"
       autocomplete="off"
       autocapitalize="characters"
       spellcheck="false"
-      value={@draft else @written}
-      on.input={
-        @draft = value
-        @complaint = ""
-      }
-      on.blur={accept()}
-      on.keydown.escape={discard()}
+      value={@draft?.text else notation.write(work.sequence)}
+      on.input={type_in(value)}
+      on.blur={finish()}
+      on.keydown.escape={cancel()}
     />
-    <p id="complaint" role="alert">{@complaint}</p>
+    <p id="complaint" role="alert">{@draft?.complaint else ""}</p>
   </form>
+}
+
+// Text that is only half written leaves the diagram as it is.
+fn redraw(before: Sequence, text: Str) {
+  typed = notation.read(text, before.tools()) catch _ { return }
+  go_back_to(before)
+  work.change_to(typed)
+}
+
+// Takes back what the typing has done so far, so that all of it is one step for Undo.
+fn go_back_to(before: Sequence) {
+  if work.sequence != before { work.undo() }
 }

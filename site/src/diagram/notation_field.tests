@@ -19,9 +19,35 @@ test "a mistake is explained and changes nothing, and Escape takes it back" {
   expect tab.value("Sequence") == "A+ A−" and not tab.has_text(css("form"), "B has to")
 }
 
-test "leaving the field accepts what is in it" {
+test "leaving the field tidies what is in it" {
   tab = open_tab("/")
   tab.type("Sequence", "A- A+")
   tab.press("tab")
-  expect tab.texts(css(".stroke")) == ["A−", "A+"]
+  expect tab.texts(css(".stroke")) == ["A−", "A+"] and tab.value("Sequence") == "A− A+"
+}
+
+test "the diagram follows the typing, keeps its tools, and is undone in one step" {
+  tab = open_tab("/")
+  tab.type("Sequence", "A+ A-")
+  expect tab.texts(css(".name .tool")) == ["Feeder"]
+  tab.type("Sequence", "A+ A- B+ B- C+ C-")
+  expect tab.texts(css(".name .tool")) == ["Feeder", "Clamp", "Drill"]
+  tab.click("Undo")
+  expect tab.value("Sequence") == "A+ B+ C+ A− C− B−" and tab.is_disabled("Undo")
+}
+
+test "Escape takes back what the typing has drawn" {
+  tab = open_tab("/")
+  tab.type("Sequence", "A+ A- B")
+  expect tab.count(css(".stroke")) == 2
+  tab.press("escape")
+  expect tab.value("Sequence") == "A+ B+ C+ A− C− B−" and tab.count(css(".stroke")) == 6
+}
+
+test "leaving the field doesn't move the button that is being clicked" {
+  tab = open_tab("/")
+  tab.type("Sequence", each("", "A+ A-"))
+  before = tab.bounding_box("Try it yourself")
+  tab.press("tab")
+  expect tab.bounding_box("Try it yourself") == before
 }
