@@ -14,7 +14,7 @@ main, main > div { display: grid; grid-template-columns: minmax(0, 1fr); gap: 0.
   }
 
   /* A machine with many cylinders needs the whole width. */
-  main.large { --list-height: 26.5rem; grid-template-areas: "diagram findings" "machine machine" "triggers cure" }
+  main.large { --list-height: 25rem; grid-template-areas: "diagram findings" "machine machine" "triggers cure" }
 
   .diagram { grid-area: diagram }
   .machine { grid-area: machine }

@@ -9,7 +9,7 @@
 
 .band.odd { --tint: light-dark(#5b6472, #6b7585) }
 
-span {
+b {
   display: block;
   border-radius: 6px 6px 0 0;
   background: var(--tint);

@@ -18,7 +18,7 @@ pub view Bands(circuit: Circuit) {
       style.left="{percent_at(circuit.sequence, F64(step))}%"
       style.width="{percent_wide(circuit.sequence, F64(length))}%"
     >
-      <span>"Group {numeral(line)}"</span>
+      <b><span class="wide-only">"Group "</span>{numeral(line)}</b>
     </div>
   }
 }

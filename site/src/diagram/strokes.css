@@ -40,7 +40,8 @@ svg {
 .stroke.jammed::after {
   content: "!";
   position: absolute;
-  inset: -0.625rem -0.625rem auto auto;
+  top: -0.875rem;
+  left: calc(50% - 0.5rem);
   width: 1rem;
   border-radius: 50%;
   background: var(--jam);
