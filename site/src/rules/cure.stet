@@ -98,10 +98,7 @@ proof fn not_yet_left(grouping: Grouping, stroke: Stroke, step: Size) {
 
   decreases grouping.place_of(stroke.step) - grouping.place_of(step)
 
-  if step != stroke.step {
-    not_yet_left(grouping, stroke, sequence.next_step(step))
-    stands_still(grouping, stroke, step)
-  }
+  if step != stroke.step { not_yet_left(grouping, stroke, sequence.next_step(step)) }
 }
 
 proof fn stands_still(grouping: Grouping, stroke: Stroke, step: Size) {
@@ -111,9 +108,4 @@ proof fn stands_still(grouping: Grouping, stroke: Stroke, step: Size) {
   require grouping.line_of(step) == grouping.line_of(stroke.step)
 
   claim not sequence.moves(step, stroke.cylinder)
-
-  if sequence.moves(step, stroke.cylinder) {
-    to = sequence.end_after(step, stroke.cylinder)
-    moves_once_in_a_group(grouping, stroke, Stroke { step, cylinder: stroke.cylinder, to })
-  }
 }

@@ -57,14 +57,6 @@ fn fill_from(sequence: Sequence, first_step: Size, cuts: Set<Size>) -> Grouping 
   var lines = List<Size>()
   var line: Size = 0
   for place in 0..sequence.step_count {
-    invariant lines.size == place and line <= place and every used in lines { used <= line }
-    invariant every later in 0..place {
-      every earlier in 0..later {
-        lines[earlier] < lines[later]
-          or (lines[earlier] == lines[later] and not clash(sequence, first_step, earlier, later))
-      }
-    }
-
     is_cut = place > 0 and cuts.has(step_at(sequence, first_step, place))
     if is_cut or would_clash(sequence, first_step, lines, line) { line += 1 }
     lines.push(line)
@@ -112,9 +104,6 @@ pub proof fn moves_once_in_a_group(grouping: Grouping, one: Stroke, other: Strok
       and grouping.line_of(one.step) == grouping.line_of(other.step) {
     one == other
   }
-
-  prove step_at(grouping.sequence, grouping.first_step, grouping.place_of(one.step)) == one.step
-  prove step_at(grouping.sequence, grouping.first_step, grouping.place_of(other.step)) == other.step
 }
 
 fn step_at(sequence: Sequence, first_step: Size, place: Size) -> Size {

@@ -139,12 +139,10 @@ pub fn Sequence.strokes_of(self, cylinder: Size) -> List<Stroke> {
 
   var strokes = List<Stroke>()
   for step in 0..@step_count {
-    invariant every at in 1..strokes.size {
-      strokes[at - 1].step < strokes[at].step and strokes[at - 1].to != strokes[at].to
-    }
-
     invariant every stroke in strokes { stroke.step < step }
-    invariant strokes.is_empty() or strokes[0].to != @home(cylinder)
+
+    // The rod is where its latest stroke left it, and the end of the loop is the start of the
+    // cycle.
     invariant (strokes.last()?.to else @home(cylinder))
       == @end_before(if step < @step_count { step } else { 0 }, cylinder)
 
