@@ -19,12 +19,16 @@ pub proof fn every_stroke_is_called(circuit: Circuit, step: Size) {
   claim circuit.is_calling(step, circuit.instant_of(step))
 }
 
-// With the cascade, no stroke sets off out of turn.
+// With the cascade, no valve is told to move a rod that should be standing still.
 pub proof fn cascade_has_no_false_start(grouping: Grouping, step: Size, cylinder: Size) {
   require step < grouping.sequence.step_count and cylinder < grouping.sequence.cylinders.size
-  claim Circuit.cascade(grouping).early_stroke(step, cylinder) is none
+  require not grouping.sequence.moves(step, cylinder)
 
-  if Circuit.cascade(grouping).early_stroke(step, cylinder) is some(stroke) {
+  spec circuit = Circuit.cascade(grouping)
+  spec away = grouping.sequence.end_before(step, cylinder).opposite()
+  claim circuit.order(cylinder, away, circuit.instant_of(step)) is none
+
+  if circuit.order(cylinder, away, circuit.instant_of(step)) is some(stroke) {
     if grouping.place_of(stroke.step) < grouping.place_of(step) {
       // The stroke has been made, and its rod is still where it went.
       stays_arrived(grouping, stroke, step)
