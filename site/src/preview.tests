@@ -55,3 +55,12 @@ test "an edit puts the machine at rest, and going back doesn't revive the run" {
   wait(2s)
   expect rods(tab) == ["0", "0", "0"] and tab.is_visible("Run")
 }
+
+test "the pressed switch is drawn where the rod's cam is" {
+  tab = open_with("A+ A-")
+
+  // The cam is at 130 when the rod is in, and the stroke is 70 long.
+  expect tab.attribute(css(".roller.pressed circle"), "cx") == "130"
+  tab.click("Show step 2")
+  expect tab.attribute(css(".roller.pressed circle"), "cx") == "200"
+}

@@ -42,3 +42,22 @@ test "in a cascade, each pipe rises from its own group's line" {
   expect tab.count(css(".joint[cy='{line_y}']")) == 3
   expect tab.count(css(".joint.live[cy='{line_y}']")) == 3
 }
+
+test "no air rises from a line that is off, even through a pressed switch" {
+  tab = open_with("A+ B+ B- A-")
+  tab.click("Cascade")
+  tab.click("Show step 3")
+  expect tab.count(css(".feed:not(:has(.joint.live)) .tag.pressed")) == 2
+  expect tab.count(css(".feed:not(:has(.joint.live)) .pipe.live")) == 0
+  expect tab.texts(css(".cell.live > text")) == ["II"]
+}
+
+test "the valve sends air behind the piston to extend, and in front of it to retract" {
+  tab = open_with("(A+ B-) (A- B+)")
+
+  // The pipe to the back of the barrel begins at x = 18, and the one to its front at 106.
+  expect tab.count(css("#valve-0 .live[d^='M18 ']")) == 0
+  expect tab.count(css("#valve-0 .live[d^='M106 ']")) == 1
+  expect tab.count(css("#valve-1 .live[d^='M18 ']")) == 1
+  expect tab.count(css("#valve-1 .live[d^='M106 ']")) == 0
+}
