@@ -1,4 +1,4 @@
-import test_tabs { BrowserTab, css }
+import test_tabs { BrowserTab, becomes_true, css }
 import ../visits { open_with }
 
 with test_tabs
@@ -69,4 +69,15 @@ test "the arrow keys move a stroke, which keeps the focus" {
   tab.press_in("B− in step 3", "right")
   tab.press("right")
   expect tab.value("Sequence") == "A+ B+ A− B−" and tab.is_focused("B− in step 4")
+}
+
+test "a long diagram scrolls while a stroke is held at its edge" {
+  tab = open_with("A+ A- B+ B- B+ B- C+ C- C+ C-")
+  tab.resize(390, 800)
+  tab.hover("A− in step 2")
+  tab.pointer_down()
+  tab.point_at(css("#timeline"), tab.bounding_box(css("#timeline")).width - 2.0, 100.0)
+  expect becomes_true(10s, () => tab.has_text(css(".hint"), "C+ C− C+ C− A−,"))
+  tab.pointer_up()
+  expect tab.value("Sequence") == "A+ B+ B− B+ B− C+ C− C+ C− A−"
 }
