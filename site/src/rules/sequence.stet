@@ -30,6 +30,8 @@ pub data Track { tool: Tool, home: End, times: List<Int> }
 pub type Sequence { pub readonly cylinders: List<Cylinder>, pub readonly step_count: Size }
   claim 1 <= @cylinders.size <= max_cylinders and @step_count >= 2
   claim every cylinder in @cylinders { cylinder.ends.size == @step_count }
+  // Each rod goes out and back once or twice, which the editing and the switches' names count on.
+  claim every cylinder in @cylinders { cylinder.strokes_before(@step_count) is 2 | 4 }
   // No step is idle, so each one presses a switch that can start the next.
   claim every step in 0..@step_count {
     any cylinder in @cylinders { cylinder.moves_in(step) }
@@ -54,6 +56,7 @@ fn checked(take cylinders: List<Cylinder>, step_count: Size) -> Sequence? {
   proved require 1 <= cylinders.size <= max_cylinders
 
   if step_count < 2 or cylinders.any(cylinder => cylinder.ends.size != step_count) { return none }
+  if cylinders.any(cylinder => cylinder.stroke_count() is not 2 | 4) { return none }
   for step in 0..step_count {
     if not cylinders.any(cylinder => cylinder.moves_in(step)) { return none }
   }
@@ -86,7 +89,31 @@ fn Cylinder.end_after(self, step: Size) -> End {
   @ends[if step + 1 < @ends.size { step + 1 } else { 0 }]
 }
 
-fn Cylinder.moves_in(self, step: Size) -> Bool { @ends[step] != @end_after(step) }
+fn Cylinder.moves_in(self, step: Size) -> Bool {
+  require step < @ends.size
+  claim never panics
+
+  @ends[step] != @end_after(step)
+}
+
+spec fn Cylinder.strokes_before(self, end: Size) -> Int {
+  require end <= @ends.size
+
+  range_list(0, end).count(step => @moves_in(step))
+}
+
+fn Cylinder.stroke_count(self) -> Size {
+  claim result == @strokes_before(@ends.size)
+
+  var count: Size = 0
+  for step in 0..@ends.size {
+    invariant count == @strokes_before(step)
+
+    if @moves_in(step) { count += 1 }
+  }
+
+  count
+}
 
 pub fn Sequence.tools(self) -> List<Tool> { @cylinders.map(cylinder => cylinder.tool) }
 
@@ -109,6 +136,9 @@ pub fn Sequence.end_after(self, step: Size, cylinder: Size) -> End {
 }
 
 pub fn Sequence.moves(self, step: Size, cylinder: Size) -> Bool {
+  require step < @step_count and cylinder < @cylinders.size
+  claim never panics
+
   @cylinders[cylinder].moves_in(step)
 }
 
@@ -134,12 +164,13 @@ pub fn Sequence.strokes_of(self, cylinder: Size) -> List<Stroke> {
   }
 
   // The first stroke leaves home, and the last one comes back to it.
-  claim result.is_empty()
-    or (result[0].to != @home(cylinder) and result[result.size - 1].to == @home(cylinder))
+  claim result.size is 2 | 4
+  claim result[0].to != @home(cylinder) and result[result.size - 1].to == @home(cylinder)
 
   var strokes = List<Stroke>()
   for step in 0..@step_count {
     invariant every stroke in strokes { stroke.step < step }
+    invariant strokes.size == @cylinders[cylinder].strokes_before(step)
 
     // The rod is where its latest stroke left it, and the end of the loop is the start of the
     // cycle.

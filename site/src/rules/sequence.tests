@@ -34,3 +34,15 @@ test "a sequence is rebuilt from its own tracks" (first: Row, others: List<Row>)
   sequence = sequence_from(first, others)
   expect Sequence.of(sequence.tracks()) == sequence
 }
+
+test "a rod that never moves, or that goes three times, can't be put in a sequence" {
+  (home, out) = (End.retracted, End.extended)
+  twice = Cylinder { tool: :clamp, ends: [home, out, home, out, home, home] }
+  once = Cylinder { tool: :clamp, ends: [home, home, home, home, home, out] }
+  expect checked([twice, once], 6) is not none
+
+  refused: List<List<End>> = [List.filled(6, home), [home, out, home, out, home, out]]
+  for ends in refused {
+    expect checked([twice, once, Cylinder { tool: :clamp, ends }], 6) is none
+  }
+}
