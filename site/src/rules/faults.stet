@@ -1,7 +1,7 @@
 // What goes wrong when a sequence is wired directly.
 import ./circuit { Circuit }
 import ./sequence { Sequence, Stroke }
-import ./switches { Switch }
+import ./switches { Switch, is_fitted, names_differ }
 
 // `calling` asks for `stroke`, while `holding` still asks for `opponent`.
 pub data Jam { stroke: Stroke, opponent: Stroke, calling: Switch, holding: Switch }
@@ -11,7 +11,7 @@ pub data FalseStart { step: Size, stroke: Stroke }
 
 // Whether the switch is part of the stroke's trigger.
 spec fn starts(sequence: Sequence, switch: Switch, stroke: Stroke) -> Bool {
-  sequence.has(switch.arrival) and sequence.next_step(switch.arrival.step) == stroke.step
+  is_fitted(sequence, switch) and sequence.next_step(switch.arrival.step) == stroke.step
 }
 
 spec fn is_pressed_at(sequence: Sequence, switch: Switch, step: Size) -> Bool {
@@ -32,10 +32,11 @@ spec fn is_opposed_by(sequence: Sequence, stroke: Stroke, opponent: Stroke) -> B
     }
 }
 
-// Two different switches are pressed at once, and send one valve opposite ways.
+// Two switches with different names are pressed at once, and send one valve opposite ways.
 spec fn is_real(sequence: Sequence, jam: Jam) -> Bool {
   is_opposed_by(sequence, jam.stroke, jam.opponent)
     and jam.calling.arrival != jam.holding.arrival
+    and jam.calling.name() != jam.holding.name()
     and starts(sequence, jam.calling, jam.stroke)
     and starts(sequence, jam.holding, jam.opponent)
     and is_pressed_at(sequence, jam.calling, jam.stroke.step)
@@ -51,12 +52,10 @@ fn jam_at(sequence: Sequence, stroke: Stroke) -> Jam? {
 
   circuit = Circuit.direct(sequence)
   opponent = try circuit.opponent(stroke)
-  Jam {
-    stroke,
-    opponent,
-    calling: circuit.trigger(stroke.step).switches[0],
-    holding: circuit.trigger(opponent.step).switches[0],
-  }
+  calling = circuit.trigger(stroke.step).switches[0]
+  holding = circuit.trigger(opponent.step).switches[0]
+  proof names_differ(sequence, calling, holding)
+  Jam { stroke, opponent, calling, holding }
 }
 
 // Every jam, in the order of the cycle. The machine stalls at the first, and the others are where

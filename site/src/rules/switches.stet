@@ -1,5 +1,5 @@
 // The end switches, and the signals that they pass.
-import ./sequence { End, Sequence, Stroke, letter }
+import ./sequence { End, Sequence, Stroke, letter, max_cylinders }
 
 // Every stroke arrives at a switch of its own. So a rod that reaches the same end twice in a cycle
 // has two switches there, such as a1 and a1′, and presses them both each time.
@@ -25,8 +25,17 @@ pub fn Trigger.is_live(self, instant: Instant) -> Bool {
     and @switches.all(switch => switch.is_pressed(instant))
 }
 
+// The machine has this switch, and it is primed just if its rod has been to that end before.
+pub spec fn is_fitted(sequence: Sequence, switch: Switch) -> Bool {
+  sequence.has(switch.arrival)
+    and switch.is_second
+      == any step in 0..switch.arrival.step { sequence.has(Stroke { ..switch.arrival, step }) }
+}
+
 pub fn switch_at(sequence: Sequence, arrival: Stroke) -> Switch {
+  require sequence.has(arrival)
   claim result.arrival == arrival
+  claim is_fitted(sequence, result)
 
   is_second = sequence.strokes_of(arrival.cylinder)
     .any(other => other.to == arrival.to and other.step < arrival.step)
@@ -37,10 +46,45 @@ pub fn switch_at(sequence: Sequence, arrival: Stroke) -> Switch {
 pub fn switches_after(sequence: Sequence, step: Size) -> List<Switch> {
   require step < sequence.step_count
   claim not result.is_empty()
-  claim every switch in result { sequence.has(switch.arrival) and switch.arrival.step == step }
+  claim every switch in result { is_fitted(sequence, switch) and switch.arrival.step == step }
   claim every cylinder in 0..sequence.cylinders.size {
     sequence.moves(step, cylinder) == any switch in result { switch.arrival.cylinder == cylinder }
   }
 
   sequence.strokes_in(step).map(stroke => switch_at(sequence, stroke))
+}
+
+// No two switches of a machine have the same name.
+pub proof fn names_differ(sequence: Sequence, one: Switch, other: Switch) {
+  require is_fitted(sequence, one) and is_fitted(sequence, other)
+  claim if one.name() == other.name() { one == other }
+
+  spelling(one)
+  spelling(other)
+  if one.name() == other.name() {
+    prove one.arrival.cylinder == other.arrival.cylinder and one.arrival.to == other.arrival.to
+    prove one.is_second == other.is_second
+    if one.arrival.step < other.arrival.step { arrives_twice_at_most(sequence, one, other) }
+    if other.arrival.step < one.arrival.step { arrives_twice_at_most(sequence, other, one) }
+  }
+}
+
+// A name is a letter, a digit and perhaps a prime, which takes three bytes.
+proof fn spelling(switch: Switch) {
+  require switch.arrival.cylinder < max_cylinders
+  claim switch.name().size == if switch.is_second { 5 } else { 2 }
+  claim switch.name()[0] == 'a' + switch.arrival.cylinder
+  claim switch.name()[1] == if switch.arrival.to == :extended { '1' } else { '0' }
+}
+
+// A rod makes four strokes at most, so one prime is enough.
+proof fn arrives_twice_at_most(sequence: Sequence, earlier: Switch, later: Switch) {
+  require is_fitted(sequence, earlier) and is_fitted(sequence, later)
+  require earlier.arrival.cylinder == later.arrival.cylinder
+    and earlier.arrival.to == later.arrival.to
+  require earlier.arrival.step < later.arrival.step
+  claim later.is_second and not earlier.is_second
+
+  spec strokes = sequence.strokes_of(earlier.arrival.cylinder)
+  prove strokes.size is 2 | 4
 }
