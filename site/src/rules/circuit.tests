@@ -1,57 +1,68 @@
 import ./faults
+import ./hardware { Bench, Pipe, Outlet, moves_in }
 import ./notation
-import ./samples { Row, sequence_from }
+import ./samples { Row, sequence_from, small_sequences }
 
-// A plain model of the hardware. It is given the piping and where the rods begin, and it has no
-// idea which step comes next. Each tick gives the strokes that were made, or none if nothing could
-// move.
-fn run_freely(circuit: Circuit, ticks: Size) -> List<Text> {
+fn pipe_for(trigger: Trigger, outlet: Outlet) -> Pipe {
+  rods = trigger.switches.map(switch => (switch.arrival.cylinder, switch.arrival.to))
+  Pipe { line: trigger.line, rods, needs_start: trigger.needs_start, outlet }
+}
+
+// The page has the model's piping, and finds air wherever the model has it.
+fn expect_piped_as_modeled(circuit: Circuit) {
   sequence = circuit.sequence
-  var now = Instant {
-    ends: sequence.cylinders.map(cylinder => some(cylinder.ends[0])),
-    live_line: circuit.lines[sequence.step_count - 1],
-    is_started: true,
-  }
-
-  var log = List<Text>()
-  for _ in 0..ticks {
-    now.live_line = selected_line(circuit, now)
-    pilots = sequence.strokes().filter(stroke => circuit.pilot_feed(stroke.step).is_live(now))
-    var made = List<Text>()
-    for cylinder in 0..sequence.cylinders.size {
-      orders = pilots.filter(stroke => stroke.cylinder == cylinder)
-      order = orders.first() else continue
-      if orders.all(other => other.to == order.to) and now.ends[cylinder] != order.to {
-        now.ends[cylinder] = order.to
-        made.push(order.name())
-      }
+  var bench = Bench(sequence, circuit.lines), pipes = List<Pipe>()
+  for step, line in circuit.lines {
+    if circuit.opens_group(step) { pipes.push(pipe_for(circuit.trigger(step), :selector(line))) }
+    for stroke in sequence.strokes_in(step) {
+      pipes.push(pipe_for(circuit.pilot_feed(step), :pilot(stroke.cylinder, stroke.to)))
     }
 
-    log.push(made.join(""))
+    bench.help_to(sequence, step)
+    bench.line = line
+    for state in bench.on_the_way(moves_in(sequence, step), :any_order) {
+      expect_same_air(circuit, state)
+    }
   }
 
-  log
+  expect pipes == bench.pipes
 }
 
-fn selected_line(circuit: Circuit, now: Instant) -> Size {
-  for step, line in circuit.lines {
-    if circuit.opens_group(step) and circuit.trigger(step).is_live(now) { return line }
+fn expect_same_air(circuit: Circuit, bench: Bench) {
+  instant = Instant { ends: bench.rods, live_line: bench.line, is_started: bench.is_started }
+  for cylinder in 0..bench.rods.size {
+    for to in End.all {
+      expect (circuit.order(cylinder, to, instant) is not none)
+        == bench.has_air(:pilot(cylinder, to))
+    }
   }
-
-  now.live_line
 }
 
-fn runs_as_drawn(circuit: Circuit) -> Bool {
-  count = circuit.sequence.step_count
-  drawn = List.filled_by(2 * count, tick => {
-    circuit.sequence.strokes_in(tick % count).map(stroke => stroke.name()).join("")
-  })
-
-  run_freely(circuit, 2 * count) == drawn
+fn expect_cured(grouping: Grouping) {
+  bench = Bench(grouping.sequence, Circuit.cascade(grouping).lines)
+  expect bench.is_quiet()
+  expect bench.first_wrong_step(grouping.sequence, :any_order) is none
 }
 
-test "the cascade's hardware runs any sequence as it is drawn" (first: Row, others: List<Row>) {
-  expect runs_as_drawn(Circuit.cascade(Grouping.propose(sequence_from(first, others))))
+fn expect_wrong_just_where_reported(sequence: Sequence) {
+  reported = faults.jams(sequence).map(jam => jam.stroke.step)
+    + faults.false_starts(sequence).map(false_start => false_start.step)
+  bench = Bench.direct(sequence)
+  expect (bench.first_wrong_step(sequence, :same_time) is none) == reported.is_empty()
+  expect (bench.first_wrong_step(sequence, :leaving_together) is none) == reported.is_empty()
+}
+
+test "either circuit is piped as the model is" (first: Row, others: List<Row>) {
+  sequence = sequence_from(first, others)
+  expect_piped_as_modeled(Circuit.direct(sequence))
+  expect_piped_as_modeled(Circuit.cascade(Grouping.propose(sequence)))
+}
+
+test "the cascade's hardware waits for Start, then runs any sequence as it is drawn" (
+  first: Row,
+  others: List<Row>,
+) {
+  expect_cured(Grouping.propose(sequence_from(first, others)))
 }
 
 test "the same goes for groups that are cut by hand" (
@@ -61,16 +72,52 @@ test "the same goes for groups that are cut by hand" (
 ) {
   sequence = sequence_from(first, others)
   steps = Set<Size>.of(cuts.map(cut => Size(Int(cut) % sequence.step_count)))
-  expect runs_as_drawn(Circuit.cascade(Grouping.with_cuts(sequence, steps)))
+  expect_cured(Grouping.with_cuts(sequence, steps))
 }
 
 test "direct hardware goes wrong exactly when a fault is reported" (first: Row, others: List<Row>) {
-  sequence = sequence_from(first, others)
-  is_clear = faults.jams(sequence).is_empty() and faults.false_starts(sequence).is_empty()
-  expect runs_as_drawn(Circuit.direct(sequence)) == is_clear
+  expect_wrong_just_where_reported(sequence_from(first, others))
+}
+
+test "every small sequence goes on the hardware as the page says, in either circuit" {
+  for sequence in small_sequences() {
+    expect_wrong_just_where_reported(sequence)
+    expect_cured(Grouping.propose(sequence))
+  }
+}
+
+test "large sequences that have no fault run whichever rod of a step arrives first" {
+  for text in [
+    "A+ B+ C+ D+ E+ A- B- C- D- E-",
+    "(A+ B- C+) (D+ E-) (A- B+ C-) (D- E+)",
+    "(A+ B+) (A- C+) (A+ B- D+) (A- C- D-)",
+  ] {
+    sequence = notation.read(text)
+    expect faults.jams(sequence).is_empty() and faults.false_starts(sequence).is_empty()
+    expect_wrong_just_where_reported(sequence)
+  }
+}
+
+// The valves that shift at each tick, if all the rods take one tick to travel.
+fn run_freely(text: Str, ticks: Size) -> List<Text> {
+  var bench = Bench.direct(notation.read(text)), log = List<Text>()
+  bench.is_started = true
+  for _ in 0..ticks {
+    moves = bench.settle()
+    for (rod, to) in moves { bench.rods[rod] = to }
+    log.push(moves.map(((cylinder, to)) => Stroke { step: 0, cylinder, to }.name()).join(""))
+  }
+
+  log
 }
 
 test "the model stalls where the textbook says" {
-  expect run_freely(Circuit.direct(notation.read("A+ B+ (A- B-)")), 3) == ["A+", "B+", "A−"]
-  expect run_freely(Circuit.direct(notation.read("A+ B+ B- A-")), 2) == ["", ""]
+  expect run_freely("A+ B+ (A- B-)", 3) == ["A+", "B+", "A−"]
+  expect run_freely("A+ B+ B- A-", 2) == ["", ""]
+}
+
+test "the model sees a direct circuit go wrong if one rod arrives before another has left" {
+  sequence = notation.read("(A+ B+) (A- C+) (A+ B-) (A- C-)")
+  expect Bench.direct(sequence).first_wrong_step(sequence, :leaving_together) is none
+  expect Bench.direct(sequence).first_wrong_step(sequence, :any_order) is not none
 }
