@@ -43,7 +43,14 @@ pub fn jam(circuit: Circuit, it: Jam) -> Text {
 
 pub fn false_start(circuit: Circuit, it: FalseStart) -> Text {
   trigger = chain(circuit.trigger(it.stroke.step))
-  "{trigger} is already pressed and nothing opposes it, so {it.stroke.name()} won’t wait for step {it.stroke.step + 1}."
+  holder = circuit.order(it.stroke.cylinder, it.stroke.to.opposite(), circuit.instant_of(it.step))
+  delay = if holder is none {
+    ""
+  } else {
+    " once {notation.write_step(circuit.sequence, it.step)} sets off"
+  }
+
+  "{trigger} is already pressed and nothing opposes it{delay}, so {it.stroke.name()} won’t wait for step {it.stroke.step + 1}."
 }
 
 // Why a jam of the direct circuit doesn't happen in the cascade.

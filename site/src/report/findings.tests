@@ -1,5 +1,5 @@
 import test_tabs { css, open_tab, wait }
-import ../visits { open_with, rods }
+import ../visits { enter, open_with, rods }
 
 with test_tabs
 
@@ -58,4 +58,16 @@ test "a stroke that jumps its turn is reported, and drawn as a ghost" {
   expect tab.count(css(".phantom")) == 0
   tab.click("Show that B+ jumps its turn in step 1")
   expect tab.texts(css(".phantom")) == ["B+ would go now"]
+}
+
+test "a stroke that is held as its step begins jumps its turn only if the step lets it go" {
+  tab = open_with("A+ B+ A- C+ B- C-")
+  tab.click("Show step 1")
+  expect tab.count(css(".fault.early")) == 0 and tab.count(css(".phantom")) == 0
+  enter(tab, "A+ B+ B- C+ A- C-")
+  expect tab.texts(css(".fault.early p")) == [
+    "b0 is already pressed and nothing opposes it once A+ sets off, so C+ won’t wait for step 4.",
+  ]
+  tab.click("Show that C+ jumps its turn in step 1")
+  expect tab.texts(css(".phantom")) == ["C+ would go now"]
 }

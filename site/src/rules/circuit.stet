@@ -133,8 +133,17 @@ pub fn Circuit.is_jammed(self, step: Size) -> Bool {
 
 // Finds a stroke that would set off in this step, although the diagram has its rod standing still.
 pub fn Circuit.early_stroke(self, step: Size, cylinder: Size) -> Stroke? {
-  here = @sequence.end_before(step, cylinder)
-  instant = @instant_of(step)
-  if @sequence.moves(step, cylinder) or @order(cylinder, here, instant) is not none { return none }
-  @order(cylinder, here.opposite(), instant)
+  if @sequence.moves(step, cylinder) { return none }
+  away = @sequence.end_before(step, cylinder).opposite()
+  if @unopposed_order(cylinder, away, @instant_of(step)) is some(stroke) { return stroke }
+
+  // A signal that holds the valve may be let go as the step's rods leave their switches.
+  stroke = try @unopposed_order(cylinder, away, @instant_during(step))
+  if @is_jammed(step) { none } else { stroke }
+}
+
+// Finds a stroke whose signal would shift the valve, since the other pilot has no air.
+pub fn Circuit.unopposed_order(self, cylinder: Size, to: End, instant: Instant) -> Stroke? {
+  if @order(cylinder, to.opposite(), instant) is not none { return none }
+  @order(cylinder, to, instant)
 }

@@ -48,7 +48,7 @@ fn expect_wrong_just_where_reported(sequence: Sequence) {
   reported = faults.jams(sequence).map(jam => jam.stroke.step)
     + faults.false_starts(sequence).map(false_start => false_start.step)
   bench = Bench.direct(sequence)
-  expect (bench.first_wrong_step(sequence, :same_time) is none) == reported.is_empty()
+  expect bench.first_wrong_step(sequence, :same_time) == reported.min()
   expect (bench.first_wrong_step(sequence, :leaving_together) is none) == reported.is_empty()
 }
 

@@ -37,6 +37,17 @@ test "a switch that is pressed at rest sets its stroke off early" {
   expect jams_in("A+ A- B+ B-") == ["2 A− a1 b0", "4 B− b1 a0"]
 }
 
+test "a signal that holds a valve stops a false start, for as long as it lasts" {
+  // In step 1, a0 calls for C+ and b0 for C−. It is a0 that is let go first.
+  expect false_starts_in("A+ B+ A- C+ B- C-").is_empty()
+
+  // Here b0 calls for C+, and a0 for C−.
+  expect false_starts_in("A+ B+ B- C+ A- C-") == ["C+ in 1"]
+
+  // B+ is due in step 2, but b0 sends it as soon as A has left a0.
+  expect false_starts_in("A+ B+ A- B- B+ B-") == ["B+ in 1"]
+}
+
 test "jams come in order, and their two switches differ by name" (first: Row, others: List<Row>) {
   found = jams(sequence_from(first, others))
   steps = found.map(jam => jam.stroke.step)

@@ -116,16 +116,13 @@ pub fn Bench.is_quiet(self) -> Bool {
 }
 
 // The rods of a step may take the same time, or leave their switches together and arrive in any
-// order, or do both in any order.
+// order. With `any_order` they leave in any order too, and Start may be let go.
 pub type Timing = same_time | leaving_together | any_order
 
-// Every state that the bench can pass through before all of these rods have arrived, with Start on
-// and with it off.
+// Every state that the bench can pass through before all of these rods have arrived.
 pub fn Bench.on_the_way(self, moves: [(Size, End)], timing: Timing) -> List<Bench> {
-  var states: List<Bench> = [
-    Bench { ..self, is_started: true },
-    Bench { ..self, is_started: false },
-  ]
+  var states: List<Bench> = [self]
+  if timing == :any_order { states.push(Bench { ..self, is_started: false }) }
   for (rod, to) in moves {
     var choices: List<End?> = [none]
     if timing != :same_time { choices.push(to) }
