@@ -50,7 +50,13 @@ pub fn false_start(circuit: Circuit, it: FalseStart) -> Text {
     " once {notation.write_step(circuit.sequence, it.step)} sets off"
   }
 
-  "{trigger} is already pressed and nothing opposes it{delay}, so {it.stroke.name()} won’t wait for step {it.stroke.step + 1}."
+  awaited = if circuit.sequence.moves(it.step, it.stroke.cylinder) {
+    "Start"
+  } else {
+    "step {it.stroke.step + 1}"
+  }
+
+  "{trigger} is already pressed and nothing opposes it{delay}, so {it.stroke.name()} won’t wait for {awaited}."
 }
 
 // Why a jam of the direct circuit doesn't happen in the cascade.

@@ -17,7 +17,7 @@ pub view Actuator(cylinder: Size) {
   <rect class="part" x="238" y="50" width="26" height="44" rx="3"/>
   <rect class="barrel" x="10" y="52" width="104" height="40" rx="3"/>
   if preview.due_step is some(step) and work.circuit.early_stroke(step, cylinder) is some(early) {
-    <Phantom tool={tool} stroke={early}/>
+    <Phantom tool={tool} stroke={early} is_due={work.sequence.moves(step, cylinder)}/>
   }
   <MovingParts cylinder={cylinder} tool={tool}/>
   for stroke in work.sequence.strokes_of(cylinder) key stroke.step {
@@ -44,12 +44,14 @@ view Rod(tool: Tool) {
 }
 
 // The preview keeps each rod to the diagram, and outlines where a real one would go out of turn.
-view Phantom(tool: Tool, stroke: Stroke) {
+view Phantom(tool: Tool, stroke: Stroke, is_due: Bool) {
   <g class="phantom">
     <g transform="translate({if stroke.to == :extended { stroke_length } else { 0.0 }} 0)">
       <Rod tool={tool}/>
     </g>
-    <text x="160" y="137">"{stroke.name()} would go now"</text>
+    <text x="160" y="137">
+      "{stroke.name()} {if is_due { "needs no Start" } else { "would go now" }}"
+    </text>
   </g>
 }
 

@@ -71,3 +71,16 @@ test "a stroke that is held as its step begins jumps its turn only if the step l
   tab.click("Show that C+ jumps its turn in step 1")
   expect tab.texts(css(".phantom")) == ["C+ would go now"]
 }
+
+test "a machine that would run without Start isn't called sound, and the cascade cures it" {
+  tab = open_with("A+ A- A+ A-")
+  expect tab.texts(css("#verdict")) == ["No jams, but a stroke won’t wait"]
+  expect tab.texts(css(".fault.early p"))
+    == ["a0 is already pressed and nothing opposes it, so A+ won’t wait for Start."]
+  expect tab.texts(css(".pilot.live")) == ["A+"]
+  tab.click("Show that A+ jumps its turn in step 1")
+  expect tab.texts(css(".phantom")) == ["A+ needs no Start"]
+  tab.click("Cascade")
+  expect tab.texts(css("#verdict")) == ["Early strokes cured by the cascade"]
+  expect tab.texts(css(".pilot.live")) == ["A−"]
+}

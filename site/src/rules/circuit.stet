@@ -63,6 +63,11 @@ pub fn Circuit.instant_of(self, step: Size) -> Instant {
   }
 }
 
+// The machine before Start is turned on, with the supply where the last cycle left it.
+pub fn Circuit.instant_at_rest(self) -> Instant {
+  Instant { ..@instant_of(0), live_line: @lines[@sequence.previous_step(0)], is_started: false }
+}
+
 // Any instant at which a step's rods are on their way.
 pub fn Circuit.instant_during(self, step: Size) -> Instant {
   var instant = @instant_of(step)
@@ -132,9 +137,13 @@ pub fn Circuit.is_jammed(self, step: Size) -> Bool {
 }
 
 // Finds a stroke that would set off in this step, although the diagram has its rod standing still.
+// A rod that moves in the first step has to stand still too, until Start.
 pub fn Circuit.early_stroke(self, step: Size, cylinder: Size) -> Stroke? {
-  if @sequence.moves(step, cylinder) { return none }
   away = @sequence.end_before(step, cylinder).opposite()
+  if @sequence.moves(step, cylinder) {
+    return if step == 0 { @unopposed_order(cylinder, away, @instant_at_rest()) } else { none }
+  }
+
   if @unopposed_order(cylinder, away, @instant_of(step)) is some(stroke) { return stroke }
 
   // A signal that holds the valve may be let go as the step's rods leave their switches.

@@ -40,7 +40,6 @@ fn expect_same_air(circuit: Circuit, bench: Bench) {
 
 fn expect_cured(grouping: Grouping) {
   bench = Bench(grouping.sequence, Circuit.cascade(grouping).lines)
-  expect bench.is_quiet()
   expect bench.first_wrong_step(grouping.sequence, :any_order) is none
 }
 

@@ -48,6 +48,12 @@ test "a signal that holds a valve stops a false start, for as long as it lasts" 
   expect false_starts_in("A+ B+ A- B- B+ B-") == ["B+ in 1"]
 }
 
+test "a cycle that is written out twice doesn't wait for Start" {
+  for text in ["A+ A- A+ A-", "A+ B+ A- B- A+ B+ A- B-"] {
+    expect jams_in(text).is_empty() and false_starts_in(text) == ["A+ in 1"]
+  }
+}
+
 test "jams come in order, and their two switches differ by name" (first: Row, others: List<Row>) {
   found = jams(sequence_from(first, others))
   steps = found.map(jam => jam.stroke.step)

@@ -140,8 +140,9 @@ pub fn Bench.with_rod(self, rod: Size, place: End?) -> Bench {
 }
 
 // Turns Start on, and lets the bench go once round the cycle by itself. It gives the first step
-// that doesn't go as it is drawn.
+// that doesn't go as it is drawn, which is step 0 if anything moves before Start.
 pub fn Bench.first_wrong_step(self, sequence: Sequence, timing: Timing) -> Size? {
+  if not @is_quiet() { return 0 }
   var bench = Bench { ..self, is_started: true }
   for step in 0..sequence.step_count {
     moves = bench.settle()
