@@ -70,6 +70,17 @@ pub fn Circuit.instant_at_rest(self) -> Instant {
 
 // Any instant at which a step's rods are on their way.
 pub fn Circuit.instant_during(self, step: Size) -> Instant {
+  require step < @sequence.step_count
+  claim result.live_line == @lines[step] and result.is_started
+  claim result.ends.size == @sequence.cylinders.size
+  claim every cylinder, end in result.ends {
+    if @sequence.moves(step, cylinder) {
+      end is none
+    } else {
+      end == @sequence.end_before(step, cylinder)
+    }
+  }
+
   var instant = @instant_of(step)
   for stroke in @sequence.strokes_in(step) { instant.ends[stroke.cylinder] = none }
   instant

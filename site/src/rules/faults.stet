@@ -1,7 +1,9 @@
 // What goes wrong when a sequence is wired directly.
 import ./circuit { Circuit }
-import ./sequence { Sequence, Stroke }
-import ./switches { Switch, is_fitted, names_differ }
+import ./sequence { End, Sequence, Stroke }
+import ./switches { Instant, Switch, is_fitted, names_differ }
+
+part proofs/faults
 
 // `calling` asks for `stroke`, while `holding` still asks for `opponent`.
 pub data Jam { stroke: Stroke, opponent: Stroke, calling: Switch, holding: Switch }
@@ -97,20 +99,160 @@ pub fn release_of(sequence: Sequence, jam: Jam) -> Stroke? {
   })
 }
 
-// The first strokes to set off out of turn, if any do before the machine has passed a jam. Later
-// ones aren't worth reporting, since a real machine has left the diagram by then.
-pub fn false_starts(sequence: Sequence) -> List<FalseStart> {
-  circuit = Circuit.direct(sequence)
+// A step's rods may be waiting for Start, or be due to leave their switches, or have left them.
+pub type Phase = at_rest | due | travelling
+
+// Whether air gets to the stroke's pilot. Like `is_opposed_by`, this is worded from the diagram.
+spec fn has_air(sequence: Sequence, stroke: Stroke, step: Size, phase: Phase) -> Bool {
+  sequence.has(stroke)
+    and (phase != :at_rest or stroke.step != 0)
+    and every cylinder in 0..sequence.cylinders.size {
+      not sequence.moves(sequence.previous_step(stroke.step), cylinder)
+        or (sequence.end_before(step, cylinder) == sequence.end_before(stroke.step, cylinder)
+          and not (phase == :travelling and sequence.moves(step, cylinder)))
+    }
+}
+
+// The stroke's pilot has air and the other pilot has none, so the rod leaves the end that it is at.
+spec fn sets_off(sequence: Sequence, stroke: Stroke, step: Size, phase: Phase) -> Bool {
+  opaque
+  has_air(sequence, stroke, step, phase)
+    and stroke.to != sequence.end_before(step, stroke.cylinder)
+    and every other: Stroke {
+      if other.cylinder == stroke.cylinder and other.to != stroke.to {
+        not has_air(sequence, other, step, phase)
+      }
+    }
+}
+
+// The stroke sets off before Start, or in a step that has its rod standing still.
+spec fn jumps_its_turn(sequence: Sequence, stroke: Stroke, step: Size) -> Bool {
+  sequence.has(stroke)
+    and if sequence.moves(step, stroke.cylinder) {
+      step == 0 and sets_off(sequence, stroke, step, :at_rest)
+    } else {
+      sets_off(sequence, stroke, step, :due)
+        or (not stalls(sequence, step) and sets_off(sequence, stroke, step, :travelling))
+    }
+}
+
+spec fn stalls(sequence: Sequence, step: Size) -> Bool {
+  any stroke: Stroke {
+    any other: Stroke {
+      stroke.step == step and is_opposed_by(sequence, stroke, other)
+    }
+  }
+}
+
+// No step before this one stalls, or has a stroke that jumps its turn.
+spec fn is_reached(sequence: Sequence, step: Size) -> Bool {
+  every earlier in 0..step {
+    not stalls(sequence, earlier)
+      and every stroke: Stroke { not jumps_its_turn(sequence, stroke, earlier) }
+  }
+}
+
+fn false_starts_during(sequence: Sequence, step: Size) -> List<FalseStart> {
+  proved require step < sequence.step_count
+  claim every it in result {
+    it.step == step and jumps_its_turn(sequence, it.stroke, step)
+  }
+
+  claim every stroke: Stroke {
+    if jumps_its_turn(sequence, stroke, step) {
+      any it in result { it.stroke.cylinder == stroke.cylinder }
+    }
+  }
+
   var found = List<FalseStart>()
-  for step in 0..sequence.step_count {
-    for cylinder in 0..sequence.cylinders.size {
-      if circuit.early_stroke(step, cylinder) is some(stroke) {
-        found.push(FalseStart { step, stroke })
+  for cylinder in 0..sequence.cylinders.size {
+    invariant every stroke: Stroke {
+      if stroke.cylinder < cylinder and jumps_its_turn(sequence, stroke, step) {
+        any it in found { it.stroke.cylinder == stroke.cylinder }
       }
     }
 
-    if not found.is_empty() or circuit.is_jammed(step) { break }
+    if false_start_at(sequence, step, cylinder) is some(stroke) {
+      found.push(FalseStart { step, stroke })
+    }
   }
 
   found
+}
+
+fn false_start_at(sequence: Sequence, step: Size, cylinder: Size) -> Stroke? {
+  proved require step < sequence.step_count and cylinder < sequence.cylinders.size
+  claim if result is some(stroke) {
+    stroke.cylinder == cylinder and jumps_its_turn(sequence, stroke, step)
+  }
+
+  claim if result is none {
+    every stroke: Stroke {
+      stroke.cylinder != cylinder or not jumps_its_turn(sequence, stroke, step)
+    }
+  }
+
+  proof jammed_is_stalled(sequence, step)
+  proof unopposed_sets_off(sequence, step, cylinder, :due)
+  proof unopposed_sets_off(sequence, step, cylinder, :travelling)
+  proof unopposed_sets_off(sequence, 0, cylinder, :at_rest)
+  Circuit.direct(sequence).early_stroke(step, cylinder)
+}
+
+// The first strokes to set off out of turn, if any do before the machine has passed a jam. Later
+// ones aren't worth reporting, since a real machine has left the diagram by then.
+pub fn false_starts(sequence: Sequence) -> List<FalseStart> {
+  claim every it in result {
+    it.step < sequence.step_count
+      and is_reached(sequence, it.step)
+      and jumps_its_turn(sequence, it.stroke, it.step)
+  }
+
+  // None is missed in a step that the machine gets to.
+  claim every step in 0..sequence.step_count {
+    every stroke: Stroke {
+      if is_reached(sequence, step) and jumps_its_turn(sequence, stroke, step) {
+        any it in result { it.step == step and it.stroke.cylinder == stroke.cylinder }
+      }
+    }
+  }
+
+  circuit = Circuit.direct(sequence)
+  for step in 0..sequence.step_count {
+    invariant is_reached(sequence, step)
+
+    proof jammed_is_stalled(sequence, step)
+    found = false_starts_during(sequence, step)
+    if not found.is_empty() or circuit.is_jammed(step) { return found }
+  }
+
+  []
+}
+
+// What the page means by "It runs as drawn".
+pub proof fn runs_as_drawn(sequence: Sequence, stroke: Stroke, step: Size) {
+  require jams(sequence).is_empty() and false_starts(sequence).is_empty()
+  require sequence.has(stroke) and step < sequence.step_count
+
+  // Nothing moves before Start, and each stroke sets off when it is due.
+  claim not sets_off(sequence, stroke, 0, :at_rest)
+  claim sets_off(sequence, stroke, stroke.step, :due)
+
+  // No rod leaves that should stand still, and none is called back on its way.
+  claim if not sequence.moves(step, stroke.cylinder) {
+    not sets_off(sequence, stroke, step, :due) and not sets_off(sequence, stroke, step, :travelling)
+  }
+
+  claim if sequence.moves(step, stroke.cylinder) and has_air(sequence, stroke, step, :travelling) {
+    stroke.to == sequence.end_after(step, stroke.cylinder)
+  }
+
+  all_are_reached(sequence, sequence.step_count)
+  prove not jumps_its_turn(sequence, stroke, 0) and not jumps_its_turn(sequence, stroke, step)
+  prove not stalls(sequence, step) and not stalls(sequence, stroke.step)
+  prove not is_opposed_by(
+    sequence,
+    Stroke { step, cylinder: stroke.cylinder, to: stroke.to.opposite() },
+    stroke,
+  )
 }
