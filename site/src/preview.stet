@@ -1,5 +1,6 @@
 // Running the machine.
 import ./rules/circuit { Circuit }
+import ./rules/faults
 import ./rules/playhead { Playhead }
 import ./work
 
@@ -30,6 +31,13 @@ pub live valves =
 
 pub live instant = @playhead.instant(work.circuit)
 pub live is_stalled = @playhead.is_stalled(work.circuit)
+
+pub live stall = if @is_stalled and @due_step is some(step) {
+  faults.jams_in(work.sequence, step)
+} else {
+  []
+}
+
 pub live is_moving = (@run?.motion else :paused) != :paused and not @is_stalled
 
 pub fn set_speed(chosen: Speed) { @speed = chosen }

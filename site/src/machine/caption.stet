@@ -32,7 +32,5 @@ pub view Caption() {
 
 view Stall(step: Size) {
   <b>"Stalled in step {step + 1}."</b>
-  for jam in work.jams key jam.stroke {
-    if jam.stroke.step == step { " {words.jam(work.circuit, jam)}" }
-  }
+  for jam in preview.stall key jam.stroke { " {words.jam(work.circuit, jam)}" }
 }

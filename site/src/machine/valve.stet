@@ -6,9 +6,7 @@ import ./piping { Feed }
 
 pub view Valve(cylinder: Size) {
   position = preview.valves[cylinder]
-  is_jammed = preview.is_stalled and work.jams.any(jam => {
-    jam.stroke.step == preview.due_step and jam.stroke.cylinder == cylinder
-  })
+  is_jammed = preview.stall.any(jam => jam.stroke.cylinder == cylinder)
 
   <g class="valve" id="valve-{cylinder}" class.jammed={is_jammed}>
     <path class="pipe" class.live={position == :extended} d="M18 93 V134 H120 V146"/>

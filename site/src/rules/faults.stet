@@ -88,6 +88,20 @@ pub fn jams(sequence: Sequence) -> List<Jam> {
   found
 }
 
+// The jams that stall the machine in this step.
+pub fn jams_in(sequence: Sequence, step: Size) -> List<Jam> {
+  require step < sequence.step_count
+  claim every jam: Jam {
+    result.has(jam) == (jams(sequence).has(jam) and jam.stroke.step == step)
+  }
+
+  // The preview stalls in a step just if a jam is reported there.
+  claim result.is_empty() == not Circuit.direct(sequence).is_jammed(step)
+
+  proof jammed_is_stalled(sequence, step)
+  jams(sequence).filter(jam => jam.stroke.step == step)
+}
+
 // Finds another stroke of the jam's step that is free to move, and that would take its rod off a
 // switch of the opposing signal.
 pub fn release_of(sequence: Sequence, jam: Jam) -> Stroke? {

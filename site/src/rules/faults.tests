@@ -1,7 +1,7 @@
 import ./notation
 import ./samples { Row, sequence_from }
 
-fn jams_in(text: Str) -> List<Text> {
+fn jams_of(text: Str) -> List<Text> {
   jams(notation.read(text)).map(jam => {
     "{jam.stroke.step + 1} {jam.stroke.name()} {jam.calling.name()} {jam.holding.name()}"
   })
@@ -13,28 +13,28 @@ fn false_starts_in(text: Str) -> List<Text> {
 
 test "cylinders that return in the order they went out don't jam" {
   for text in ["A+ A-", "A+ B+ A- B-", "A+ B+ C+ A- B- C-", "(A+ B-) (A- B+)"] {
-    expect jams_in(text).is_empty() and false_starts_in(text).is_empty()
+    expect jams_of(text).is_empty() and false_starts_in(text).is_empty()
   }
 }
 
 test "the textbook clamp and drill jams twice" {
-  expect jams_in("A+ B+ B- A-") == ["1 A+ a0 b0", "3 B− b1 a1"]
+  expect jams_of("A+ B+ B- A-") == ["1 A+ a0 b0", "3 B− b1 a1"]
   expect false_starts_in("A+ B+ B- A-").is_empty()
 }
 
 test "a switch in series opposes only when its partners are pressed too" {
   // b0 is pressed when A+ is due, but A− also needs c1.
-  expect jams_in("A+ B+ (B- C+) A- C-") == ["3 B− b1 a1"]
+  expect jams_of("A+ B+ (B- C+) A- C-") == ["3 B− b1 a1"]
 }
 
 test "a rod that reaches one end twice has two switches there" {
-  expect jams_in("A+ B+ A- A+ B- A-").has("5 B− a1′ a1")
+  expect jams_of("A+ B+ A- A+ B- A-").has("5 B− a1′ a1")
 }
 
 test "a switch that is pressed at rest sets its stroke off early" {
   expect false_starts_in("A+ A- B+ B-") == ["B+ in 1"]
   expect false_starts_in("A+ A- B+ B- C+ C-") == ["B+ in 1", "C+ in 1"]
-  expect jams_in("A+ A- B+ B-") == ["2 A− a1 b0", "4 B− b1 a0"]
+  expect jams_of("A+ A- B+ B-") == ["2 A− a1 b0", "4 B− b1 a0"]
 }
 
 test "a signal that holds a valve stops a false start, for as long as it lasts" {
@@ -50,7 +50,7 @@ test "a signal that holds a valve stops a false start, for as long as it lasts" 
 
 test "a cycle that is written out twice doesn't wait for Start" {
   for text in ["A+ A- A+ A-", "A+ B+ A- B- A+ B+ A- B-"] {
-    expect jams_in(text).is_empty() and false_starts_in(text) == ["A+ in 1"]
+    expect jams_of(text).is_empty() and false_starts_in(text) == ["A+ in 1"]
   }
 }
 

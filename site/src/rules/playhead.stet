@@ -26,6 +26,11 @@ pub fn Playhead.after(self, circuit: Circuit, ms: u16) -> Playhead {
   // No rod moves in a jammed step, and the preview never gets past one.
   claim if circuit.is_jammed(@step) { result.step == @step and result.elapsed <= valves_shifted }
 
+  // In a jammed step it comes to a stall, which is what makes the page name the jam.
+  claim if circuit.is_jammed(@step) and ms > 0 {
+    result.is_stalled(circuit) or result.elapsed > @elapsed
+  }
+
   // Nothing else stops it.
   claim if not circuit.is_jammed(@step) and ms > 0 {
     (result.step == @step and result.elapsed > @elapsed)
@@ -43,6 +48,8 @@ pub fn Playhead.after(self, circuit: Circuit, ms: u16) -> Playhead {
 }
 
 pub fn Playhead.is_stalled(self, circuit: Circuit) -> Bool {
+  claim if result { circuit.is_jammed(@step) }
+
   @elapsed == valves_shifted and circuit.is_jammed(@step)
 }
 
