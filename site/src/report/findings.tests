@@ -51,6 +51,12 @@ test "a jam that its own step would clear says so" {
   ]
 }
 
+test "of two jams in a step, only the one that a free stroke would clear may only be late" {
+  tab = open_with("(A+ B+ C+) A- B- C-")
+  expect tab.texts(css(".fault .muted"))
+    == ["A+ lets that signal go, so on a real bench B+ may only be late."]
+}
+
 test "a stroke that jumps its turn is reported, and drawn as a ghost" {
   tab = open_with("A+ A- B+ B-")
   expect tab.texts(css(".fault.early p"))

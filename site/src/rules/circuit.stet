@@ -86,6 +86,13 @@ pub fn Circuit.instant_during(self, step: Size) -> Instant {
   instant
 }
 
+// The instant at which one rod has left its switches, and the rest of its step is still waiting.
+pub fn Circuit.instant_without(self, step: Size, cylinder: Size) -> Instant {
+  var instant = @instant_of(step)
+  instant.ends[cylinder] = none
+  instant
+}
+
 // What it means for a step's trigger to be live, in terms of the diagram.
 pub spec fn Circuit.is_triggered(self, step: Size, instant: Instant) -> Bool {
   previous = @sequence.previous_step(step)

@@ -102,19 +102,9 @@ pub fn jams_in(sequence: Sequence, step: Size) -> List<Jam> {
   jams(sequence).filter(jam => jam.stroke.step == step)
 }
 
-// Finds another stroke of the jam's step that is free to move, and that would take its rod off a
-// switch of the opposing signal.
-pub fn release_of(sequence: Sequence, jam: Jam) -> Stroke? {
-  circuit = Circuit.direct(sequence)
-  opposing = circuit.trigger(jam.opponent.step).switches
-  sequence.strokes_in(jam.stroke.step).first_where(stroke => {
-    circuit.opponent(stroke) is none
-      and opposing.any(switch => switch.arrival.cylinder == stroke.cylinder)
-  })
-}
-
 // A step's rods may be waiting for Start, or be due to leave their switches, or have left them.
-pub type Phase = at_rest | due | travelling
+// In a jammed step, one may have left while the others wait.
+pub type Phase = at_rest | due | travelling | one_gone(cylinder: Size)
 
 // Whether air gets to the stroke's pilot. Like `is_opposed_by`, this is worded from the diagram.
 spec fn has_air(sequence: Sequence, stroke: Stroke, step: Size, phase: Phase) -> Bool {
@@ -123,7 +113,8 @@ spec fn has_air(sequence: Sequence, stroke: Stroke, step: Size, phase: Phase) ->
     and every cylinder in 0..sequence.cylinders.size {
       not sequence.moves(sequence.previous_step(stroke.step), cylinder)
         or (sequence.end_before(step, cylinder) == sequence.end_before(stroke.step, cylinder)
-          and not (phase == :travelling and sequence.moves(step, cylinder)))
+          and not (phase == :travelling and sequence.moves(step, cylinder))
+          and phase != :one_gone(cylinder))
     }
 }
 
@@ -269,4 +260,39 @@ pub proof fn runs_as_drawn(sequence: Sequence, stroke: Stroke, step: Size) {
     Stroke { step, cylinder: stroke.cylinder, to: stroke.to.opposite() },
     stroke,
   )
+}
+
+// The partner is due with the stroke and isn't jammed. Once its rod has left, the stroke's valve
+// still has air on the right pilot, and has none on the other.
+spec fn frees(sequence: Sequence, partner: Stroke, stroke: Stroke) -> Bool {
+  sequence.has(partner)
+    and partner.step == stroke.step
+    and (every other: Stroke { not is_opposed_by(sequence, partner, other) })
+    and any called: Stroke {
+      called.cylinder == stroke.cylinder
+        and sets_off(sequence, called, stroke.step, :one_gone(partner.cylinder))
+    }
+}
+
+// Finds another stroke of the jam's step that would free the jammed one on a real bench.
+pub fn release_of(sequence: Sequence, jam: Jam) -> Stroke? {
+  require sequence.has(jam.stroke)
+  claim if result is some(partner) { frees(sequence, partner, jam.stroke) }
+  claim if result is none {
+    every partner: Stroke { not frees(sequence, partner, jam.stroke) }
+  }
+
+  sequence.strokes_in(jam.stroke.step)
+    .first_where(partner => would_free(sequence, partner, jam.stroke))
+}
+
+fn would_free(sequence: Sequence, partner: Stroke, stroke: Stroke) -> Bool {
+  proved require sequence.has(partner) and sequence.has(stroke) and partner.step == stroke.step
+  claim result == frees(sequence, partner, stroke)
+
+  if jam_at(sequence, partner) is not none { return false }
+  circuit = Circuit.direct(sequence)
+  instant = circuit.instant_without(stroke.step, partner.cylinder)
+  proof unopposed_sets_off(sequence, stroke.step, stroke.cylinder, :one_gone(partner.cylinder))
+  circuit.unopposed_order(stroke.cylinder, stroke.to, instant) is not none
 }

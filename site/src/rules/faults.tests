@@ -1,5 +1,6 @@
+import ./hardware { Bench }
 import ./notation
-import ./samples { Row, sequence_from }
+import ./samples { Row, sequence_from, small_sequences }
 
 fn jams_of(text: Str) -> List<Text> {
   jams(notation.read(text)).map(jam => {
@@ -59,4 +60,51 @@ test "jams come in order, and their two switches differ by name" (first: Row, ot
   steps = found.map(jam => jam.stroke.step)
   expect steps == steps.sorted()
   expect found.all(jam => jam.calling.name() != jam.holding.name())
+}
+
+fn releases_in(text: Str) -> List<Text> {
+  sequence = notation.read(text)
+  jams(sequence).filter_map(jam => {
+    release_of(sequence, jam).map(release => "{release.name()} frees {jam.stroke.name()}")
+  })
+}
+
+test "a stroke that is itself jammed frees nothing" {
+  expect releases_in("(A+ B+ C+) A- B- C-") == ["A+ frees B+"]
+}
+
+test "a stroke frees nothing if it lets the calling signal go too, or if another still opposes" {
+  // B+ leaves b0′, which opposes A−, but also b0, which calls for it.
+  expect jams_of("A+ B+ B- (A- B+) B-").has("4 A− b0 b0′")
+  expect releases_in("A+ B+ B- (A- B+) B-").is_empty()
+
+  // A+ leaves a0, but b0 calls for C− too.
+  expect jams_of("(A+ C+) A- C- B+ C+ B- C-").has("1 C+ c0′ a0")
+  expect releases_in("(A+ C+) A- C- B+ C+ B- C-").is_empty()
+}
+
+// On the model, each rod that can go leaves its switches in turn, while the others wait.
+fn expect_releases_as_modeled(sequence: Sequence) {
+  for jam in jams(sequence) {
+    var bench = Bench.direct(sequence)
+    bench.help_to(sequence, jam.stroke.step)
+    due = hardware.moves_in(sequence, jam.stroke.step)
+    freeing = bench.settle().filter(move => due.has(move)).first_where(((rod, _)) => {
+      var later = bench.with_rod(rod, none)
+      later.settle().has((jam.stroke.cylinder, jam.stroke.to))
+    })
+
+    expect release_of(sequence, jam).map(release => (release.cylinder, release.to)) == freeing
+  }
+}
+
+test "a jam may only be late just if a partner frees it on the hardware" (
+  first: Row,
+  others: List<Row>,
+) {
+  expect_releases_as_modeled(sequence_from(first, others))
+}
+
+test "the same goes for every small sequence" {
+  for sequence in small_sequences() { expect_releases_as_modeled(sequence) }
 }

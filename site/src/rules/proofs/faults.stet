@@ -6,18 +6,25 @@ proof fn jammed_is_stalled(sequence: Sequence, step: Size) {
   claim Circuit.direct(sequence).is_jammed(step) == stalls(sequence, step)
 }
 
+spec fn has_phase(sequence: Sequence, step: Size, phase: Phase) -> Bool {
+  step < sequence.step_count
+    and (phase != :at_rest or step == 0)
+    and if phase is :one_gone(cylinder) { cylinder < sequence.cylinders.size }
+}
+
 spec fn instant_in(circuit: Circuit, step: Size, phase: Phase) -> Instant {
   match phase {
     :at_rest => circuit.instant_at_rest()
     :due => circuit.instant_of(step)
     :travelling => circuit.instant_during(step)
+    :one_gone(cylinder) => circuit.instant_without(step, cylinder)
   }
 }
 
 proof fn fed_has_air(sequence: Sequence, step: Size, phase: Phase) {
   spec circuit = Circuit.direct(sequence)
 
-  require step < sequence.step_count and (phase != :at_rest or step == 0)
+  require has_phase(sequence, step, phase)
 
   claim every stroke: Stroke {
     has_air(sequence, stroke, step, phase)
@@ -28,7 +35,7 @@ proof fn fed_has_air(sequence: Sequence, step: Size, phase: Phase) {
 proof fn unopposed_sets_off(sequence: Sequence, step: Size, cylinder: Size, phase: Phase) {
   spec circuit = Circuit.direct(sequence)
 
-  require step < sequence.step_count and (phase != :at_rest or step == 0)
+  require has_phase(sequence, step, phase)
   require cylinder < sequence.cylinders.size
 
   spec away = sequence.end_before(step, cylinder).opposite()
