@@ -46,3 +46,11 @@ test "the exercise starts over if another tab changes the sequence" {
   expect tab.texts(css(".practice .step")) == ["A+", "A−"]
   expect tab.count(css(".cut[aria-pressed=true]")) == 1
 }
+
+test "with five cylinders, an attempt is called the best only when it is" {
+  tab = open_with("A+ A- B+ C+ D+ E+ B- C- D- E-")
+  tab.click("Try it yourself")
+  _ = cut(tab, 2)
+  expect cut(tab, 7).starts_with("That works with 3 groups, but 2 would do.")
+  expect cut(tab, 1) == "That works, and it can’t be done in fewer than 2 groups."
+}

@@ -14,6 +14,8 @@ pub type Grouping {
   claim every later in 0..@lines.size {
     every earlier in 0..later { @lines[earlier] <= @lines[later] }
   }
+  // The groups are numbered from 0 with none left out, so `count` is how many there are.
+  claim @lines[0] == 0 and every place in 1..@lines.size { @lines[place] <= @lines[place - 1] + 1 }
   // No cylinder moves twice within a group.
   claim every later in 0..@lines.size {
     every earlier in 0..later {
@@ -25,11 +27,22 @@ pub type Grouping {
 pub fn Grouping.propose(sequence: Sequence) -> Grouping {
   claim result.sequence == sequence
 
+  // No other way to divide it has fewer, wherever its first group opens.
+  claim every other: Grouping {
+    other.sequence != sequence or result.count() <= other.count()
+  }
+
   // A tie goes to the earliest one tried, which keeps step 0 in the first group.
   var best = fill_from(sequence, 0, Set())
   for first_step in reverse 1..sequence.step_count {
-    other = fill_from(sequence, first_step, Set())
-    if other.count() < best.count() { best = other }
+    invariant every other: Grouping {
+      if other.sequence == sequence and (other.first_step == 0 or other.first_step >= first_step) {
+        best.count() <= other.count()
+      }
+    }
+
+    tried = fill_from(sequence, first_step, Set())
+    if tried.count() < best.count() { best = tried }
   }
 
   best
@@ -52,11 +65,23 @@ pub fn Grouping.with_cuts(sequence: Sequence, cuts: Set<Size>) -> Grouping {
 // Goes once round the cycle from `first_step`, and makes each group as long as `cuts` lets it be.
 fn fill_from(sequence: Sequence, first_step: Size, cuts: Set<Size>) -> Grouping {
   proved require first_step < sequence.step_count
-  claim result.sequence == sequence
+  claim result.sequence == sequence and result.first_step == first_step
+  claim every other: Grouping {
+    if cuts.size == 0 and other.sequence == sequence and other.first_step == first_step {
+      result.count() <= other.count()
+    }
+  }
 
   var lines = List<Size>()
   var line: Size = 0
   for place in 0..sequence.step_count {
+    // Putting off each cut for as long as it can never leaves this behind another grouping.
+    invariant every other: Grouping {
+      if cuts.size == 0 and other.sequence == sequence and other.first_step == first_step {
+        every done in 0..place { lines[done] <= other.lines[done] }
+      }
+    }
+
     is_cut = place > 0 and cuts.has(step_at(sequence, first_step, place))
     if is_cut or would_clash(sequence, first_step, lines, line) { line += 1 }
     lines.push(line)

@@ -33,6 +33,10 @@ test "the last strokes join the first group if that saves a line" {
   expect groups_in("A+ A- B+ B-") == "B− A+ / A− B+"
 }
 
+test "the first group may have to open far from the end of the cycle" {
+  expect groups_in("A+ A- B+ C+ D+ E+ B- C- D- E-") == "B− C− D− E− A+ / A− B+ C+ D+ E+"
+}
+
 test "no way of cutting the cycle gives fewer groups" (first: Row, second: Row, third: Row) {
   sequence = sequence_from(first, [second, Row { ..third, is_repeated: false }])
   grouping = Grouping.propose(sequence)
