@@ -104,6 +104,15 @@ pub spec fn Circuit.is_triggered(self, step: Size, instant: Instant) -> Bool {
     }
 }
 
+// That is what the trigger's pipe does, whether it goes to a valve or to the selector.
+pub proof fn trigger_is_piped(circuit: Circuit, step: Size, instant: Instant) {
+  require step < circuit.sequence.step_count
+    and instant.ends.size == circuit.sequence.cylinders.size
+  claim if circuit.trigger(step).is_live(instant) returns is_live {
+    is_live == circuit.is_triggered(step, instant)
+  }
+}
+
 pub spec fn Circuit.is_fed(self, step: Size, instant: Instant) -> Bool {
   if @opens_group(step) { @lines[step] == instant.live_line } else { @is_triggered(step, instant) }
 }

@@ -75,6 +75,9 @@ pub fn Playhead.valve(self, circuit: Circuit, cylinder: Size) -> End {
 }
 
 pub fn Playhead.instant(self, circuit: Circuit) -> Instant {
+  // Before Run is pressed, the bench shows the instant that the claims about Start speak of.
+  claim if self == (Playhead {}) { result == circuit.instant_at_rest() }
+
   if @elapsed > valves_shifted { return circuit.instant_during(@step) }
   var instant = circuit.instant_of(@step)
   instant.is_started = @is_started
