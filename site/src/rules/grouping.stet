@@ -1,6 +1,8 @@
 // The cascade method: the cycle is cut into groups, and each group gets a supply line of its own.
 import ./sequence { Sequence, Stroke }
 
+part proofs/grouping
+
 // The cycle is a ring, so the first group may open before step 0 and take in the cycle's last
 // steps. A step's place is how far it comes after `first_step`, and `lines` has the line for each
 // place.
@@ -48,13 +50,51 @@ pub fn Grouping.propose(sequence: Sequence) -> Grouping {
   best
 }
 
+// Going forward round the cycle from one step to another passes a cut. A cut is before its step.
+pub spec fn is_cut_between(sequence: Sequence, cuts: Set<Size>, from: Size, to: Size) -> Bool {
+  any step in 0..sequence.step_count {
+    cuts.has(step) and if from <= to { from < step <= to } else { from < step or step <= to }
+  }
+}
+
+// There is a cut between any two of the cylinder's strokes, whichever way round they are taken.
+pub spec fn keep_apart(sequence: Sequence, cuts: Set<Size>, cylinder: Size) -> Bool {
+  every from in 0..sequence.step_count {
+    every to in 0..sequence.step_count {
+      if from != to and sequence.moves(from, cylinder) and sequence.moves(to, cylinder) {
+        is_cut_between(sequence, cuts, from, to)
+      }
+    }
+  }
+}
+
+pub spec fn are_enough(sequence: Sequence, cuts: Set<Size>) -> Bool {
+  opaque
+  every cylinder in 0..sequence.cylinders.size { keep_apart(sequence, cuts, cylinder) }
+}
+
+// A group opens at each of the cuts, and nowhere else.
+pub spec fn Grouping.opens_just_at(self, cuts: Set<Size>) -> Bool {
+  every step in 0..@sequence.step_count {
+    cuts.has(step) == (@line_of(step) != @line_of(@sequence.previous_step(step)))
+  }
+}
+
 // Opens a group at each of these steps, and at any other where one is needed.
 pub fn Grouping.with_cuts(sequence: Sequence, cuts: Set<Size>) -> Grouping {
   claim result.sequence == sequence
+  claim if are_enough(sequence, cuts) { result.opens_just_at(cuts) }
+
+  spec strokes = sequence.strokes_of(0)
+  prove if are_enough(sequence, cuts) {
+    is_cut_between(sequence, cuts, strokes[0].step, strokes[1].step)
+  }
 
   // Without a cut at step 0, the first group is the one that opens at the last cut.
   if not cuts.has(0) {
     for step in reverse 1..sequence.step_count {
+      invariant every later in step..sequence.step_count { not cuts.has(later) }
+
       if cuts.has(step) { return fill_from(sequence, step, cuts) }
     }
   }
@@ -72,6 +112,8 @@ fn fill_from(sequence: Sequence, first_step: Size, cuts: Set<Size>) -> Grouping 
     }
   }
 
+  claim if are_enough(sequence, cuts) and cuts.has(first_step) { result.opens_just_at(cuts) }
+
   var lines = List<Size>()
   var line: Size = 0
   for place in 0..sequence.step_count {
@@ -82,12 +124,37 @@ fn fill_from(sequence: Sequence, first_step: Size, cuts: Set<Size>) -> Grouping 
       }
     }
 
+    invariant if are_enough(sequence, cuts) {
+      every done in 1..place {
+        cuts.has(step_at(sequence, first_step, done)) == (lines[done] != lines[done - 1])
+      }
+    }
+
+    invariant if place == 0 { line == 0 } else { lines[place - 1] == line }
+    invariant every done in 1..place {
+      if cuts.has(step_at(sequence, first_step, done)) {
+        every earlier in 0..done { lines[earlier] < line }
+      }
+    }
+
+    prove every earlier in 0..place {
+      if are_enough(sequence, cuts)
+          and lines[earlier] == line
+          and clash(sequence, first_step, earlier, place) {
+        cuts.has(step_at(sequence, first_step, place))
+      }
+    } by {
+      clash_is_cut(sequence, cuts, first_step, earlier, place)
+    }
+
     is_cut = place > 0 and cuts.has(step_at(sequence, first_step, place))
     if is_cut or would_clash(sequence, first_step, lines, line) { line += 1 }
     lines.push(line)
   }
 
-  Grouping { sequence, first_step, lines }
+  grouping = Grouping { sequence, first_step, lines }
+  proof has_two_groups(grouping)
+  grouping
 }
 
 // Whether the place after those in `lines` clashes with one that is already on this line.
