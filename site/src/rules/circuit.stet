@@ -20,6 +20,7 @@ pub fn Circuit.direct(take sequence: Sequence) -> Circuit {
 
 // The cure, in which each switch has air only while its own group is running.
 pub fn Circuit.cascade(grouping: Grouping) -> Circuit {
+  claim never panics
   claim result.sequence == grouping.sequence
   claim every step, line in result.lines { line == grouping.line_of(step) }
 

@@ -63,6 +63,7 @@ fn jam_at(sequence: Sequence, stroke: Stroke) -> Jam? {
 // Every jam, in the order of the cycle. The machine stalls at the first, and the others are where
 // it would stall if it were helped that far.
 pub fn jams(sequence: Sequence) -> List<Jam> {
+  claim never panics
   claim every jam in result { is_real(sequence, jam) }
 
   // No jam is missed.
@@ -91,6 +92,7 @@ pub fn jams(sequence: Sequence) -> List<Jam> {
 // The jams that stall the machine in this step.
 pub fn jams_in(sequence: Sequence, step: Size) -> List<Jam> {
   require step < sequence.step_count
+  claim never panics
   claim every jam: Jam {
     result.has(jam) == (jams(sequence).has(jam) and jam.stroke.step == step)
   }
@@ -207,6 +209,7 @@ fn false_start_at(sequence: Sequence, step: Size, cylinder: Size) -> Stroke? {
 // The first strokes to set off out of turn, if any do before the machine has passed a jam. Later
 // ones aren't worth reporting, since a real machine has left the diagram by then.
 pub fn false_starts(sequence: Sequence) -> List<FalseStart> {
+  claim never panics
   claim every it in result {
     it.step < sequence.step_count
       and is_reached(sequence, it.step)
@@ -277,6 +280,7 @@ spec fn frees(sequence: Sequence, partner: Stroke, stroke: Stroke) -> Bool {
 // Finds another stroke of the jam's step that would free the jammed one on a real bench.
 pub fn release_of(sequence: Sequence, jam: Jam) -> Stroke? {
   require sequence.has(jam.stroke)
+  claim never panics
   claim if result is some(partner) { frees(sequence, partner, jam.stroke) }
   claim if result is none {
     every partner: Stroke { not frees(sequence, partner, jam.stroke) }

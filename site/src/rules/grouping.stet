@@ -27,6 +27,7 @@ pub type Grouping {
 
 // Divides the sequence into as few groups as it can.
 pub fn Grouping.propose(sequence: Sequence) -> Grouping {
+  claim never panics
   claim result.sequence == sequence
 
   // No other way to divide it has fewer, wherever its first group opens.
@@ -213,6 +214,7 @@ pub fn Grouping.count(self) -> Size { @lines[@lines.size - 1] + 1 }
 
 // The strokes of one group, in the order that they are made.
 pub fn Grouping.strokes_on(self, line: Size) -> List<Stroke> {
+  claim never panics
   claim every stroke: Stroke {
     result.has(stroke) == (@sequence.has(stroke) and @line_of(stroke.step) == line)
   }

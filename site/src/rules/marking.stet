@@ -17,6 +17,8 @@ spec fn is_real(sequence: Sequence, cuts: Set<Size>, clash: Clash) -> Bool {
 
 // `cuts` has the steps that open a group.
 pub fn mark(sequence: Sequence, cuts: Set<Size>) -> Mark {
+  claim never panics
+
   // An attempt is turned down only for opposite strokes that share a group, and one that passes is
   // grouped just as it was cut.
   claim match result {

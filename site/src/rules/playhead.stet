@@ -21,6 +21,7 @@ pub fn Playhead.at(step: Size) -> Playhead {
 // Time that is left over at the end of a step is dropped, so that no step can be skipped.
 pub fn Playhead.after(self, circuit: Circuit, ms: u16) -> Playhead {
   require @step < circuit.sequence.step_count
+  claim never panics
   claim result.step < circuit.sequence.step_count
 
   // No rod moves in a jammed step, and the preview never gets past one.
