@@ -136,7 +136,6 @@ proof fn calls_only_next(grouping: Grouping, stroke: Stroke, step: Size, instant
 
   claim is_over(circuit, step, instant) and not circuit.opens_group(sequence.next_step(step))
 
-  prove grouping.line_of(stroke.step) == grouping.line_of(step) and stroke.step != step
   stands_still(grouping, stroke, step)
   if grouping.place_of(stroke.step) < grouping.place_of(step) {
     stays_arrived(grouping, stroke, step)

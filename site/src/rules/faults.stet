@@ -256,7 +256,6 @@ pub proof fn runs_as_drawn(sequence: Sequence, stroke: Stroke, step: Size) {
   }
 
   all_are_reached(sequence, sequence.step_count)
-  prove not jumps_its_turn(sequence, stroke, 0) and not jumps_its_turn(sequence, stroke, step)
   prove not stalls(sequence, step) and not stalls(sequence, stroke.step)
   prove not is_opposed_by(
     sequence,

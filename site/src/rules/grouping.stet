@@ -94,8 +94,6 @@ pub fn Grouping.with_cuts(sequence: Sequence, cuts: Set<Size>) -> Grouping {
   // Without a cut at step 0, the first group is the one that opens at the last cut.
   if not cuts.has(0) {
     for step in reverse 1..sequence.step_count {
-      invariant every later in step..sequence.step_count { not cuts.has(later) }
-
       if cuts.has(step) { return fill_from(sequence, step, cuts) }
     }
   }

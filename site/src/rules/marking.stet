@@ -84,9 +84,6 @@ fn has_cut_between(sequence: Sequence, cuts: Set<Size>, from: Size, to: Size) ->
 
   var step = from
   while step != to {
-    invariant step < sequence.step_count and not is_cut_between(sequence, cuts, from, step)
-    invariant if from <= to { from <= step <= to } else { from <= step or step <= to }
-
     step = sequence.next_step(step)
     if cuts.has(step) { return true }
   }

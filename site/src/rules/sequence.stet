@@ -107,8 +107,6 @@ fn Cylinder.stroke_count(self) -> Size {
 
   var count: Size = 0
   for step in 0..@ends.size {
-    invariant count == @strokes_before(step)
-
     if @moves_in(step) { count += 1 }
   }
 

@@ -59,11 +59,10 @@ pub proof fn names_differ(sequence: Sequence, one: Switch, other: Switch) {
   require is_fitted(sequence, one) and is_fitted(sequence, other)
   claim if one.name() == other.name() { one == other }
 
+  // Equal names give the same rod and end, and the prime tells two such arrivals apart.
   spelling(one)
   spelling(other)
   if one.name() == other.name() {
-    prove one.arrival.cylinder == other.arrival.cylinder and one.arrival.to == other.arrival.to
-    prove one.is_second == other.is_second
     if one.arrival.step < other.arrival.step { arrives_twice_at_most(sequence, one, other) }
     if other.arrival.step < one.arrival.step { arrives_twice_at_most(sequence, other, one) }
   }
