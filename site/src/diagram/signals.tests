@@ -55,3 +55,14 @@ test "strokes sit under their headings, and arrows lead to the next stroke" {
   tab.click("Show step 3")
   expect center(tab, css(".cursor")) == center(tab, css(".switch", text: "b1"))
 }
+
+test "a jam marks its own stroke, and not one that shares its step" {
+  tab = open_with("A+ B+ (A- B-)")
+  expect tab.texts(css(".stroke.jammed")) == ["B−"] and bars(tab, ".jammed") == "B+3 B−3"
+}
+
+test "air on both pilots isn't a jam while the rod should stand still" {
+  tab = open_with("A+ B+ A- C+ B- C-")
+  expect tab.count(css(".signal[data-signal='C+1'], .signal[data-signal='C−1']")) == 2
+  expect tab.count(css(".jammed[data-signal$='1']")) == 0
+}

@@ -41,6 +41,10 @@ test "the bench stalls where the hardware would, and names switches that it draw
     expect tab.count(css(".valve.jammed")) == stuck.size
     if stuck.is_empty() { continue }
 
+    for rod, end in bench.valves {
+      expect tab.count(css("#valve-{rod} .spool.out")) == Int(end == :extended)
+    }
+
     sentences = caption(tab).split_text(". ").list()[1..]
     pressed = tab.texts(css(".roller.pressed"))
     expect sentences.size == stuck.size

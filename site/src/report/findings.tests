@@ -90,3 +90,9 @@ test "a machine that would run without Start isn't called sound, and the cascade
   expect tab.texts(css("#verdict")) == ["Early strokes cured by the cascade"]
   expect tab.texts(css(".pilot.live")) == ["A−"]
 }
+
+test "every stroke that jumps its turn in that step is reported" {
+  tab = open_with("A+ A- B+ B- C+ C-")
+  expect tab.texts(css(".fault.early h3"))
+    == ["Step 1: B+ jumps its turn", "Step 1: C+ jumps its turn"]
+}

@@ -54,3 +54,13 @@ test "with five cylinders, an attempt is called the best only when it is" {
   expect cut(tab, 7).starts_with("That works with 3 groups, but 2 would do.")
   expect cut(tab, 1) == "That works, and it can’t be done in fewer than 2 groups."
 }
+
+test "an attempt is still set beside the fewest groups while one's own are wired" {
+  tab = open_with("A+ B+ B- A-")
+  for _ in 0..2 {
+    tab.click("Try it yourself")
+    _ = cut(tab, 3)
+    expect cut(tab, 4).starts_with("That works with 3 groups, but 2 would do.")
+    tab.click("Run my groups")
+  }
+}

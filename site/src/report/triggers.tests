@@ -29,3 +29,11 @@ test "in a cascade, it gives each stroke's group and the switches that change li
     "4 | A− | b0 | II | a0 | Feeder draws back",
   ]
 }
+
+test "in a shared step, only the stroke that is opposed has a switch that jams it" {
+  tab = open_with("A+ B+ (A- B-)")
+  expect rows(tab)[2..] == [
+    "3 | A− | b1 |  | a0 | Feeder draws back",
+    "3 | B− | b1 | a1 | b0 | Clamp releases the part",
+  ]
+}

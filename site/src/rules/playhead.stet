@@ -68,6 +68,12 @@ pub fn Playhead.extension(self, circuit: Circuit, cylinder: Size) -> F64 {
 
 // The end that a cylinder's valve is sending its rod to.
 pub fn Playhead.valve(self, circuit: Circuit, cylinder: Size) -> End {
+  // No valve shifts in a jammed step, and in any other they shift before their rods move.
+  claim if circuit.is_jammed(@step) { result == circuit.sequence.end_before(@step, cylinder) }
+  claim if not circuit.is_jammed(@step) and @elapsed >= valves_shifted {
+    result == circuit.sequence.end_after(@step, cylinder)
+  }
+
   if @elapsed < line_changed or circuit.is_jammed(@step) {
     circuit.sequence.end_before(@step, cylinder)
   } else {
