@@ -29,38 +29,59 @@ The brief leaves these open, so they were decided here.
 - Start stays on for the whole cycle. So `A+ A- B+ B-` jams at A−, which a brief push would avoid.
 - A rod that goes twice has a second pair of switches, a0′ and a1′, so each stroke has its own.
 - Strokes that share a step take the same time, and a jam in one stalls them all. Where one of them
-  would free the other on a real bench, the report says so.
-- A switch that's pressed too soon can set a stroke off out of turn. The page reports the first such
-  step and outlines the stray rod, but the preview keeps to the diagram until it meets a jam.
+  would by itself free the other on a real bench, the report says so.
+- A switch that's pressed too soon can set a stroke off out of turn, as a step begins or once its rods
+  have left their switches. The page reports the first such step and outlines the stray rod, but the
+  preview keeps to the diagram until it meets a jam.
+- A stroke that goes before Start is out of turn too. So `A+ A- A+ A-` has no jam but needs a cascade.
 - The cycle is a ring, so its last strokes join group I if that saves a line.
 - The cascade's reversing valves are one ideal selector, which gives air to one line at a time.
 
 ## The rules, and how they're checked
 
-These are proved for every sequence, in site/src/rules. The proofs are about calls that return, and
-don't rule out a panic.
+These are proved for every sequence, in site/src/rules.
 
 | Rule | Where |
 |-|-|
-| Each cylinder alternates outward and return strokes, and ends the cycle where it began. | `Sequence.strokes_of` |
+| Each cylinder makes two or four strokes, alternately outward and back, and ends the cycle where it began. | `Sequence`, `Sequence.strokes_of` |
 | No group contains both strokes of one cylinder, whether the page or a person cut it. Every stroke is in one group. | `Grouping`, `Grouping.strokes_on` |
-| Every reported jam has two different switches that are pressed at once and send one valve opposite ways. No stroke that's opposed when it's due goes unreported. | `faults.jams` |
-| In a cascade, as each step begins, its strokes get their signal, none of them is opposed, no other stroke sets off, and the supply doesn't change line too soon. | cure.stet |
-| The preview's clock stops in a jammed step before the rods' time to travel, and stops nowhere else. | `Playhead.after` |
+| No way of dividing the cycle has fewer groups than the page proposes. | `Grouping.propose` |
+| An attempt is turned down only if opposite strokes of a cylinder have no cut between them. One that passes is grouped just as it was cut. | `marking.mark` |
+| Every reported jam has two switches with different names, which are pressed at once and send one valve opposite ways. No stroke that's opposed when it's due goes unreported. | `faults.jams` |
+| The preview's clock stops in just the steps that have a reported jam, with no valve shifted and before the rods' time to travel. A stall is given all of that step's jams. | `Playhead.after`, `Playhead.valve`, `faults.jams_in` |
+| A stroke that's reported as out of turn does set off then. In the first step that has any, up to the first jam, no stray rod is missed. | `faults.false_starts` |
+| If no fault is reported, nothing moves before Start, each stroke sets off when it's due, and no other rod does. | `faults.runs_as_drawn` |
+| A jam gets a partner that frees it just when there is one: a stroke of its step that isn't jammed, and whose leaving lets the valve shift. | `faults.release_of` |
+| A cascade stays at rest until Start. As each step begins, its strokes get their signal and none is opposed. In whatever order its rods leave and arrive, no other stroke sets off and the supply stays on its line until they all have. | cure.stet |
+
+This is where those proofs stop.
+
+- They're about the machine above. For direct wiring, that means that Start stays on and that a step's
+  rods keep together. `(A+ B+) (A- C+) (A+ B-) (A- C-)` "runs as drawn", but would go wrong if one rod
+  arrived before its partner had left. The cascade's proofs assume neither, but do take the selector
+  as ideal.
+- They end at the values that the views are given. No claim covers a sentence or a drawing.
+- Finding the faults, grouping, marking and the preview's clock are proved never to panic. Reading
+  the notation and editing aren't.
+- That each cylinder has two or four strokes, and that no step is idle, is checked whenever a sequence
+  is made. What's proved is that no sequence gets round that check.
 
 These are only tested.
 
-- The page proposes the fewest groups. That's compared with every possible cut, for three cylinders.
-- The circuit works as hardware. A separate model that knows only the piping runs generated sequences.
-  It follows the diagram with any cascade, and with direct wiring exactly when no fault is reported.
-- A jam's two switches have different names.
-- Dragging, typing and the menus give the sequence that was asked for, and an attempt is marked rightly.
-- All that the page draws and says, and Undo, saving and links.
+- The circuit works as hardware. The model in hardware.tests pipes itself from the diagram and then
+  runs freely, on generated sequences and on all the small ones. It follows the diagram with any
+  cascade. Wired directly, it first goes wrong in the step that the page reports.
+- A direct circuit with no fault still keeps its order if a step's rods leave together and one arrives
+  first.
+- Jams are listed in the cycle's order, and a group's strokes in the order that they're made.
+- Every well-formed sequence is accepted, and dragging, typing and the menus give the one that was
+  asked for.
+- All that the page draws and says, such as a stall's caption, and Undo, saving and links.
 
 ## The code
 
-In site/src, rules/ has no vars or views. work.stet holds the sequence, and preview.stet runs it.
-diagram/, machine/ and report/ draw the page.
+In site/src, rules/ has no vars or views, and rules/proofs/ has some of its lemmas. work.stet holds the
+sequence, and preview.stet runs it. diagram/, machine/ and report/ draw the page.
 
 It uses Stet's look, icons, data table, menus, dialog, toasts, tooltips, shortcuts, undo and
 extra/sortable's dragging. Three parts were left out.
