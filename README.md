@@ -61,8 +61,8 @@ This is where those proofs stop.
   arrived before its partner had left. The cascade's proofs assume neither, but do take the selector
   as ideal.
 - They end at the values that the views are given. No claim covers a sentence or a drawing.
-- Finding the faults, grouping, marking and the preview's clock are proved never to panic. Reading
-  the notation and editing aren't.
+- They're about calls that return. Finding the faults, grouping, marking and the preview's clock are
+  proved never to panic, but reading the notation and editing aren't.
 - That each cylinder has two or four strokes, and that no step is idle, is checked whenever a sequence
   is made. What's proved is that no sequence gets round that check.
 
