@@ -57,3 +57,12 @@ test "the bench stalls where the hardware would, and names switches that it draw
     }
   }
 }
+
+test "a step that ends at a jam stalls there, and doesn't say that the jammed stroke starts" {
+  tab = open_with("A+ B+ C+ A- C- B-")
+  tab.click("Step")
+  wait(3s)
+  expect tab.texts(css("#valve-1 .pilot.live")) == ["B−", "B+"]
+  expect caption(tab)
+    == "Stalled in step 2. a1 calls for B+, but c0 is still pressed and calls for B−."
+}
