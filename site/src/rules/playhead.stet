@@ -1,6 +1,6 @@
 // How far the preview has got. The rods follow the diagram, and stop at a step that is jammed.
 import ./circuit { Circuit }
-import ./sequence { End }
+import ./sequence { End, Sequence }
 import ./switches { Instant }
 
 // These are milliseconds into a step. The supply changes line first, if it has to. Then the valves
@@ -90,4 +90,19 @@ pub fn Playhead.instant(self, circuit: Circuit) -> Instant {
   instant.is_started = @is_started
   if @elapsed < line_changed { instant.live_line = circuit.trigger(@step).line }
   instant
+}
+
+// The caption says that a step's strokes start unless the machine is stalled. So it is stalled just
+// when the bench shows air on both pilots of a rod that is due.
+pub proof fn stalls_when_told_both_ways(playhead: Playhead, sequence: Sequence) {
+  spec circuit = Circuit.direct(sequence)
+  spec shown = playhead.instant(circuit)
+
+  require playhead.is_started and playhead.step < sequence.step_count
+  require playhead.elapsed <= valves_shifted
+
+  claim playhead.is_stalled(circuit) == any cylinder in 0..sequence.cylinders.size {
+    sequence.moves(playhead.step, cylinder)
+      and every to: End { circuit.order(cylinder, to, shown) is not none }
+  }
 }
