@@ -22,15 +22,13 @@ pub fn Playhead.at(step: Size) -> Playhead {
 pub fn Playhead.after(self, circuit: Circuit, ms: u16) -> Playhead {
   require @step < circuit.sequence.step_count
   claim never panics
-  claim result.step < circuit.sequence.step_count
+  claim result.step < circuit.sequence.step_count and result.is_started
 
   // No rod moves in a jammed step, and the preview never gets past one.
   claim if circuit.is_jammed(@step) { result.step == @step and result.elapsed <= valves_shifted }
 
-  // In a jammed step it comes to a stall, which is what makes the page name the jam.
-  claim if circuit.is_jammed(@step) and ms > 0 {
-    result.is_stalled(circuit) or result.elapsed > @elapsed
-  }
+  // It comes to a stall there, which is what makes the page name the jam.
+  claim if circuit.is_jammed(@step) { result.is_stalled(circuit) }
 
   // Nothing else stops it.
   claim if not circuit.is_jammed(@step) and ms > 0 {
@@ -40,7 +38,7 @@ pub fn Playhead.after(self, circuit: Circuit, ms: u16) -> Playhead {
 
   elapsed = @elapsed + ms
   if circuit.is_jammed(@step) {
-    Playhead { step: @step, elapsed: min(elapsed, valves_shifted), is_started: true }
+    Playhead.at(@step)
   } else if elapsed < rods_arrived {
     Playhead { step: @step, elapsed, is_started: true }
   } else {
@@ -51,7 +49,7 @@ pub fn Playhead.after(self, circuit: Circuit, ms: u16) -> Playhead {
 pub fn Playhead.is_stalled(self, circuit: Circuit) -> Bool {
   claim if result { circuit.is_jammed(@step) }
 
-  @elapsed == valves_shifted and circuit.is_jammed(@step)
+  @is_started and circuit.is_jammed(@step)
 }
 
 // How much of this step's strokes has been made, from 0 to 1.
