@@ -51,3 +51,12 @@ test "leaving the field doesn't move the button that is being clicked" {
   tab.press("tab")
   expect tab.bounding_box("Try it yourself") == before
 }
+
+test "typing that is taken back doesn't cost the work that Redo was keeping" {
+  tab = open_with("A+ B+ B- A-")
+  tab.click("Undo")
+  tab.type("Sequence", "A+ A-")
+  tab.press("escape")
+  tab.click("Redo")
+  expect tab.value("Sequence") == "A+ B+ B− A−"
+}
