@@ -62,3 +62,44 @@ test "editing goes on when nothing can be saved" {
   enter(tab, "A+ A-")
   expect tab.count(css(".stroke")) == 2
 }
+
+type Choice = Int where 0 <= it <= 3
+type Deed = undo | redo | type_in(drafts: (Choice, Choice), is_kept: Bool)
+
+const choices: List<Text> = [first_sequence, "A+ A−", "A− A+", "A+ B+ A− B−"]
+
+test "Undo and Redo go through just the sequences that were kept" (
+  deeds: (Deed, Deed, Deed, Deed),
+) {
+  tab = open_tab("/")
+  var kept: List<Text> = [first_sequence], at = 0
+  for deed in [Deed.type_in((1, 3), true), deeds.0, deeds.1, deeds.2, deeds.3] {
+    match deed {
+      :undo if at > 0 => {
+        tab.click("Undo")
+        at -= 1
+      }
+      :redo if at + 1 < kept.size => {
+        tab.click("Redo")
+        at += 1
+      }
+      :type_in((first, last), is_kept) => {
+        tab.type("Sequence", choices[first])
+        tab.type("Sequence", choices[last])
+        tab.press(if is_kept { "enter" } else { "escape" })
+        if is_kept and choices[last] != kept[at] {
+          at += 1
+          kept = kept[..at] + [choices[last]]
+        }
+      }
+      else => continue
+    }
+
+    expect tab.value("Sequence") == kept[at]
+    expect tab.is_disabled("Undo") == (at == 0)
+    expect tab.is_disabled("Redo") == (at + 1 == kept.size)
+  }
+
+  tab.reload()
+  expect tab.value("Sequence") == kept[at]
+}
