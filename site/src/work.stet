@@ -60,6 +60,19 @@ pub fn redo() {
   if @history.redo(edit @sequence) { save() }
 }
 
+// The work at some moment, with all that Undo and Redo could then bring back.
+pub type Checkpoint { pub readonly sequence: Sequence, history: History<Sequence> }
+
+pub fn checkpoint() -> Checkpoint { Checkpoint { sequence: @sequence, history: @history } }
+
+// Takes back what has been done since then, as if it had never been.
+pub fn go_back_to(earlier: Checkpoint) {
+  if earlier.sequence == @sequence { return }
+  @sequence = earlier.sequence
+  @history = earlier.history
+  save()
+}
+
 fn save() { @saved.set(Written.of(@sequence)) }
 
 fn saved_sequence() -> Sequence { @saved.value.sequence() else Example.station.sequence() }

@@ -4,17 +4,16 @@
 // follows each keystroke that gives a whole sequence, and a complaint floats over the page.
 import ../rules/notation
 import ../rules/sequence { Sequence }
-import ../work
+import ../work { Checkpoint }
 
-// `before` is the sequence that the typing began on, and `drawn` is what it has made of that so
-// far.
-data Draft { text: Text, before: Sequence, drawn: Sequence, complaint: Text = "" }
+// `before` is the work that the typing began on, and `drawn` is what it has made of that so far.
+data Draft { text: Text, before: Checkpoint, drawn: Sequence, complaint: Text = "" }
 
 pub view NotationField() {
   var draft: Draft? = none
 
   fn type_in(text: Str) {
-    before = @draft?.before else work.sequence
+    before = @draft?.before else work.checkpoint()
     redraw(before, text)
     @draft = Draft { text, before, drawn: work.sequence }
   }
@@ -30,7 +29,7 @@ pub view NotationField() {
   }
 
   fn cancel() {
-    if @draft.take() is some(typed) { go_back_to(typed.before) }
+    if @draft.take() is some(typed) { work.go_back_to(typed.before) }
   }
 
   // A draft is dropped once something else has changed the sequence.
@@ -57,14 +56,10 @@ pub view NotationField() {
   </form>
 }
 
-// Text that is only half written leaves the diagram as it is.
-fn redraw(before: Sequence, text: Str) {
-  typed = notation.read(text, before.tools()) catch _ { return }
-  go_back_to(before)
+// Text that is only half written leaves the diagram as it is. Each keystroke starts from `before`,
+// so that all of the typing is one step for Undo.
+fn redraw(before: Checkpoint, text: Str) {
+  typed = notation.read(text, before.sequence.tools()) catch _ { return }
+  work.go_back_to(before)
   work.change_to(typed)
-}
-
-// Takes back what the typing has done so far, so that all of it is one step for Undo.
-fn go_back_to(before: Sequence) {
-  if work.sequence != before { work.undo() }
 }
