@@ -1,4 +1,4 @@
-import test_tabs { css, open_tab }
+import test_tabs { css, open_tab, wait }
 import ./visits { enter, open_with }
 
 with test_tabs
@@ -29,4 +29,13 @@ test "a broken link says so, and leaves the work alone" {
   tab.visit("/?strokes=A%2BB")
   expect tab.is_visible("The sequence in that link can’t be read.")
   expect tab.value("Sequence") == "A− A+"
+}
+
+test "looking at a link in another tab doesn't cost the work in this one" {
+  mine = open_with("A- A+")
+  other = open_tab("/?strokes=A%2BB%2BB-A-")
+  expect other.value("Sequence") == "A+ B+ B− A−"
+  wait(1s)
+  other.close()
+  expect mine.value("Sequence") == "A− A+" and not mine.is_disabled("Undo")
 }
