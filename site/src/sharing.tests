@@ -39,3 +39,41 @@ test "looking at a link in another tab doesn't cost the work in this one" {
   other.close()
   expect mine.value("Sequence") == "A− A+" and not mine.is_disabled("Undo")
 }
+
+// Every control that isn't an edit.
+const looks: List<Text> = [
+  "Run",
+  "Reset",
+  "Step",
+  "Show step 2",
+  "Divide into groups and run",
+  "Direct",
+  "Try it yourself",
+  "Copy a link",
+  "How it works",
+  "Sequence",
+  "A+ in step 1",
+]
+
+test "only an edit replaces the saved work, however the page is opened and used" {
+  (address, shown) = each(
+    ("/", "A+ A−"),
+    ("/?strokes=A%2BB", "A+ A−"),
+    ("/?strokes=A%2BB%2BB-A-&tools=stamp+drill", "A+ B+ B− A−"),
+  )
+  tab = open_with("A+ A-")
+  saved = tab.stored(:local, "sequence")
+  tab.visit(address)
+  for look in looks {
+    tab.click(look)
+    tab.press("escape")
+    expect tab.stored(:local, "sequence") == saved
+  }
+
+  tab.reload()
+  expect tab.stored(:local, "sequence") == saved and tab.value("Sequence") == shown
+  tab.click("Add a cylinder")
+  edited = tab.value("Sequence")
+  tab.reload()
+  expect tab.value("Sequence") == edited and edited != shown
+}
