@@ -3,9 +3,13 @@ import browser
 import router
 import url
 import widgets/toasts
+import ./rules/sequence { Sequence }
 import ./rules/tools { Tool }
 import ./rules/written { Written }
 import ./work
+
+// The sequence of the link that is in the address.
+var linked: Sequence? = none
 
 pub action copy_link() {
   skip if running
@@ -22,14 +26,22 @@ pub action copy_link() {
   }
 }
 
-// The link is taken out of the address once it is opened, or a reload would undo later edits.
 pub fn open_link() {
   strokes = router.query("strokes") else return
   tools = (router.query("tools") else "").words().list().filter_map(name => Tool.from_name(name))
-  router.replace("/")
-  if (Written { strokes, tools }).sequence() is some(linked) {
-    work.open(linked)
+  @linked = Written { strokes, tools }.sequence()
+  if @linked is some(linked) {
+    work.look_at(linked)
   } else {
+    router.replace("/")
     toasts.show("The sequence in that link can’t be read.", kind: :error)
   }
+}
+
+// The link is taken out of the address once the sequence changes, or a reload would undo that.
+task leave_link {
+  run while @linked is some(linked) and linked != work.sequence
+
+  router.replace("/")
+  @linked = none
 }

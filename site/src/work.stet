@@ -52,6 +52,11 @@ pub fn open(opened: Sequence) {
   @wiring = :direct
 }
 
+// Shows someone else's sequence. It isn't saved until it is edited, so looking costs no work.
+pub fn look_at(shown: Sequence) {
+  if shown != @sequence { @history.record(replace(edit @sequence, shown)) }
+}
+
 pub fn undo() {
   if @history.undo(edit @sequence) { save() }
 }
