@@ -64,3 +64,13 @@ test "an attempt is still set beside the fewest groups while one's own are wired
     tab.click("Run my groups")
   }
 }
+
+test "one's own groups outlast a change of tool" {
+  tab = open_with("A+ B+ B- A-")
+  tab.click("Try it yourself")
+  _ = cut(tab, 3) + cut(tab, 4)
+  tab.click("Run my groups")
+  tab.click("Cylinder B, Clamp")
+  tab.click(css("[role=menuitemradio]", text: "Stamp"))
+  expect tab.texts(css(".group .strokes")) == ["A+ B+", "B−", "A−"]
+}
