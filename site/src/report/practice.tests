@@ -74,3 +74,20 @@ test "one's own groups outlast a change of tool" {
   tab.click(css("[role=menuitemradio]", text: "Stamp"))
   expect tab.texts(css(".group .strokes")) == ["A+ B+", "B−", "A−"]
 }
+
+fn circuit_and_cuts(tab: BrowserTab) -> List<Text> {
+  tab.texts(css(".heading small, .band, .group, .feed, .fault, .mark, li:has([aria-pressed=true])"))
+}
+
+test "a tool changes nothing of the circuit or the exercise, at any stage of it" {
+  clicks = ["Cascade", "Try it yourself", "Cut before step 3", "Cut before step 4", "Run my groups"]
+  tab = open_with("A+ B+ B- A-")
+  for target in clicks[..each(0..=clicks.size)] { tab.click(target) }
+  before = circuit_and_cuts(tab)
+
+  // The exercise's dialog covers the menus, so the tools come from another tab.
+  tab.store(:local, "sequence", `{"strokes":"A+ B+ B− A−","tools":["ejector","stamp"]}`)
+  wait(100ms)
+  expect tab.texts(css(".name .tool")) == ["Ejector", "Stamp"]
+  expect circuit_and_cuts(tab) == before
+}
