@@ -5,7 +5,7 @@ import ./rules/circuit { Circuit }
 import ./rules/examples { Example }
 import ./rules/faults
 import ./rules/grouping { Grouping }
-import ./rules/sequence { Sequence }
+import ./rules/sequence { Sequence, Stroke }
 import ./rules/written { Written }
 
 pub table Wiring | label: Str {
@@ -19,8 +19,10 @@ pub var sequence = saved_sequence()
 var history = History<Sequence>.new()
 pub var wiring = Wiring.direct
 
-// Groups that were cut by hand. They stand in for the proposal while their sequence is on show.
-var own: Grouping? = none
+// Cuts that were made by hand. They stand in for the proposal while their strokes are on show.
+pub data OwnCuts { strokes: List<Stroke>, cuts: Set<Size> }
+
+var own: OwnCuts? = none
 
 pub live can_undo = @history.can_undo()
 pub live can_redo = @history.can_redo()
@@ -29,7 +31,12 @@ pub live jams = faults.jams(@sequence)
 pub live false_starts = faults.false_starts(@sequence)
 pub live is_faulty = not @jams.is_empty() or not @false_starts.is_empty()
 pub live proposal = Grouping.propose(@sequence)
-pub live grouping = if @own is some(own) and own.sequence == @sequence { own } else { @proposal }
+
+pub live grouping = if @own is some(own) and own.strokes == @sequence.strokes() {
+  Grouping.with_cuts(@sequence, own.cuts)
+} else {
+  @proposal
+}
 
 pub live circuit = match @wiring {
   :direct => Circuit.direct(@sequence)
@@ -38,7 +45,7 @@ pub live circuit = match @wiring {
 
 pub fn rewire(chosen: Wiring) { @wiring = chosen }
 
-pub fn use_own(chosen: Grouping?) { @own = chosen }
+pub fn use_own(chosen: OwnCuts?) { @own = chosen }
 
 pub fn change_to(changed: Sequence) {
   if changed == @sequence { return }

@@ -34,7 +34,11 @@ pub view Cure() {
     <button on.click={@is_practicing = true}><Icon name={icons.scissors}/>"Try it yourself"</button>
   </section>
   if @is_practicing {
-    <Practice key={work.sequence} sequence={work.sequence} on.close={@is_practicing = false}/>
+    <Practice
+      key={work.sequence.strokes()}
+      sequence={work.sequence}
+      on.close={@is_practicing = false}
+    />
   }
 }
 

@@ -5,7 +5,7 @@ import ../preview
 import ../rules/marking { Clash, Mark }
 import ../rules/notation
 import ../rules/sequence { Sequence, letter }
-import ../work
+import ../work { OwnCuts }
 
 pub view Practice(sequence: Sequence, on.close) {
   var cuts = Set<Size>.of([0])
@@ -17,8 +17,8 @@ pub view Practice(sequence: Sequence, on.close) {
   }
 
   fn run() {
-    :sound(grouping) = @mark else return
-    work.use_own(grouping)
+    if @mark is not :sound(_) { return }
+    work.use_own(OwnCuts { strokes: sequence.strokes(), cuts: @cuts })
     preview.run_cascade()
     Window.scroll_into_view("bench")
     on.close()
