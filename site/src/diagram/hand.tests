@@ -1,4 +1,4 @@
-import test_tabs { BrowserTab, becomes_true, css }
+import test_tabs { BrowserTab, becomes_true, css, wait }
 import ../visits { open_with }
 
 with test_tabs
@@ -80,4 +80,16 @@ test "a long diagram scrolls while a stroke is held at its edge" {
   expect becomes_true(10s, () => tab.has_text(css(".hint"), "C+ C− C+ C− A−,"))
   tab.pointer_up()
   expect tab.value("Sequence") == "A+ B+ B− B+ B− C+ C− C+ C− A−"
+}
+
+const whole_cell = "A+ B+ (A− C+) C− D+ (B− D−) E+ E−"
+
+test "a finger that slips down a stroke's edge doesn't move the stroke" {
+  tab = open_with(whole_cell)
+  tab.resize(390, 800)
+  wait(300ms)
+  tab.finger_down("A− in step 3", 1.0, 6.0)
+  tab.finger_move("A− in step 3", 1.0, 18.0)
+  tab.finger_up()
+  expect tab.value("Sequence") == whole_cell
 }
