@@ -93,3 +93,21 @@ test "a finger that slips down a stroke's edge doesn't move the stroke" {
   tab.finger_up()
   expect tab.value("Sequence") == whole_cell
 }
+
+test "a stroke goes as far as it is carried, wherever it was picked up" {
+  tab = open_with(whole_cell)
+  tab.resize(each(390, 800), 800)
+  for grip in [0.05, 0.5, 0.95] {
+    for (steps, outcome) in [(-0.5, "A− C+ C−"), (0.0, "(A− C+) C−"), (1.0, "C+ (A− C−)")] {
+      wait(300ms)
+      (plot, stroke) = (tab.bounding_box(css("#plot")), tab.bounding_box("A− in step 3"))
+      x = stroke.x - plot.x + grip * stroke.width
+      tab.point_at(css("#plot"), x, 26.0)
+      tab.pointer_down()
+      tab.point_at(css("#plot"), x + steps * plot.width / 8.5, 60.0)
+      expect tab.texts(css(".hint b")) == ["A+ B+ {outcome} D+ (B− D−) E+ E−"]
+      tab.press("escape")
+      tab.pointer_up()
+    }
+  }
+}
