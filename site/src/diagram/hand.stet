@@ -11,7 +11,8 @@ import ./layout
 // `position` is how far along the timeline the stroke is, in steps.
 pub data Held { handle: Handle, position: F64 }
 
-data Grip { handle: Handle, sequence: Sequence }
+// `offset` is how many pixels to the right of its middle the stroke was picked up.
+data Grip { handle: Handle, sequence: Sequence, offset: F64 }
 
 var grip: Grip? = none
 var position = 0.0
@@ -36,7 +37,8 @@ pub live outcome = @held.map(held => editing.move(work.sequence, held.handle, he
 pub fn Held.slot(self) -> Slot { layout.slot_near(@position) }
 
 pub fn press(handle: Handle, event: PointerEvent) {
-  @drag.begin(Grip { handle, sequence: work.sequence }, event.handle, on_handle: true)
+  offset = event.x - event.width / 2.0
+  @drag.begin(Grip { handle, sequence: work.sequence, offset }, event.handle, on_handle: true)
 }
 
 pub fn abandon() {
@@ -51,9 +53,10 @@ fn lift(lifted: Grip) {
 
 fn follow() {
   handle = @held?.handle else return
+  offset = @grip?.offset else return
   plot = page.rect("#plot") else return
   (first, last) = editing.reach(work.sequence, handle)
-  pointed = layout.position_at(work.sequence, (@drag.pointer.x - plot.x) / plot.width)
+  pointed = layout.position_at(work.sequence, (@drag.pointer.x - offset - plot.x) / plot.width)
   @position = pointed.clamp(layout.position_of(first), layout.position_of(last))
 }
 
