@@ -111,3 +111,17 @@ test "a stroke goes as far as it is carried, wherever it was picked up" {
     }
   }
 }
+
+fn shows_focused_stroke(tab: BrowserTab) -> Bool {
+  (window, stroke) = (tab.bounding_box(css("#timeline")), tab.bounding_box(css(".stroke:focus")))
+  window.x <= stroke.x and stroke.x + stroke.width <= window.x + window.width
+}
+
+test "a long diagram scrolls after a stroke that the arrow keys move" {
+  tab = open_with("A+ A- B+ B- B+ B- C+ C- C+ C-")
+  tab.resize(390, 800)
+  tab.focus("A− in step 2")
+  for _ in 0..16 { tab.press("right") }
+  wait(300ms)
+  expect tab.is_focused("A− in step 10") and becomes_true(5s, () => shows_focused_stroke(tab))
+}
