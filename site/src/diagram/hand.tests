@@ -125,3 +125,20 @@ test "a long diagram scrolls after a stroke that the arrow keys move" {
   wait(300ms)
   expect tab.is_focused("A− in step 10") and becomes_true(5s, () => shows_focused_stroke(tab))
 }
+
+test "the focused stroke is in sight after every arrow key, to either end and back" {
+  tab = open_with("A+ B+ B- (B+ C+) B- C- C+ C- A-")
+  tab.resize(390, 800)
+  for (stroke, keys) in [("A+ in step 1", ["right", "left"]), ("A− in step 9", ["left"])] {
+    tab.focus(stroke)
+    for key in keys {
+      for _ in 0..14 {
+        tab.press(key)
+        wait(250ms)
+        expect becomes_true(5s, () => shows_focused_stroke(tab))
+      }
+    }
+  }
+
+  expect tab.value("Sequence") == "A+ A− B+ B− (B+ C+) B− C− C+ C−"
+}
