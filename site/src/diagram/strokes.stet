@@ -1,4 +1,5 @@
 // Each rod's line, and a handle on each of its strokes.
+import page
 import ../rules/editing { Handle }
 import ../rules/sequence { Sequence, Stroke }
 import ../work
@@ -48,11 +49,26 @@ view Target(sequence: Sequence, held: Held) {
   ></div>
 }
 
+// Scrolls a long diagram just far enough to show the step. The stroke itself can't be measured,
+// since it is still gliding there.
+action scroll_to_step(step: Size) {
+  restart if running
+
+  await next_draw()
+  window = page.rect("#timeline") else return
+  plot = page.rect("#plot") else return
+  from = plot.width * percent_at(work.sequence, F64(step)) / 100.0
+  to = plot.width * percent_at(work.sequence, F64(step + 1)) / 100.0
+  left = min(max(window.x - plot.x, to - window.width), from)
+  Window.scroll("timeline", left.to_int_clamped(0, 9999), 0)
+}
+
 view StrokeHandle(sequence: Sequence, stroke: Stroke, handle: Handle) {
   live held_at = if hand.held?.handle == handle { hand.held?.position } else { none }
 
   fn nudge(direction: Int) {
     work.change_to(editing.nudge(work.sequence, handle, direction))
+    scroll_to_step(work.sequence.strokes_of(handle.cylinder)[handle.nth].step)
   }
 
   <button
