@@ -1,4 +1,4 @@
-import test_tabs { becomes_true, css, wait }
+import test_tabs { BrowserTab, becomes_true, css, wait }
 import ./visits { enter, open_with, rods }
 
 with test_tabs
@@ -26,6 +26,20 @@ test "on a phone the page fits, and the bench scrolls to the rod that is moving"
   expect tab.bounding_box(css("#valve-3")).x > 390.0
   tab.click("Show step 10")
   expect becomes_true(10s, () => 0.0 < tab.bounding_box(css("#valve-3")).x < 200.0)
+}
+
+fn comes_into_sight(tab: BrowserTab, cylinder: Size) -> Bool {
+  becomes_true(5s, () => {
+    valve = tab.bounding_box(css("#valve-{cylinder} .housing"))
+    0.0 < valve.x and valve.x + valve.width < 390.0
+  })
+}
+
+test "on a phone a stall shows the valve that is jammed, and not its partner" {
+  tab = open_with("A+ B+ C+ D+ E+ (A- E-) B- C- D-")
+  tab.resize(390, 800)
+  tab.click("Show step 6")
+  expect tab.count(css("#valve-4.jammed")) == 1 and comes_into_sight(tab, 4)
 }
 
 test "random use never breaks the page" {
