@@ -1,4 +1,5 @@
 import test_tabs { BrowserTab, becomes_true, css, wait }
+import ./rules/sequence { letter }
 import ./visits { enter, open_with, rods }
 
 with test_tabs
@@ -40,6 +41,22 @@ test "on a phone a stall shows the valve that is jammed, and not its partner" {
   tab.resize(390, 800)
   tab.click("Show step 6")
   expect tab.count(css("#valve-4.jammed")) == 1 and comes_into_sight(tab, 4)
+}
+
+test "on a phone, every fault's Show brings its own cylinder into sight" {
+  tab = open_with(each("A+ A- B+ B- C+ C- D+ D-", "(A+ B+ C+ D+) A- B- C- D-"))
+  tab.resize(390, 800)
+  for wiring in ["Direct", "Cascade"] {
+    tab.click(wiring)
+    headings = tab.texts(css(".fault h3"))
+    expect headings.size >= 3
+    for at, heading in headings {
+      title = (heading.cut_text(": ").1 else "").replace("valve ", "")
+      cylinder = [0, 1, 2, 3].find_where(it => title.starts_with(letter(it))) else panic("no rod")
+      tab.click(css(".fault:nth-child({at + 1}) button"))
+      expect comes_into_sight(tab, cylinder)
+    }
+  }
 }
 
 test "random use never breaks the page" {
