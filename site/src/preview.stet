@@ -12,7 +12,8 @@ pub table Speed | label: Str | factor: F64 {
 
 type Motion = paused | running | finishing_step
 
-data Run { circuit: Circuit, playhead: Playhead, motion: Motion }
+// `pointed_out` is the cylinder of the fault that is being shown.
+data Run { circuit: Circuit, playhead: Playhead, motion: Motion, pointed_out: Size? }
 
 var latest: Run? = none
 pub var speed = Speed.normal
@@ -38,6 +39,11 @@ pub live stall = if @is_stalled and @due_step is some(step) {
   []
 }
 
+// The cylinder to show if there isn't room for them all.
+pub live watched = @run?.pointed_out
+  else @stall.first()?.stroke.cylinder
+  else work.sequence.strokes_in(@due_step else 0)[0].cylinder
+
 pub live is_moving = (@run?.motion else :paused) != :paused and not @is_stalled
 
 pub fn set_speed(chosen: Speed) { @speed = chosen }
@@ -57,10 +63,12 @@ pub fn run_cascade() {
 
 pub fn step() { set(@playhead, :finishing_step) }
 
-pub fn show_step(shown: Size) { set(Playhead.at(shown), :paused) }
+pub fn show_step(shown: Size, pointed_out: Size? = none) {
+  set(Playhead.at(shown), :paused, pointed_out: pointed_out)
+}
 
-fn set(place: Playhead, motion: Motion) {
-  @latest = Run { circuit: work.circuit, playhead: place, motion }
+fn set(place: Playhead, motion: Motion, pointed_out: Size? = none) {
+  @latest = Run { circuit: work.circuit, playhead: place, motion, pointed_out }
 }
 
 fn advance(ms: u16) {

@@ -15,11 +15,10 @@ const station_width = 280
 const least_scale = 0.62
 const greatest_scale = 1.25
 
-task keep_moving_rod_in_view {
-  restart on preview.due_step
+task keep_watched_rod_in_view {
+  restart on preview.due_step, preview.watched
 
-  cylinder = work.sequence.strokes_in(preview.due_step else 0)[0].cylinder
-  left = least_scale * F64(cylinder * station_width - station_width / 3)
+  left = least_scale * F64(preview.watched * station_width - station_width / 3)
   Window.scroll("bench-window", left.to_int_clamped(0, 9999), 0)
 }
 

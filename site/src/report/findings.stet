@@ -46,7 +46,11 @@ view Verdict() {
 
 view JamCard(jam: Jam) {
   <li class="fault jammed">
-    <Heading step={jam.stroke.step} title="valve {letter(jam.stroke.cylinder)} is told both ways"/>
+    <Heading
+      step={jam.stroke.step}
+      cylinder={jam.stroke.cylinder}
+      title="valve {letter(jam.stroke.cylinder)} is told both ways"
+    />
     <p>{words.jam(work.circuit, jam)}</p>
     if faults.release_of(work.sequence, jam) is some(release) {
       <p class="muted">
@@ -58,26 +62,34 @@ view JamCard(jam: Jam) {
 
 view CuredCard(jam: Jam) {
   <li class="fault clear">
-    <Heading step={jam.stroke.step} title="{jam.stroke.name()} is free to go"/>
+    <Heading
+      step={jam.stroke.step}
+      cylinder={jam.stroke.cylinder}
+      title="{jam.stroke.name()} is free to go"
+    />
     <p>{words.cure(work.circuit, jam)}</p>
   </li>
 }
 
 view FalseStartCard(false_start: FalseStart) {
   <li class="fault early">
-    <Heading step={false_start.step} title="{false_start.stroke.name()} jumps its turn"/>
+    <Heading
+      step={false_start.step}
+      cylinder={false_start.stroke.cylinder}
+      title="{false_start.stroke.name()} jumps its turn"
+    />
     <p>{words.false_start(work.circuit, false_start)}</p>
   </li>
 }
 
-view Heading(step: Size, title: Str) {
+view Heading(step: Size, cylinder: Size, title: Str) {
   <div class="heading">
     <h3>"Step {step + 1}: {title}"</h3>
     <button
       class="small ghost"
       aria-label="Show that {title} in step {step + 1}"
       on.click={
-        preview.show_step(step)
+        preview.show_step(step, pointed_out: cylinder)
         Window.scroll_into_view("bench")
       }
     >
