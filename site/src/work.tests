@@ -41,6 +41,14 @@ test "a half-typed sequence is dropped when another is opened" {
   expect tab.value("Sequence") == "A+ B+ B− A−" and not tab.has_text(css("form"), "needs")
 }
 
+test "a spoiled example is put right by opening it again" {
+  tab = open_tab("/")
+  tab.type("Sequence", "A+ B+ C+ A- C-")
+  tab.click("Examples")
+  tab.click("Feed, clamp and drill")
+  expect tab.value("Sequence") == first_sequence
+}
+
 test "two tabs show the same work, and Undo in one can't erase the other's" {
   one = open_with("A+ A-")
   other = open_with("A+ B+ A- B-")
