@@ -1,4 +1,5 @@
 import test_tabs { css, open_tab, wait }
+import ./rules/notation
 import ./visits { enter, open_with }
 
 with test_tabs
@@ -47,6 +48,18 @@ test "a spoiled example is put right by opening it again" {
   tab.click("Examples")
   tab.click("Feed, clamp and drill")
   expect tab.value("Sequence") == first_sequence
+}
+
+test "the field shows the example that was opened, whatever was drawn or typed before" {
+  example = Example.all[each(0..Example.all.size)]
+  tab = open_tab("/")
+  for typed in ["A+ B", "", "A- A+"] {
+    tab.type("Sequence", typed)
+    tab.click("Examples")
+    tab.click(example.title)
+    expect tab.value("Sequence") == notation.write(example.sequence())
+    expect tab.attribute("Sequence", "aria-invalid") != "true"
+  }
 }
 
 test "two tabs show the same work, and Undo in one can't erase the other's" {
