@@ -19,6 +19,9 @@ pub var sequence = saved_sequence()
 var history = History<Sequence>.new()
 pub var wiring = Wiring.direct
 
+// The sequence field starts over when this changes, even if the sequence is the same.
+pub var times_opened = 0
+
 // Cuts that were made by hand. They stand in for the proposal while their strokes are on show.
 pub data OwnCuts { strokes: List<Stroke>, cuts: Set<Size> }
 
@@ -56,6 +59,7 @@ pub fn change_to(changed: Sequence) {
 // A new sequence begins with direct wiring, so that its faults are seen before their cure.
 pub fn open(opened: Sequence) {
   change_to(opened)
+  @times_opened += 1
   @wiring = :direct
 }
 

@@ -21,7 +21,7 @@ pub view Diagram() {
   <section class="panel" aria-label="Stroke diagram">
     <header>
       <h2 class="wide-only">"Stroke diagram"</h2>
-      <NotationField/>
+      <NotationField key={work.times_opened}/>
       <button
         aria-label="Add a cylinder"
         disabled={not editing.can_add_cylinder(@sequence)}
