@@ -1,6 +1,6 @@
 // What goes wrong when a sequence is wired directly.
 import ./circuit { Circuit }
-import ./sequence { End, Sequence, Stroke }
+import ./sequence { End, Sequence, Stroke, comes_before }
 import ./switches { Instant, Switch, is_fitted, names_differ }
 
 part proofs/faults
@@ -75,12 +75,19 @@ pub fn jams(sequence: Sequence) -> List<Jam> {
     }
   }
 
+  // They are in the order of the cycle, and none is counted twice.
+  claim every at in 1..result.size { comes_before(result[at - 1].stroke, result[at].stroke) }
+
   var found = List<Jam>()
   strokes = sequence.strokes()
   for at, stroke in strokes {
     invariant every done in strokes[..at] {
       (any jam in found { jam.stroke == done })
         or every other: Stroke { not is_opposed_by(sequence, done, other) }
+    }
+
+    invariant if not found.is_empty() and at < strokes.size {
+      comes_before(found[found.size - 1].stroke, strokes[at])
     }
 
     if jam_at(sequence, stroke) is some(jam) { found.push(jam) }

@@ -36,6 +36,9 @@ pub fn Playhead.after(self, circuit: Circuit, ms: u16) -> Playhead {
       or result.step == circuit.sequence.next_step(@step)
   }
 
+  // A step isn't left until its rods have had their time, and the next is shown from its beginning.
+  claim if result.step != @step { @elapsed + ms >= rods_arrived and result.elapsed == 0 }
+
   elapsed = @elapsed + ms
   if circuit.is_jammed(@step) {
     Playhead.at(@step)
@@ -59,6 +62,11 @@ pub fn Playhead.travel(self) -> F64 {
 
 // How far out a rod is, from 0 to 1.
 pub fn Playhead.extension(self, circuit: Circuit, cylinder: Size) -> F64 {
+  // A rod is drawn where its step begins until its valve has shifted, and so all through a stall.
+  claim if @elapsed <= valves_shifted {
+    result == if circuit.sequence.end_before(@step, cylinder) == :extended { 1.0 } else { 0.0 }
+  }
+
   from = F64(Int(circuit.sequence.end_before(@step, cylinder)))
   to = F64(Int(circuit.sequence.end_after(@step, cylinder)))
   from + (to - from) * @travel()
@@ -82,6 +90,15 @@ pub fn Playhead.valve(self, circuit: Circuit, cylinder: Size) -> End {
 pub fn Playhead.instant(self, circuit: Circuit) -> Instant {
   // Before Run is pressed, the bench shows the instant that the claims about Start speak of.
   claim if self == (Playhead {}) { result == circuit.instant_at_rest() }
+
+  // A rod presses the switches at the end that it is at, and none while it travels.
+  claim every cylinder, end in result.ends {
+    if @elapsed > valves_shifted and circuit.sequence.moves(@step, cylinder) {
+      end is none
+    } else {
+      end == circuit.sequence.end_before(@step, cylinder)
+    }
+  }
 
   if @elapsed > valves_shifted { return circuit.instant_during(@step) }
   var instant = circuit.instant_of(@step)

@@ -23,6 +23,11 @@ pub data Cylinder { tool: Tool, ends: List<End> }
 
 pub data Stroke { step: Size, cylinder: Size, to: End }
 
+// The order of the cycle, in which strokes that share a step go by their letters.
+pub spec fn comes_before(one: Stroke, other: Stroke) -> Bool {
+  one.step < other.step or (one.step == other.step and one.cylinder < other.cylinder)
+}
+
 // One row of the diagram, in the form that is easy to edit. Only the order of the times matters,
 // and strokes that have the same time share a step.
 pub data Track { tool: Tool, home: End, times: List<Int> }
@@ -192,6 +197,8 @@ pub fn Sequence.strokes_in(self, step: Size) -> List<Stroke> {
     @moves(step, cylinder) == any stroke in result { stroke.cylinder == cylinder }
   }
 
+  claim every at in 1..result.size { comes_before(result[at - 1], result[at]) }
+
   var strokes = List<Stroke>()
   for cylinder in 0..@cylinders.size {
     if @moves(step, cylinder) {
@@ -205,6 +212,7 @@ pub fn Sequence.strokes_in(self, step: Size) -> List<Stroke> {
 // Every stroke, in the order of the cycle.
 pub fn Sequence.strokes(self) -> List<Stroke> {
   claim every stroke: Stroke { result.has(stroke) == @has(stroke) }
+  claim every at in 1..result.size { comes_before(result[at - 1], result[at]) }
 
   var strokes = List<Stroke>()
   for step in 0..@step_count { strokes.extend(@strokes_in(step)) }
