@@ -10,7 +10,8 @@ cascade method, which divides the cycle into groups that each have their own air
 - **Run.** Press Run or Step, or a step's number. The pipes light up where they have air.
 - **Cure.** Let the page divide the sequence, or choose "Try it yourself" and have your cuts marked.
 
-The sequence is saved in the browser, and "Copy a link" shares it. Press `?` for a short lesson.
+The sequence is saved in the browser, and "Copy a link" shares it. A link's sequence replaces the saved
+one only once it's edited, and Undo goes back to what was there. Press `?` for a short lesson.
 
 It's written in Stet, whose pages are experimental. It has only been tried in Chromium.
 
@@ -18,6 +19,27 @@ It's written in Stet, whose pages are experimental. It has only been tried in Ch
     stet test           # needs Node 22.15 or later, and Chromium
     stet prove
     stet release        # writes site/dist, to be served at the top of a site
+
+## Questions for the owner
+
+The brief doesn't settle these. The first two should be answered before a release.
+
+1. **Should "It runs as drawn" warn of a race?** The page says that, and "A cascade isn't needed", of
+   `(A+ B+) (A- C+) (A+ B-) (A- C-)`. On a real bench, a stroke goes out of turn if one rod of a step
+   arrives before its partner has left, as it might if that one sticks. The page could report it as a
+   fault, and the cascade would cure it.
+2. **Should more than one sequence be kept?** There's one for all tabs, and Undo doesn't outlast a
+   reload. So someone who edits a teacher's link, or opens an example, and then closes the tab has lost
+   their own. Groups that were cut by hand aren't saved or put in a link either. The page could keep a
+   list of recent sequences.
+3. **Should "may only be late" take all of a step's rods together?** It tries one partner at a time. In
+   `(A+ B+ C+) C- B- A-`, C frees B and B then frees A, but A+ gets no such line. In
+   `A+ (A- B+ C+) (A+ C-) (A- B-)`, B+ gets one, but goes only if C leaves before A does.
+4. **Is air on both pilots a jam while the rod should stand still?** Here it isn't, since the valve
+   stays where it's wanted, as C's does in step 1 of `A+ B+ A- C+ B- C-`. Read to the letter, the brief
+   would have the preview stall there.
+5. **Is Start a switch that stays on, and must the machine wait for it?** Here it is and it must, with
+   the results that are given below. A push button would take away the jam at A− in `A+ A- B+ B-`.
 
 ## The machine that it models
 
@@ -47,8 +69,9 @@ These are proved for every sequence, in site/src/rules.
 | No group contains both strokes of one cylinder, whether the page or a person cut it. Every stroke is in one group. | `Grouping`, `Grouping.strokes_on` |
 | No way of dividing the cycle has fewer groups than the page proposes. | `Grouping.propose` |
 | An attempt is turned down only if opposite strokes of a cylinder have no cut between them. One that passes is grouped just as it was cut. | `marking.mark` |
-| Every reported jam has two switches with different names, which are pressed at once and send one valve opposite ways. No stroke that's opposed when it's due goes unreported. | `faults.jams` |
-| The preview's clock stops in just the steps that have a reported jam, with no valve shifted and before the rods' time to travel. A stall is given all of that step's jams. | `Playhead.after`, `Playhead.valve`, `faults.jams_in` |
+| Every reported jam has two switches with different names, which are pressed at once and send one valve opposite ways. No stroke that's opposed when it's due goes unreported. They're listed in the cycle's order, each stroke once. | `faults.jams` |
+| The preview's clock stops in just the steps that have a reported jam, with no valve shifted and no rod moved. It's stalled as soon as a valve that's due has air on both pilots, and is given all of that step's jams. | playhead.stet, `faults.jams_in` |
+| In the preview, a rod presses the switches at the end that it's at, and none while it travels. No step is cut short. | `Playhead.instant`, `Playhead.after` |
 | A stroke that's reported as out of turn does set off then. In the first step that has any, up to the first jam, no stray rod is missed. | `faults.false_starts` |
 | If no fault is reported, nothing moves before Start, each stroke sets off when it's due, and no other rod does. | `faults.runs_as_drawn` |
 | A jam gets a partner that frees it just when there is one: a stroke of its step that isn't jammed, and whose leaving lets the valve shift. | `faults.release_of` |
@@ -57,9 +80,8 @@ These are proved for every sequence, in site/src/rules.
 This is where those proofs stop.
 
 - They're about the machine above. For direct wiring, that means that Start stays on and that a step's
-  rods keep together. `(A+ B+) (A- C+) (A+ B-) (A- C-)` "runs as drawn", but would go wrong if one rod
-  arrived before its partner had left. The cascade's proofs assume neither, but do take the selector
-  as ideal.
+  rods keep together (see the first question). The cascade's proofs assume neither, but do take the
+  selector as ideal.
 - They end at the values that the views are given. No claim covers a sentence or a drawing.
 - They're about calls that return. Finding the faults, grouping, marking and the preview's clock are
   proved never to panic, but reading the notation and editing aren't.
@@ -73,7 +95,8 @@ These are only tested.
   cascade. Wired directly, it first goes wrong in the step that the page reports.
 - A direct circuit with no fault still keeps its order if a step's rods leave together and one arrives
   first.
-- Jams are listed in the cycle's order, and a group's strokes in the order that they're made.
+- A group's strokes are listed in the order that they're made.
+- Where a rod is drawn while it travels.
 - Every well-formed sequence is accepted, and dragging, typing and the menus give the one that was
   asked for.
 - All that the page draws and says, such as a stall's caption, and Undo, saving and links.
