@@ -142,3 +142,11 @@ test "the focused stroke is in sight after every arrow key, to either end and ba
 
   expect tab.value("Sequence") == "A+ A− B+ B− (B+ C+) B− C− C+ C−"
 }
+
+test "Alt+Left leaves a focused stroke alone, and Left still moves it" {
+  tab = open_with("A+ B+ B- A-")
+  tab.press_in("B+ in step 2", "alt+left")
+  expect tab.value("Sequence") == "A+ B+ B− A−"
+  tab.press_in("B+ in step 2", "left")
+  expect tab.value("Sequence") == "(A+ B+) B− A−"
+}
