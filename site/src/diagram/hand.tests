@@ -150,3 +150,16 @@ test "Alt+Left leaves a focused stroke alone, and Left still moves it" {
   tab.press_in("B+ in step 2", "left")
   expect tab.value("Sequence") == "(A+ B+) B− A−"
 }
+
+test "no arrow key with Alt, Ctrl or Meta moves any stroke" {
+  tab = open_with("A+ B+ B- A-")
+  for stroke in ["A+ in step 1", "B+ in step 2", "B− in step 3", "A− in step 4"] {
+    tab.focus(stroke)
+    for held in ["alt", "ctrl", "meta", "ctrl+alt", "meta+shift"] {
+      for arrow in ["left", "right", "up", "down"] {
+        tab.press("{held}+{arrow}")
+        expect tab.value("Sequence") == "A+ B+ B− A−"
+      }
+    }
+  }
+}
