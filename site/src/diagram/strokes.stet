@@ -66,7 +66,11 @@ action scroll_to_step(step: Size) {
 view StrokeHandle(sequence: Sequence, stroke: Stroke, handle: Handle) {
   live held_at = if hand.held?.handle == handle { hand.held?.position } else { none }
 
-  fn nudge(direction: Int) {
+  fn nudge(direction: Int, event: KeyEvent) {
+    // These are the browser's shortcuts, such as Alt+Left for Back.
+    if event.alt or event.ctrl or event.meta { return }
+
+    event.prevent_default()
     work.change_to(editing.nudge(work.sequence, handle, direction))
     scroll_to_step(work.sequence.strokes_of(handle.cylinder)[handle.nth].step)
   }
@@ -80,8 +84,8 @@ view StrokeHandle(sequence: Sequence, stroke: Stroke, handle: Handle) {
     style.left="{percent_at(sequence, @held_at else (F64(stroke.step) + 0.5))}%"
     style.top="{middle(stroke.cylinder)}px"
     on.pointerdown={hand.press(handle, event)}
-    on.keydown.left.prevent={nudge(-1)}
-    on.keydown.right.prevent={nudge(1)}
+    on.keydown.left={nudge(-1, event)}
+    on.keydown.right={nudge(1, event)}
   >
     {stroke.name()}
   </button>
