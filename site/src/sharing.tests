@@ -77,3 +77,8 @@ test "only an edit replaces the saved work, however the page is opened and used"
   tab.reload()
   expect tab.value("Sequence") == edited and edited != shown
 }
+
+test "an unknown tool in a link doesn't shift the later ones" {
+  tab = open_tab("/?strokes=A%2BB%2BC%2BC-B-A-&tools=clamp+saw+stamp")
+  expect tab.texts(css(".name .tool")) == ["Clamp", "Drill", "Stamp"]
+}
