@@ -82,3 +82,29 @@ test "an unknown tool in a link doesn't shift the later ones" {
   tab = open_tab("/?strokes=A%2BB%2BC%2BC-B-A-&tools=clamp+saw+stamp")
   expect tab.texts(css(".name .tool")) == ["Clamp", "Drill", "Stamp"]
 }
+
+// There are more names than a machine has cylinders, and none stands for one that is unknown.
+type ToolNames = List<Tool?> where it.size <= 7
+type CylinderCount = Int where 1 <= it <= 5
+
+test "a link's known tools stay with their cylinders, and the others get tools of their own" (
+  named: ToolNames,
+  count: CylinderCount,
+) {
+  strokes = ["A", "B", "C", "D", "E"][..count].map(rod => "{rod}%2B{rod}-").join("")
+  names = named.map(tool => "{tool?.name else "saw"}").join("+")
+  shown = open_tab("/?strokes={strokes}&tools={names}").texts(css(".name .tool"))
+  expect shown.size == count
+  for cylinder, label in shown {
+    if named.get(cylinder) is some(some(tool)) {
+      expect label == tool.label
+    } else {
+      expect shown.count(other => other == label) == 1
+    }
+  }
+}
+
+test "names beyond the last cylinder don't use up the spare tools" {
+  tab = open_tab("/?strokes=A%2BB%2BA-B-&tools=saw+clamp+drill+feeder+stamp+ejector")
+  expect tab.texts(css(".name .tool")) == ["Ejector", "Clamp"]
+}
