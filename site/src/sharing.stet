@@ -3,8 +3,8 @@ import browser
 import router
 import url
 import widgets/toasts
-import ./rules/sequence { Sequence }
-import ./rules/tools { Tool }
+import ./rules/sequence { Sequence, max_cylinders }
+import ./rules/tools { tools_named }
 import ./rules/written { Written }
 import ./work
 
@@ -28,7 +28,9 @@ pub action copy_link() {
 
 pub fn open_link() {
   strokes = router.query("strokes") else return
-  tools = (router.query("tools") else "").words().list().filter_map(name => Tool.from_name(name))
+  listed = router.query("tools") else ""
+  names = listed.words().list()
+  tools = tools_named(names[..min(names.size, max_cylinders)])
   @linked = Written { strokes, tools }.sequence()
   if @linked is some(linked) {
     work.look_at(linked)

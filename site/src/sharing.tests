@@ -84,7 +84,7 @@ test "an unknown tool in a link doesn't shift the later ones" {
 }
 
 // There are more names than a machine has cylinders, and none stands for one that is unknown.
-type ToolNames = List<Tool?> where it.size <= 7
+type ToolNames = List<tools.Tool?> where it.size <= 7
 type CylinderCount = Int where 1 <= it <= 5
 
 test "a link's known tools stay with their cylinders, and the others get tools of their own" (

@@ -11,3 +11,12 @@ pub table Tool | label: Str | going_out: Str        | coming_back: Str {
 pub fn Tool.first_unused(used: [Tool]) -> Tool {
   Tool.all.first_where(tool => not used.has(tool)) else :clamp
 }
+
+// Each name's tool, in the same place. An unknown name gets a tool that no other has, while they
+// last.
+pub fn tools_named(names: [Str]) -> List<Tool> {
+  known = names.filter_map(name => Tool.from_name(name))
+  var tools = List<Tool>()
+  for name in names { tools.push(Tool.from_name(name) else Tool.first_unused(known + tools)) }
+  tools
+}
