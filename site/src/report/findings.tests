@@ -57,6 +57,23 @@ test "of two jams in a step, only the one that a free stroke would clear may onl
     == ["A+ lets that signal go, so on a real bench B+ may only be late."]
 }
 
+test "a stroke that has been freed may free another" {
+  tab = open_with("(A+ B+ C+) C- B- A-")
+  expect tab.texts(css(".fault .muted")) == [
+    "B+ lets that signal go, so on a real bench A+ may only be late.",
+    "C+ lets that signal go, so on a real bench B+ may only be late.",
+  ]
+}
+
+test "one order of leaving is enough to free a stroke" {
+  // B+ goes only if C leaves before A does.
+  tab = open_with("A+ (A- B+ C+) (A+ C-) (A- B-)")
+  lines = tab.texts(css(".fault .muted"))
+  expect lines.has("C+ lets that signal go, so on a real bench B+ may only be late.")
+  expect tab.is_visible("Step 4: valve B is told both ways")
+  expect not lines.any(line => line.contains("B− may"))
+}
+
 test "a stroke that jumps its turn is reported, and drawn as a ghost" {
   tab = open_with("A+ A- B+ B-")
   expect tab.texts(css(".fault.early p"))
