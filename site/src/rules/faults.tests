@@ -83,26 +83,47 @@ test "a stroke frees nothing if it lets the calling signal go too, or if another
   expect releases_in("(A+ C+) A- C- B+ C+ B- C-").is_empty()
 }
 
-// On the model, each rod that can go leaves its switches in turn, while the others wait.
+// Lets the due rods whose valves have shifted leave in every order. It gives each order that ends
+// with the wanted shift.
+fn freeing_orders(bench: Bench, due: [(Size, End)], wanted: (Size, End)) -> List<List<Size>> {
+  var settled = copy bench
+  if settled.settle().has(wanted) { return [[]] }
+
+  var orders = List<List<Size>>()
+  for (rod, to) in due {
+    if settled.valves[rod] != to or settled.rods[rod] is none { continue }
+    for rest in freeing_orders(settled.with_rod(rod, none), due, wanted) {
+      orders.push([rod] + rest)
+    }
+  }
+
+  orders
+}
+
 fn expect_releases_as_modeled(sequence: Sequence) {
   for jam in jams(sequence) {
     var bench = Bench.direct(sequence)
     bench.help_to(sequence, jam.stroke.step)
     due = hardware.moves_in(sequence, jam.stroke.step)
-    freeing = bench.settle().filter(move => due.has(move)).first_where(((rod, _)) => {
-      var later = bench.with_rod(rod, none)
-      later.settle().has((jam.stroke.cylinder, jam.stroke.to))
-    })
-
-    expect release_of(sequence, jam).map(release => (release.cylinder, release.to)) == freeing
+    orders = freeing_orders(bench, due, (jam.stroke.cylinder, jam.stroke.to))
+    expect release_of(sequence, jam)?.cylinder == orders.min_by(order => order.size)?.last()
   }
 }
 
-test "a jam may only be late just if a partner frees it on the hardware" (
+test "a jam may only be late just if some order of leaving frees it on the hardware" (
   first: Row,
   others: List<Row>,
 ) {
   expect_releases_as_modeled(sequence_from(first, others))
+}
+
+fn going_first(row: Row) -> Row {
+  Row { ..row, times: (0, row.times.1, row.times.2, row.times.3) }
+}
+
+test "the same goes when five rods share a step" (rows: (Row, Row, Row, Row, Row)) {
+  all = [rows.0, rows.1, rows.2, rows.3, rows.4].map(going_first)
+  expect_releases_as_modeled(sequence_from(all[0], all[1..]))
 }
 
 test "the same goes for every small sequence" {
