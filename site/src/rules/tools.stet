@@ -15,8 +15,12 @@ pub fn Tool.first_unused(used: [Tool]) -> Tool {
 // Each name's tool, in the same place. An unknown name gets a tool that no other has, while they
 // last.
 pub fn tools_named(names: [Str]) -> List<Tool> {
-  known = names.filter_map(name => Tool.from_name(name))
-  var tools = List<Tool>()
-  for name in names { tools.push(Tool.from_name(name) else Tool.first_unused(known + tools)) }
+  var used = names.filter_map(name => Tool.from_name(name)), tools = List<Tool>()
+  for name in names {
+    tool = Tool.from_name(name) else Tool.first_unused(used)
+    used.push(tool)
+    tools.push(tool)
+  }
+
   tools
 }
