@@ -32,13 +32,10 @@ The brief doesn't settle these. The first two should be answered before a releas
    reload. So someone who edits a teacher's link, or opens an example, and then closes the tab has lost
    their own. Groups that were cut by hand aren't saved or put in a link either. The page could keep a
    list of recent sequences.
-3. **Should "may only be late" take all of a step's rods together?** It tries one partner at a time. In
-   `(A+ B+ C+) C- B- A-`, C frees B and B then frees A, but A+ gets no such line. In
-   `A+ (A- B+ C+) (A+ C-) (A- B-)`, B+ gets one, but goes only if C leaves before A does.
-4. **Is air on both pilots a jam while the rod should stand still?** Here it isn't, since the valve
+3. **Is air on both pilots a jam while the rod should stand still?** Here it isn't, since the valve
    stays where it's wanted, as C's does in step 1 of `A+ B+ A- C+ B- C-`. Read to the letter, the brief
    would have the preview stall there.
-5. **Is Start a switch that stays on, and must the machine wait for it?** Here it is and it must, with
+4. **Is Start a switch that stays on, and must the machine wait for it?** Here it is and it must, with
    the results that are given below. A push button would take away the jam at A− in `A+ A- B+ B-`.
 
 ## The machine that it models
@@ -50,8 +47,10 @@ The brief leaves these open, so they were decided here.
   switch from each side, and mentions any that are in series with it.
 - Start stays on for the whole cycle. So `A+ A- B+ B-` jams at A−, which a brief push would avoid.
 - A rod that goes twice has a second pair of switches, a0′ and a1′, so each stroke has its own.
-- Strokes that share a step take the same time, and a jam in one stalls them all. Where one of them
-  would by itself free the other on a real bench, the report says so.
+- Strokes that share a step take the same time, and a jam in one stalls them all. A jammed stroke
+  "may only be late" just when some order in which its step's rods leave lets its valve shift. A rod can
+  leave once its own valve has shifted. The report names the stroke that frees it last, in the order
+  that takes the fewest rods. If several do, it takes the first by their letters.
 - A switch that's pressed too soon can set a stroke off out of turn, as a step begins or once its rods
   have left their switches. The page reports the first such step and outlines the stray rod, but the
   preview keeps to the diagram until it meets a jam.
@@ -74,7 +73,7 @@ These are proved for every sequence, in site/src/rules.
 | In the preview, a rod presses the switches at the end that it's at, and none while it travels. No step is cut short. | `Playhead.instant`, `Playhead.after` |
 | A stroke that's reported as out of turn does set off then. In the first step that has any, up to the first jam, no stray rod is missed. | `faults.false_starts` |
 | If no fault is reported, nothing moves before Start, each stroke sets off when it's due, and no other rod does. | `faults.runs_as_drawn` |
-| A jam gets a partner that frees it just when there is one: a stroke of its step that isn't jammed, and whose leaving lets the valve shift. | `faults.release_of` |
+| A jam gets a stroke that frees it just when its step's rods can leave in an order that lets its valve shift. That stroke is the last of a shortest such order. | `faults.release_of` |
 | A cascade stays at rest until Start. As each step begins, its strokes get their signal and none is opposed. In whatever order its rods leave and arrive, no other stroke sets off and the supply stays on its line until they all have. | cure.stet |
 
 This is where those proofs stop.

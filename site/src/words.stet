@@ -41,6 +41,14 @@ pub fn jam(circuit: Circuit, it: Jam) -> Text {
   "{calling} calls for {it.stroke.name()}, but {holding} is still pressed and calls for {it.opponent.name()}."
 }
 
+// A rod that goes twice can be opposed by two signals, and the jam names only one of them.
+pub fn release(circuit: Circuit, it: Jam, partner: Stroke) -> Text {
+  named = circuit.trigger(it.opponent.step).switches
+  is_named = named.any(switch => switch.arrival.cylinder == partner.cylinder)
+  signal = if is_named { "that signal" } else { "the last opposing signal" }
+  "{partner.name()} lets {signal} go, so on a real bench {it.stroke.name()} may only be late."
+}
+
 pub fn false_start(circuit: Circuit, it: FalseStart) -> Text {
   trigger = chain(circuit.trigger(it.stroke.step))
   holder = circuit.order(it.stroke.cylinder, it.stroke.to.opposite(), circuit.instant_of(it.step))

@@ -53,9 +53,7 @@ view JamCard(jam: Jam) {
     />
     <p>{words.jam(work.circuit, jam)}</p>
     if faults.release_of(work.sequence, jam) is some(release) {
-      <p class="muted">
-        "{release.name()} lets that signal go, so on a real bench {jam.stroke.name()} may only be late."
-      </p>
+      <p class="muted">{words.release(work.circuit, jam, release)}</p>
     }
   </li>
 }

@@ -52,7 +52,9 @@ test "a jam that its own step would clear says so" {
 }
 
 test "of two jams in a step, only the one that a free stroke would clear may only be late" {
-  tab = open_with("(A+ B+ C+) A- B- C-")
+  tab = open_with("(A+ B+ C+) A- B- D+ D- C-")
+  expect tab.texts(css(".fault.jammed h3"))[..2]
+    == ["Step 1: valve B is told both ways", "Step 1: valve C is told both ways"]
   expect tab.texts(css(".fault .muted"))
     == ["A+ lets that signal go, so on a real bench B+ may only be late."]
 }
@@ -72,6 +74,12 @@ test "one order of leaving is enough to free a stroke" {
   expect lines.has("C+ lets that signal go, so on a real bench B+ may only be late.")
   expect tab.is_visible("Step 4: valve B is told both ways")
   expect not lines.any(line => line.contains("B− may"))
+}
+
+test "a stroke that two signals oppose is freed by the last to go" {
+  tab = open_with("(A+ B+ C+) B- A- A+ C- A-")
+  expect tab.texts(css(".fault .muted"))[0]
+    == "C+ lets the last opposing signal go, so on a real bench A+ may only be late."
 }
 
 test "a stroke that jumps its turn is reported, and drawn as a ghost" {

@@ -87,11 +87,14 @@ pub fn Circuit.instant_during(self, step: Size) -> Instant {
   instant
 }
 
-// The instant at which one rod has left its switches, and the rest of its step is still waiting.
-pub fn Circuit.instant_without(self, step: Size, cylinder: Size) -> Instant {
-  var instant = @instant_of(step)
-  instant.ends[cylinder] = none
-  instant
+// The instant at which these rods have left their switches, and the rest of the step is waiting.
+pub fn Circuit.instant_without(self, step: Size, gone: [Size]) -> Instant {
+  require step < @sequence.step_count
+  claim never panics
+
+  due = @instant_of(step)
+  ends = List.filled_by(due.ends.size, rod => if gone.has(rod) { none } else { due.ends[rod] })
+  Instant { ..due, ends }
 }
 
 // What it means for a step's trigger to be live, in terms of the diagram.

@@ -112,8 +112,8 @@ pub fn jams_in(sequence: Sequence, step: Size) -> List<Jam> {
 }
 
 // A step's rods may be waiting for Start, or be due to leave their switches, or have left them.
-// In a jammed step, one may have left while the others wait.
-pub type Phase = at_rest | due | travelling | one_gone(cylinder: Size)
+// In a jammed step, some may have left while the others wait.
+pub type Phase = at_rest | due | travelling | some_gone(cylinders: List<Size>)
 
 // Whether air gets to the stroke's pilot. Like `is_opposed_by`, this is worded from the diagram.
 spec fn has_air(sequence: Sequence, stroke: Stroke, step: Size, phase: Phase) -> Bool {
@@ -123,7 +123,7 @@ spec fn has_air(sequence: Sequence, stroke: Stroke, step: Size, phase: Phase) ->
       not sequence.moves(sequence.previous_step(stroke.step), cylinder)
         or (sequence.end_before(step, cylinder) == sequence.end_before(stroke.step, cylinder)
           and not (phase == :travelling and sequence.moves(step, cylinder))
-          and phase != :one_gone(cylinder))
+          and not (phase is :some_gone(gone) and gone.has(cylinder)))
     }
 }
 
@@ -271,38 +271,136 @@ pub proof fn runs_as_drawn(sequence: Sequence, stroke: Stroke, step: Size) {
   )
 }
 
-// The partner is due with the stroke and isn't jammed. Once its rod has left, the stroke's valve
-// still has air on the right pilot, and has none on the other.
-spec fn frees(sequence: Sequence, partner: Stroke, stroke: Stroke) -> Bool {
-  sequence.has(partner)
-    and partner.step == stroke.step
-    and (every other: Stroke { not is_opposed_by(sequence, partner, other) })
-    and any called: Stroke {
-      called.cylinder == stroke.cylinder
-        and sets_off(sequence, called, stroke.step, :one_gone(partner.cylinder))
-    }
+// With just these rods gone, the cylinder's valve has air on the right pilot and none on the other.
+spec fn shifts(sequence: Sequence, step: Size, cylinder: Size, gone: [Size]) -> Bool {
+  opaque
+  any stroke: Stroke {
+    stroke.cylinder == cylinder and sets_off(sequence, stroke, step, :some_gone(gone))
+  }
 }
 
-// Finds another stroke of the jam's step that would free the jammed one on a real bench.
+// The rod is due and still there, and its valve shifted at some point while the others were
+// leaving.
+spec fn may_leave(sequence: Sequence, step: Size, cylinder: Size, order: [Size]) -> Bool {
+  opaque
+  step < sequence.step_count
+    and cylinder < sequence.cylinders.size
+    and sequence.moves(step, cylinder)
+    and not order.has(cylinder)
+    and any count in 0..=order.size { shifts(sequence, step, cylinder, order[..count]) }
+}
+
+spec fn may_leave_in(sequence: Sequence, step: Size, order: [Size]) -> Bool {
+  last = order.last() else return true
+  earlier = order[..order.size - 1]
+  may_leave_in(sequence, step, earlier) and may_leave(sequence, step, last, earlier)
+}
+
+// Rods of the stroke's step can leave in this order, and that lets its valve shift.
+spec fn frees(sequence: Sequence, order: [Size], stroke: Stroke) -> Bool {
+  may_leave_in(sequence, stroke.step, order)
+    and shifts(sequence, stroke.step, stroke.cylinder, order)
+}
+
+// Finds the stroke of the jam's step whose leaving would finally free the jammed one on a real
+// bench.
 pub fn release_of(sequence: Sequence, jam: Jam) -> Stroke? {
   require sequence.has(jam.stroke)
   claim never panics
-  claim if result is some(partner) { frees(sequence, partner, jam.stroke) }
-  claim if result is none {
-    every partner: Stroke { not frees(sequence, partner, jam.stroke) }
+  claim if result is some(partner) {
+    sequence.has(partner) and partner.step == jam.stroke.step and any order: List<Size> {
+      is_soonest_to_free(sequence, order, jam.stroke) and order.last() == partner.cylinder
+    }
   }
 
-  sequence.strokes_in(jam.stroke.step)
-    .first_where(partner => would_free(sequence, partner, jam.stroke))
+  claim if result is none and is_real(sequence, jam) {
+    every order: List<Size> { not frees(sequence, order, jam.stroke) }
+  }
+
+  Stroke { step, .. } = jam.stroke
+  cylinder = try freeing_order(sequence, jam.stroke)?.last()
+  Stroke { step, cylinder, to: sequence.end_after(step, cylinder) }
 }
 
-fn would_free(sequence: Sequence, partner: Stroke, stroke: Stroke) -> Bool {
-  proved require sequence.has(partner) and sequence.has(stroke) and partner.step == stroke.step
-  claim result == frees(sequence, partner, stroke)
+// No order with fewer rods would do, so the valve doesn't shift until the last of these has left.
+spec fn is_soonest_to_free(sequence: Sequence, order: [Size], stroke: Stroke) -> Bool {
+  frees(sequence, order, stroke) and every other: List<Size> {
+    other.size >= order.size or not frees(sequence, other, stroke)
+  }
+}
 
-  if jam_at(sequence, partner) is not none { return false }
+// The order matters, since a rod that leaves may also let go of a signal that another one needs.
+fn freeing_order(sequence: Sequence, stroke: Stroke) -> List<Size>? {
+  proved require sequence.has(stroke)
+  claim if result is some(order) {
+    is_soonest_to_free(sequence, order, stroke)
+  } else {
+    every order: List<Size> { not frees(sequence, order, stroke) }
+  }
+
+  var orders: List<List<Size>> = [[]]
+  spec var count = 0
+  while not orders.is_empty() {
+    invariant every order: List<Size> {
+      orders.has(order) == (order.size == count and may_leave_in(sequence, stroke.step, order))
+    }
+
+    invariant every order: List<Size> { order.size >= count or not frees(sequence, order, stroke) }
+
+    for order in orders {
+      if would_shift(sequence, stroke.step, stroke.cylinder, order) { return order }
+    }
+
+    orders = one_rod_more(sequence, stroke.step, orders)
+    spec count += 1
+  }
+
+  prove every order: List<Size> {
+    order.size < count or not may_leave_in(sequence, stroke.step, order)
+  } by {
+    if order.size >= count { may_stop_short(sequence, stroke.step, order, count) }
+  }
+
+  none
+}
+
+fn one_rod_more(sequence: Sequence, step: Size, orders: [List<Size>]) -> List<List<Size>> {
+  proved require step < sequence.step_count
+  claim every order: List<Size> {
+    result.has(order)
+      == (order.last() is some(last)
+        and orders.has(order[..order.size - 1])
+        and may_leave(sequence, step, last, order[..order.size - 1]))
+  }
+
+  var longer = List<List<Size>>()
+  for order in orders {
+    for cylinder in 0..sequence.cylinders.size {
+      if could_leave(sequence, step, cylinder, order) { longer.push(order + [cylinder]) }
+    }
+  }
+
+  longer
+}
+
+fn could_leave(sequence: Sequence, step: Size, cylinder: Size, order: [Size]) -> Bool {
+  proved require step < sequence.step_count and cylinder < sequence.cylinders.size
+  claim result == may_leave(sequence, step, cylinder, order)
+
+  if not sequence.moves(step, cylinder) or order.has(cylinder) { return false }
+  for count in 0..=order.size {
+    if would_shift(sequence, step, cylinder, order[..count]) { return true }
+  }
+
+  false
+}
+
+fn would_shift(sequence: Sequence, step: Size, cylinder: Size, gone: [Size]) -> Bool {
+  proved require step < sequence.step_count and cylinder < sequence.cylinders.size
+  claim result == shifts(sequence, step, cylinder, gone)
+
   circuit = Circuit.direct(sequence)
-  instant = circuit.instant_without(stroke.step, partner.cylinder)
-  proof unopposed_sets_off(sequence, stroke.step, stroke.cylinder, :one_gone(partner.cylinder))
-  circuit.unopposed_order(stroke.cylinder, stroke.to, instant) is not none
+  away = sequence.end_before(step, cylinder).opposite()
+  proof unopposed_sets_off(sequence, step, cylinder, :some_gone(gone))
+  circuit.unopposed_order(cylinder, away, circuit.instant_without(step, gone)) is not none
 }

@@ -69,8 +69,16 @@ fn releases_in(text: Str) -> List<Text> {
   })
 }
 
-test "a stroke that is itself jammed frees nothing" {
-  expect releases_in("(A+ B+ C+) A- B- C-") == ["A+ frees B+"]
+test "a valve that has shifted stays so, and its rod may leave after its signal has gone" {
+  expect releases_in("(A+ B+ C+) C- A- A+ B- (A- C+) B+ (B- C-)").has("C+ frees A+")
+}
+
+test "a stroke that is itself jammed frees another only if it is freed first" {
+  expect releases_in("(A+ B+ C+) A- B- C-") == ["A+ frees B+", "B+ frees C+"]
+
+  // A+ would free B+, but is held by c0 for good.
+  expect jams_of("(A+ B+) C+ C- A- B-")[..2] == ["1 A+ b0 c0", "1 B+ b0 a0"]
+  expect releases_in("(A+ B+) C+ C- A- B-").is_empty()
 }
 
 test "a stroke frees nothing if it lets the calling signal go too, or if another still opposes" {

@@ -7,9 +7,7 @@ proof fn jammed_is_stalled(sequence: Sequence, step: Size) {
 }
 
 spec fn has_phase(sequence: Sequence, step: Size, phase: Phase) -> Bool {
-  step < sequence.step_count
-    and (phase != :at_rest or step == 0)
-    and if phase is :one_gone(cylinder) { cylinder < sequence.cylinders.size }
+  step < sequence.step_count and (phase != :at_rest or step == 0)
 }
 
 spec fn instant_in(circuit: Circuit, step: Size, phase: Phase) -> Instant {
@@ -17,7 +15,7 @@ spec fn instant_in(circuit: Circuit, step: Size, phase: Phase) -> Instant {
     :at_rest => circuit.instant_at_rest()
     :due => circuit.instant_of(step)
     :travelling => circuit.instant_during(step)
-    :one_gone(cylinder) => circuit.instant_without(step, cylinder)
+    :some_gone(gone) => circuit.instant_without(step, gone)
   }
 }
 
@@ -59,4 +57,13 @@ proof fn all_are_reached(sequence: Sequence, step: Size) {
   claim is_reached(sequence, step)
 
   if step > 0 { all_are_reached(sequence, step - 1) }
+}
+
+proof fn may_stop_short(sequence: Sequence, step: Size, order: [Size], count: Int) {
+  require step < sequence.step_count and 0 <= count <= order.size
+  claim if may_leave_in(sequence, step, order) { may_leave_in(sequence, step, order[..count]) }
+
+  if count < order.size {
+    may_stop_short(sequence, step, order[..order.size - 1], count)
+  }
 }
