@@ -121,3 +121,15 @@ test "every stroke that jumps its turn in that step is reported" {
   expect tab.texts(css(".fault.early h3"))
     == ["Step 1: B+ jumps its turn", "Step 1: C+ jumps its turn"]
 }
+
+test "a sequence that depends on timing isn't called sound, and the cascade cures it" {
+  tab = open_with("(A+ B+) (A- C+) (A+ B-) (A- C-)")
+  expect tab.texts(css("#verdict")) == ["No jams, but it depends on timing"]
+  expect tab.texts(css(".fault h3")) == ["Step 1: A− may come too soon"]
+  expect tab.texts(css(".fault p")) == ["a1′·b0 starts A− if A arrives before B has left."]
+  expect tab.texts(css("[aria-label=Cascade] h2")) == ["The cure: a cascade"]
+  tab.click("Divide into groups and run")
+  expect tab.texts(css(".group .strokes")) == ["A+ B+", "A− C+", "A+ B−", "A− C−"]
+  expect tab.texts(css("#verdict")) == ["Race cured by the cascade"]
+  expect tab.count(css(".fault")) == 0
+}
