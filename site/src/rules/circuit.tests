@@ -1,7 +1,7 @@
 import ./faults
 import ./hardware { Bench, Pipe, Outlet, moves_in }
 import ./notation
-import ./samples { Row, sequence_from, small_sequences }
+import ./samples { Row, promising_sequences, sequence_from, small_sequences }
 
 fn pipe_for(trigger: Trigger, outlet: Outlet) -> Pipe {
   rods = trigger.switches.map(switch => (switch.arrival.cylinder, switch.arrival.to))
@@ -49,6 +49,7 @@ fn expect_wrong_just_where_reported(sequence: Sequence) {
   bench = Bench.direct(sequence)
   expect bench.first_wrong_step(sequence, :same_time) == reported.min()
   expect (bench.first_wrong_step(sequence, :leaving_together) is none) == reported.is_empty()
+  if reported.is_empty() { expect bench.first_wrong_step(sequence, :one_by_one) is none }
 }
 
 test "either circuit is piped as the model is" (first: Row, others: List<Row>) {
@@ -83,6 +84,11 @@ test "every small sequence goes on the hardware as the page says, in either circ
     expect_wrong_just_where_reported(sequence)
     expect_cured(Grouping.propose(sequence))
   }
+}
+
+test "every sequence that could be called sound goes wrong just where the page says" {
+  set_time_limit(2m)
+  for sequence in promising_sequences(each(1..=5)) { expect_wrong_just_where_reported(sequence) }
 }
 
 test "large sequences that have no fault run whichever rod of a step arrives first" {

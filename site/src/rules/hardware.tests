@@ -116,8 +116,8 @@ pub fn Bench.is_quiet(self) -> Bool {
 }
 
 // The rods of a step may take the same time, or leave their switches together and arrive in any
-// order. With `any_order` they leave in any order too, and Start may be let go.
-pub type Timing = same_time | leaving_together | any_order
+// order. With `one_by_one` they leave in any order too, and with `any_order` Start may also be let go.
+pub type Timing = same_time | leaving_together | one_by_one | any_order
 
 // Every state that the bench can pass through before all of these rods have arrived.
 pub fn Bench.on_the_way(self, moves: [(Size, End)], timing: Timing) -> List<Bench> {
@@ -126,7 +126,7 @@ pub fn Bench.on_the_way(self, moves: [(Size, End)], timing: Timing) -> List<Benc
   for (rod, to) in moves {
     var choices: List<End?> = [none]
     if timing != :same_time { choices.push(to) }
-    if timing == :any_order { choices.push(@rods[rod]) }
+    if timing is :one_by_one | :any_order { choices.push(@rods[rod]) }
     states = states.flat_map(state => choices.map(place => state.with_rod(rod, place)))
   }
 

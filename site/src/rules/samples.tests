@@ -58,3 +58,81 @@ pub fn small_sequences() -> List<Sequence> {
 
 // Two cylinders' strokes can be put in order, with ties, in 13 ways, and three's in 409.
 expect every_sequence([2, 2]).size == 13 and every_sequence([2, 2, 2]).size == 409
+
+// Every sequence in which just the right valves shift as each step begins, apart from those that
+// only swap letters or turn a cylinder round. Generated sequences hardly ever get that far.
+pub fn promising_sequences(cylinders: Size) -> List<Sequence> {
+  var steps = List<Step>(), found = List<Sequence>()
+  all = (1 << cylinders) - 1
+  explore(edit steps, Rods { all, alike: all >> 1 }, edit found)
+  found
+}
+
+// Each of these has a bit for each rod. An `alike` rod has so far done just what the next one has.
+data Rods { all: Int, alike: Int, out: Int = 0, returned: Int = 0, finished: Int = 0 }
+data Step { moved: Int, out_before: Int }
+
+fn explore(edit steps: List<Step>, rods: Rods, edit found: List<Sequence>) {
+  is_cycle = rods.out == 0 and rods.returned == rods.all
+  if is_cycle and steps.all(step => pushed(steps, step.out_before) == step.moved) {
+    found.push(sequence_moving(steps, rods.all))
+  }
+
+  for moved in 1..=rods.all {
+    if moved & rods.finished != 0 or rods.alike & ~moved & (moved >> 1) != 0 { continue }
+    step = Step { moved, out_before: rods.out }
+    if is_sure_to_jam(steps, step) { continue }
+
+    returning = moved & rods.out
+    later = Rods {
+      all: rods.all,
+      alike: rods.alike & ~(moved ^ (moved >> 1)),
+      out: rods.out ^ moved,
+      returned: rods.returned | returning,
+      finished: rods.finished | (rods.returned & returning),
+    }
+
+    steps.push(step)
+    explore(edit steps, later, edit found)
+    _ = steps.pop()
+  }
+}
+
+// Whether an earlier step sends a rod the other way, and either has air when the other is due.
+fn is_sure_to_jam(steps: [Step], next: Step) -> Bool {
+  for at, earlier in steps {
+    changed = earlier.out_before ^ next.out_before
+    if earlier.moved & next.moved & changed == 0 { continue }
+    if changed & steps[steps.size - 1].moved == 0 { return true }
+    if at > 0 and changed & steps[at - 1].moved == 0 { return true }
+  }
+
+  false
+}
+
+// The rods that are told to move and not to stay, while these are out and the rest are in.
+fn pushed(steps: [Step], out: Int) -> Int {
+  var called = 0, held = 0, switches = steps[steps.size - 1].moved
+  for step in steps {
+    changed = step.out_before ^ out
+    if changed & switches == 0 {
+      called |= step.moved & ~changed
+      held |= step.moved & changed
+    }
+
+    switches = step.moved
+  }
+
+  called & ~held
+}
+
+fn sequence_moving(steps: [Step], all: Int) -> Sequence {
+  times = List.filled_by(steps.size, time => Int(time))
+  tracks = List.filled_by(all.count_ones(), rod => Track {
+    tool: :clamp,
+    home: :retracted,
+    times: times.filter(time => (steps[time].moved >> rod) & 1 == 1),
+  })
+
+  Sequence.of(tracks) else panic("well-formed tracks were refused")
+}
