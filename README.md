@@ -22,39 +22,33 @@ It's written in Stet, whose pages are experimental. It has only been tried in Ch
 
 ## Questions for the owner
 
-The brief doesn't settle these. The first two should be answered before a release.
-
-1. **Should "It runs as drawn" warn of a race?** The page says that, and "A cascade isn't needed", of
-   `(A+ B+) (A- C+) (A+ B-) (A- C-)`. On a real bench, a stroke goes out of turn if one rod of a step
-   arrives before its partner has left, as it might if that one sticks. The page could report it as a
-   fault, and the cascade would cure it.
-2. **Should more than one sequence be kept?** There's one for all tabs, and Undo doesn't outlast a
+1. **Should more than one sequence be kept?** There's one for all tabs, and Undo doesn't outlast a
    reload. So someone who edits a teacher's link, or opens an example, and then closes the tab has lost
    their own. Groups that were cut by hand aren't saved or put in a link either. The page could keep a
    list of recent sequences.
-3. **Is air on both pilots a jam while the rod should stand still?** Here it isn't, since the valve
-   stays where it's wanted, as C's does in step 1 of `A+ B+ A- C+ B- C-`. Read to the letter, the brief
-   would have the preview stall there.
-4. **Is Start a switch that stays on, and must the machine wait for it?** Here it is and it must, with
-   the results that are given below. A push button would take away the jam at A− in `A+ A- B+ B-`.
 
 ## The machine that it models
 
-The brief leaves these open, so they were decided here.
-
-- Each cylinder has a 5/2 valve with two pilots, which stays put unless exactly one has air.
+- Each cylinder has a 5/2 valve with two pilots, which stays put unless exactly one has air. Air on
+  both pilots of a rod that should stand still is no jam.
 - A step is started by all the switches that the step before it arrived at, in series. A jam names one
   switch from each side, and mentions any that are in series with it.
-- Start stays on for the whole cycle. So `A+ A- B+ B-` jams at A−, which a brief push would avoid.
+- Start stays on for the whole cycle, and the machine must wait for it. So `A+ A- B+ B-` jams at A−,
+  which a brief push would avoid.
 - A rod that goes twice has a second pair of switches, a0′ and a1′, so each stroke has its own.
-- Strokes that share a step take the same time, and a jam in one stalls them all. A jammed stroke
-  "may only be late" just when some order in which its step's rods leave lets its valve shift. A rod can
-  leave once its own valve has shifted. The report names the stroke that frees it last, in the order
-  that takes the fewest rods. If several do, it takes the first by their letters.
+- In the preview, strokes that share a step take the same time, and a jam in one stalls them all.
+- A jammed stroke "may only be late" just when some order in which its step's rods leave lets its valve
+  shift. A rod can leave once its own valve has shifted. The report names the stroke that frees it last,
+  in the order that takes the fewest rods. If several do, it takes the first by their letters.
 - A switch that's pressed too soon can set a stroke off out of turn, as a step begins or once its rods
   have left their switches. The page reports the first such step and outlines the stray rod, but the
-  preview keeps to the diagram until it meets a jam.
+  preview keeps to the diagram, and stalls only at a jam.
 - A stroke that goes before Start is out of turn too. So `A+ A- A+ A-` has no jam but needs a cascade.
+- On a real bench, a step's valves shift together, and each rod may then leave and arrive at any moment.
+  It's a race if some timing sets a stroke off out of turn, or calls a rod back. In a sequence with no
+  other fault, the page reports the first step that has one, and offers the cascade. Each cylinder that
+  can go wrong there gets a card, with a timing in which as little as possible has happened. The
+  preview still follows the diagram.
 - The cycle is a ring, so its last strokes join group I if that saves a line.
 - The cascade's reversing valves are one ideal selector, which gives air to one line at a time.
 
@@ -73,14 +67,15 @@ These are proved for every sequence, in site/src/rules.
 | In the preview, a rod presses the switches at the end that it's at, and none while it travels. No step is cut short. | `Playhead.instant`, `Playhead.after` |
 | A stroke that's reported as out of turn does set off then. In the first step that has any, up to the first jam, no stray rod is missed. | `faults.false_starts` |
 | If no fault is reported, nothing moves before Start, each stroke sets off when it's due, and no other rod does. | `faults.runs_as_drawn` |
+| If no race is reported either, no valve shifts until all of a step's rods have arrived, wherever each of them is. | `timing.first_races` |
+| A race's timing does shift that valve the wrong way, wherever the step's other rods are. No earlier step has a race, and each cylinder that can go wrong in this one gets just one. | `timing.first_races` |
 | A jam gets a stroke that frees it just when its step's rods can leave in an order that lets its valve shift. That stroke is the last of a shortest such order. | `faults.release_of` |
 | A cascade stays at rest until Start. As each step begins, its strokes get their signal and none is opposed. In whatever order its rods leave and arrive, no other stroke sets off and the supply stays on its line until they all have. | cure.stet |
 
 This is where those proofs stop.
 
-- They're about the machine above. For direct wiring, that means that Start stays on and that a step's
-  rods keep together (see the first question). The cascade's proofs assume neither, but do take the
-  selector as ideal.
+- They're about the machine above. For direct wiring, that means that Start stays on. The cascade's
+  proofs don't assume so, but do take the selector as ideal.
 - They end at the values that the views are given. No claim covers a sentence or a drawing.
 - They're about calls that return. Finding the faults, grouping, marking and the preview's clock are
   proved never to panic, but reading the notation and editing aren't.
@@ -92,8 +87,9 @@ These are only tested.
 - The circuit works as hardware. The model in hardware.tests pipes itself from the diagram and then
   runs freely, on generated sequences and on all the small ones. It follows the diagram with any
   cascade. Wired directly, it first goes wrong in the step that the page reports.
-- A direct circuit with no fault still keeps its order if a step's rods leave together and one arrives
-  first.
+- The rods can get to each race's timing, one move at a time, before anything else has gone wrong. That's
+  tried on all 1,956 sequences that have no other fault, not counting those that only swap letters or
+  turn a cylinder round.
 - A group's strokes are listed in the order that they're made.
 - Where a rod is drawn while it travels.
 - Every well-formed sequence is accepted, and dragging, typing and the menus give the one that was

@@ -22,6 +22,9 @@ pub view Help(on.close) {
       <Term name="Jam">
         "A switch can stay pressed long after it has done its job. If it is still holding one pilot when the other gets air, the valve can’t move."
       </Term>
+      <Term name="Race">
+        "Rods that share a step needn’t keep together. If one arrives before another has left, their switches may make up the trigger of a stroke that isn’t due."
+      </Term>
       <Term name="Cascade">
         "The cycle is cut into groups, and only one group’s line has air at a time. A group’s last switch changes over to the next line, which takes the air from every switch left behind."
       </Term>

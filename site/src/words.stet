@@ -3,8 +3,9 @@ import ./rules/circuit { Circuit }
 import ./rules/faults { FalseStart, Jam }
 import ./rules/grouping { numeral }
 import ./rules/notation
-import ./rules/sequence { Sequence, Stroke }
+import ./rules/sequence { Sequence, Stroke, letter }
 import ./rules/switches { Switch, Trigger }
+import ./rules/timing { Race }
 
 // Such as "Start·a0", where the dot means that both are needed.
 pub fn chain(trigger: Trigger) -> Text { gate_names(trigger).join("·") }
@@ -65,6 +66,29 @@ pub fn false_start(circuit: Circuit, it: FalseStart) -> Text {
   }
 
   "{trigger} is already pressed and nothing opposes it{delay}, so {it.stroke.name()} won’t wait for {awaited}."
+}
+
+// Such as "a1′·b0 starts A− if A arrives before B has left."
+pub fn race(circuit: Circuit, it: Race) -> Text {
+  var arrived = List<Text>(), waiting = List<Text>(), travelling = List<Text>()
+  for rod in it.rods {
+    match it.ends[rod] {
+      none => travelling.push(letter(rod))
+      some(end) if end == circuit.sequence.end_before(it.step, rod) => waiting.push(letter(rod))
+      some(_) => arrived.push(letter(rod))
+    }
+  }
+
+  var cause = "{all_of(arrived, "arrives", "arrive")} before {waiting.join(" or ")} has left"
+  if not travelling.is_empty() {
+    cause.add(", while {all_of(travelling, "is on its way", "are on their way")}")
+  }
+
+  "{chain(circuit.trigger(it.stroke.step))} starts {it.stroke.name()} if {cause}."
+}
+
+fn all_of(letters: [Text], singular: Str, plural: Str) -> Text {
+  "{letters.join(" and ")} {if letters.size == 1 { singular } else { plural }}"
 }
 
 // Why a jam of the direct circuit doesn't happen in the cascade.

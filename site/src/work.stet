@@ -5,6 +5,7 @@ import ./rules/circuit { Circuit }
 import ./rules/examples { Example }
 import ./rules/faults
 import ./rules/grouping { Grouping }
+import ./rules/timing { first_races }
 import ./rules/sequence { Sequence, Stroke }
 import ./rules/written { Written }
 
@@ -32,7 +33,12 @@ pub live can_redo = @history.can_redo()
 
 pub live jams = faults.jams(@sequence)
 pub live false_starts = faults.false_starts(@sequence)
-pub live is_faulty = not @jams.is_empty() or not @false_starts.is_empty()
+
+// A sequence that goes wrong when its rods keep together isn't searched for races as well.
+live fails_anyway = not @jams.is_empty() or not @false_starts.is_empty()
+pub live races = if @fails_anyway { [] } else { first_races(@sequence) }
+pub live is_faulty = @fails_anyway or not @races.is_empty()
+
 pub live proposal = Grouping.propose(@sequence)
 
 pub live grouping = if @own is some(own) and own.strokes == @sequence.strokes() {

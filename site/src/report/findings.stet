@@ -3,6 +3,7 @@ import icons { Icon }
 import ../preview
 import ../rules/faults { FalseStart, Jam }
 import ../rules/sequence { letter }
+import ../rules/timing { Race }
 import ../words
 import ../work
 
@@ -18,6 +19,9 @@ pub view Findings() {
       for false_start in work.false_starts key false_start.stroke {
         if work.wiring == :direct { <FalseStartCard false_start={false_start}/> }
       }
+      for race in work.races key race.stroke {
+        if work.wiring == :direct { <RaceCard race={race}/> }
+      }
       for jam in work.jams key jam.stroke {
         if work.wiring == :direct { <JamCard jam={jam}/> } else { <CuredCard jam={jam}/> }
       }
@@ -29,14 +33,24 @@ view Verdict() {
   <h2 id="verdict" aria-live="polite">
     if work.is_faulty and work.wiring == :cascade {
       <span class="clear"><Icon name={icons.circle_check}/></span>
-      if work.jams.is_empty() { "Early strokes" } else { {work.jams.size.with_noun("jam", "jams")} }
+      if not work.jams.is_empty() {
+        {work.jams.size.with_noun("jam", "jams")}
+      } else if work.races.is_empty() {
+        "Early strokes"
+      } else {
+        "Race"
+      }
       " cured by the cascade"
     } else if not work.jams.is_empty() {
       <span class="jammed"><Icon name={icons.octagon_x}/></span>
       "{work.jams.size.with_noun("jam", "jams")} when wired directly"
     } else if work.is_faulty {
       <span class="early"><Icon name={icons.triangle_alert}/></span>
-      "No jams, but a stroke won’t wait"
+      if work.races.is_empty() {
+        "No jams, but a stroke won’t wait"
+      } else {
+        "No jams, but it depends on timing"
+      }
     } else {
       <span class="clear"><Icon name={icons.circle_check}/></span>
       "No jams. It runs as drawn."
@@ -77,6 +91,17 @@ view FalseStartCard(false_start: FalseStart) {
       title="{false_start.stroke.name()} jumps its turn"
     />
     <p>{words.false_start(work.circuit, false_start)}</p>
+  </li>
+}
+
+view RaceCard(race: Race) {
+  <li class="fault early">
+    <Heading
+      step={race.step}
+      cylinder={race.stroke.cylinder}
+      title="{race.stroke.name()} may come too soon"
+    />
+    <p>{words.race(work.circuit, race)}</p>
   </li>
 }
 

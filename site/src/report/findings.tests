@@ -133,3 +133,52 @@ test "a sequence that depends on timing isn't called sound, and the cascade cure
   expect tab.texts(css("#verdict")) == ["Race cured by the cascade"]
   expect tab.count(css(".fault")) == 0
 }
+
+test "the first step that can race has a card for each cylinder that can go wrong" {
+  tab = open_with("(A+ B+) (A- C+) (A+ B- D+) (A- C- D-)")
+  expect tab.texts(css(".fault h3")) == ["Step 2: A+ may come too soon"]
+  expect tab.texts(css(".fault p")) == ["Start·a0′·c0·d0 starts A+ if A arrives before C has left."]
+  enter(tab, "(A+ B+ C+) (C- D+) (A- C+) (B- C- D-)")
+  expect tab.texts(css(".fault h3"))
+    == ["Step 1: B− may come too soon", "Step 1: C− may come too soon"]
+  expect tab.texts(css(".fault p")) == [
+    "a0·c1′ starts B− if C arrives before A has left.",
+    "a0·c1′ starts C− if C arrives before A has left.",
+  ]
+}
+
+test "a race's timing names the rods that keep the opposing signal off too" {
+  tab = open_with("(A+ B+ C+) (A- B- D+) (A+ C-) (A- B+) (B- D-)")
+  expect tab.texts(css(".fault p")) == [
+    "a1′·c0 starts A− if A arrives before C has left, while B is on its way.",
+    "a0′·b1′ starts B− if B arrives before A has left.",
+  ]
+
+  // If C arrived too, c1′·d0 would hold E back.
+  enter(tab, "(A+ B+ C+ D+) (A- E+) (A+ B- E-) (C- E+) (C+ D-) (A- C- E-)")
+  expect tab.texts(css(".fault p")) == [
+    "c1′·d0 starts A− if C arrives before D has left.",
+    "c1′·d0 starts C− if C arrives before D has left.",
+    "a1′·b0·e0 starts E+ if A arrives before B or C has left.",
+  ]
+}
+
+test "the preview of a race still follows the diagram" {
+  tab = open_with("(A+ B+) (A- C+) (A+ B-) (A- C-)")
+  tab.click("Show that A− may come too soon in step 1")
+  tab.click("Step")
+  wait(2s)
+  expect rods(tab) == ["70", "70", "0"]
+  expect tab.texts(css(".caption b")) == ["Step 2."]
+}
+
+test "rods may share a step without a race, and a sequence with other faults is given none" {
+  tab = open_with("(A+ B+) (A- C+) (B- C-)")
+  expect tab.texts(css("#verdict")) == ["No jams. It runs as drawn."]
+  expect tab.count(css(".fault")) == 0 and tab.is_visible("A cascade isn’t needed")
+  enter(tab, "A+ B+ B- A-")
+  expect tab.texts(css(".fault h3"))
+    == ["Step 1: valve A is told both ways", "Step 3: valve B is told both ways"]
+  enter(tab, "A+ A- B+ B-")
+  expect tab.texts(css(".fault.early h3")) == ["Step 1: B+ jumps its turn"]
+}

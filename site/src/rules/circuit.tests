@@ -2,6 +2,7 @@ import ./faults
 import ./hardware { Bench, Pipe, Outlet, moves_in }
 import ./notation
 import ./samples { Row, promising_sequences, sequence_from, small_sequences }
+import ./timing { first_races }
 
 fn pipe_for(trigger: Trigger, outlet: Outlet) -> Pipe {
   rods = trigger.switches.map(switch => (switch.arrival.cylinder, switch.arrival.to))
@@ -49,7 +50,9 @@ fn expect_wrong_just_where_reported(sequence: Sequence) {
   bench = Bench.direct(sequence)
   expect bench.first_wrong_step(sequence, :same_time) == reported.min()
   expect (bench.first_wrong_step(sequence, :leaving_together) is none) == reported.is_empty()
-  if reported.is_empty() { expect bench.first_wrong_step(sequence, :one_by_one) is none }
+  if reported.is_empty() {
+    expect bench.first_wrong_step(sequence, :one_by_one) == first_races(sequence).first()?.step
+  }
 }
 
 test "either circuit is piped as the model is" (first: Row, others: List<Row>) {
@@ -91,7 +94,7 @@ test "every sequence that could be called sound goes wrong just where the page s
   for sequence in promising_sequences(each(1..=5)) { expect_wrong_just_where_reported(sequence) }
 }
 
-test "large sequences that have no fault run whichever rod of a step arrives first" {
+test "large sequences that have no jam or false start run if their rods leave together" {
   for text in [
     "A+ B+ C+ D+ E+ A- B- C- D- E-",
     "(A+ B- C+) (D+ E-) (A- B+ C-) (D- E+)",

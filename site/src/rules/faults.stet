@@ -244,7 +244,8 @@ pub fn false_starts(sequence: Sequence) -> List<FalseStart> {
   []
 }
 
-// What the page means by "It runs as drawn".
+// What the page means by "It runs as drawn", while a step's rods keep together. `first_races` says
+// the rest.
 pub proof fn runs_as_drawn(sequence: Sequence, stroke: Stroke, step: Size) {
   require jams(sequence).is_empty() and false_starts(sequence).is_empty()
   require sequence.has(stroke) and step < sequence.step_count
