@@ -19,3 +19,21 @@ pub fn rods(tab: BrowserTab) -> List<Text> {
     transform.replace("translate(", "").replace(".0 0)", "")
   })
 }
+
+// Step 1 has a cut to begin with, so naming it takes that away.
+pub fn run_own_groups(tab: BrowserTab, steps: [Int]) {
+  tab.click("Try it yourself")
+  for step in steps { tab.click("Cut before step {step}") }
+  tab.click("Run my groups")
+  tab.click("Reset")
+}
+
+pub fn groups(tab: BrowserTab) -> Text {
+  tab.click("Cascade")
+  tab.texts(css(".group .strokes")).join(" / ")
+}
+
+pub fn link_from(tab: BrowserTab) -> Text {
+  tab.click("Copy a link")
+  "/?{(tab.copied() else "").cut('?').1 else ""}"
+}

@@ -1,5 +1,5 @@
-import test_tabs { BrowserTab, css, wait }
-import ../visits { open_with }
+import test_tabs { BrowserTab, css, open_tab, wait }
+import ../visits { groups, link_from, open_with, run_own_groups }
 
 with test_tabs
 
@@ -90,4 +90,15 @@ test "a tool changes nothing of the circuit or the exercise, at any stage of it"
   wait(100ms)
   expect tab.texts(css(".name .tool")) == ["Ejector", "Stamp"]
   expect circuit_and_cuts(tab) == before
+}
+
+test "one's own groups outlast a reload, and go in a link" {
+  tab = open_with("A+ B+ B- A-")
+  run_own_groups(tab, [3, 4])
+  tab.reload()
+  expect groups(tab) == "A+ B+ / B− / A−"
+  link = link_from(tab)
+  expect groups(open_tab(link, browser: "friend")) == "A+ B+ / B− / A−"
+  altered = link.replace("cuts=1+3+4", "cuts=2+4")
+  expect altered != link and groups(open_tab(altered, browser: "friend")) == "A+ B+ / B− A−"
 }
