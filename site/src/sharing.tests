@@ -1,5 +1,6 @@
 import test_tabs { css, open_tab, wait }
-import ./visits { enter, open_with }
+import ./rules/tools { Tool }
+import ./visits { enter, groups, open_with, run_own_groups }
 
 with test_tabs
 
@@ -84,7 +85,7 @@ test "an unknown tool in a link doesn't shift the later ones" {
 }
 
 // There are more names than a machine has cylinders, and none stands for one that is unknown.
-type ToolNames = List<tools.Tool?> where it.size <= 7
+type ToolNames = List<Tool?> where it.size <= 7
 type CylinderCount = Int where 1 <= it <= 5
 
 test "a link's known tools stay with their cylinders, and the others get tools of their own" (
@@ -107,4 +108,27 @@ test "a link's known tools stay with their cylinders, and the others get tools o
 test "names beyond the last cylinder don't use up the spare tools" {
   tab = open_tab("/?strokes=A%2BB%2BA-B-&tools=saw+clamp+drill+feeder+stamp+ejector")
   expect tab.texts(css(".name .tool")) == ["Ejector", "Clamp"]
+}
+
+const classic_link = "/?strokes=A%2BB%2BB-A-"
+
+test "running one's own groups is an edit of a link's sequence, even if the link has those cuts" {
+  tab = open_with("A- A+")
+  tab.visit(classic_link + each("", "&cuts=1+3+4"))
+  run_own_groups(tab, [3, 4])
+  expect tab.address() == "/"
+  tab.reload()
+  expect groups(tab) == "A+ B+ / B− / A−"
+}
+
+test "a link's cuts give way to the page's if they can't be read, or would be turned down" {
+  tab = open_with("A+ B+ B- A-")
+  run_own_groups(tab, [3, 4])
+  for cuts in ["", "2+4", "3", "1+3+4+x", "0+1+3+4", "1+3+4+5", "1+3+4+-2", "1+3+4+{"9".repeat(30)}"] {
+    tab.visit("{classic_link}&cuts={cuts}")
+    expect groups(tab) == "A+ B+ / B− A−"
+  }
+
+  tab.click("Undo")
+  expect groups(tab) == "A+ B+ / B− / A−"
 }

@@ -1,6 +1,6 @@
 import test_tabs { css, open_tab, wait }
 import ./rules/notation
-import ./visits { enter, open_with }
+import ./visits { enter, groups, open_with }
 
 with test_tabs
 
@@ -75,6 +75,25 @@ test "a damaged save gives the first example" {
   tab.store(:local, "sequence", `{"strokes":"A+ A+","tools":[]}`)
   tab.reload()
   expect tab.value("Sequence") == first_sequence
+}
+
+test "a save whose cuts are missing, unreadable or clashing opens with the page's groups" {
+  tab = open_tab("/")
+  for (cuts, count) in [
+    (`,"cuts":[1,3,4]`, 3),
+    ("", 2),
+    (`,"cuts":[2,4]`, 2),
+    (`,"cuts":[1,3,4,9]`, 2),
+    (`,"cuts":[1,3,4,-9223372036854775808]`, 2),
+    (`,"cuts":[1,3,4,"x"]`, 2),
+    (`,"cuts":"1 3 4"`, 2),
+    (`,"cuts":null`, 2),
+  ] {
+    tab.store(:local, "sequence", `{"strokes":"A+ B+ B- A-","tools":["stamp"]` + cuts + `}`)
+    tab.reload()
+    expect groups(tab) == if count == 3 { "A+ B+ / B− / A−" } else { "A+ B+ / B− A−" }
+    expect tab.texts(css(".name .tool")) == ["Stamp", "Clamp"]
+  }
 }
 
 test "editing goes on when nothing can be saved" {

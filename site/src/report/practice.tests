@@ -102,3 +102,42 @@ test "one's own groups outlast a reload, and go in a link" {
   altered = link.replace("cuts=1+3+4", "cuts=2+4")
   expect altered != link and groups(open_tab(altered, browser: "friend")) == "A+ B+ / B− A−"
 }
+
+test "after every change, another tab, a new one and a link all have the groups that are wired" {
+  set_time_limit(2m)
+  (proposed, mine) = ("A+ B+ / B− A−", "A+ B+ / B− / A−")
+  cutting = "Try it yourself|Cut before step 3|Cut before step 4|Run my groups|Reset"
+  tab = open_with("A+ B+ B- A-")
+  beside = open_tab("/")
+  for (clicks, wired) in [
+    (cutting, mine),
+    ("Cylinder B, Clamp|Stamp", mine),
+    ("Add a cylinder", "C− A+ B+ / B− A− C+"),
+    ("Undo", mine),
+    ("Use the fewest groups", proposed),
+    ("Undo", proposed),
+    (cutting, mine),
+    ("Redo", mine),
+    ("Examples|Clamp and drill", proposed),
+    ("Undo", mine),
+    ("Redo", proposed),
+    (cutting, mine),
+  ] {
+    for target in clicks.split('|') { tab.click(target) }
+    wait(100ms)
+    expect groups(tab) == wired and groups(beside) == wired
+    for opened in [open_tab("/"), open_tab(link_from(tab), browser: "friend")] {
+      expect groups(opened) == wired
+      opened.close()
+    }
+  }
+}
+
+test "typing that is taken back doesn't cost one's own groups" {
+  tab = open_with("A+ B+ B- A-")
+  run_own_groups(tab, [3, 4])
+  tab.type("Sequence", "A+ A-")
+  tab.press("escape")
+  tab.reload()
+  expect groups(tab) == "A+ B+ / B− / A−"
+}
