@@ -1,24 +1,28 @@
 // Links that carry a sequence, such as a teacher might set as an exercise.
 import browser
+import json
 import router
 import url
 import widgets/toasts
-import ./rules/sequence { Sequence, max_cylinders }
+import ./rules/sequence { max_cylinders }
 import ./rules/tools { tools_named }
 import ./rules/written { Written }
 import ./work
 
-// The sequence of the link that is in the address.
-var linked: Sequence? = none
+var is_link_in_address = false
 
 pub action copy_link() {
   skip if running
 
-  written = Written.of(work.sequence)
-  query = url.build_query([
+  written = Written.of(work.drawing)
+  cuts = work.drawing.cut_numbers().map(number => "{number}").join(" ")
+  var params: List<url.Param> = [
     url.Param { name: "strokes", value: written.strokes.replace("−", "-") },
     url.Param { name: "tools", value: written.tools.map(tool => "{tool.name}").join(" ") },
-  ])
+  ]
+  if not cuts.is_empty() { params.push(url.Param { name: "cuts", value: cuts }) }
+
+  query = url.build_query(params)
   if await Clipboard.write("{window.location.origin}/?{query}") {
     toasts.show("Copied a link to this sequence.", kind: :success)
   } else {
@@ -31,19 +35,26 @@ pub fn open_link() {
   listed = router.query("tools") else ""
   names = listed.words().list()
   tools = tools_named(names[..min(names.size, max_cylinders)])
-  @linked = Written { strokes, tools }.sequence()
-  if @linked is some(linked) {
+  cuts = numbers_in(router.query("cuts") else "").map(numbers => json.encode_raw(numbers))
+  if (Written { strokes, tools, cuts }).drawing() is some(linked) {
     work.look_at(linked)
+    @is_link_in_address = true
   } else {
     router.replace("/")
     toasts.show("The sequence in that link can’t be read.", kind: :error)
   }
 }
 
-// The link is taken out of the address once the sequence changes, or a reload would undo that.
+fn numbers_in(text: Str) -> List<Int>? {
+  var numbers = List<Int>()
+  for word in text.words() { numbers.push(try word.to_int()) }
+  numbers
+}
+
+// The link is taken out of the address once anything is saved, or a reload would hide that.
 task leave_link {
-  run while @linked is some(linked) and linked != work.sequence
+  run while @is_link_in_address and not work.is_only_looking
 
   router.replace("/")
-  @linked = none
+  @is_link_in_address = false
 }

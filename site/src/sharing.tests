@@ -124,7 +124,16 @@ test "running one's own groups is an edit of a link's sequence, even if the link
 test "a link's cuts give way to the page's if they can't be read, or would be turned down" {
   tab = open_with("A+ B+ B- A-")
   run_own_groups(tab, [3, 4])
-  for cuts in ["", "2+4", "3", "1+3+4+x", "0+1+3+4", "1+3+4+5", "1+3+4+-2", "1+3+4+{"9".repeat(30)}"] {
+  for cuts in [
+    "",
+    "2+4",
+    "3",
+    "1+3+4+x",
+    "0+1+3+4",
+    "1+3+4+5",
+    "1+3+4+-2",
+    "1+3+4+{"9".repeat(30)}",
+  ] {
     tab.visit("{classic_link}&cuts={cuts}")
     expect groups(tab) == "A+ B+ / B− A−"
   }

@@ -2,6 +2,7 @@
 import icons { Icon }
 import widgets/menus { Menu, MenuItem }
 import ./commands
+import ./rules/drawing { Drawing }
 import ./rules/examples { Example }
 import ./sharing
 import ./work
@@ -14,7 +15,7 @@ pub view Toolbar() {
         <Icon name={icons.chevron_down}/>
       }
       for example in Example.all {
-        <MenuItem aria-label={example.title} on.click={work.open(example.sequence())}>
+        <MenuItem aria-label={example.title} on.click={work.open(Drawing(example.sequence()))}>
           <span class="example">{example.title} <small>{example.lesson}</small></span>
         </MenuItem>
       }

@@ -2,6 +2,7 @@
 import storage
 import extra/undo { History }
 import ./rules/circuit { Circuit }
+import ./rules/drawing { Drawing }
 import ./rules/examples { Example }
 import ./rules/faults
 import ./rules/grouping { Grouping }
@@ -16,17 +17,29 @@ pub table Wiring | label: Str {
 
 live saved = storage.slot("sequence", Written {}, on.outside_change: follow_other_tab())
 
-pub var sequence = saved_sequence()
-var history = History<Sequence>.new()
+// Cuts that were made by hand. They stand in for the proposal while their strokes are on show.
+pub data OwnCuts { strokes: List<Stroke>, cuts: Set<Size> }
+
+// Whatever is opened gets a sheet with a new number, and edits stay on their sheet.
+data Sheet { number: Int, sequence: Sequence, own: OwnCuts? }
+
+var sheet = sheet_for(saved_drawing(), 0)
+var saved_sheet_number = 0
+var history = History<Sheet>.new()
 pub var wiring = Wiring.direct
 
 // The sequence field starts over when this changes, even if the sequence is the same.
 pub var times_opened = 0
 
-// Cuts that were made by hand. They stand in for the proposal while their strokes are on show.
-pub data OwnCuts { strokes: List<Stroke>, cuts: Set<Size> }
+pub live sequence = @sheet.sequence
 
-var own: OwnCuts? = none
+pub live drawing = if @sheet.own is some(own) and own.strokes == @sequence.strokes() {
+  Drawing.with_cuts(@sequence, own.cuts)
+} else {
+  Drawing(@sequence)
+}
+
+pub live is_only_looking = @sheet.number != @saved_sheet_number
 
 pub live can_undo = @history.can_undo()
 pub live can_redo = @history.can_redo()
@@ -41,11 +54,7 @@ pub live is_faulty = @fails_anyway or not @races.is_empty()
 
 pub live proposal = Grouping.propose(@sequence)
 
-pub live grouping = if @own is some(own) and own.strokes == @sequence.strokes() {
-  Grouping.with_cuts(@sequence, own.cuts)
-} else {
-  @proposal
-}
+pub live grouping = @drawing.own_groups else @proposal
 
 pub live circuit = match @wiring {
   :direct => Circuit.direct(@sequence)
@@ -54,53 +63,80 @@ pub live circuit = match @wiring {
 
 pub fn rewire(chosen: Wiring) { @wiring = chosen }
 
-pub fn use_own(chosen: OwnCuts?) { @own = chosen }
+pub fn use_own(chosen: OwnCuts?) {
+  @sheet.own = chosen
+  save()
+}
 
 pub fn change_to(changed: Sequence) {
   if changed == @sequence { return }
-  @history.record(replace(edit @sequence, changed))
+  @history.record(@sheet)
+  @sheet.sequence = changed
   save()
 }
 
 // A new sequence begins with direct wiring, so that its faults are seen before their cure.
-pub fn open(opened: Sequence) {
-  change_to(opened)
-  @times_opened += 1
+pub fn open(opened: Drawing) {
+  look_at(opened)
   @wiring = :direct
+  save()
 }
 
-// Shows someone else's sequence. It isn't saved until it is edited, so looking costs no work.
-pub fn look_at(shown: Sequence) {
-  if shown != @sequence { @history.record(replace(edit @sequence, shown)) }
+// Shows someone else's drawing. It isn't saved until it is edited, so looking costs no work.
+pub fn look_at(shown: Drawing) {
+  if shown != @drawing { @history.record(@sheet) }
+  @times_opened += 1
+  @sheet = sheet_for(shown, @times_opened)
 }
 
 pub fn undo() {
-  if @history.undo(edit @sequence) { save() }
+  var earlier = copy @sheet
+  if @history.undo(edit earlier) { return_to(earlier) }
 }
 
 pub fn redo() {
-  if @history.redo(edit @sequence) { save() }
+  var later = copy @sheet
+  if @history.redo(edit later) { return_to(later) }
+}
+
+// Cutting isn't a step for Undo, so the cuts only change along with the sheet.
+fn return_to(other: Sheet) {
+  if other.number == @sheet.number { @sheet.sequence = other.sequence } else { @sheet = other }
+  save()
 }
 
 // The work at some moment, with all that Undo and Redo could then bring back.
-pub type Checkpoint { pub readonly sequence: Sequence, history: History<Sequence> }
+pub type Checkpoint { pub readonly sequence: Sequence, history: History<Sheet> }
 
 pub fn checkpoint() -> Checkpoint { Checkpoint { sequence: @sequence, history: @history } }
 
 // Takes back what has been done since then, as if it had never been.
 pub fn go_back_to(earlier: Checkpoint) {
   if earlier.sequence == @sequence { return }
-  @sequence = earlier.sequence
+  @sheet.sequence = earlier.sequence
   @history = earlier.history
   save()
 }
 
-fn save() { @saved.set(Written.of(@sequence)) }
+fn save() {
+  @saved.set(Written.of(@drawing))
+  @saved_sheet_number = @sheet.number
+}
 
-fn saved_sequence() -> Sequence { @saved.value.sequence() else Example.station.sequence() }
+fn saved_drawing() -> Drawing {
+  @saved.value.drawing() else Drawing(Example.station.sequence())
+}
+
+fn sheet_for(shown: Drawing, number: Int) -> Sheet {
+  own = OwnCuts { strokes: shown.sequence.strokes(), cuts: Set.of(shown.cuts()) }
+  Sheet { number, sequence: shown.sequence, own }
+}
 
 // The history is cleared, or Undo would erase what the other tab did.
 fn follow_other_tab() {
-  @sequence = saved_sequence()
+  theirs = sheet_for(saved_drawing(), @saved_sheet_number)
+
+  // A tab that has an older build of the page says nothing about cuts, so it takes none away.
+  @sheet = if @saved.value.cuts is none { Sheet { ..theirs, own: @sheet.own } } else { theirs }
   @history.clear()
 }
