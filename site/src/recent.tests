@@ -1,5 +1,5 @@
-import test_tabs { BrowserTab, css }
-import ./visits { open_with }
+import test_tabs { BrowserTab, css, open_tab, wait }
+import ./visits { enter, groups, open_with, run_own_groups }
 
 with test_tabs
 
@@ -35,4 +35,88 @@ test "one's own sequence is kept in Recent when examples replace it" {
   expect tab.texts(css("#verdict"))[0].ends_with("when wired directly")
   tab.click("Undo")
   expect tab.value("Sequence") == "A+ B+ B− A−"
+}
+
+const link = "/?strokes=A%2BA-B%2BB-"
+
+test "however the saved work is replaced, it comes back from Recent with its tools and cuts" {
+  set_time_limit(3m)
+  (address, clicks) = each(
+    ("/", "Examples|Peck drilling"),
+    ("/", "Examples|Clamp and drill"),
+    ("/", "Recent|A− A+"),
+    (link, "Add a cylinder"),
+    (link, "Cylinder A, Clamp|Ejector"),
+    (link, "Try it yourself|Cut before step 2|Cut before step 4|Run my groups"),
+    (link + "&cuts=1+2+4", "Cascade|Use the fewest groups"),
+    (link, "Undo|Redo"),
+    (link, "Examples|Peck drilling|Undo"),
+    (link, "Recent|A− A+"),
+  )
+  tab = open_with("A- A+")
+  open_example(tab, "Clamp and drill")
+  run_own_groups(tab, [3, 4])
+  other = open_tab(address)
+  for target in clicks.split('|') {
+    if target == "A− A+" { other.click(css("[role=menuitem]")) } else { other.click(target) }
+  }
+
+  other.close()
+  tab.reload()
+  expect recent_in(tab) == ["A+ B+ B− A−", "A− A+"]
+  pick(tab, 1)
+  expect groups(tab) == "A+ B+ / B− / A−" and tab.texts(css(".name .tool")) == ["Clamp", "Drill"]
+}
+
+test "a link adds to Recent only once it is edited, and then in every tab" {
+  tab = open_with(mine)
+  other = open_tab(link)
+  wait(100ms)
+  expect recent_in(tab).is_empty() and recent_in(other).is_empty()
+  other.click("Add a cylinder")
+  other.click("Add a cylinder")
+  other.close()
+  wait(100ms)
+  expect recent_in(tab) == [mine]
+  tab.reload()
+  expect recent_in(tab) == [mine]
+}
+
+test "Recent keeps the last ten, newest first, and a repeat moves to the top" {
+  set_time_limit(2m)
+  typed: List<Text> = [
+    "A+ A−", "A− A+", "A+ B− A− B+", "A− B+ A+ B−", "A− B− A+ B+", "B+ A+ B− A−", "B− A+ B+ A−",
+    "B+ A− B− A+", "B− A− B+ A+", "(A+ B+) (A− B−)", mine,
+  ]
+  tab = open_tab("/")
+  for text in typed {
+    enter(tab, text)
+    open_example(tab, "Peck drilling")
+  }
+
+  expect recent_in(tab) == typed[1..].reversed()
+  pick(tab, 10)
+  open_example(tab, "Peck drilling")
+  expect recent_in(tab) == [typed[1]] + typed[2..].reversed()
+}
+
+test "ordinary edits add nothing to Recent, and nor does going back from a link" {
+  tab = open_with("A+ B+ B- A-")
+  run_own_groups(tab, [3, 4])
+  for target in ["Add a cylinder", "Undo", "Redo"] { tab.click(target) }
+  tab.visit(link)
+  tab.click("Undo")
+  enter(tab, mine)
+  expect recent_in(tab).is_empty()
+}
+
+test "two tabs that each edit a link lose neither one's work" {
+  _ = open_with(mine)
+  one = open_tab(link)
+  enter(one, "A- A+")
+  other = open_tab(link)
+  enter(other, "A+ A-")
+  open_example(one, "Peck drilling")
+  wait(100ms)
+  for tab in [one, other] { expect recent_in(tab) == ["A+ A−", "A− A+", mine] }
 }
