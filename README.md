@@ -10,8 +10,8 @@ cascade method, which divides the cycle into groups that each have their own air
 - **Run.** Press Run or Step, or a step's number. The pipes light up where they have air.
 - **Cure.** Let the page divide the sequence, or choose "Try it yourself" and have your cuts marked.
 
-The sequence is saved in the browser, and "Copy a link" shares it. A link's sequence replaces the saved
-one only once it's edited, and Undo goes back to what was there. Press `?` for a short lesson.
+The sequence is saved in the browser, "Copy a link" shares it, and Recent has those that were replaced.
+Press `?` for a short lesson. Arrow keys with Alt, Ctrl or Meta are left to the browser.
 
 It's written in Stet, whose pages are experimental. It has only been tried in Chromium.
 
@@ -20,12 +20,20 @@ It's written in Stet, whose pages are experimental. It has only been tried in Ch
     stet prove
     stet release        # writes site/dist, to be served at the top of a site
 
-## Questions for the owner
+## What is saved
 
-1. **Should more than one sequence be kept?** There's one for all tabs, and Undo doesn't outlast a
-   reload. So someone who edits a teacher's link, or opens an example, and then closes the tab has lost
-   their own. Groups that were cut by hand aren't saved or put in a link either. The page could keep a
-   list of recent sequences.
+- The sequence is saved in the browser with its tools and one's own cuts, and is the same in every tab.
+  So is Recent.
+- A link has the same three, as in `/?strokes=A%2BB%2BB-A-&tools=clamp+drill&cuts=1+3+4`. Its sequence
+  replaces the saved one only once it's edited. A cylinder whose tool is unknown gets one that no other has.
+- Running one's own groups counts as an edit, and so does giving them up. Neither is a step for Undo.
+- Saved or linked cuts that can't be read, or that the exercise would turn down, give way to the page's
+  proposal.
+- When an example, an edited link or a recent sequence replaces the saved one, that goes into Recent. So
+  does whatever is replaced by undoing or redoing such an opening. Ordinary edits add nothing.
+- Recent keeps ten, newest first, with no repeats and no unedited examples. The same strokes with other
+  tools or cuts aren't a repeat. Picking an entry opens it as an example is opened, and leaves it listed.
+- If the browser has no room to save Recent, the saved sequence isn't replaced.
 
 ## The machine that it models
 
@@ -59,9 +67,11 @@ These are proved for every sequence, in site/src/rules.
 | Rule | Where |
 |-|-|
 | Each cylinder makes two or four strokes, alternately outward and back, and ends the cycle where it began. | `Sequence`, `Sequence.strokes_of` |
-| No group contains both strokes of one cylinder, whether the page or a person cut it. Every stroke is in one group. | `Grouping`, `Grouping.strokes_on` |
+| No group contains both strokes of one cylinder, wherever its cuts came from. Every stroke is in one group. | `Grouping`, `Grouping.strokes_on` |
 | No way of dividing the cycle has fewer groups than the page proposes. | `Grouping.propose` |
 | An attempt is turned down only if opposite strokes of a cylinder have no cut between them. One that passes is grouped just as it was cut. | `marking.mark` |
+| Cuts that have been read from a save or a link are used just as they are, or dropped because the exercise would turn them down. | `Drawing.with_cuts` |
+| Recent has ten entries at most, and no two are the same. Cutting the list to ten drops a drawing only if ten newer ones are kept. | shelf.stet |
 | Every reported jam has two switches with different names, which are pressed at once and send one valve opposite ways. No stroke that's opposed when it's due goes unreported. They're listed in the cycle's order, each stroke once. | `faults.jams` |
 | The preview's clock stops in just the steps that have a reported jam, with no valve shifted and no rod moved. It's stalled as soon as a valve that's due has air on both pilots, and is given all of that step's jams. | playhead.stet, `faults.jams_in` |
 | In the preview, a rod presses the switches at the end that it's at, and none while it travels. No step is cut short. | `Playhead.instant`, `Playhead.after` |
@@ -94,12 +104,14 @@ These are only tested.
 - Where a rod is drawn while it travels.
 - Every well-formed sequence is accepted, and dragging, typing and the menus give the one that was
   asked for.
+- Whatever is replaced gets to Recent, which is in order and leaves out unedited examples.
 - All that the page draws and says, such as a stall's caption, and Undo, saving and links.
 
 ## The code
 
 In site/src, rules/ has no vars or views, and rules/proofs/ has some of its lemmas. work.stet holds the
-sequence, and preview.stet runs it. diagram/, machine/ and report/ draw the page.
+sequence, recent.stet keeps those that it replaced, and preview.stet runs it. diagram/, machine/ and
+report/ draw the page.
 
 It uses Stet's look, icons, data table, menus, dialog, toasts, tooltips, shortcuts, undo and
 extra/sortable's dragging. Three parts were left out.

@@ -110,6 +110,26 @@ test "ordinary edits add nothing to Recent, and nor does going back from a link"
   expect recent_in(tab).is_empty()
 }
 
+test "entries with the same strokes are told apart by their tools and cuts" {
+  tab = open_with("A+ B+ B- A-")
+  open_example(tab, "Clamp and drill")
+  run_own_groups(tab, [4, 3])
+  open_example(tab, "Clamp and drill")
+  tab.click("Recent")
+  expect tab.texts(css("[role=menuitem] small"))
+    == ["Clamp, Drill · cut before steps 1, 3, 4", "Feeder, Clamp"]
+}
+
+test "work that there was no room for in Recent goes there before it is saved over" {
+  tab = open_with(mine)
+  tab.set_storage_full(true)
+  open_example(tab, "Peck drilling")
+  tab.set_storage_full(false)
+  tab.click("Add a cylinder")
+  tab.reload()
+  expect tab.value("Sequence") == "A+ B+ B− B+ B− A− C+ C−" and recent_in(tab) == [mine]
+}
+
 test "two tabs that each edit a link lose neither one's work" {
   _ = open_with(mine)
   one = open_tab(link)

@@ -1,5 +1,5 @@
 .toolbar { --gap: 0.25rem; margin-left: auto }
-.toolbar > :global(button:first-child) { border: 1px solid var(--border); background: var(--card) }
+.toolbar > :global(.opener) { border: 1px solid var(--border); background: var(--card) }
 
-.example { display: grid; padding-block: 0.25rem; line-height: 1.3 }
-.example small { color: var(--muted-foreground) }
+.choice { display: grid; max-width: 19rem; padding-block: 0.25rem; line-height: 1.3; white-space: normal }
+.choice small { color: var(--muted-foreground) }

@@ -2,24 +2,28 @@
 import icons { Icon }
 import widgets/menus { Menu, MenuItem }
 import ./commands
+import ./recent
 import ./rules/drawing { Drawing }
 import ./rules/examples { Example }
+import ./rules/notation
 import ./sharing
+import ./words
 import ./work
 
 pub view Toolbar() {
   <div class="row toolbar">
-    <Menu>
+    <Menu class="opener">
       view label() {
         "Examples"
         <Icon name={icons.chevron_down}/>
       }
       for example in Example.all {
         <MenuItem aria-label={example.title} on.click={work.open(Drawing(example.sequence()))}>
-          <span class="example">{example.title} <small>{example.lesson}</small></span>
+          <span class="choice">{example.title} <small>{example.lesson}</small></span>
         </MenuItem>
       }
     </Menu>
+    <RecentMenu/>
     <IconButton label="Undo" disabled={not work.can_undo} on.click={work.undo()}>
       <Icon name={icons.undo_2}/>
     </IconButton>
@@ -33,6 +37,31 @@ pub view Toolbar() {
       <Icon name={icons.circle_question_mark}/>
     </IconButton>
   </div>
+}
+
+view RecentMenu() {
+  <Menu class="opener">
+    view label() {
+      "Recent"
+      <Icon name={icons.chevron_down}/>
+    }
+    for place, drawing in recent.drawings key place {
+      <MenuItem on.click={work.open(drawing)}>
+        <span class="choice">
+          <span class="code">{notation.write(drawing.sequence)}</span>
+          <small>{words.tools_and_cuts(drawing)}</small>
+        </span>
+      </MenuItem>
+    }
+    if recent.drawings.is_empty() {
+      <MenuItem disabled>
+        <span class="choice">
+          "Nothing yet"
+          <small>"Your sequence is kept here when another replaces it."</small>
+        </span>
+      </MenuItem>
+    }
+  </Menu>
 }
 
 view IconButton(label: Str, children: view(), ...button) {

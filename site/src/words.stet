@@ -1,5 +1,6 @@
 // The phrases that describe a circuit.
 import ./rules/circuit { Circuit }
+import ./rules/drawing { Drawing }
 import ./rules/faults { FalseStart, Jam }
 import ./rules/grouping { numeral }
 import ./rules/notation
@@ -96,6 +97,13 @@ pub fn cure(cascade: Circuit, it: Jam) -> Text {
   (empty_line, live_line) = (line(cascade, it.opponent.step), line(cascade, it.stroke.step))
   "{it.holding.name()} is still pressed, but {it.opponent.name()} is now fed from {empty_line}, "
     + "and only {live_line} has air."
+}
+
+// Such as "Clamp, Drill · cut before steps 1, 3, 4", which tells drawings of one sequence apart.
+pub fn tools_and_cuts(drawing: Drawing) -> Text {
+  tools = drawing.sequence.tools().map(tool => "{tool.label}").join(", ")
+  cuts = drawing.cut_numbers().map(number => "{number}").join(", ")
+  if cuts.is_empty() { tools } else { "{tools} · cut before steps {cuts}" }
 }
 
 // Such as "Drill goes in".

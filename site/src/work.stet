@@ -1,6 +1,7 @@
 // The sequence that is being worked on, and all that follows from it.
 import storage
 import extra/undo { History }
+import ./recent
 import ./rules/circuit { Circuit }
 import ./rules/drawing { Drawing }
 import ./rules/examples { Example }
@@ -39,6 +40,7 @@ pub live drawing = if @sheet.own is some(own) and own.strokes == @sequence.strok
   Drawing(@sequence)
 }
 
+// The sheet that is on show isn't the one that is saved.
 pub live is_only_looking = @sheet.number != @saved_sheet_number
 
 pub live can_undo = @history.can_undo()
@@ -118,7 +120,13 @@ pub fn go_back_to(earlier: Checkpoint) {
   save()
 }
 
+// This is the only way to save, so work on another sheet is always put in Recent first. If that
+// fails, the work stays where it is.
 fn save() {
+  if @is_only_looking and @saved.value.drawing() is some(replaced) and replaced != @drawing {
+    if not recent.keep(replaced) { return }
+  }
+
   @saved.set(Written.of(@drawing))
   @saved_sheet_number = @sheet.number
 }
