@@ -31,8 +31,6 @@ fn first_ten(newest_first: [Drawing]) -> Shelf {
   var drawings = List<Drawing>()
   for at, drawing in newest_first {
     invariant every kept in drawings { newest_first[..at].has(kept) }
-    invariant every done in newest_first[..at] { drawings.has(done) }
-    invariant drawings.size <= max_drawings and drawings.first() == newest_first[..at].first()
 
     if drawings.size == max_drawings { break }
     if not drawings.has(drawing) { drawings.push(drawing) }

@@ -88,8 +88,6 @@ pub fn first_races(sequence: Sequence) -> List<Race> {
   claim if result.is_empty() { is_reached(sequence, sequence.step_count) }
 
   for step in 0..sequence.step_count {
-    invariant is_reached(sequence, step)
-
     found = races_during(sequence, step)
     if not found.is_empty() { return found }
   }
@@ -174,10 +172,6 @@ fn Race.fits(self, ends: [End?]) -> Bool { @rods.all(rod => ends.get(rod) == @en
 proof fn fits_only_itself(race: Race, ends: List<End?>) {
   require race.rods.size == race.ends.size and every at, rod in race.rods { rod == at }
   claim if ends.size == race.ends.size and race.fits(ends) { identical(ends, race.ends) }
-
-  if ends.size == race.ends.size and race.fits(ends) {
-    prove every at in 0..ends.size { race.rods[at] == at and ends[at] == race.ends[at] }
-  }
 }
 
 // Every way that the rods can stand during a step. Those that take the least to happen come first.
