@@ -7,7 +7,7 @@ const mine = "A+ B+ C+ C− B− A−"
 
 fn recent_in(tab: BrowserTab) -> List<Text> {
   tab.click("Recent")
-  listed = tab.texts(css("[role=menuitem] .code"))
+  listed = tab.texts(css("[role=menuitem] b"))
   tab.press("escape")
   listed
 }

@@ -48,18 +48,13 @@ view RecentMenu() {
     for place, drawing in recent.drawings key place {
       <MenuItem on.click={work.open(drawing)}>
         <span class="choice">
-          <span class="code">{notation.write(drawing.sequence)}</span>
+          <b>{notation.write(drawing.sequence)}</b>
           <small>{words.tools_and_cuts(drawing)}</small>
         </span>
       </MenuItem>
     }
     if recent.drawings.is_empty() {
-      <MenuItem disabled>
-        <span class="choice">
-          "Nothing yet"
-          <small>"Your sequence is kept here when another replaces it."</small>
-        </span>
-      </MenuItem>
+      <MenuItem disabled>"No sequence of yours has been replaced yet"</MenuItem>
     }
   </Menu>
 }

@@ -116,7 +116,8 @@ pub fn Bench.is_quiet(self) -> Bool {
 }
 
 // The rods of a step may take the same time, or leave their switches together and arrive in any
-// order. With `one_by_one` they leave in any order too, and with `any_order` Start may also be let go.
+// order. With `one_by_one` they leave in any order too, and with `any_order` Start may also be let
+// go.
 pub type Timing = same_time | leaving_together | one_by_one | any_order
 
 // Every state that the bench can pass through before all of these rods have arrived.
