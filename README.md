@@ -9,6 +9,9 @@ cascade method, which divides the cycle into groups that each have their own air
   it extended or makes it go twice. There can be five cylinders.
 - **Run.** Press Run or Step, or a step's number. The pipes light up where they have air.
 - **Cure.** Let the page divide the sequence, or choose "Try it yourself" and have your cuts marked.
+  While that exercise is open, the page behind it is wired directly, so as not to give the answer away.
+  Your own cuts are labelled whenever they differ from the proposal, with a button that goes back to it.
+- **Build.** "Build sheet" has the parts, settings and hoses for the wiring on show, ready to print.
 
 The sequence is saved in the browser, "Copy a link" shares it, and Recent has those that were replaced.
 Press `?` for a short lesson. Arrow keys with Alt, Ctrl or Meta are left to the browser.
@@ -58,7 +61,30 @@ It's written in Stet, whose pages are experimental. It has only been tried in Ch
   can go wrong there gets a card, with a timing in which as little as possible has happened. The
   preview still follows the diagram.
 - The cycle is a ring, so its last strokes join group I if that saves a line.
-- The cascade's reversing valves are one ideal selector, which gives air to one line at a time.
+- Valves finish shifting before a rod moves.
+
+## Parts and ports
+
+- Cylinder A's 5/2 valve is VA. Pilot 14 joins its port 1 to 4, which feeds the cap end. Pilot 12 joins 1
+  to 2, which feeds the rod end.
+- Start and each switch is a 3/2 valve, with inlet 1 and outlet 2. A trigger's air passes Start first,
+  then its switches alphabetically.
+- Two signals for one pilot meet in a shuttle valve, such as SB+. The earlier step's goes to 1 and the
+  later's to 3, and the outlet is 2.
+- Air and each line are rails with any number of outlets. Any other outlet needs a tee for each hose
+  beyond its first. Exhausts have no hoses.
+- A cascade of n groups has the reversing valves R1 to R(n − 1). Air feeds port 1 of the last. Each one's
+  port 4 feeds port 1 of the one before, and R1's feeds line I.
+- Rk's port 2 feeds line k + 1, and that group's trigger goes to its pilot 12. Group I's trigger goes to
+  the last valve's pilot 14, and every other Rk is reset at 14 by line k + 2.
+
+## The build sheet
+
+- It's for the wiring on show, and follows changes from another tab. Opening or printing it isn't an edit.
+- A faulty direct circuit gets one too, headed by its verdict and cards.
+- The supplies, the cylinders' hoses and the reversing chain come first, and the resets count as part of
+  the chain. Then come each step's hoses, in order of flow. A shuttle's outlet goes with its later step.
+- A tee is named by the outlet that it's on, and adds no hose to the count. Rails aren't counted as parts.
 
 ## The rules, and how they're checked
 
