@@ -57,6 +57,7 @@ pub live is_faulty = @fails_anyway or not @races.is_empty()
 pub live proposal = Grouping.propose(@sequence)
 
 pub live grouping = @drawing.own_groups else @proposal
+pub live has_own_cuts = @grouping != @proposal
 
 pub live circuit = match @wiring {
   :direct => Circuit.direct(@sequence)

@@ -61,10 +61,16 @@ view Groups() {
       </li>
     }
   </ol>
-  if work.grouping.count() > work.proposal.count() {
+  if work.has_own_cuts {
     <p>
       "These are your own cuts. "
-      <button class="link" on.click={work.use_own(none)}>"Use the fewest groups"</button>
+      <button class="link" on.click={work.use_own(none)}>
+        if work.grouping.count() > work.proposal.count() {
+          "Use the fewest groups"
+        } else {
+          "Use the proposed groups"
+        }
+      </button>
     </p>
   }
 }

@@ -141,3 +141,18 @@ test "typing that is taken back doesn't cost one's own groups" {
   tab.reload()
   expect groups(tab) == "A+ B+ / B− / A−"
 }
+
+test "one's own cuts are labelled when they make as few groups as the proposal" {
+  tab = open_with("A+ B+ A- B-")
+  run_own_groups(tab, [1, 2, 4])
+  expect groups(tab) == "B− A+ / B+ A−"
+  expect tab.has_text(css(".cure"), "These are your own cuts.")
+  tab.click("Use the proposed groups")
+  expect groups(tab) == "A+ B+ / A− B−" and not tab.has_text(css(".cure"), "your own cuts")
+}
+
+test "cuts that are just the proposal's aren't labelled, even over the end of the cycle" {
+  tab = open_with("A+ A- B+ B-")
+  run_own_groups(tab, [1, 2, 4])
+  expect groups(tab) == "B− A+ / A− B+" and not tab.has_text(css(".cure"), "your own cuts")
+}

@@ -52,3 +52,12 @@ test "step 1 is in group I, and no group is empty" (first: Row, others: List<Row
 }
 
 expect [0, 3, 8, 9, 13, 19].map(line => numeral(line)) == ["I", "IV", "IX", "X", "XIV", "XX"]
+
+test "cutting where the proposal does gives the proposal" (first: Row, others: List<Row>) {
+  sequence = sequence_from(first, others)
+  proposal = Grouping.propose(sequence)
+  cuts = List
+    .filled_by(sequence.step_count, step => Size(step))
+    .filter(step => proposal.line_of(step) != proposal.line_of(sequence.previous_step(step)))
+  expect Grouping.with_cuts(sequence, Set.of(cuts)) == proposal
+}
