@@ -92,9 +92,10 @@ task animate {
   }
 }
 
-// Without this, undoing an edit would bring back the run that the edit stopped.
+// Without this, undoing an edit would bring back the run that the edit stopped. The exercise
+// only sets a cascade's run aside.
 task forget_old_run {
-  run while @latest is not none and @run is none
+  run while @latest is not none and @run is none and not work.is_practicing
 
   reset()
 }

@@ -27,7 +27,11 @@ data Sheet { number: Int, sequence: Sequence, own: OwnCuts? }
 var sheet = sheet_for(saved_drawing(), 0)
 var saved_sheet_number = 0
 var history = History<Sheet>.new()
-pub var wiring = Wiring.direct
+var chosen_wiring = Wiring.direct
+pub var is_practicing = false
+
+// A cascade behind the exercise would give its answer away.
+pub live wiring = if @is_practicing { Wiring.direct } else { @chosen_wiring }
 
 // The sequence field starts over when this changes, even if the sequence is the same.
 pub var times_opened = 0
@@ -64,7 +68,9 @@ pub live circuit = match @wiring {
   :cascade => Circuit.cascade(@grouping)
 }
 
-pub fn rewire(chosen: Wiring) { @wiring = chosen }
+pub fn rewire(chosen: Wiring) { @chosen_wiring = chosen }
+
+pub fn show_practice(is_open: Bool) { @is_practicing = is_open }
 
 pub fn use_own(chosen: OwnCuts?) {
   @sheet.own = chosen
@@ -81,7 +87,7 @@ pub fn change_to(changed: Sequence) {
 // A new sequence begins with direct wiring, so that its faults are seen before their cure.
 pub fn open(opened: Drawing) {
   look_at(opened)
-  @wiring = :direct
+  @chosen_wiring = :direct
   save()
 }
 

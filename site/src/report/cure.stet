@@ -7,8 +7,6 @@ import ../work
 import ./practice { Practice }
 
 pub view Cure() {
-  var is_practicing = false
-
   // One button does both, so that it keeps the focus.
   fn switch_wiring() {
     if work.wiring == :cascade { return work.rewire(:direct) }
@@ -31,13 +29,13 @@ pub view Cure() {
         :cascade => "Go back to direct wiring"
       }
     </button>
-    <button on.click={@is_practicing = true}><Icon name={icons.scissors}/>"Try it yourself"</button>
+    <button on.click={work.show_practice(true)}><Icon name={icons.scissors}/>"Try it yourself"</button>
   </section>
-  if @is_practicing {
+  if work.is_practicing {
     <Practice
       key={work.sequence.strokes()}
       sequence={work.sequence}
-      on.close={@is_practicing = false}
+      on.close={work.show_practice(false)}
     />
   }
 }

@@ -19,9 +19,11 @@ pub view Practice(sequence: Sequence, on.close) {
   fn run() {
     if @mark is not :sound(_) { return }
     work.use_own(OwnCuts { strokes: sequence.strokes(), cuts: @cuts })
+
+    // The cascade isn't wired until the exercise has closed.
+    on.close()
     preview.run_cascade()
     Window.scroll_into_view("bench")
-    on.close()
   }
 
   <Dialog class="practice" aria-label="Divide it yourself" on.close={on.close()}>

@@ -156,3 +156,25 @@ test "cuts that are just the proposal's aren't labelled, even over the end of th
   run_own_groups(tab, [1, 2, 4])
   expect groups(tab) == "B− A+ / A− B+" and not tab.has_text(css(".cure"), "your own cuts")
 }
+
+test "the page behind the exercise is the same with Cascade on, so it shows no answer" {
+  direct = open_with("A+ B+ B- A-")
+  direct.click("Try it yourself")
+  tab = open_tab("/")
+  tab.click("Cascade")
+  expect tab.has_text(css("main"), "line II")
+  tab.click("Try it yourself")
+  expect tab.texts(css("main")) == direct.texts(css("main"))
+  expect not tab.has_text(css("main"), "line II") and tab.count(css(".band, .group")) == 0
+}
+
+test "closing the exercise gives back the cascade, at the step that it was in" {
+  tab = open_with("A+ B+ B- A-")
+  tab.click("Cascade")
+  tab.click("Show step 3")
+  before = tab.texts(css("main"))
+  tab.click("Try it yourself")
+  wait(1s)
+  tab.click("Close")
+  expect tab.texts(css("main")) == before and tab.is_focused("Try it yourself")
+}
