@@ -4,6 +4,7 @@ import ./rules/drawing { Drawing }
 import ./rules/faults { FalseStart, Jam }
 import ./rules/grouping { numeral }
 import ./rules/notation
+import ./rules/reversing
 import ./rules/sequence { Sequence, Stroke, letter }
 import ./rules/switches { Switch, Trigger }
 import ./rules/timing { Race }
@@ -117,6 +118,11 @@ pub fn step(circuit: Circuit, at: Size) -> Text {
   sequence = circuit.sequence
   deeds = sequence.strokes_in(at).map(stroke => "{deed(sequence, stroke)}.").join(" ")
   var cause = chain(circuit.trigger(at))
-  if circuit.opens_group(at) { cause.add(" switches the air to {line(circuit, at)}, which") }
+  if circuit.opens_group(at) {
+    shift = reversing.shift_for(circuit, circuit.lines[at])
+    cause.add(" shifts {reversing.name(shift.valve)} to {shift.to.label}.")
+    cause.add(" That switches the air to {line(circuit, at)}, which")
+  }
+
   "{cause} starts {notation.write_step(sequence, at)}. {deeds}"
 }

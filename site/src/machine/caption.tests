@@ -66,3 +66,17 @@ test "a step that ends at a jam stalls there, and doesn't say that the jammed st
   expect caption(tab)
     == "Stalled in step 2. a1 calls for B+, but c0 is still pressed and calls for B−."
 }
+
+test "a step that opens a group names the valve that its trigger shifts, and no other step does" {
+  (text, named) = each(
+    ("A+ B+ B- A-", "R1 to 1→4,,R1 to 1→2,"),
+    ("A+ B+ B- C+ C- A-", "R2 to 1→4,,R1 to 1→2,,R2 to 1→2,"),
+    ("A+ A- B+ B-", ",R1 to 1→2,,R1 to 1→4"),
+  )
+  tab = open_with(text)
+  tab.click("Cascade")
+  for step, shift in named.split(',').list() {
+    tab.click("Show step {step + 1}")
+    expect (caption(tab).cut_text(" shifts ").1 else "").cut('.').0 == shift
+  }
+}

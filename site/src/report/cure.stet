@@ -29,7 +29,9 @@ pub view Cure() {
         :cascade => "Go back to direct wiring"
       }
     </button>
-    <button on.click={work.show_practice(true)}><Icon name={icons.scissors}/>"Try it yourself"</button>
+    <button on.click={work.show_practice(true)}>
+      <Icon name={icons.scissors}/>"Try it yourself"
+    </button>
   </section>
   if work.is_practicing {
     <Practice

@@ -40,8 +40,9 @@ test "a group's first stroke comes from its line, and its last switch selects th
   expect [0, 1, 2].map(line => tab.texts(css("#cell-{line} .tag")).join(" "))
     == ["Start a0", "b1", "c1"]
   tab.click("Show step 3")
-  expect tab.texts(css(".caption p"))
-    == ["Step 3. b1 switches the air to line II, which starts B−. Clamp releases the part."]
+  expect tab.texts(css(".caption p")) == [
+    "Step 3. b1 shifts R1 to 1→2. That switches the air to line II, which starts B−. Clamp releases the part.",
+  ]
 }
 
 test "the groups follow an edit, and may run over the end of the cycle" {

@@ -108,7 +108,7 @@ pub spec fn Circuit.is_triggered(self, step: Size, instant: Instant) -> Bool {
     }
 }
 
-// That is what the trigger's pipe does, whether it goes to a valve or to the selector.
+// That is what the trigger's pipe does, whether it goes to a cylinder's valve or a reversing one.
 pub proof fn trigger_is_piped(circuit: Circuit, step: Size, instant: Instant) {
   require step < circuit.sequence.step_count
     and instant.ends.size == circuit.sequence.cylinders.size

@@ -1,6 +1,7 @@
 import ./faults
 import ./hardware { Bench, Pipe, Outlet, moves_in }
 import ./notation
+import ./reversing { Shift }
 import ./samples { Row, promising_sequences, sequence_from, small_sequences }
 import ./timing { first_races }
 
@@ -9,18 +10,30 @@ fn pipe_for(trigger: Trigger, outlet: Outlet) -> Pipe {
   Pipe { line: trigger.line, rods, needs_start: trigger.needs_start, outlet }
 }
 
+fn reversing_pipe(circuit: Circuit, shift: Shift) -> Pipe {
+  outlet: Outlet = if shift.to == :to_2 { :pilot_12(shift.valve) } else { :pilot_14(shift.valve) }
+  pipe_for(reversing.pilot_feed(circuit, shift), outlet)
+}
+
 // The page has the model's piping, and finds air wherever the model has it.
 fn expect_piped_as_modeled(circuit: Circuit) {
   sequence = circuit.sequence
   var bench = Bench(sequence, circuit.lines), pipes = List<Pipe>()
+  for valve in 1..reversing.valve_count(circuit) {
+    pipes.push(reversing_pipe(circuit, Shift { valve, to: :to_4 }))
+  }
+
   for step, line in circuit.lines {
-    if circuit.opens_group(step) { pipes.push(pipe_for(circuit.trigger(step), :selector(line))) }
+    if circuit.opens_group(step) {
+      pipes.push(reversing_pipe(circuit, reversing.shift_for(circuit, line)))
+    }
+
     for stroke in sequence.strokes_in(step) {
       pipes.push(pipe_for(circuit.pilot_feed(step), :pilot(stroke.cylinder, stroke.to)))
     }
 
     bench.help_to(sequence, step)
-    bench.line = line
+    bench.supply(line)
     for state in bench.on_the_way(moves_in(sequence, step), :any_order) {
       expect_same_air(circuit, state)
     }
@@ -30,7 +43,7 @@ fn expect_piped_as_modeled(circuit: Circuit) {
 }
 
 fn expect_same_air(circuit: Circuit, bench: Bench) {
-  instant = Instant { ends: bench.rods, live_line: bench.line, is_started: bench.is_started }
+  instant = Instant { ends: bench.rods, live_line: bench.line(), is_started: bench.is_started }
   for cylinder in 0..bench.rods.size {
     for to in End.all {
       expect (circuit.order(cylinder, to, instant) is not none)

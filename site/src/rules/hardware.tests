@@ -4,17 +4,18 @@
 // check. Once it is piped up, it has no idea which step comes next.
 import ./sequence { End, Sequence }
 
-pub type Outlet = pilot(cylinder: Size, to: End) | selector(line: Size)
+// A reversing valve is known by its number, so R1 is 1.
+pub type Outlet = pilot(cylinder: Size, to: End) | pilot_12(valve: Size) | pilot_14(valve: Size)
 
 // Air gets from the line to the outlet while each of these rods is at that end.
 pub data Pipe { line: Size, rods: List<(Size, End)>, needs_start: Bool, outlet: Outlet }
 
-// A rod that is travelling is at neither end.
+// A rod that is travelling is at neither end. `reversed` says which of R1, R2 and so on are at 1→2.
 pub data Bench {
   pipes: List<Pipe>,
   rods: List<End?>,
   valves: List<End>,
-  line: Size,
+  reversed: List<Bool>,
   is_started: Bool = false,
 }
 
@@ -33,14 +34,19 @@ pub fn moves_in(sequence: Sequence, step: Size) -> List<(Size, End)> {
 
 // A bench at rest, with Start off. `lines` has the supply line for each step.
 pub fn Bench.new(sequence: Sequence, lines: [Size]) -> Bench {
+  last_valve = lines.max() else 0
   var pipes = List<Pipe>()
+  for valve in 1..last_valve {
+    pipes.push(Pipe { line: valve + 1, rods: [], needs_start: false, outlet: :pilot_14(valve) })
+  }
+
   for step, line in lines {
     before = (step + lines.size - 1) % lines.size
     var feed = Pipe {
       line: lines[before],
       rods: moves_in(sequence, before),
       needs_start: step == 0,
-      outlet: :selector(line),
+      outlet: if line == 0 { :pilot_14(last_valve) } else { :pilot_12(line) },
     }
 
     if line != lines[before] {
@@ -54,7 +60,24 @@ pub fn Bench.new(sequence: Sequence, lines: [Size]) -> Bench {
   }
 
   homes = places(sequence, 0)
-  Bench { pipes, rods: homes.map(end => some(end)), valves: homes, line: lines[lines.size - 1] }
+  reversed = List.filled(last_valve, false)
+  var bench = Bench { pipes, rods: homes.map(end => some(end)), valves: homes, reversed }
+  bench.supply(lines[lines.size - 1])
+  bench
+}
+
+// Sets the reversing valves by hand, so that this line has air.
+pub fn Bench.supply(edit self, line: Size) {
+  for at in 0..@reversed.size { @reversed[at] = at + 1 == line }
+}
+
+// Air comes down the chain from the last valve, and leaves it at the first that is at 1→2.
+pub fn Bench.line(self) -> Size {
+  for at in reverse 0..@reversed.size {
+    if @reversed[at] { return at + 1 }
+  }
+
+  0
 }
 
 pub fn Bench.direct(sequence: Sequence) -> Bench {
@@ -71,7 +94,7 @@ pub fn Bench.help_to(edit self, sequence: Sequence, step: Size) {
 pub fn Bench.has_air(self, outlet: Outlet) -> Bool {
   @pipes.any(pipe => {
     pipe.outlet == outlet
-      and pipe.line == @line
+      and pipe.line == @line()
       and (@is_started or not pipe.needs_start)
       and pipe.rods.all(((rod, end)) => @rods[rod] == end)
   })
@@ -81,17 +104,24 @@ pub fn Bench.is_told_both_ways(self, cylinder: Size) -> Bool {
   End.all.all(to => @has_air(:pilot(cylinder, to)))
 }
 
-// Lets the valves and the selector answer their signals, and gives the valves that shifted.
+// Lets all the valves answer their signals, and gives the cylinders' valves that shifted.
 pub fn Bench.settle(edit self) -> List<(Size, End)> {
   var shifted = @shift_valves()
-  for pipe in copy @pipes {
-    if pipe.outlet is :selector(line) and @has_air(pipe.outlet) {
-      @line = line
-      shifted.extend(@shift_valves())
+  while @reverse_a_valve() { shifted.extend(@shift_valves()) }
+  shifted
+}
+
+fn Bench.reverse_a_valve(edit self) -> Bool {
+  for at in 0..@reversed.size {
+    (has_12, has_14) = (@has_air(:pilot_12(at + 1)), @has_air(:pilot_14(at + 1)))
+    expect not (has_12 and has_14)
+    if has_12 != has_14 and @reversed[at] != has_12 {
+      @reversed[at] = has_12
+      return true
     }
   }
 
-  shifted
+  false
 }
 
 fn Bench.shift_valves(edit self) -> List<(Size, End)> {
@@ -109,10 +139,10 @@ fn Bench.shift_valves(edit self) -> List<(Size, End)> {
   shifted
 }
 
-// Whether no valve shifts, and the supply stays on its line.
+// Whether no valve of either kind shifts.
 pub fn Bench.is_quiet(self) -> Bool {
   var later = copy self
-  later.settle().is_empty() and later.line == @line
+  later.settle().is_empty() and later.reversed == @reversed
 }
 
 // The rods of a step may take the same time, or leave their switches together and arrive in any
