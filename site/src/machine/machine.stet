@@ -4,8 +4,8 @@ import ../preview { Speed }
 import ../work { Wiring }
 import ./actuator { Actuator }
 import ./caption { Caption }
+import ./chain { Chain }
 import ./piping { SupplyLines }
-import ./selector { Selector, selector_width }
 import ./valve { Valve }
 
 const left_margin = 24
@@ -42,8 +42,8 @@ pub view Machine() {
 
 view Drawing() {
   count = work.sequence.cylinders.size
-  selector_x = left_margin + count * station_width
-  width = selector_x + selector_width(work.circuit.line_count())
+  chain_x = left_margin + count * station_width
+  width = chain_x + chain.chain_width
 
   <svg
     viewBox="0 16 {width} {piping.bench_height - 16}"
@@ -62,7 +62,7 @@ view Drawing() {
         <Actuator cylinder={cylinder}/>
       </g>
     }
-    <g transform="translate({selector_x} 0)"><Selector/></g>
+    <g transform="translate({chain_x} 0)"><Chain/></g>
   </svg>
 }
 

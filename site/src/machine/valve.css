@@ -1,5 +1,7 @@
 .jammed { --signal: var(--jam) }
 
+.name { fill: var(--hue); font-size: 15px; font-weight: 700 }
+
 .housing { fill: var(--shade); stroke: var(--signal, var(--idle)); stroke-width: 2 }
 
 .pilot rect { fill: var(--signal, var(--air)); opacity: 0 }

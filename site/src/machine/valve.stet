@@ -1,48 +1,63 @@
 // A cylinder's 5/2 valve, with its pipes up to the cylinder and its pilots on either side.
 import ../preview
+import ../rules/reversing { Position }
 import ../rules/sequence { End, Stroke, letter }
 import ../work
 import ./piping { Feed }
 
 pub view Valve(cylinder: Size) {
-  position = preview.valves[cylinder]
+  sent_to = preview.valves[cylinder]
   is_jammed = preview.stall.any(jam => jam.stroke.cylinder == cylinder)
 
   <g class="valve" id="valve-{cylinder}" class.jammed={is_jammed}>
-    <path class="pipe" class.live={position == :extended} d="M18 93 V134 H120 V146"/>
-    <path class="pipe" class.live={position == :retracted} d="M106 93 V127 H150 V146"/>
-    <path class="pipe live" d="M135 182 v8 l-5 8 h10 l-5 -8"/>
-    <rect class="housing" x="53" y="146" width="164" height="36" rx="4"/>
-    for to in End.all {
-      <Pilot cylinder={cylinder} to={to}/>
-    }
-    <g class="shaker"><Spool position={position}/></g>
+    <path class="pipe" class.live={sent_to == :extended} d="M18 93 V116 H94 V134 H120 V146"/>
+    <path class="pipe" class.live={sent_to == :retracted} d="M106 93 V127 H150 V146"/>
+    <AirSupply/>
+    <text class="name" x="58" y="140">"V{letter(cylinder)}"</text>
+    <Body position={Position.sending(sent_to)}>
+      for to in End.all {
+        <Pilot
+          to={Position.sending(to)}
+          is_live={work.circuit.order(cylinder, to, preview.instant) is not none}
+          label="{letter(cylinder)}{to.sign}"
+          x={if to == :extended { 40 } else { 230 }}
+          y={154}
+        />
+      }
+    </Body>
     for nth, stroke in work.sequence.strokes_of(cylinder) key nth {
       <PilotPipe stroke={stroke} is_second={nth >= 2}/>
     }
   </g>
 }
 
-// Air on the left pilot pushes the spool to the right, which sends the rod out.
-view Pilot(cylinder: Size, to: End) {
-  x = if to == :extended { 55 } else { 155 }
+pub view AirSupply() {
+  <path class="pipe live supply" d="M135 182 v8 l-5 8 h10 l-5 -8"/>
+}
 
-  <g class="pilot" class.live={work.circuit.order(cylinder, to, preview.instant) is not none}>
-    <rect x={x} y="148" width="60" height="32" rx="2"/>
-    <text x={if to == :extended { 40 } else { 230 }} y="154">
-      "{letter(cylinder)}{to.sign}"
-    </text>
+// Any 5/2 valve. Port 1 is below it, and 4 and then 2 are above. The children are its pilots.
+pub view Body(position: Position, children: view()) {
+  <rect class="housing" x="53" y="146" width="164" height="36" rx="4"/>
+  children()
+  <g class="shaker"><Spool position={position}/></g>
+}
+
+// Air on the left pilot pushes the spool to the right, which joins 1 to 4. The label goes at x, y.
+pub view Pilot(to: Position, is_live: Bool, label: Str, x: Int, y: Int) {
+  <g class="pilot" class.live={is_live}>
+    <rect x={if to == :to_4 { 55 } else { 155 }} y="148" width="60" height="32" rx="2"/>
+    <text x={x} y={y}>{label}</text>
   </g>
 }
 
 // The standard symbol has a box for each position, and the one under the pipes is in use.
-view Spool(position: End) {
-  <g class="spool" class.out={position == :extended}>
+view Spool(position: Position) {
+  <g class="spool" class.out={position == :to_4}>
     <rect x="91" y="148" width="44" height="32"/>
     <rect x="135" y="148" width="44" height="32"/>
-    <path class.live={position == :extended} d="M113 178 L99 151 m0 7 v-7 l6 4"/>
+    <path class.live={position == :to_4} d="M113 178 L99 151 m0 7 v-7 l6 4"/>
     <path d="M128 151 V177 m-3.5 -6 l3.5 6 l3.5 -6"/>
-    <path class.live={position == :retracted} d="M157 178 L171 151 m0 7 v-7 l-6 4"/>
+    <path class.live={position == :to_2} d="M157 178 L171 151 m0 7 v-7 l-6 4"/>
     <path d="M142 151 V177 m-3.5 -6 l3.5 6 l3.5 -6"/>
   </g>
 }

@@ -49,7 +49,7 @@ test "no air rises from a line that is off, even through a pressed switch" {
   tab.click("Show step 3")
   expect tab.count(css(".feed:not(:has(.joint.live)) .tag.pressed")) == 2
   expect tab.count(css(".feed:not(:has(.joint.live)) .pipe.live")) == 0
-  expect tab.texts(css(".cell.live > text")) == ["II"]
+  expect tab.texts(css(".reversing .title")) == ["R1 1→2"]
 }
 
 test "the valve sends air behind the piston to extend, and in front of it to retract" {

@@ -30,15 +30,15 @@ test "each cured jam says why its switch no longer matters" {
   ]
   tab.click("Go back to direct wiring")
   expect tab.texts(css("#verdict")) == ["2 jams when wired directly"]
-  expect tab.count(css(".band")) == 0 and tab.count(css(".cell")) == 0
+  expect tab.count(css(".band")) == 0 and tab.count(css(".reversing")) == 0
 }
 
 test "a group's first stroke comes from its line, and its last switch selects the next" {
   tab = open_with("A+ B+ B- C+ C- A-")
   tab.click("Cascade")
   expect tab.texts(css(".heading small")) == ["line I", "a1", "line II", "b0", "line III", "c0"]
-  expect [0, 1, 2].map(line => tab.texts(css("#cell-{line} .tag")).join(" "))
-    == ["Start a0", "b1", "c1"]
+  pilots = ["#reversing-2 .to-14", "#reversing-1 .to-12", "#reversing-2 .to-12"]
+  expect pilots.map(pilot => tab.texts(css("{pilot} .tag")).join(" ")) == ["Start a0", "b1", "c1"]
   tab.click("Show step 3")
   expect tab.texts(css(".caption p")) == [
     "Step 3. b1 shifts R1 to 1→2. That switches the air to line II, which starts B−. Clamp releases the part.",
