@@ -38,4 +38,6 @@ test "the help opens from its button or its key" {
   expect tab.count(css("dialog")) == 0
   tab.click("How it works")
   expect tab.has_text(css("dialog"), "Cascade")
+  expect tab.has_text(css("dialog"), "Reversing valves change the line.")
+  expect tab.has_text(css("dialog"), "A shuttle valve lets either of two signals reach one pilot")
 }

@@ -1,23 +1,31 @@
 // The supply lines along the bottom of the bench, and the pipes that rise from them.
 import ../preview
 import ../rules/circuit { Circuit }
+import ../rules/editing
 import ../rules/grouping { numeral }
+import ../rules/sequence { Sequence }
 import ../rules/switches { Instant, Trigger }
 import ../work
 
-const first_gate_y = 216
 const gate_spacing = 27
 const line_spacing = 18
 
 // Start or an end switch, which lets air up a pipe while it is pressed.
 data Gate { name: Text, cylinder: Size?, is_pressed: Bool }
 
+// The gates are lower if there are shuttle valves above them.
+live first_gate_y = if has_shuttles(work.sequence) { 232 } else { 216 }
+
 // The lines are low enough to leave room for the longest chain of switches.
-live first_line_y = first_gate_y + 4 + gate_spacing * longest_chain(work.circuit)
+live first_line_y = @first_gate_y + 4 + gate_spacing * longest_chain(work.circuit)
 
 pub live bench_height = @first_line_y + line_spacing * work.circuit.line_count() - 4
 
 pub fn line_y(line: Size) -> Int { @first_line_y + line_spacing * line }
+
+fn has_shuttles(sequence: Sequence) -> Bool {
+  sequence.strokes().any(stroke => editing.goes_twice(sequence, stroke.cylinder))
+}
 
 fn longest_chain(circuit: Circuit) -> Size {
   triggers = List.filled_by(circuit.sequence.step_count, step => circuit.trigger(step))
@@ -76,7 +84,7 @@ pub view Feed(x: Int, trigger: Trigger, outlet: Str) {
   </g>
 }
 
-fn gate_y(count: Size, at: Size) -> Int { first_gate_y + gate_spacing * (count - 1 - at) }
+fn gate_y(count: Size, at: Size) -> Int { @first_gate_y + gate_spacing * (count - 1 - at) }
 
 view GateTag(x: Int, y: Int, gate: Gate) {
   <g

@@ -4,8 +4,10 @@ import ../rules/reversing { Position }
 import ../rules/sequence { End, Stroke, letter }
 import ../work
 import ./piping { Feed }
+import ./shuttle { Shuttle }
 
 pub view Valve(cylinder: Size) {
+  strokes = work.sequence.strokes_of(cylinder)
   sent_to = preview.valves[cylinder]
   is_jammed = preview.stall.any(jam => jam.stroke.cylinder == cylinder)
 
@@ -25,8 +27,12 @@ pub view Valve(cylinder: Size) {
         />
       }
     </Body>
-    for nth, stroke in work.sequence.strokes_of(cylinder) key nth {
-      <PilotPipe stroke={stroke} is_second={nth >= 2}/>
+    for nth in 0..2 {
+      if strokes.get(nth + 2) is some(later) {
+        <Shuttle earlier={strokes[nth]} later={later}/>
+      } else {
+        <PilotPipe stroke={strokes[nth]}/>
+      }
     }
   </g>
 }
@@ -62,14 +68,12 @@ view Spool(position: Position) {
   </g>
 }
 
-// A cylinder's second pair of strokes has its pipes inside those of its first.
-view PilotPipe(stroke: Stroke, is_second: Bool) {
+view PilotPipe(stroke: Stroke) {
   side = if stroke.to == :extended { -1 } else { 1 }
-  bends = if is_second { "V194 H{135 + side * 94} V174" } else { "V164" }
 
   <Feed
-    x={135 + side * if is_second { 50 } else { 106 }}
+    x={135 + side * 106}
     trigger={work.circuit.pilot_feed(stroke.step)}
-    outlet="{bends} H{135 + side * 82}"
+    outlet="V164 H{135 + side * 82}"
   />
 }
