@@ -1,11 +1,13 @@
 // The shuttle valve in which two strokes' signals meet on their way to one pilot.
 import ../preview
+import ../rules/ports
 import ../rules/sequence { Stroke }
 import ../work
 import ./piping { Feed }
 
 // The earlier stroke's pipe comes in from the outside, and the later's from under the 5/2 valve.
 pub view Shuttle(earlier: Stroke, later: Stroke) {
+  name = (ports.Shuttle { cylinder: earlier.cylinder, to: earlier.to }).label()
   side = if earlier.to == :extended { -1 } else { 1 }
   x = 135 + side * 78
   (outer, inner) = (work.circuit.pilot_feed(earlier.step), work.circuit.pilot_feed(later.step))
@@ -24,6 +26,6 @@ pub view Shuttle(earlier: Stroke, later: Stroke) {
     />
     <rect x={x - 17} y="196" width="34" height="16" rx="3"/>
     <circle class.left={push < 0} class.right={push > 0} cx={x} cy="204" r="5.5"/>
-    <text x={135 + side * 29} y="214">"S{earlier.name()}"</text>
+    <text x={135 + side * 29} y="214">{name}</text>
   </g>
 }

@@ -1,5 +1,6 @@
 // A cylinder's 5/2 valve, with its pipes up to the cylinder and its pilots on either side.
 import ../preview
+import ../rules/ports
 import ../rules/reversing { Position }
 import ../rules/sequence { End, Stroke, letter }
 import ../work
@@ -15,7 +16,7 @@ pub view Valve(cylinder: Size) {
     <path class="pipe" class.live={sent_to == :extended} d="M18 93 V116 H94 V134 H120 V146"/>
     <path class="pipe" class.live={sent_to == :retracted} d="M106 93 V127 H150 V146"/>
     <AirSupply/>
-    <text class="name" x="58" y="140">"V{letter(cylinder)}"</text>
+    <text class="name" x="58" y="140">{ports.Valve.of_cylinder(cylinder).label()}</text>
     <Body position={Position.sending(sent_to)}>
       for to in End.all {
         <Pilot

@@ -16,6 +16,8 @@ pub table Position | label: Str | outlet: Str | pilot: Str {
 // Where a cylinder's valve is while it sends its rod to this end.
 pub fn Position.sending(to: End) -> Position { if to == :extended { :to_4 } else { :to_2 } }
 
+pub fn Position.end(self) -> End { if self == :to_4 { :extended } else { :retracted } }
+
 pub data Shift { valve: Size, to: Position }
 
 // This is also the number of the last one. A direct circuit has none.

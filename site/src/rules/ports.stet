@@ -1,0 +1,62 @@
+// The parts of a real bench, and the places on them where a hose can begin or end.
+import ./grouping { numeral }
+import ./reversing { Position }
+import ./sequence { End, letter }
+import ./switches { Switch }
+
+// A 5/2 valve.
+pub type Valve = of_cylinder(cylinder: Size) | reversing(number: Size)
+
+// A 3/2 valve, which passes air while it is pressed.
+pub type Gate = start | switch(Switch)
+
+// The valve in which the signals of a cylinder's two strokes to one end meet.
+pub data Shuttle { cylinder: Size, to: End }
+
+pub type Outlet = air | line(Size) | valve(Valve, Position) | gate(Gate) | shuttle(Shuttle)
+
+// A `chamber` is the end of a cylinder at which air sends its rod that way.
+pub type Inlet =
+  | line(Size)
+  | chamber(cylinder: Size, to: End)
+  | supply(Valve)
+  | pilot(Valve, Position)
+  | gate(Gate)
+  | shuttle(Shuttle, is_later: Bool)
+
+pub fn Valve.label(self) -> Text {
+  match self {
+    :of_cylinder(cylinder) => "V{letter(cylinder)}"
+    :reversing(number) => reversing.name(number)
+  }
+}
+
+pub fn Gate.label(self) -> Text {
+  match self {
+    :start => "Start"
+    :switch(switch) => switch.name()
+  }
+}
+
+pub fn Shuttle.label(self) -> Text { "S{letter(@cylinder)}{@to.sign}" }
+
+pub fn Outlet.label(self) -> Text {
+  match self {
+    :air => "Air"
+    :line(line) => "line {numeral(line)}"
+    :valve(valve, position) => "{valve.label()}:{position.outlet}"
+    :gate(gate) => "{gate.label()}:2"
+    :shuttle(shuttle) => "{shuttle.label()}:2"
+  }
+}
+
+pub fn Inlet.label(self) -> Text {
+  match self {
+    :line(line) => "line {numeral(line)}"
+    :chamber(cylinder, to) => "{letter(cylinder)} {if to == :extended { "cap" } else { "rod" }} end"
+    :supply(valve) => "{valve.label()}:1"
+    :pilot(valve, position) => "{valve.label()}:{position.pilot}"
+    :gate(gate) => "{gate.label()}:1"
+    :shuttle(shuttle, is_later) => "{shuttle.label()}:{if is_later { 3 } else { 1 }}"
+  }
+}
