@@ -13,6 +13,8 @@ pub type Gate = start | switch(Switch)
 // The valve in which the signals of a cylinder's two strokes to one end meet.
 pub data Shuttle { cylinder: Size, to: End }
 
+pub type Part = cylinder(Size) | valve(Valve) | gate(Gate) | shuttle(Shuttle)
+
 pub type Outlet = air | line(Size) | valve(Valve, Position) | gate(Gate) | shuttle(Shuttle)
 
 // A `chamber` is the end of a cylinder at which air sends its rod that way.
@@ -23,6 +25,26 @@ pub type Inlet =
   | pilot(Valve, Position)
   | gate(Gate)
   | shuttle(Shuttle, is_later: Bool)
+
+// Air and the lines are rails, which belong to no part.
+pub fn Outlet.part(self) -> Part? {
+  match self {
+    :air | :line(_) => none
+    :valve(valve, _) => Part.valve(valve)
+    :gate(gate) => Part.gate(gate)
+    :shuttle(shuttle) => Part.shuttle(shuttle)
+  }
+}
+
+pub fn Inlet.part(self) -> Part? {
+  match self {
+    :line(_) => none
+    :chamber(cylinder, _) => Part.cylinder(cylinder)
+    :supply(valve) | :pilot(valve, _) => Part.valve(valve)
+    :gate(gate) => Part.gate(gate)
+    :shuttle(shuttle, _) => Part.shuttle(shuttle)
+  }
+}
 
 pub fn Valve.label(self) -> Text {
   match self {
@@ -39,6 +61,15 @@ pub fn Gate.label(self) -> Text {
 }
 
 pub fn Shuttle.label(self) -> Text { "S{letter(@cylinder)}{@to.sign}" }
+
+pub fn Part.label(self) -> Text {
+  match self {
+    :cylinder(cylinder) => letter(cylinder)
+    :valve(valve) => valve.label()
+    :gate(gate) => gate.label()
+    :shuttle(shuttle) => shuttle.label()
+  }
+}
 
 pub fn Outlet.label(self) -> Text {
   match self {
