@@ -1,6 +1,13 @@
 import ./examples { Example }
+import ./faults
 import ./grouping { Grouping }
+import ./hardware { Bench }
 import ./notation
+import ./parts { stock_for }
+import ./samples { Row, promising_sequences, sequence_from, small_sequences }
+import ./setting
+import ./timing { first_races }
+import ./workshop { Paper }
 
 fn direct(text: Str) -> List<Hose> { hoses_for(Circuit.direct(notation.read(text))) }
 
@@ -64,4 +71,97 @@ test "in the whole cell, two switches in series shift a reversing valve" {
   hoses = cascade(Example.whole_cell.strokes)
   expect hoses.size == 49
   expect under(hoses, 4) == "line II → a0:1, a0:2 → c1:1, c1:2 → R2:12, line III → VC:12"
+}
+
+// Builds a bench from the circuit's sheet, and runs it.
+fn first_wrong_step(circuit: Circuit) -> Size? {
+  sequence = circuit.sequence
+  hoses = hoses_for(circuit)
+  lines = if circuit.line_count() == 1 {
+    []
+  } else {
+    [setting.line_at_rest(circuit)] + circuit.lines
+  }
+
+  paper = Paper {
+    parts: stock_for(hoses).flat_map(stock => stock.names),
+    rods: List.filled_by(sequence.cylinders.size, cylinder => sequence.home(cylinder)),
+    valves: setting.valves_at_rest(circuit).map(it => it.label()),
+    hoses: hoses.map(hose => hose.label()),
+    lines: lines.map(line => Outlet.line(line).label()),
+  }
+
+  paper.expect_complete()
+  paper.first_wrong_step(sequence, (step, valves) => {
+    expect valves[sequence.cylinders.size..]
+      == setting.chain_on(circuit, circuit.lines[step]).map(it => it.label())
+  })
+}
+
+fn expect_wrong_just_where_reported(sequence: Sequence) {
+  var reported = faults.jams(sequence).map(jam => jam.stroke.step)
+    + faults.false_starts(sequence).map(false_start => false_start.step)
+  if reported.is_empty() { reported = first_races(sequence).map(race => race.step) }
+
+  // A race isn't reported beside other faults, and may come before them.
+  wrong = first_wrong_step(Circuit.direct(sequence))
+  expect (wrong is none) == reported.is_empty()
+  expect wrong == Bench.direct(sequence).first_wrong_step(sequence, :one_by_one)
+}
+
+test "a bench that is built from a cascade's sheet keeps the diagram's order" (
+  first: Row,
+  others: List<Row>,
+  cuts: List<u8>,
+) {
+  set_time_limit(2m)
+  sequence = sequence_from(first, others)
+  steps = Set<Size>.of(cuts.map(cut => Size(Int(cut) % sequence.step_count)))
+  for grouping in [Grouping.propose(sequence), Grouping.with_cuts(sequence, steps)] {
+    expect first_wrong_step(Circuit.cascade(grouping)) is none
+  }
+}
+
+test "so does every small sequence's, and a direct one goes wrong just if a fault is reported" {
+  set_time_limit(2m)
+  for sequence in small_sequences() {
+    expect first_wrong_step(Circuit.cascade(Grouping.propose(sequence))) is none
+    expect_wrong_just_where_reported(sequence)
+  }
+}
+
+test "a faulty direct sheet builds the fault" (first: Row, others: List<Row>) {
+  expect_wrong_just_where_reported(sequence_from(first, others))
+}
+
+test "every direct circuit that runs as drawn does so when it is built from its sheet" {
+  set_time_limit(2m)
+  sound = [1, 2, 3, 4, 5].flat_map(cylinders => promising_sequences(cylinders)).filter(it => {
+    faults.jams(it).is_empty() and faults.false_starts(it).is_empty() and first_races(it).is_empty()
+  })
+
+  expect sound.size == 51
+  for sequence in sound { expect first_wrong_step(Circuit.direct(sequence)) is none }
+}
+
+test "twenty groups take 143 hoses, and run" {
+  sequence = notation.read("A+ B+ C+ D+ E+ A- B- C- D- E- ".repeat(2))
+  cuts = Set.of(List.filled_by(20, step => Size(step)))
+  circuit = Circuit.cascade(Grouping.with_cuts(sequence, cuts))
+  expect hoses_for(circuit).size == 143 and first_wrong_step(circuit) is none
+}
+
+test "a hose's outlet has been given its air by the hoses before it" (
+  first: Row,
+  others: List<Row>,
+) {
+  sequence = sequence_from(first, others)
+  for circuit in [Circuit.direct(sequence), Circuit.cascade(Grouping.propose(sequence))] {
+    hoses = hoses_for(circuit)
+    expect hoses == hoses.sorted_by(hose => hose.step.map(step => Int(step)) else -1)
+    for at, hose in hoses {
+      part = hose.from.part() else continue
+      expect hoses[at..].all(later => later.to.part() != part or later.to is :pilot(_, _))
+    }
+  }
 }
