@@ -113,7 +113,10 @@ test "a machine that would run without Start isn't called sound, and the cascade
   expect tab.texts(css(".phantom")) == ["A+ needs no Start"]
   tab.click("Cascade")
   expect tab.texts(css("#verdict")) == ["Early strokes cured by the cascade"]
-  expect tab.texts(css(".pilot.live")) == ["A−"]
+
+  // Line IV holds A in, and keeps R2 reset.
+  expect tab.texts(css(".valve .pilot.live")) == ["A−"]
+  expect tab.texts(css(".reversing:has(.pilot.live) :is(.title, .pilot.live)")) == ["R2 1→4", "14"]
 }
 
 test "every stroke that jumps its turn in that step is reported" {
