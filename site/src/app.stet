@@ -8,6 +8,7 @@ import ./report/cure { Cure }
 import ./report/findings { Findings }
 import ./report/triggers { Triggers }
 import ./sharing
+import ./sheet/build_sheet { BuildSheet }
 import ./toolbar { Toolbar }
 import ./work
 
@@ -31,6 +32,7 @@ view Page() {
       <div class="triggers"><Triggers/></div>
     </main>
     if commands.is_help_open { <Help on.close={commands.show_help(false)}/> }
+    if build_sheet.is_open { <BuildSheet/> }
     <ToastList/>
     <Tooltips/>
   </div>

@@ -1,6 +1,7 @@
 // The test bench, on which the circuit runs.
 import icons { Icon }
 import ../preview { Speed }
+import ../sheet/build_sheet
 import ../work { Wiring }
 import ./actuator { Actuator }
 import ./caption { Caption }
@@ -34,6 +35,10 @@ pub view Machine() {
           </button>
         }
       </div>
+      <button on.click={build_sheet.show(true)}>
+        <span class="wide-only"><Icon name={icons.clipboard_list}/></span>
+        "Build sheet"
+      </button>
     </header>
     <div id="bench-window" tabindex="0" role="group" aria-label="The circuit"><Drawing/></div>
     <Caption/>

@@ -9,28 +9,32 @@ import ../work
 
 pub view Findings() {
   <section class="panel" aria-label="Jams">
-    <header><Verdict/></header>
+    <header><Verdict id="verdict" aria-live="polite"/></header>
     if not work.is_faulty {
       <p>
         "Each switch is let go before it can get in the way. Drag a stroke and see if you can jam it."
       </p>
     }
-    <ul>
-      for false_start in work.false_starts key false_start.stroke {
-        if work.wiring == :direct { <FalseStartCard false_start={false_start}/> }
-      }
-      for race in work.races key race.stroke {
-        if work.wiring == :direct { <RaceCard race={race}/> }
-      }
-      for jam in work.jams key jam.stroke {
-        if work.wiring == :direct { <JamCard jam={jam}/> } else { <CuredCard jam={jam}/> }
-      }
-    </ul>
+    <Cards/>
   </section>
 }
 
-view Verdict() {
-  <h2 id="verdict" aria-live="polite">
+pub view Cards() {
+  <ul>
+    for false_start in work.false_starts key false_start.stroke {
+      if work.wiring == :direct { <FalseStartCard false_start={false_start}/> }
+    }
+    for race in work.races key race.stroke {
+      if work.wiring == :direct { <RaceCard race={race}/> }
+    }
+    for jam in work.jams key jam.stroke {
+      if work.wiring == :direct { <JamCard jam={jam}/> } else { <CuredCard jam={jam}/> }
+    }
+  </ul>
+}
+
+pub view Verdict(...h2) {
+  <h2 ...>
     if work.is_faulty and work.wiring == :cascade {
       <span class="clear"><Icon name={icons.circle_check}/></span>
       if not work.jams.is_empty() {

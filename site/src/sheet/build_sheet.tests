@@ -1,0 +1,97 @@
+import test_tabs { BrowserTab, css, open_tab, wait }
+import ../visits { enter, open_with, run_own_groups }
+
+with test_tabs
+
+fn sheet_of(sequence: Str, wiring: Str) -> BrowserTab {
+  tab = open_with(sequence)
+  tab.click(wiring)
+  tab.click("Build sheet")
+  tab
+}
+
+fn listed(tab: BrowserTab, selector: Str) -> Text {
+  tab.texts(css(".build-sheet {selector}")).join(" | ")
+}
+
+fn rows(tab: BrowserTab, section: Str, width: Size) -> List<Text> {
+  tab.texts(css("{section} tbody td")).chunks(width).map(cells => cells.join(" | "))
+}
+
+test "Clamp and drill's sheet has its sequence, parts, settings and numbered hoses" {
+  tab = open_tab("/")
+  for target in ["Examples", "Clamp and drill", "Cascade", "Build sheet"] { tab.click(target) }
+  expect listed(tab, ".notation, .tools li") == "A+ B+ B− A− | A Clamp | B Drill"
+  expect listed(tab, ".wiring") == "A cascade of 2 groups, as the page proposes."
+  expect listed(tab, ".groups li") == "Group I: A+ B+ | Group II: B− A−"
+  expect rows(tab, ".parts", 3) == [
+    "2 | Double-acting cylinder | A, B",
+    "2 | 5/2 cylinder valve | VA, VB",
+    "1 | 5/2 reversing valve | R1",
+    "4 | 3/2 end switch | a0, a1, b0, b1",
+    "1 | 3/2 Start valve | Start",
+  ]
+  expect listed(tab, ".at-rest li") == "Rod A in | Rod B in | VA at 1→2 | VB at 1→2 | R1 at 1→2"
+  expect listed(tab, ".at-rest p") == "Leave Start off. Line II will have air."
+  expect listed(tab, ".hoses h3") == "20 hoses" and tab.count(css(".run.first li")) == 9
+  expect tab.texts(css(".run li b")) == List.filled_by(20, at => "{at + 1}.")
+  expect listed(tab, ".run:nth-child(4) :is(h4, li)")
+    == "Step 3: B− | 16. line I → b1:1 | 17. b1:2 → R1:12 | 18. line II → VB:12"
+  expect tab.count(css(".faults")) == 0
+}
+
+test "a rod that begins out is set out, and a cycle may rest on line I" {
+  expect listed(sheet_of("A- B+ B- A+", "Direct"), ".at-rest li")
+    == "Rod A out | Rod B in | VA at 1→4 | VB at 1→2"
+  expect listed(sheet_of("A+ A- B+ B-", "Cascade"), ".at-rest p").ends_with("Line I will have air.")
+}
+
+test "a sound direct circuit's sheet has tees, and no groups or verdict" {
+  tab = sheet_of("(A+ B+) (A- C+) (B- C-)", "Direct")
+  expect rows(tab, ".parts", 3)[2..] == [
+    "6 | 3/2 end switch | a0, a1, b0, b1, c0, c1",
+    "1 | 3/2 Start valve | Start",
+    "3 | Tee | on c0:2, on b1:2, on c1:2",
+  ]
+  expect listed(tab, ".wiring, .groups, .hoses h3") == "Wired directly. | 22 hoses"
+  expect tab.count(css(".faults")) == 0
+}
+
+test "a faulty direct circuit's sheet begins with its verdict and cards" {
+  (sequence, verdict, cards) = each(
+    ("A+ B+ B- A-", "2 jams when wired directly", 2),
+    ("A+ A- A+ A-", "No jams, but a stroke won’t wait", 1),
+    ("(A+ B+) (A- C+) (A+ B-) (A- C-)", "No jams, but it depends on timing", 1),
+  )
+  tab = sheet_of(sequence, "Direct")
+  expect listed(tab, "> header + section h2") == verdict
+  expect tab.count(css(".faults .fault")) == cards
+  expect tab.texts(css(".faults :is(h3, p)")) == tab.texts(css(".findings :is(h3, p)"))
+}
+
+test "opening and printing a link's sheet saves nothing" {
+  mine = open_with("A+ B+ C+ C- B- A-")
+  before = (mine.stored(:local, "sequence"), mine.stored(:local, "recent"))
+  tab = open_tab("/?strokes=A%2BB%2BB-A-&cuts=1+3+4")
+  for target in ["Cascade", "Build sheet", "Print"] { tab.click(target) }
+  expect listed(tab, ".wiring") == "A cascade of 3 groups, with your own cuts."
+  expect rows(tab, ".parts", 3).has("2 | 5/2 reversing valve | R1, R2")
+  hoses = tab.texts(css(".run li span"))
+  expect hoses.size == 24 and hoses.has("b0:2 → R2:12") and hoses.has("line III → VA:12")
+  tab.click("Close")
+  expect tab.count(css("dialog")) == 0 and tab.is_focused("Build sheet")
+  expect (tab.stored(:local, "sequence"), tab.stored(:local, "recent")) == before
+  expect open_tab("/").value("Sequence") == "A+ B+ C+ C− B− A−"
+}
+
+test "an open sheet follows another tab's cuts and strokes" {
+  tab = sheet_of("A+ B+ B- A-", "Cascade")
+  other = open_tab("/")
+  run_own_groups(other, [3, 4])
+  wait(100ms)
+  expect listed(tab, ".hoses h3") == "24 hoses"
+  enter(other, "A+ A-")
+  wait(100ms)
+  expect listed(tab, ".notation, .hoses h3") == "A+ A− | 13 hoses"
+  expect rows(tab, ".parts", 3)[0] == "1 | Double-acting cylinder | A"
+}
