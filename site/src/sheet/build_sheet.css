@@ -1,4 +1,11 @@
-.build-sheet { width: min(52rem, 100vw - 2rem); max-width: none; padding-top: 0; font-size: 0.9375rem }
+.build-sheet {
+  --paper: var(--card);
+  width: min(52rem, 100vw - 2rem);
+  max-width: none;
+  padding-top: 0;
+  background: var(--paper);
+  font-size: 0.9375rem;
+}
 
 /* A sheet can be many screens long, so its buttons stay in reach. */
 header {
@@ -11,7 +18,7 @@ header {
   margin: 0;
   padding-block: 0.75rem;
   border-bottom: 1px solid var(--border);
-  background: inherit;
+  background: var(--paper);
 }
 
 header h2 { margin: 0 auto 0 0; outline: none }

@@ -8,7 +8,8 @@ import ../rules/notation
 import ../rules/sequence { letter }
 import ../rules/setting
 import ../work
-import ./tables { Parts }
+import ./strips { Strips }
+import ./tables { Checks, Parts }
 
 pub var is_open = false
 
@@ -39,6 +40,15 @@ pub view BuildSheet() {
     </section>
     <AtRest/>
     <Hoses hoses={@hoses}/>
+    if work.wiring == :cascade {
+      <section class="checks">
+        <h3>"Finding a wrong hose"</h3>
+        <p class="key">
+          "The valves should settle like this in each step. At the first step that differs, check its hoses and then the chain’s."
+        </p>
+        <Checks circuit={work.circuit}/>
+      </section>
+    }
   </Dialog>
 }
 
@@ -51,6 +61,7 @@ view Overview() {
         <li><b>{letter(cylinder)}</b> " {tool.label}"</li>
       }
     </ul>
+    <Strips circuit={work.circuit}/>
     if work.wiring == :direct {
       <p class="wiring">"Wired directly."</p>
     } else {

@@ -95,3 +95,53 @@ test "an open sheet follows another tab's cuts and strokes" {
   expect listed(tab, ".notation, .hoses h3") == "A+ A− | 13 hoses"
   expect rows(tab, ".parts", 3)[0] == "1 | Double-acting cylinder | A"
 }
+
+test "a cascade's sheet has each step's live line and reversing valves, and a direct one doesn't" {
+  expect rows(sheet_of("A+ B+ B- C+ C- A-", "Cascade"), ".checks", 4) == [
+    "1 | I | none | R1, R2",
+    "2 | I | none | R1, R2",
+    "3 | II | R1 | R2",
+    "4 | II | R1 | R2",
+    "5 | III | R2 | R1",
+    "6 | III | R2 | R1",
+  ]
+  expect sheet_of("A+ B+ B- C+ C- A-", "Direct").count(css(".checks")) == 0
+}
+
+// Where a rod's line is at the end of each step, with 1 for out.
+fn levels(tab: BrowserTab, cylinder: Size, steps: Size) -> Text {
+  List
+    .filled_by(steps, step => css(".strip .cylinder-{cylinder} line:nth-of-type({step + 1})"))
+    .map(line => if tab.attribute(line, "y2") == "6" { "1" } else { "0" })
+    .join("")
+}
+
+test "the sheet's diagram follows each rod, and marks the groups" {
+  tab = sheet_of("A- A+ B+ B-", "Cascade")
+  expect levels(tab, 0, 4) == "0111" and levels(tab, 1, 4) == "0010"
+  expect listed(tab, ".move") == "A− | A+ | B+ | B−"
+  expect listed(tab, ".numeral") == "I | II | II | I" and tab.count(css(".strip .cut")) == 2
+}
+
+// Twenty steps, with a cut before each.
+fn largest_sheet() -> BrowserTab {
+  strokes = "A%2BB%2BC%2BD%2BE%2BA-B-C-D-E-".repeat(2)
+  tab = open_tab("/?strokes={strokes}&cuts={List.filled_by(20, at => "{at + 1}").join("+")}")
+  tab.click("Cascade")
+  tab.click("Build sheet")
+  tab
+}
+
+test "the sheet for twenty groups leaves nothing out" {
+  tab = largest_sheet()
+  expect rows(tab, ".parts", 3).map(row => "{row.cut(' ').0}") == ["5", "5", "19", "20", "1", "10"]
+  expect tab.texts(css(".run li b")) == List.filled_by(143, at => "{at + 1}.")
+  expect tab.texts(css(".valves li"))[5..].filter(it => it.ends_with("1→2")) == ["R19 at 1→2"]
+  expect tab.texts(css(".strip .step")) == List.filled_by(20, at => "{at + 1}")
+  expect tab.count(css(".strip")) == 3 and tab.count(css(".move")) == 20
+
+  checks = rows(tab, ".checks", 4)
+  expect checks.size == 20 and checks[0] == "1 | I | none | R1 to R19"
+  expect checks[3] == "4 | IV | R3 | R1, R2, R4 to R19"
+    and checks[19] == "20 | XX | R19 | R1 to R18"
+}
