@@ -13,6 +13,10 @@
 
 html, body { background: var(--page) }
 
+@media print {
+  :root { --page: white }
+}
+
 /* Red and amber are kept for faults, so no cylinder has them. */
 .cylinder-0 { --hue: light-dark(#1766c2, #6cb2ff) }
 .cylinder-1 { --hue: light-dark(#0a7a68, #4fd6b8) }

@@ -28,3 +28,9 @@ main, main > div { display: grid; grid-template-columns: minmax(0, 1fr); gap: 0.
   .top { padding-inline: 0.375rem }
   .top p { display: none }
 }
+
+/* The page would otherwise keep its room on paper, and a wide bench would shrink the sheet. */
+@media print {
+  .under-sheet { padding: 0 }
+  .under-sheet > :is(header, main) { display: none }
+}

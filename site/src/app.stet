@@ -15,7 +15,7 @@ import ./work
 task follow_link { sharing.open_link() }
 
 view Page() {
-  <div class="page" on.keydown={commands.press(event)}>
+  <div class="page" class.under-sheet={build_sheet.is_open} on.keydown={commands.press(event)}>
     <header class="top">
       <img src="/icon.svg" alt="" width="36" height="36"/>
       <hgroup>

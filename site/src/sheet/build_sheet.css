@@ -47,5 +47,35 @@ li { margin: 0 }
 .run li { font: 0.875rem / 1.6 var(--mono); white-space: nowrap }
 .run li b { display: inline-block; width: 4ch; color: var(--muted-foreground); font-weight: 400; text-align: right }
 
-.build-sheet :global(:is(th, td)) { height: auto; padding-block: 0.25rem; white-space: normal }
+/* A data table reaches into the padding round it, and on paper there is none. */
+.build-sheet :global(.data-table) { margin-inline: 0; padding-inline: 0 }
+.build-sheet :global(:is(th, td)) { height: auto; padding: 0.25rem 0.375rem; white-space: normal }
 .build-sheet :global(tr) { height: auto; --row-background: transparent }
+
+@media screen and (width < 40rem) {
+  .build-sheet {
+    width: 100%;
+    height: 100dvh;
+    max-height: none;
+    margin: 0;
+    padding-inline: 0.75rem;
+    border: 0;
+    border-radius: 0;
+  }
+}
+
+/* The look prints an open dialog in place of the page, in its light colors. */
+@media print {
+  .build-sheet { --paper: white; --muted-foreground: #333; --border: #aaa; width: auto; padding: 0; font-size: 10pt }
+
+  section { margin-top: 0.75rem }
+  header { position: static; padding-block: 0 0.375rem }
+  header button { display: none }
+
+  h3, h4, h3 + .key { break-after: avoid }
+  p, .parts, .at-rest, .checks, .faults :global(.fault) { break-inside: avoid }
+  .faults :global(.fault) { border: 1px solid var(--border); background: none }
+
+  .runs { columns: 13rem }
+  .run li { font-size: 9pt }
+}

@@ -1,4 +1,4 @@
-import test_tabs { BrowserTab, css, open_tab, wait }
+import test_tabs { BrowserTab, becomes_true, css, open_tab, wait }
 import ../visits { enter, open_with, run_own_groups }
 
 with test_tabs
@@ -144,4 +144,48 @@ test "the sheet for twenty groups leaves nothing out" {
   expect checks.size == 20 and checks[0] == "1 | I | none | R1 to R19"
   expect checks[3] == "4 | IV | R3 | R1, R2, R4 to R19"
     and checks[19] == "20 | XX | R19 | R1 to R18"
+}
+
+// Nothing sticks out of the window, and no hose runs into the next column.
+fn expect_to_fit(tab: BrowserTab, width: F64) {
+  expect not tab.overflows_horizontally(css(".build-sheet"))
+  for box in tab.bounding_boxes(css(".build-sheet :is(li, li span, p, th, td, text)")) {
+    expect 0.0 <= box.x and box.x + box.width <= width
+  }
+
+  items = tab.bounding_boxes(css(".run li"))
+  for at, hose in tab.bounding_boxes(css(".run li span")) {
+    expect hose.x + hose.width <= items[at].x + items[at].width
+  }
+
+  numerals = tab.bounding_boxes(css(".strip .numeral"))
+  for at in 1..numerals.size { expect not numerals[at - 1].overlaps(numerals[at]) }
+}
+
+test "the sheet for twenty groups fits a small phone" {
+  tab = largest_sheet()
+  tab.resize(375, 667)
+  wait(1s)
+  expect_to_fit(tab, 375.0)
+  tab.scroll_by(css(".build-sheet"), 0.0, 20000.0)
+  expect becomes_true(5s, () => tab.bounding_box(css(".checks tbody tr:last-child")).y < 667.0)
+  expect 0.0 <= tab.bounding_box("Print").y < 60.0
+}
+
+test "it is printed alone and whole, within the width of A4" {
+  tab = largest_sheet()
+
+  // This is A4, less margins of 2 cm.
+  tab.resize(642, 971)
+  tab.set_printing(true)
+  wait(1s)
+  expect_to_fit(tab, 642.0)
+  expect not tab.overflows_horizontally(css("html"))
+  expect tab.is_visible("143 hoses") and not tab.is_visible("Print")
+  expect tab.bounding_box(css(".page")).height == 0.0
+
+  // The sheet runs on over the pages, and doesn't scroll.
+  sheet = tab.bounding_box(css(".build-sheet"))
+  last_row = tab.bounding_box(css(".checks tbody tr:last-child"))
+  expect 971.0 < last_row.y and last_row.y + last_row.height <= sheet.y + sheet.height + 1.0
 }
