@@ -23,6 +23,21 @@ main, main > div { display: grid; grid-template-columns: minmax(0, 1fr); gap: 0.
   .triggers { grid-area: triggers; align-self: start }
 }
 
+/* On a laptop, the list of faults is no taller than the diagram, and the bench takes what is left. */
+@media screen and (width >= 64rem) and (height < 60rem) {
+  .page { padding-top: 0.375rem }
+  .top { margin-bottom: 0.375rem }
+  main { row-gap: 0.5rem }
+  main :global(.panel) { padding-block: 0.5rem }
+  main :global(.panel > header) { margin-bottom: 0.375rem }
+
+  main:not(.large) {
+    --rows-height: calc(70px * max(var(--cylinders), 2));
+    --list-height: calc(var(--rows-height) + 5rem);
+    --bench-height: calc(100dvh - var(--rows-height) - 19.5rem);
+  }
+}
+
 @media (width < 40rem) {
   .page { padding-inline: 0.375rem }
   .top { padding-inline: 0.375rem }

@@ -24,7 +24,10 @@ view Page() {
       </hgroup>
       <Toolbar/>
     </header>
-    <main class.large={work.sequence.cylinders.size > 3}>
+    <main
+      class.large={work.sequence.cylinders.size > 3}
+      style.--cylinders={work.sequence.cylinders.size}
+    >
       <div class="diagram"><Diagram/></div>
       <div class="machine"><Machine/></div>
       <div class="findings"><Findings/></div>

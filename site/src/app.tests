@@ -1,4 +1,5 @@
-import test_tabs { BrowserTab, becomes_true, css, wait }
+import test_tabs { BrowserTab, becomes_true, css, open_tab, wait }
+import ./rules/examples { Example }
 import ./rules/sequence { letter }
 import ./visits { enter, open_with, rods }
 
@@ -57,6 +58,42 @@ test "on a phone, every fault's Show brings its own cylinder into sight" {
       expect comes_into_sight(tab, cylinder)
     }
   }
+}
+
+fn bottom_of(tab: BrowserTab, selector: Str) -> F64 {
+  box = tab.bounding_box(css(selector))
+  box.y + box.height
+}
+
+test "at 1366×768, an example with up to three cylinders shows its whole bench and its caption" {
+  set_time_limit(2m)
+  tab = open_with("A+ A-")
+  tab.resize(1366, 768)
+  for example in Example.all.filter(it => it.tools.size <= 3) {
+    enter(tab, example.strokes)
+    for wiring in ["Direct", "Cascade"] {
+      tab.click(wiring)
+      tab.click("Show step 1")
+      expect tab.bounding_box(css("h1")).y >= 0.0 and bottom_of(tab, ".caption") <= 768.0
+      expect bottom_of(tab, "#bench-window") <= tab.bounding_box(css(".caption")).y
+    }
+  }
+}
+
+test "so does the caption of a bench with twelve lines, or of a step with several jams" {
+  (link, wiring) = each(
+    ("A%2BA-A%2BA-B%2BB-B%2BB-C%2BC-C%2BC-&cuts=1+2+3+4+5+6+7+8+9+10+11+12", "Cascade"),
+    ("(A%2BB%2BC%2B)A-B-C-", "Direct"),
+  )
+  tab = open_tab("/?strokes={link}")
+  tab.resize(1366, 768)
+  tab.click(wiring)
+  tab.click("Show step 1")
+  expect tab.bounding_box(css("h1")).y >= 0.0 and bottom_of(tab, ".caption") <= 768.0
+
+  // A browser's own bars leave about this much of such a screen.
+  tab.resize(1366, 640)
+  expect bottom_of(tab, ".caption") <= 640.0
 }
 
 test "random use never breaks the page" {

@@ -26,7 +26,7 @@
   #bench-window { scroll-behavior: smooth }
 }
 
-svg { display: block; width: 100%; margin-inline: auto }
+svg { display: block; width: 100%; max-height: var(--bench-height, none); margin-inline: auto }
 
 /* Pipes and the tags of switches look the same wherever on the bench they are drawn. */
 :where(svg) :global(.pipe) {

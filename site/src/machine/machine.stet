@@ -40,8 +40,11 @@ pub view Machine() {
         "Build sheet"
       </button>
     </header>
-    <div id="bench-window" tabindex="0" role="group" aria-label="The circuit"><Drawing/></div>
-    <Caption/>
+    // The caption can slide up within this, and so never covers the controls.
+    <div>
+      <div id="bench-window" tabindex="0" role="group" aria-label="The circuit"><Drawing/></div>
+      <Caption/>
+    </div>
   </section>
 }
 
@@ -49,13 +52,15 @@ view Drawing() {
   count = work.sequence.cylinders.size
   chain_x = left_margin + count * station_width
   width = chain_x + chain.chain_width
+  height = piping.bench_height - 16
 
   <svg
-    viewBox="0 16 {width} {piping.bench_height - 16}"
+    viewBox="0 16 {width} {height}"
     role="img"
     aria-label="Cylinders, valves and piping"
     style.min-width="{least_scale * F64(width)}px"
     style.max-width="{greatest_scale * F64(width)}px"
+    style.min-height="{least_scale * F64(height)}px"
   >
     <SupplyLines width={width}/>
     for cylinder in 0..count {
