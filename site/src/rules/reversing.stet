@@ -1,8 +1,8 @@
 // The chain of 5/2 valves that gives air to one of a cascade's lines at a time.
 //
 // Air enters at the last valve, and passes down the chain until a valve at 1→2 turns it into a
-// line. If none does, it ends in line I. Lines are counted from 0 here and valves from 1, so a valve
-// has the number of the line at its port 2.
+// line. If none does, it ends in line I. Lines are counted from 0 here and valves from 1, so a
+// valve has the number of the line at its port 2.
 import ./circuit { Circuit }
 import ./sequence { End }
 import ./switches { Trigger }
@@ -14,9 +14,13 @@ pub table Position | label: Str | outlet: Str | pilot: Str {
 }
 
 // Where a cylinder's valve is while it sends its rod to this end.
-pub fn Position.sending(to: End) -> Position { if to == :extended { :to_4 } else { :to_2 } }
+pub fn Position.sending(to: End) -> Position {
+  if to == :extended { :to_4 } else { :to_2 }
+}
 
-pub fn Position.end(self) -> End { if self == :to_4 { :extended } else { :retracted } }
+pub fn Position.end(self) -> End {
+  if self == :to_4 { :extended } else { :retracted }
+}
 
 pub data Shift { valve: Size, to: Position }
 
@@ -26,7 +30,9 @@ pub fn valve_count(circuit: Circuit) -> Size { circuit.line_count() - 1 }
 pub fn name(valve: Size) -> Text { "R{valve}" }
 
 // Where a valve comes to rest while this line has air.
-pub fn settled(valve: Size, line: Size) -> Position { if valve == line { :to_2 } else { :to_4 } }
+pub fn settled(valve: Size, line: Size) -> Position {
+  if valve == line { :to_2 } else { :to_4 }
+}
 
 // What a group's trigger does to bring its line on.
 pub fn shift_for(circuit: Circuit, line: Size) -> Shift {

@@ -71,7 +71,9 @@ view Steps(circuit: Circuit, strip: Strip) {
   </svg>
 }
 
-fn level(end: End) -> Int { if end == :extended { 6 } else { 30 } }
+fn level(end: End) -> Int {
+  if end == :extended { 6 } else { 30 }
+}
 
 view Row(circuit: Circuit, strip: Strip, cylinder: Size) {
   sequence = circuit.sequence
@@ -93,7 +95,9 @@ view Row(circuit: Circuit, strip: Strip, cylinder: Size) {
       y2={level(to)}
     />
     if sequence.moves(step, cylinder) {
-      <text class="move" x={strip.x(step, 0.5)} y="18">{(Stroke { step, cylinder, to }).name()}</text>
+      <text class="move" x={strip.x(step, 0.5)} y="18">
+        {(Stroke { step, cylinder, to }).name()}
+      </text>
     }
   }
 }

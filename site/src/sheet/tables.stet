@@ -53,14 +53,22 @@ pub view Checks(circuit: Circuit) {
   ]
   live table = data_table.table(@rows, row => row.step, @columns)
 
-  <data_table.Table table={@table} label="The lines and reversing valves in each step" cards={false}/>
+  <data_table.Table
+    table={@table}
+    label="The lines and reversing valves in each step"
+    cards={false}
+  />
 }
 
 // Such as "R1, R2, R4 to R19", since a column for each valve wouldn't fit.
 fn valves_at(chain: [Setting], position: Position) -> Text {
   var runs: List<List<Text>> = [[]]
   for valve in chain {
-    if valve.position == position { runs[runs.size - 1].push(valve.valve.label()) } else { runs.push([]) }
+    if valve.position == position {
+      runs[runs.size - 1].push(valve.valve.label())
+    } else {
+      runs.push([])
+    }
   }
 
   names = runs.flat_map(run => if run.size > 3 { ["{run[0]} to {run[run.size - 1]}"] } else { run })
