@@ -2,13 +2,42 @@
 //
 // Each cylinder has a valve with a pilot on either side, and stays as it is unless exactly one
 // pilot has air. Start is a switch that stays on, so the machine goes round until it is stopped.
-import ./grouping { Grouping }
+import ./grouping { Grouping, has_two_groups }
 import ./sequence { End, Sequence, Stroke }
 import ./switches { Instant, Trigger, switches_after }
+
+part proofs/circuit
 
 // `lines` has the supply line that is live during each step.
 pub type Circuit { pub readonly sequence: Sequence, pub readonly lines: List<Size> }
   claim @lines.size == @sequence.step_count
+  claim take_turns(@sequence, @lines)
+
+pub spec fn brings_on(sequence: Sequence, lines: [Size], step: Size, line: Size) -> Bool {
+  step < lines.size and lines[step] == line and lines[sequence.previous_step(step)] != line
+}
+
+// Each line follows the one before it, and the first follows the last. If there are several, each
+// is brought on by just one step.
+pub spec fn take_turns(sequence: Sequence, lines: [Size]) -> Bool {
+  opaque
+  last = lines.max() else 0
+  lines.size == sequence.step_count
+    and (every step, line in lines {
+      before = lines[sequence.previous_step(step)]
+      line == before or line == if before == last { 0 } else { before + 1 }
+    })
+    and (every step, line in lines {
+      every other in 0..lines.size {
+        step == other
+          or not (brings_on(sequence, lines, step, line)
+            and brings_on(sequence, lines, other, line))
+      }
+    })
+    and every line in 0..=last {
+      last == 0 or any step in 0..lines.size { brings_on(sequence, lines, step, line) }
+    }
+}
 
 // The obvious circuit, in which every switch has air all the time.
 pub fn Circuit.direct(take sequence: Sequence) -> Circuit {
@@ -25,6 +54,7 @@ pub fn Circuit.cascade(grouping: Grouping) -> Circuit {
   claim every step, line in result.lines { line == grouping.line_of(step) }
 
   lines = List.filled_by(grouping.sequence.step_count, step => grouping.line_of(step))
+  proof groups_take_turns(grouping, lines)
   Circuit { sequence: grouping.sequence, lines }
 }
 

@@ -4,6 +4,13 @@ part of faults
 proof fn jammed_is_stalled(sequence: Sequence, step: Size) {
   require step < sequence.step_count
   claim Circuit.direct(sequence).is_jammed(step) == stalls(sequence, step)
+
+  prove every stroke: Stroke {
+    if sequence.has(stroke) {
+      (Circuit.direct(sequence).opponent(stroke) is not none)
+        == any other: Stroke { is_opposed_by(sequence, stroke, other) }
+    }
+  }
 }
 
 spec fn has_phase(sequence: Sequence, step: Size, phase: Phase) -> Bool {

@@ -26,7 +26,7 @@ proof fn clash_is_cut(
 }
 
 // The first cylinder's two strokes can't share a group, so the last line isn't the first.
-proof fn has_two_groups(grouping: Grouping) {
+pub proof fn has_two_groups(grouping: Grouping) {
   claim grouping.count() >= 2
 
   spec strokes = grouping.sequence.strokes_of(0)
