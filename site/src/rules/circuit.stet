@@ -11,6 +11,7 @@ part proofs/circuit
 // `lines` has the supply line that is live during each step.
 pub type Circuit { pub readonly sequence: Sequence, pub readonly lines: List<Size> }
   claim @lines.size == @sequence.step_count
+  claim every line in @lines { line < @lines.size }
   claim take_turns(@sequence, @lines)
 
 pub spec fn brings_on(sequence: Sequence, lines: [Size], step: Size, line: Size) -> Bool {

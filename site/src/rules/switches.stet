@@ -51,6 +51,13 @@ pub fn switches_after(sequence: Sequence, step: Size) -> List<Switch> {
     sequence.moves(step, cylinder) == any switch in result { switch.arrival.cylinder == cylinder }
   }
 
+  // They are in alphabetical order.
+  claim every later in 0..result.size {
+    every earlier in 0..later {
+      result[earlier].arrival.cylinder < result[later].arrival.cylinder
+    }
+  }
+
   sequence.strokes_in(step).map(stroke => switch_at(sequence, stroke))
 }
 

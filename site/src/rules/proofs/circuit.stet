@@ -12,9 +12,10 @@ proof fn groups_take_turns(grouping: Grouping, lines: [Size]) {
 
   require are_lines_of(grouping, lines)
 
-  claim take_turns(sequence, lines)
+  claim take_turns(sequence, lines) and every line in lines { line < lines.size }
 
   has_two_groups(grouping)
+  prove every place, line in grouping.lines { line <= place }
   prove every line in lines { line <= last }
   prove lines[sequence.previous_step(grouping.first_step)] == last
   prove lines.max() == last

@@ -1,0 +1,164 @@
+// The lemmas by which each inlet is listed just once.
+part of hoses
+
+// The step under which an inlet's hose is listed.
+spec fn is_in_step(circuit: Circuit, inlet: Inlet, step: Size) -> Bool {
+  sequence = circuit.sequence
+  match inlet {
+    :gate(:start) => step == 0
+    :gate(:switch(switch)) =>
+      is_fitted(sequence, switch) and sequence.next_step(switch.arrival.step) == step
+    :pilot(:reversing(valve), to) => is_made_by(circuit, Shift { valve, to }, step)
+    else => is_for_strokes(sequence, inlet, step)
+  }
+}
+
+spec fn is_for_strokes(sequence: Sequence, inlet: Inlet, step: Size) -> Bool {
+  match inlet {
+    :pilot(:of_cylinder(cylinder), position) => {
+      shuttle = Shuttle { cylinder, to: position.end() }
+      comes_in(sequence, shuttle, has_shuttle(sequence, shuttle), step)
+    }
+    :shuttle(shuttle, is_later) =>
+      has_shuttle(sequence, shuttle) and comes_in(sequence, shuttle, is_later, step)
+    else => false
+  }
+}
+
+spec fn cylinder_of(inlet: Inlet) -> Size? {
+  match inlet {
+    :pilot(:of_cylinder(cylinder), _) => cylinder
+    :shuttle(shuttle, _) => shuttle.cylinder
+    else => none
+  }
+}
+
+spec fn comes_first(circuit: Circuit, inlet: Inlet) -> Bool {
+  match inlet {
+    :supply(_) | :line(_) | :chamber(_, _) => true
+    :pilot(:reversing(valve), to) => is_reset(circuit, Shift { valve, to })
+    else => false
+  }
+}
+
+// The reversing valve whose outlet feeds this inlet, or else 0.
+spec fn fed_by(inlet: Inlet) -> Int {
+  match inlet {
+    :line(line) => max(line, 1)
+    :supply(:reversing(valve)) if valve >= 1 => valve + 1
+    else => 0
+  }
+}
+
+spec fn is_listed_before(circuit: Circuit, inlet: Inlet, end: Size) -> Bool {
+  (has_inlet(circuit, inlet) and comes_first(circuit, inlet))
+    or any step in 0..min(end, circuit.sequence.step_count) { is_in_step(circuit, inlet, step) }
+}
+
+proof fn adds_new_inlets(circuit: Circuit, step: Size) {
+  require step < circuit.sequence.step_count
+  claim every inlet: Inlet {
+    if is_in_step(circuit, inlet, step) {
+      has_inlet(circuit, inlet) and not is_listed_before(circuit, inlet, step)
+    }
+  } by {
+    has_one_step(circuit, inlet, step, step)
+    prove every other in 0..step { not is_in_step(circuit, inlet, other) } by {
+      has_one_step(circuit, inlet, step, other)
+    }
+  }
+}
+
+proof fn all_are_listed(circuit: Circuit) {
+  claim every inlet: Inlet {
+    has_inlet(circuit, inlet) == is_listed_before(circuit, inlet, circuit.sequence.step_count)
+  } by {
+    if has_inlet(circuit, inlet) and not comes_first(circuit, inlet) { has_a_step(circuit, inlet) }
+    prove every step in 0..circuit.sequence.step_count {
+      if is_in_step(circuit, inlet, step) { has_inlet(circuit, inlet) }
+    } by {
+      has_one_step(circuit, inlet, step, step)
+    }
+  }
+}
+
+proof fn has_one_step(circuit: Circuit, inlet: Inlet, step: Size, other: Size) {
+  require step < circuit.sequence.step_count and is_in_step(circuit, inlet, step)
+  claim has_inlet(circuit, inlet) and not comes_first(circuit, inlet)
+  claim if other < circuit.sequence.step_count and is_in_step(circuit, inlet, other) {
+    step == other
+  }
+
+  match inlet {
+    :pilot(:of_cylinder(cylinder), position) => {
+      spec shuttle = Shuttle { cylinder, to: position.end() }
+      comes_once(circuit.sequence, shuttle, has_shuttle(circuit.sequence, shuttle), step, other)
+    }
+    :shuttle(shuttle, is_later) => comes_once(circuit.sequence, shuttle, is_later, step, other)
+    else => {}
+  }
+}
+
+proof fn has_a_step(circuit: Circuit, inlet: Inlet) {
+  spec sequence = circuit.sequence
+
+  require has_inlet(circuit, inlet) and not comes_first(circuit, inlet)
+
+  claim any step in 0..sequence.step_count { is_in_step(circuit, inlet, step) }
+
+  match inlet {
+    :gate(:start) => { prove is_in_step(circuit, inlet, 0) }
+    :gate(:switch(switch)) => {
+      prove is_in_step(circuit, inlet, sequence.next_step(switch.arrival.step))
+    }
+    :pilot(:reversing(valve), to) => has_a_maker(circuit, Shift { valve, to })
+    :pilot(:of_cylinder(cylinder), position) =>
+      has_strokes(sequence, Shuttle { cylinder, to: position.end() })
+    :shuttle(shuttle, _) => has_strokes(sequence, shuttle)
+    else => {}
+  }
+}
+
+proof fn has_a_maker(circuit: Circuit, shift: Shift) {
+  require 1 <= shift.valve <= reversing.valve_count(circuit) and not is_reset(circuit, shift)
+  claim any step in 0..circuit.sequence.step_count { is_made_by(circuit, shift, step) }
+
+  prove any step in 0..circuit.lines.size {
+    brings_on(
+      circuit.sequence,
+      circuit.lines,
+      step,
+      if shift.to == :to_2 { shift.valve } else { 0 },
+    )
+  }
+}
+
+// A rod goes to each end, and has a shuttle for it just if it goes twice.
+proof fn has_strokes(sequence: Sequence, shuttle: Shuttle) {
+  require shuttle.cylinder < sequence.cylinders.size
+  claim any step in 0..sequence.step_count { comes_in(sequence, shuttle, false, step) }
+  claim goes_twice(sequence, shuttle.cylinder) == has_shuttle(sequence, shuttle)
+
+  spec strokes = sequence.strokes_of(shuttle.cylinder)
+  spec first = Int(shuttle.to == sequence.home(shuttle.cylinder))
+  prove comes_in(sequence, shuttle, false, strokes[first].step)
+  prove if strokes.size == 4 { comes_in(sequence, shuttle, true, strokes[first + 2].step) }
+}
+
+pub proof fn comes_once(
+  sequence: Sequence,
+  shuttle: Shuttle,
+  is_later: Bool,
+  step: Size,
+  other: Size,
+) {
+  claim if comes_in(sequence, shuttle, is_later, step)
+      and comes_in(sequence, shuttle, is_later, other) {
+    step == other
+  }
+
+  if comes_in(sequence, shuttle, is_later, step) {
+    spec strokes = sequence.strokes_of(shuttle.cylinder)
+    prove strokes.size is 2 | 4
+  }
+}
