@@ -1,6 +1,8 @@
 // What to fetch from the stores. It is read off the hoses, so the two can't disagree.
+import ./circuit { Circuit }
 import ./hoses { Hose }
-import ./ports { Outlet, Part }
+import ./plan { build, has_inlet, has_part }
+import ./ports { Inlet, Outlet, Part }
 
 pub table Kind    | label: Str {
   cylinder        | "Double-acting cylinder"
@@ -38,7 +40,16 @@ fn kind_of(part: Part) -> Kind {
   }
 }
 
+// Each part that a hose goes into is listed once, and no other is.
+pub spec fn are_needed(hoses: [Hose], parts: [Part]) -> Bool {
+  parts.all_distinct(part => part) and every part: Part {
+    parts.has(part) == any hose in hoses { hose.to.part() == part }
+  }
+}
+
 fn parts_for(hoses: [Hose]) -> List<Part> {
+  claim are_needed(hoses, result)
+
   var parts = List<Part>()
   for hose in hoses {
     if hose.to.part() is some(part) and not parts.has(part) { parts.push(part) }
@@ -49,11 +60,49 @@ fn parts_for(hoses: [Hose]) -> List<Part> {
 
 // The outlet that each tee is on.
 fn tees_for(hoses: [Hose]) -> List<Outlet> {
+  // A rail needs none, and any other outlet needs one for each hose beyond its first.
+  claim every outlet: Outlet {
+    result.count(tee => tee == outlet)
+      == if outlet is :air | :line(_) {
+        0
+      } else {
+        max(hoses.count(it => it.from == outlet) - 1, 0)
+      }
+  }
+
   var used = Set<Outlet>(), tees = List<Outlet>()
-  for hose in hoses {
+  for at, hose in hoses {
+    invariant every outlet: Outlet {
+      count = hoses[..at].count(it => it.from == outlet)
+      used.has(outlet) == (count > 0)
+        and tees.count(tee => tee == outlet)
+          == if outlet.part() is none { 0 } else { max(count - 1, 0) }
+    }
+
     if hose.from.part() is not none and used.has(hose.from) { tees.push(hose.from) }
     used.add(hose.from)
   }
 
   tees
+}
+
+// So the list has just the circuit's parts, and no hose begins at a part that is missing from it.
+pub proof fn nothing_is_missing_or_spare(
+  circuit: Circuit,
+  hoses: [Hose],
+  parts: [Part],
+  part: Part,
+) {
+  require build(circuit, hoses) and are_needed(hoses, parts)
+  claim parts.has(part) == has_part(circuit, part)
+  claim every hose in hoses { hose.from.part() != part or parts.has(part) }
+
+  spec inlet: Inlet = match part {
+    :cylinder(cylinder) => :chamber(cylinder, :extended)
+    :valve(valve) => :supply(valve)
+    :gate(gate) => :gate(gate)
+    :shuttle(shuttle) => :shuttle(shuttle, false)
+  }
+
+  prove inlet.part() == part and has_inlet(circuit, inlet) == has_part(circuit, part)
 }
