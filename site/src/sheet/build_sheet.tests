@@ -1,4 +1,7 @@
 import test_tabs { BrowserTab, becomes_true, css, open_tab, wait }
+import ../rules/notation
+import ../rules/sequence { End }
+import ../rules/workshop { Paper }
 import ../visits { enter, open_with, run_own_groups }
 
 with test_tabs
@@ -106,6 +109,35 @@ test "a cascade's sheet has each step's live line and reversing valves, and a di
     "6 | III | R2 | R1",
   ]
   expect sheet_of("A+ B+ B- C+ C- A-", "Direct").count(css(".checks")) == 0
+}
+
+test "a bench that is built from what the page shows waits for Start, and keeps the order" {
+  (sequence, wiring) = each(
+    ("A- B+ B- B+ B- A+", "Cascade"),
+    ("A+ B+ (A- C+) C- D+ (B- D-) E+ E-", "Cascade"),
+    ("(A+ B-) (A- C+) (B+ C-)", "Direct"),
+  )
+  tab = sheet_of(sequence, wiring)
+  at_rest = listed(tab, ".at-rest p").cut_text("Line ").1.map(rest => "line {rest.cut(' ').0}")
+  in_steps = tab.texts(css(".checks td:nth-child(2)")).map(line => "line {line}")
+  paper = Paper {
+    parts: tab.texts(css(".parts td:last-child")).join(", ").split_text(", ").map(it => "{it}"),
+    rods: tab.texts(css(".rods li"))
+      .map(rod => if rod.ends_with("out") { End.extended } else { End.retracted }),
+    valves: tab.texts(css(".valves li")),
+    hoses: tab.texts(css(".run li span")),
+    lines: if at_rest is some(line) { [line] + in_steps } else { in_steps },
+  }
+
+  paper.expect_complete()
+  reversed = tab.texts(css(".checks td:nth-child(3)"))
+  wrong = paper.first_wrong_step(notation.read(sequence), (step, valves) => {
+    found =
+      valves.filter(it => it.starts_with("R") and it.ends_with("2")).map(it => "{it.cut(' ').0}")
+    expect (found.first() else "none") == (reversed.get(step) else "none") and found.size <= 1
+  })
+
+  expect wrong is none
 }
 
 // Where a rod's line is at the end of each step, with 1 for out.
