@@ -50,6 +50,7 @@ li { margin: 0 }
 /* A data table reaches into the padding round it, and on paper there is none. */
 .build-sheet :global(.data-table) { margin-inline: 0; padding-inline: 0 }
 .build-sheet :global(:is(th, td)) { height: auto; padding: 0.25rem 0.375rem; white-space: normal }
+.parts :global(:is(th, td):first-child) { width: 3.5rem }
 .build-sheet :global(tr) { height: auto; --row-background: transparent }
 
 @media screen and (width < 40rem) {
