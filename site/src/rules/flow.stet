@@ -90,6 +90,7 @@ pub proof fn reversing_valve_is_piped(circuit: Circuit, rig: Rig, instant: Insta
   claim not (rig.is_fed(:pilot(:reversing(valve), :to_2))
     and rig.is_fed(:pilot(:reversing(valve), :to_4)))
 
+  // Each pilot has air as in the circuit, where the two are fed from different lines.
   shift_has_air(circuit, rig, instant, Shift { valve, to: :to_2 })
   shift_has_air(circuit, rig, instant, Shift { valve, to: :to_4 })
   never_told_both_ways(circuit, valve, instant)
@@ -127,25 +128,13 @@ proof fn is_fed_if(circuit: Circuit, rig: Rig, inlet: Inlet, has_air: Bool) {
   }
 
   claim rig.is_fed(inlet) == has_air
-
-  prove build(circuit, rig.hoses)
-  prove every hose in rig.hoses {
-    has_outlet(circuit, hose.from) and feeds(circuit, hose.from, hose.to)
-  }
-}
-
-proof fn part_works(circuit: Circuit, rig: Rig, outlet: Outlet) {
-  require rig.works(circuit)
-  claim rig.air.has(outlet) == rig.gives_air(outlet)
 }
 
 proof fn chamber_has_air(circuit: Circuit, rig: Rig, cylinder: Size, to: End) {
   require rig.is_built(circuit) and cylinder < circuit.sequence.cylinders.size
   claim rig.is_fed(:chamber(cylinder, to)) == (rig.valves[cylinder] == Position.sending(to))
 
-  part_works(circuit, rig, :air)
   is_fed_if(circuit, rig, :supply(:of_cylinder(cylinder)), true)
-  part_works(circuit, rig, :valve(:of_cylinder(cylinder), Position.sending(to)))
   is_fed_if(circuit, rig, :chamber(cylinder, to), rig.valves[cylinder] == Position.sending(to))
 }
 
@@ -159,11 +148,7 @@ proof fn reaches_a_line(chain: [Position], from: Size) {
 
   decreases from
 
-  if from > 0 and chain[from - 1] == :to_4 {
-    reaches_a_line(chain, from - 1)
-  } else {
-    prove reaches(chain, from)
-  }
+  if from > 0 and chain[from - 1] == :to_4 { reaches_a_line(chain, from - 1) }
 }
 
 proof fn supply_has_air(circuit: Circuit, rig: Rig, valve: Size) {
@@ -172,13 +157,7 @@ proof fn supply_has_air(circuit: Circuit, rig: Rig, valve: Size) {
 
   decreases rig.chain.size - valve
 
-  part_works(circuit, rig, :air)
-  if valve < rig.chain.size {
-    supply_has_air(circuit, rig, valve + 1)
-    part_works(circuit, rig, :valve(:reversing(valve + 1), :to_4))
-  }
-
-  is_fed_if(circuit, rig, :supply(:reversing(valve)), passes(rig.chain, valve))
+  if valve < rig.chain.size { supply_has_air(circuit, rig, valve + 1) }
 }
 
 proof fn line_has_air(circuit: Circuit, rig: Rig, line: Size) {
@@ -186,9 +165,7 @@ proof fn line_has_air(circuit: Circuit, rig: Rig, line: Size) {
   claim rig.air.has(:line(line)) == reaches(rig.chain, line)
 
   supply_has_air(circuit, rig, max(line, 1))
-  part_works(circuit, rig, :valve(:reversing(max(line, 1)), if line == 0 { :to_4 } else { :to_2 }))
   is_fed_if(circuit, rig, :line(line), reaches(rig.chain, line))
-  part_works(circuit, rig, :line(line))
 }
 
 proof fn rail_has_air(circuit: Circuit, rig: Rig, instant: Instant, line: Size) {
@@ -196,7 +173,6 @@ proof fn rail_has_air(circuit: Circuit, rig: Rig, instant: Instant, line: Size) 
   claim rig.air.has(if valve_count(circuit) == 0 { :air } else { :line(line) })
     == (line == instant.live_line)
 
-  part_works(circuit, rig, :air)
   if valve_count(circuit) > 0 { line_has_air(circuit, rig, line) }
 }
 
@@ -225,11 +201,9 @@ proof fn gate_has_air(
   decreases passed
 
   spec line = circuit.lines[circuit.sequence.previous_step(step)]
-  part_works(circuit, rig, outlet)
   rail_has_air(circuit, rig, instant, line)
   if outlet is :gate(:switch(switch)) {
     spec rod = switch.arrival.cylinder
-    prove circuit.sequence.next_step(switch.arrival.step) == step
     prove every before: Outlet {
       if carries(circuit, step, rod, before) {
         rig.air.has(before) == gets_past(circuit, step, rod, instant)
@@ -267,17 +241,6 @@ proof fn shift_has_air(circuit: Circuit, rig: Rig, instant: Instant, shift: Shif
     }
   } by {
     trigger_has_air(circuit, rig, instant, step, outlet)
-    has_one_maker(circuit, shift, step)
-  }
-
-  is_fed_if(circuit, rig, inlet, is_called(circuit, shift, instant))
-}
-
-proof fn has_one_maker(circuit: Circuit, shift: Shift, step: Size) {
-  require is_made_by(circuit, shift, step)
-  claim not is_reset(circuit, shift)
-  claim every other in 0..circuit.sequence.step_count {
-    other == step or not is_made_by(circuit, shift, other)
   }
 }
 
@@ -353,17 +316,14 @@ proof fn pilot_has_air(circuit: Circuit, rig: Rig, instant: Instant, shuttle: Sh
 
   spec first = is_signalled(circuit, shuttle, false, instant)
   spec second = is_signalled(circuit, shuttle, true, instant)
+
+  // The first signal is always piped, and a shuttle adds the second.
   signal_has_air(circuit, rig, instant, shuttle, false)
   if has_shuttle(sequence, shuttle) {
     signal_has_air(circuit, rig, instant, shuttle, true)
     is_fed_if(circuit, rig, :shuttle(shuttle, false), first)
     is_fed_if(circuit, rig, :shuttle(shuttle, true), second)
-    part_works(circuit, rig, :shuttle(shuttle))
   }
 
   is_fed_if(circuit, rig, inlet, first or second)
-  prove every step in 0..sequence.step_count {
-    sequence.has(Stroke { step, cylinder: shuttle.cylinder, to: shuttle.to })
-      == (comes_in(sequence, shuttle, false, step) or comes_in(sequence, shuttle, true, step))
-  }
 }

@@ -29,9 +29,6 @@ pub fn hoses_for(circuit: Circuit) -> List<Hose> {
       (any hose in hoses { hose.to == inlet }) == is_listed_before(circuit, inlet, step)
     }
 
-    invariant hoses.all_distinct(hose => hose.to)
-    invariant every hose in hoses { is_right(circuit, hose) }
-
     proof adds_new_inlets(circuit, step)
     hoses.append(hoses_to(circuit, inlets_in(circuit, step), step))
   }
@@ -71,11 +68,6 @@ fn chambers(cylinders: Size) -> List<Inlet> {
 
   var inlets = List<Inlet>()
   for cylinder in 0..cylinders {
-    invariant inlets.all_distinct(inlet => inlet)
-    invariant every inlet: Inlet {
-      inlets.has(inlet) == (inlet is :chamber(done, _) and done < cylinder)
-    }
-
     inlets.push(:chamber(cylinder, :extended))
     inlets.push(:chamber(cylinder, :retracted))
   }
@@ -90,7 +82,6 @@ fn chain(last: Size) -> List<Inlet> {
 
   var inlets = List<Inlet>()
   for valve in reverse 1..last + 1 {
-    invariant inlets.all_distinct(inlet => inlet)
     invariant every inlet: Inlet { inlets.has(inlet) == (valve <= fed_by(inlet) <= last) }
 
     inlets.push(if valve > 1 { :supply(:reversing(valve - 1)) } else { :line(0) })

@@ -17,40 +17,12 @@ proof fn groups_take_turns(grouping: Grouping, lines: [Size]) {
   has_two_groups(grouping)
   prove every place, line in grouping.lines { line <= place }
   prove every line in lines { line <= last }
-  prove lines[sequence.previous_step(grouping.first_step)] == last
-  prove lines.max() == last
-  prove every step, line in lines {
-    before = lines[sequence.previous_step(step)]
-    line == before or line == if before == last { 0 } else { before + 1 }
-  } by {
-    follows(grouping, step)
-  }
-
-  prove every step, line in lines {
-    every other in 0..lines.size {
-      step == other
-        or not (brings_on(sequence, lines, step, line) and brings_on(sequence, lines, other, line))
-    }
-  } by {
-    follows(grouping, step)
-    follows(grouping, other)
-  }
 
   prove every line in 0..=last {
     any step in 0..lines.size { brings_on(sequence, lines, step, line) }
   } by {
     is_brought_on(grouping, lines, line, sequence.previous_step(grouping.first_step))
   }
-}
-
-proof fn follows(grouping: Grouping, step: Size) {
-  spec place = grouping.place_of(step)
-
-  require step < grouping.sequence.step_count
-
-  claim place < grouping.lines.size
-  claim grouping.place_of(grouping.sequence.previous_step(step))
-    == if place == 0 { grouping.lines.size - 1 } else { place - 1 }
 }
 
 // Going back from a step, one comes to the opening of each line up to its own.
@@ -64,10 +36,7 @@ proof fn is_brought_on(grouping: Grouping, lines: [Size], line: Size, from: Size
   decreases grouping.place_of(from)
 
   has_two_groups(grouping)
-  follows(grouping, from)
   if grouping.place_of(from) > 0 and line <= lines[sequence.previous_step(from)] {
     is_brought_on(grouping, lines, line, sequence.previous_step(from))
-  } else {
-    prove brings_on(sequence, lines, from, line)
   }
 }

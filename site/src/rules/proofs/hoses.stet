@@ -62,7 +62,6 @@ proof fn adds_new_inlets(circuit: Circuit, step: Size) {
       has_inlet(circuit, inlet) and not is_listed_before(circuit, inlet, step)
     }
   } by {
-    has_one_step(circuit, inlet, step, step)
     prove every other in 0..step { not is_in_step(circuit, inlet, other) } by {
       has_one_step(circuit, inlet, step, other)
     }
@@ -74,11 +73,6 @@ proof fn all_are_listed(circuit: Circuit) {
     has_inlet(circuit, inlet) == is_listed_before(circuit, inlet, circuit.sequence.step_count)
   } by {
     if has_inlet(circuit, inlet) and not comes_first(circuit, inlet) { has_a_step(circuit, inlet) }
-    prove every step in 0..circuit.sequence.step_count {
-      if is_in_step(circuit, inlet, step) { has_inlet(circuit, inlet) }
-    } by {
-      has_one_step(circuit, inlet, step, step)
-    }
   }
 }
 
@@ -107,7 +101,6 @@ proof fn has_a_step(circuit: Circuit, inlet: Inlet) {
   claim any step in 0..sequence.step_count { is_in_step(circuit, inlet, step) }
 
   match inlet {
-    :gate(:start) => { prove is_in_step(circuit, inlet, 0) }
     :gate(:switch(switch)) => {
       prove is_in_step(circuit, inlet, sequence.next_step(switch.arrival.step))
     }
