@@ -8,6 +8,7 @@ cascade method, which divides the cycle into groups that each have their own air
   `A+ B+ (A- B-)`, where brackets hold strokes made together. A cylinder's menu sets its tool, starts
   it extended or makes it go twice. There can be five cylinders.
 - **Run.** Press Run or Step, or a step's number. The pipes light up where they have air.
+  On a laptop the bench shrinks to fit the window, and its caption stays in view.
 - **Cure.** Let the page divide the sequence, or choose "Try it yourself" and have your cuts marked.
   While that exercise is open, the page behind it is wired directly, so as not to give the answer away.
   Your own cuts are labelled whenever they differ from the proposal, with a button that goes back to it.
@@ -60,6 +61,7 @@ It's written in Stet, whose pages are experimental. It has only been tried in Ch
   other fault, the page reports the first step that has one, and offers the cascade. Each cylinder that
   can go wrong there gets a card, with a timing in which as little as possible has happened. The
   preview still follows the diagram.
+- The bench draws a shuttle's ball in the middle unless just one of its inlets has air.
 - The cycle is a ring, so its last strokes join group I if that saves a line.
 - Valves finish shifting before a rod moves.
 
@@ -107,14 +109,21 @@ These are proved for every sequence, in site/src/rules.
 | A race's timing does shift that valve the wrong way, wherever the step's other rods are. No earlier step has a race, and each cylinder that can go wrong in this one gets just one. | `timing.first_races` |
 | A jam gets a stroke that frees it just when its step's rods can leave in an order that lets its valve shift. That stroke is the last of a shortest such order. | `faults.release_of` |
 | A cascade stays at rest until Start. As each step begins, its strokes get their signal and none is opposed. In whatever order its rods leave and arrive, no other stroke sets off and the supply stays on its line until they all have. | cure.stet |
+| With the reversing valves settled, only the trigger that opens a group can shift one. That one shift brings the group's line on, and the line resets any valve that is then out of place. | reversing.stet |
+| Every inlet has exactly one hose, which comes from the outlet that "Parts and ports" gives it. There are no other hoses. | `hoses_for`, plan.stet |
+| The parts that are read off the hoses are just the circuit's, each once. An outlet that isn't a rail gets a tee for each hose beyond its first. | `parts_for`, `tees_for`, `nothing_is_missing_or_spare` |
+| At rest, each cylinder's valve is set to hold its rod at home, and the reversing valves as the last step leaves them. | `valves_at_rest` |
+| In a cascade that's piped with those hoses, exactly one line has air and no reversing valve has air on both pilots, wherever the rods and valves are. | flow.stet |
+| With those hoses, in either wiring, each pilot has air just when the rules above take it to, and each rod is sent where its valve says. | flow.stet |
 
 This is where those proofs stop.
 
 - They're about the machine above. For direct wiring, that means that Start stays on. The cascade's
-  proofs don't assume so, but do take the selector as ideal.
+  proofs don't assume so. Hoses have no delay, and don't leak.
+- Each is about one instant or one shift. That they add up to a whole cycle on a real bench is tested.
 - They end at the values that the views are given. No claim covers a sentence or a drawing.
 - They're about calls that return. Finding the faults, grouping, marking and the preview's clock are
-  proved never to panic, but reading the notation and editing aren't.
+  proved never to panic, but reading the notation, editing and making the sheet aren't.
 - That each cylinder has two or four strokes, and that no step is idle, is checked whenever a sequence
   is made. What's proved is that no sequence gets round that check.
 
@@ -123,6 +132,11 @@ These are only tested.
 - The circuit works as hardware. The model in hardware.tests pipes itself from the diagram and then
   runs freely, on generated sequences and on all the small ones. It follows the diagram with any
   cascade. Wired directly, it first goes wrong in the step that the page reports.
+- A bench that's piped and set from the sheet alone waits for Start, and then keeps the diagram's order.
+  The model in workshop.tests reads only the sheet's words, and tries every order of valves shifting and
+  every timing of the rods. It runs cascades of generated sequences and cuts, of all the small sequences
+  and of twenty groups, and all 51 direct circuits that run as drawn. A faulty one goes wrong.
+- The names of the ports, the order of the hoses, and sorting the parts into kinds.
 - The rods can get to each race's timing, one move at a time, before anything else has gone wrong. That's
   tried on all 1,956 sequences that have no other fault, not counting those that only swap letters or
   turn a cylinder round.
@@ -132,12 +146,13 @@ These are only tested.
   asked for.
 - Whatever is replaced gets to Recent, which is in order and leaves out unedited examples.
 - All that the page draws and says, such as a stall's caption, and Undo, saving and links.
+- The sheet fits a phone and the width of A4. Its page breaks and its colors in print were only looked at.
 
 ## The code
 
 In site/src, rules/ has no vars or views, and rules/proofs/ has some of its lemmas. work.stet holds the
 sequence, recent.stet keeps those that it replaced, and preview.stet runs it. diagram/, machine/ and
-report/ draw the page.
+report/ draw the page, and sheet/ draws the build sheet.
 
 It uses Stet's look, icons, data table, menus, dialog, toasts, tooltips, shortcuts, undo and
 extra/sortable's dragging. Three parts were left out.
