@@ -114,7 +114,7 @@ These are proved for every sequence, in site/src/rules.
 | The parts that are read off the hoses are just the circuit's, each once. An outlet that isn't a rail gets a tee for each hose beyond its first. | `parts_for`, `tees_for`, `nothing_is_missing_or_spare` |
 | At rest, each cylinder's valve is set to hold its rod at home, and the reversing valves as the last step leaves them. | `valves_at_rest` |
 | In a cascade that's piped with those hoses, exactly one line has air and no reversing valve has air on both pilots, wherever the rods and valves are. | flow.stet |
-| With those hoses, in either wiring, each pilot has air just when the rules above take it to, and each rod is sent where its valve says. | flow.stet |
+| With those hoses, in either wiring, each pilot has air just when it has in the circuit that the rules above are about. Each rod is sent where its valve says. | flow.stet |
 
 This is where those proofs stop.
 
