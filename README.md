@@ -39,6 +39,21 @@ It's written in Stet, whose pages are experimental. It has only been tried in Ch
   tools or cuts aren't a repeat. Picking an entry opens it as an example is opened, and leaves it listed.
 - If the browser has no room to save Recent, the saved sequence isn't replaced.
 
+## Moving a stroke
+
+- One's own cuts outlast a move by dragging or by the arrow keys, in either wiring, even if they matched
+  the proposal. Each stays where it was among the other strokes, and the moved stroke joins the group that
+  it lands in. On a grid line that has a cut, that's the group on the side that it came from.
+- A group that's left empty goes, and its neighbours stay apart. A notice says so. Groups are numbered
+  afresh, with step 1 in group I.
+- No group may have two strokes of one cylinder. If a stroke lands in a group that has another of its own,
+  every cut stays and one is added, right beside the step of the stroke that didn't move. A notice says
+  so, and the new cut counts as one's own from then on.
+- A move and what it does to the cuts are one step for Undo. Redo brings back the strokes and cuts that
+  were there just before that Undo.
+- Typing and the other edits set one's own cuts aside while the strokes differ from those that were cut.
+  Until they're back, a move gets the proposal, even if it arrives at those strokes.
+
 ## The machine that it models
 
 - Each cylinder has a 5/2 valve with two pilots, which stays put unless exactly one has air. Air on
