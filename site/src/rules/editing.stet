@@ -23,10 +23,16 @@ pub fn reach(sequence: Sequence, handle: Handle) -> (Slot, Slot) {
   (first, slot_in(next_step) - 1)
 }
 
-// Moves a stroke as near to the slot as it can reach. A step that it leaves empty closes up.
-pub fn move(sequence: Sequence, handle: Handle, slot: Slot) -> Sequence {
+// As near to the slot as the stroke can reach.
+pub fn landing(sequence: Sequence, handle: Handle, slot: Slot) -> Slot {
   (first, last) = reach(sequence, handle)
-  rebuild(sequence, tracks => tracks[handle.cylinder].times[handle.nth] = slot.clamp(first, last))
+  slot.clamp(first, last)
+}
+
+// Moves a stroke to where it lands. A step that it leaves empty closes up.
+pub fn move(sequence: Sequence, handle: Handle, slot: Slot) -> Sequence {
+  time = landing(sequence, handle, slot)
+  rebuild(sequence, tracks => tracks[handle.cylinder].times[handle.nth] = time)
 }
 
 // Makes the smallest move that changes anything, which is earlier for -1 and later for 1.
