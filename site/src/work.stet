@@ -4,9 +4,11 @@ import extra/undo { History }
 import ./recent
 import ./rules/circuit { Circuit }
 import ./rules/drawing { Drawing }
+import ./rules/editing { Handle, Slot }
 import ./rules/examples { Example }
 import ./rules/faults
 import ./rules/grouping { Grouping }
+import ./rules/regrouping { regroup }
 import ./rules/timing { first_races }
 import ./rules/sequence { Sequence, Stroke }
 import ./rules/written { Written }
@@ -21,8 +23,9 @@ live saved = storage.slot("sequence", Written {}, on.outside_change: follow_othe
 // Cuts that were made by hand. They stand in for the proposal while their strokes are on show.
 pub data OwnCuts { strokes: List<Stroke>, cuts: Set<Size> }
 
-// Whatever is opened gets a sheet with a new number, and edits stay on their sheet.
-data Sheet { number: Int, sequence: Sequence, own: OwnCuts? }
+// Whatever is opened gets a sheet with a new number, and edits stay on their sheet. `moves` counts
+// the strokes that were moved on it, which tells Undo and Redo whether their step is a move.
+data Sheet { number: Int, sequence: Sequence, own: OwnCuts?, moves: Int = 0 }
 
 var sheet = sheet_for(saved_drawing(), 0)
 var saved_sheet_number = 0
@@ -84,6 +87,24 @@ pub fn change_to(changed: Sequence) {
   save()
 }
 
+// Moving a stroke is the one edit that takes one's own cuts along.
+pub fn move(handle: Handle, slot: Slot) {
+  moved = editing.move(@sequence, handle, slot)
+  if moved == @sequence { return }
+  @history.record(@sheet)
+  if @drawing.own_groups is some(before) {
+    after = regroup(before, handle, slot)
+    @sheet.own = OwnCuts { strokes: moved.strokes(), cuts: Set.of(after.grouping.cuts()) }
+  } else if @sheet.own?.strokes == moved.strokes() {
+    // Another edit set these cuts aside, and a move without cuts gets the proposal.
+    @sheet.own = none
+  }
+
+  @sheet.sequence = moved
+  @sheet.moves += 1
+  save()
+}
+
 // A new sequence begins with direct wiring, so that its faults are seen before their cure.
 pub fn open(opened: Drawing) {
   look_at(opened)
@@ -108,21 +129,25 @@ pub fn redo() {
   if @history.redo(edit later) { return_to(later) }
 }
 
-// Cutting isn't a step for Undo, so the cuts only change along with the sheet.
+// Cutting isn't a step for Undo, so the cuts only change along with the sheet, or with a move.
 fn return_to(other: Sheet) {
-  if other.number == @sheet.number { @sheet.sequence = other.sequence } else { @sheet = other }
+  keeps_cuts = other.number == @sheet.number and other.moves == @sheet.moves
+  if keeps_cuts { @sheet.sequence = other.sequence } else { @sheet = other }
   save()
 }
 
 // The work at some moment, with all that Undo and Redo could then bring back.
-pub type Checkpoint { pub readonly sequence: Sequence, history: History<Sheet> }
+pub type Checkpoint { pub readonly sequence: Sequence, moves: Int, history: History<Sheet> }
 
-pub fn checkpoint() -> Checkpoint { Checkpoint { sequence: @sequence, history: @history } }
+pub fn checkpoint() -> Checkpoint {
+  Checkpoint { sequence: @sequence, moves: @sheet.moves, history: @history }
+}
 
 // Takes back what has been done since then, as if it had never been.
 pub fn go_back_to(earlier: Checkpoint) {
   if earlier.sequence == @sequence { return }
   @sheet.sequence = earlier.sequence
+  @sheet.moves = earlier.moves
   @history = earlier.history
   save()
 }

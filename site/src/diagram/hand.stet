@@ -61,7 +61,7 @@ fn follow() {
 }
 
 fn drop() {
-  if @outcome is some(moved) { work.change_to(moved) }
+  if @held is some(held) { work.move(held.handle, held.slot()) }
   @grip = none
 }
 

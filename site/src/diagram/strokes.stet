@@ -71,7 +71,7 @@ view StrokeHandle(sequence: Sequence, stroke: Stroke, handle: Handle) {
     if event.alt or event.ctrl or event.meta { return }
 
     event.prevent_default()
-    work.change_to(editing.nudge(work.sequence, handle, direction))
+    work.move(handle, editing.nudge(work.sequence, handle, direction))
     scroll_to_step(work.sequence.strokes_of(handle.cylinder)[handle.nth].step)
   }
 

@@ -27,12 +27,7 @@ pub fn Drawing.with_cuts(sequence: Sequence, cuts: Set<Size>) -> Drawing {
 }
 
 // The steps that open one's own groups, in order.
-pub fn Drawing.cuts(self) -> List<Size> {
-  grouping = @own_groups else return []
-  List
-    .filled_by(@sequence.step_count, step => Size(step))
-    .filter(step => grouping.line_of(step) != grouping.line_of(@sequence.previous_step(step)))
-}
+pub fn Drawing.cuts(self) -> List<Size> { @own_groups?.cuts() else [] }
 
 // The same, counted from 1 as they are on the page.
 pub fn Drawing.cut_numbers(self) -> List<Int> { @cuts().map(step => Int(step) + 1) }

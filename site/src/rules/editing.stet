@@ -35,11 +35,10 @@ pub fn move(sequence: Sequence, handle: Handle, slot: Slot) -> Sequence {
   rebuild(sequence, tracks => tracks[handle.cylinder].times[handle.nth] = time)
 }
 
-// Makes the smallest move that changes anything, which is earlier for -1 and later for 1.
-pub fn nudge(sequence: Sequence, handle: Handle, direction: Int) -> Sequence {
-  slot = slot_of(sequence, handle)
-  moved = move(sequence, handle, slot + direction)
-  if moved != sequence { moved } else { move(sequence, handle, slot + 2 * direction) }
+// The slot for the smallest move that changes anything, which is earlier for -1 and later for 1.
+pub fn nudge(sequence: Sequence, handle: Handle, direction: Int) -> Slot {
+  next = slot_of(sequence, handle) + direction
+  if move(sequence, handle, next) != sequence { next } else { next + direction }
 }
 
 pub fn can_add_cylinder(sequence: Sequence) -> Bool { sequence.cylinders.size < max_cylinders }

@@ -22,7 +22,7 @@ test "a stroke stops short of its cylinder's other strokes" {
 test "nudges pass through sharing a step, and stop at the end" {
   var sequence = classic(), seen = List<Text>()
   for direction in [1, 1, 1, -1, -1, -1] {
-    sequence = nudge(sequence, b_back, direction)
+    sequence = move(sequence, b_back, nudge(sequence, b_back, direction))
     seen.push(write(sequence).replace("A+ B+ ", ""))
   }
 

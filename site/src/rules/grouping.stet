@@ -210,6 +210,13 @@ pub fn Grouping.line_of(self, step: Size) -> Size { @lines[@place_of(step)] }
 
 pub fn Grouping.count(self) -> Size { @lines[@lines.size - 1] + 1 }
 
+// The steps that open a group, in order.
+pub fn Grouping.cuts(self) -> List<Size> {
+  List
+    .filled_by(@sequence.step_count, step => Size(step))
+    .filter(step => @line_of(step) != @line_of(@sequence.previous_step(step)))
+}
+
 // The strokes of one group, in the order that they are made.
 pub fn Grouping.strokes_on(self, line: Size) -> List<Stroke> {
   claim never panics

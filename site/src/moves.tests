@@ -1,0 +1,163 @@
+// What the page does with one's own cuts when a stroke is moved.
+import test_tabs { BrowserTab, css, open_tab, wait }
+import ./visits { enter, groups, link_from, open_with, run_own_groups }
+
+with test_tabs
+
+const nested = "A+ B+ C+ C− B− A−"
+
+// Each of these has a cut before step 1 as well.
+fn cut_before(steps: [Int], sequence: Str = nested) -> BrowserTab {
+  tab = open_with(sequence)
+  run_own_groups(tab, steps)
+  tab
+}
+
+// The sequence and its groups, and whether they are labelled as one's own.
+fn shown(tab: BrowserTab) -> Text {
+  listed = groups(tab)
+  label = if tab.has_text(css(".cure"), "These are your own cuts.") { "own" } else { "proposed" }
+  "{tab.value("Sequence")} = {listed} ({label})"
+}
+
+// With its margins, a diagram of six steps is 6.5 steps wide.
+fn x_of(tab: BrowserTab, position: F64) -> F64 {
+  tab.bounding_box(css("#plot")).width * (position + 0.25) / 6.5
+}
+
+// A stroke glides to its place, so it is given time to get there first.
+fn carry(tab: BrowserTab, stroke: Str, positions: [F64]) {
+  wait(300ms)
+  tab.hover(stroke)
+  tab.pointer_down()
+  for position in positions { tab.point_at(css("#plot"), x_of(tab, position), 100.0) }
+}
+
+test "a nudge keeps the cuts, in the diagram, the bench, the sheet, the save and a link" {
+  set_time_limit(2m)
+  tab = cut_before([4, 6])
+  beside = open_tab("/")
+  tab.press_in("B+ in step 2", "left")
+  kept = "(A+ B+) C+ C− B− A− = A+ B+ C+ / C− B− / A− (own)"
+  expect shown(tab) == kept
+  expect tab.texts(css(".band")) == ["Group I", "Group II", "Group III"]
+  expect tab.has_text(css(".machine"), "R2") and not tab.has_text(css(".machine"), "R3")
+  link = link_from(tab)
+  expect link.ends_with("&cuts=1+3+5") and shown(open_tab(link, browser: "friend")) == kept
+
+  tab.click("Build sheet")
+  expect tab.texts(css(".build-sheet .groups li"))
+    == ["Group I: A+ B+ C+", "Group II: C− B−", "Group III: A−"]
+  expect tab.texts(css(".parts td")).has("R1, R2") and tab.texts(css(".hoses h3")) == ["31 hoses"]
+
+  tab.reload()
+  expect shown(tab) == kept and shown(beside) == kept and shown(open_tab("/")) == kept
+}
+
+test "moving a stroke back needn't bring its group back, but Undo does" {
+  tab = cut_before([2, 4])
+  tab.press_in("B+ in step 2", "left")
+  expect shown(tab) == "(A+ B+) C+ C− B− A− = A+ B+ / C+ / C− B− A− (own)"
+  tab.press_in("B+ in step 1", "right")
+  expect shown(tab) == "{nested} = A+ B+ / C+ / C− B− A− (own)"
+  tab.click("Undo")
+  tab.click("Undo")
+  expect shown(tab) == "{nested} = A+ / B+ C+ / C− B− A− (own)"
+}
+
+test "a stroke that is dropped on a cut joins the side that it came from, whatever way it went" {
+  set_time_limit(2m)
+  tab = cut_before([3, 4])
+  carry(tab, "A+ in step 1", [4.5, 3.0])
+  tab.pointer_up()
+  expect shown(tab) == "B+ C+ A+ C− B− A− = B+ / C+ A+ / C− B− A− (own)"
+  tab.click("Undo")
+  carry(tab, "A− in step 6", [1.5, 3.0])
+  tab.pointer_up()
+  expect shown(tab) == "A+ B+ C+ A− C− B− = A+ B+ / C+ / A− C− B− (own)"
+}
+
+test "a drag that is cancelled, or dropped where it began, changes nothing" {
+  set_time_limit(2m)
+  tab = cut_before([3, 4])
+  tab.reload()
+  saved = tab.stored(:local, "sequence")
+  for stroke in ["A+ in step 1", "A− in step 6"] {
+    carry(tab, stroke, [3.0])
+    expect tab.count(css(".target")) == 1
+    tab.press("escape")
+    tab.pointer_up()
+
+    tab.finger_down(stroke, 20.0, 14.0)
+    tab.finger_move(css("#plot"), x_of(tab, 3.0), 100.0)
+    expect tab.count(css(".target")) == 1
+    tab.cancel_touch()
+  }
+
+  carry(tab, "C+ in step 3", [0.5, 2.0])
+  tab.pointer_up()
+  expect shown(tab) == "{nested} = A+ B+ / C+ / C− B− A− (own)"
+  expect tab.stored(:local, "sequence") == saved and tab.is_disabled("Undo")
+}
+
+test "a link's cuts are kept with Direct on, numbered afresh, and saved" {
+  tab = open_tab("/?strokes=A%2BB%2BC%2BA-B-C-&cuts=2+4+6")
+  expect groups(tab) == "C− A+ / B+ C+ / A− B−"
+  tab.click("Direct")
+  tab.press_in("A+ in step 1", "right")
+  kept = "(A+ B+) C+ A− B− C− = A+ B+ C+ / A− B− / C− (own)"
+  expect shown(tab) == kept and shown(open_tab("/")) == kept and tab.address() == "/"
+}
+
+test "cuts that matched the proposal are kept too, and without any the page proposes afresh" {
+  (is_cut, expected) =
+    each((true, "A+ B+ / C+ B− / C− A− (own)"), (false, "A+ B+ C+ / B− C− A− (proposed)"))
+  tab = open_with("A+ B+ B- C+ C- A-")
+  if is_cut { run_own_groups(tab, [3, 5]) }
+  if each(false, true) { tab.reload() }
+  expect shown(tab) == "A+ B+ B− C+ C− A− = A+ B+ / B− C+ / C− A− (proposed)"
+  tab.press_in("C+ in step 4", "left")
+  tab.press("left")
+  expect shown(tab) == "A+ B+ C+ B− C− A− = {expected}"
+}
+
+test "Undo gives the cuts from before a move, and Redo those from just before that Undo" {
+  tab = cut_before([4, 6])
+  tab.press_in("B+ in step 2", "left")
+  tab.click("Use the fewest groups")
+  tab.click("Undo")
+  expect shown(tab) == "{nested} = A+ B+ C+ / C− B− / A− (own)"
+  expect shown(open_tab("/")) == shown(tab)
+  tab.click("Redo")
+  expect shown(tab) == "(A+ B+) C+ C− B− A− = A+ B+ C+ / C− B− A− (proposed)"
+}
+
+test "typing the same change gives the proposal, and so does a move after it" {
+  tab = cut_before([4, 6])
+  enter(tab, "(A+ B+) C+ C- B- A-")
+  expect shown(tab) == "(A+ B+) C+ C− B− A− = A+ B+ C+ / C− B− A− (proposed)"
+  tab.press_in("B+ in step 1", "right")
+  expect shown(tab) == "{nested} = A+ B+ C+ / C− B− A− (proposed)"
+  tab.click("Undo")
+  tab.click("Undo")
+  expect shown(tab) == "{nested} = A+ B+ C+ / C− B− / A− (own)"
+}
+
+test "cuts that typing set aside still come back with their strokes, after a move in between" {
+  tab = cut_before([4, 6])
+  enter(tab, "A+ B+ A- B-")
+  tab.press_in("B+ in step 2", "left")
+  enter(tab, nested)
+  expect shown(tab) == "{nested} = A+ B+ C+ / C− B− / A− (own)"
+}
+
+test "a move is still undone with its cuts after typing is taken back, though another tab cut too" {
+  tab = cut_before([4, 6])
+  tab.press_in("B+ in step 2", "left")
+  tab.type("Sequence", "A+ A-")
+  tab.store(:local, "sequence", `{"strokes":"A+ A−","tools":["feeder"],"cuts":[1,2]}`)
+  wait(100ms)
+  tab.press("escape")
+  tab.click("Undo")
+  expect shown(tab) == "{nested} = A+ B+ C+ / C− B− / A− (own)"
+}
