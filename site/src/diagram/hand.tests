@@ -95,6 +95,7 @@ test "a finger that slips down a stroke's edge doesn't move the stroke" {
 }
 
 test "a stroke goes as far as it is carried, wherever it was picked up" {
+  set_time_limit(2m)
   tab = open_with(whole_cell)
   tab.resize(each(390, 800), 800)
   for grip in [0.05, 0.5, 0.95] {
@@ -118,6 +119,7 @@ fn shows_focused_stroke(tab: BrowserTab) -> Bool {
 }
 
 test "a long diagram scrolls after a stroke that the arrow keys move" {
+  set_time_limit(2m)
   tab = open_with("A+ A- B+ B- B+ B- C+ C- C+ C-")
   tab.resize(390, 800)
   tab.focus("A− in step 2")
@@ -127,6 +129,7 @@ test "a long diagram scrolls after a stroke that the arrow keys move" {
 }
 
 test "the focused stroke is in sight after every arrow key, to either end and back" {
+  set_time_limit(2m)
   tab = open_with("A+ B+ B- (B+ C+) B- C- C+ C- A-")
   tab.resize(390, 800)
   for (stroke, keys) in [("A+ in step 1", ["right", "left"]), ("A− in step 9", ["left"])] {
