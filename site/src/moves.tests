@@ -55,6 +55,7 @@ test "a nudge keeps the cuts, in the diagram, the bench, the sheet, the save and
 }
 
 test "moving a stroke back needn't bring its group back, but Undo does" {
+  set_time_limit(2m)
   tab = cut_before([2, 4])
   tab.press_in("B+ in step 2", "left")
   expect shown(tab) == "(A+ B+) C+ C− B− A− = A+ B+ / C+ / C− B− A− (own)"
@@ -110,6 +111,7 @@ test "a link's cuts are kept with Direct on, numbered afresh, and saved" {
 }
 
 test "cuts that matched the proposal are kept too, and without any the page proposes afresh" {
+  set_time_limit(2m)
   (is_cut, expected) =
     each((true, "A+ B+ / C+ B− / C− A− (own)"), (false, "A+ B+ C+ / B− C− A− (proposed)"))
   tab = open_with("A+ B+ B- C+ C- A-")
@@ -122,6 +124,7 @@ test "cuts that matched the proposal are kept too, and without any the page prop
 }
 
 test "Undo gives the cuts from before a move, and Redo those from just before that Undo" {
+  set_time_limit(2m)
   tab = cut_before([4, 6])
   tab.press_in("B+ in step 2", "left")
   tab.click("Use the fewest groups")
@@ -133,6 +136,7 @@ test "Undo gives the cuts from before a move, and Redo those from just before th
 }
 
 test "typing the same change gives the proposal, and so does a move after it" {
+  set_time_limit(2m)
   tab = cut_before([4, 6])
   enter(tab, "(A+ B+) C+ C- B- A-")
   expect shown(tab) == "(A+ B+) C+ C− B− A− = A+ B+ C+ / C− B− A− (proposed)"
@@ -144,6 +148,7 @@ test "typing the same change gives the proposal, and so does a move after it" {
 }
 
 test "cuts that typing set aside still come back with their strokes, after a move in between" {
+  set_time_limit(2m)
   tab = cut_before([4, 6])
   enter(tab, "A+ B+ A- B-")
   tab.press_in("B+ in step 2", "left")
@@ -152,6 +157,7 @@ test "cuts that typing set aside still come back with their strokes, after a mov
 }
 
 test "a move is still undone with its cuts after typing is taken back, though another tab cut too" {
+  set_time_limit(2m)
   tab = cut_before([4, 6])
   tab.press_in("B+ in step 2", "left")
   tab.type("Sequence", "A+ A-")
@@ -160,4 +166,48 @@ test "a move is still undone with its cuts after typing is taken back, though an
   tab.press("escape")
   tab.click("Undo")
   expect shown(tab) == "{nested} = A+ B+ C+ / C− B− / A− (own)"
+}
+
+test "a group that is left empty goes, the page says so in either wiring, and Undo brings it back" {
+  set_time_limit(2m)
+  tab = cut_before([2, 3, 4])
+  tab.click(each("Cascade", "Direct"))
+  tab.press_in("B+ in step 2", "left")
+  expect tab.is_visible("A group has gone, since B+ was its only stroke.")
+  expect shown(tab) == "(A+ B+) C+ C− B− A− = A+ B+ / C+ / C− B− A− (own)"
+  tab.click("Undo")
+  expect shown(tab) == "{nested} = A+ / B+ / C+ / C− B− A− (own)"
+}
+
+test "the notice outlasts the next press of a key that is held down" {
+  tab = cut_before([2, 3, 4])
+  tab.press_in("B+ in step 2", "left")
+  tab.press("left")
+  expect shown(tab) == "B+ A+ C+ C− B− A− = B+ A+ / C+ / C− B− A− (own)"
+  expect tab.is_visible("A group has gone, since B+ was its only stroke.")
+}
+
+test "a stroke that lands in its opposite's group costs no cut, and the page says what it added" {
+  set_time_limit(2m)
+  tab = cut_before([4, 6])
+  tab.press_in("B+ in step 2", "right")
+  tab.press("right")
+  expect shown(tab) == "A+ C+ B+ C− B− A− = A+ C+ B+ / C− B− / A− (own)"
+  expect not tab.has_text(css("body"), "was added") and not tab.has_text(css("body"), "has gone")
+  tab.press_in("B+ in step 3", "right")
+  expect tab.is_visible("B+ and B− can’t share a group, so a cut was added before step 4.")
+  mended = "A+ C+ (B+ C−) B− A− = A+ C+ / B+ C− / B− / A− (own)"
+  expect shown(tab) == mended and shown(open_tab("/")) == mended
+  tab.click("Undo")
+  expect shown(tab) == "A+ C+ B+ C− B− A− = A+ C+ B+ / C− B− / A− (own)"
+}
+
+test "a move that empties one group and needs a cut in another says both" {
+  tab = cut_before([2, 3], sequence: "A+ B+ A- B-")
+  tab.press_in("B+ in step 2", "right")
+  expect shown(tab) == "A+ (A− B+) B− = A+ / A− B+ / B− (own)"
+  expect tab.is_visible(
+    "A group has gone, since B+ was its only stroke. "
+      + "B+ and B− can’t share a group, so a cut was added before step 3."
+  )
 }

@@ -4,6 +4,7 @@ import ./rules/drawing { Drawing }
 import ./rules/faults { FalseStart, Jam }
 import ./rules/grouping { numeral }
 import ./rules/notation
+import ./rules/regrouping { Regrouped }
 import ./rules/reversing
 import ./rules/sequence { Sequence, Stroke, letter }
 import ./rules/switches { Switch, Trigger }
@@ -105,6 +106,21 @@ pub fn tools_and_cuts(drawing: Drawing) -> Text {
   tools = drawing.sequence.tools().map(tool => "{tool.label}").join(", ")
   cuts = drawing.cut_numbers().map(number => "{number}").join(", ")
   if cuts.is_empty() { tools } else { "{tools} · cut before steps {cuts}" }
+}
+
+// What a move did to one's own cuts, if it did more than take them along.
+pub fn regrouped(it: Regrouped, moved: Stroke) -> Text? {
+  var news = List<Text>()
+  if it.has_lost_group {
+    news.push("A group has gone, since {moved.name()} was its only stroke.")
+  }
+
+  for cut in it.added {
+    pair = "{cut.clash.earlier.name()} and {cut.clash.later.name()}"
+    news.push("{pair} can’t share a group, so a cut was added before step {cut.step + 1}.")
+  }
+
+  if news.is_empty() { none } else { news.join(" ") }
 }
 
 // Such as "Drill goes in".

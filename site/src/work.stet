@@ -1,6 +1,7 @@
 // The sequence that is being worked on, and all that follows from it.
 import storage
 import extra/undo { History }
+import widgets/toasts
 import ./recent
 import ./rules/circuit { Circuit }
 import ./rules/drawing { Drawing }
@@ -12,6 +13,7 @@ import ./rules/regrouping { regroup }
 import ./rules/timing { first_races }
 import ./rules/sequence { Sequence, Stroke }
 import ./rules/written { Written }
+import ./words
 
 pub table Wiring | label: Str {
   direct         | "Direct"
@@ -95,6 +97,8 @@ pub fn move(handle: Handle, slot: Slot) {
   if @drawing.own_groups is some(before) {
     after = regroup(before, handle, slot)
     @sheet.own = OwnCuts { strokes: moved.strokes(), cuts: Set.of(after.grouping.cuts()) }
+    stroke = moved.strokes_of(handle.cylinder)[handle.nth]
+    if words.regrouped(after, stroke) is some(news) { toasts.show(news, duration: 10s) }
   } else if @sheet.own?.strokes == moved.strokes() {
     // Another edit set these cuts aside, and a move without cuts gets the proposal.
     @sheet.own = none
