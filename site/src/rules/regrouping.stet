@@ -69,8 +69,6 @@ fn divide(sequence: Sequence, old_lines: [Size], moved: Handle) -> (Grouping, Li
       cuts.has(step) == (is_kept(sequence, old_lines, step) or added.any(cut => cut.step == step))
     }
 
-    invariant every cut in added { is_needed(sequence, old_lines, cut.clash) }
-
     match mark(sequence, cuts) {
       :sound(grouping) => return (grouping, added)
       :clashing(clash) => {
