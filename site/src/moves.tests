@@ -211,3 +211,58 @@ test "a move that empties one group and needs a cut in another says both" {
       + "B+ and B− can’t share a group, so a cut was added before step 3."
   )
 }
+
+test "cuts that were made after a move go with Undo, and come back with Redo" {
+  set_time_limit(2m)
+  tab = open_with(nested)
+  tab.press_in("B+ in step 2", "left")
+  tab.press("right")
+  run_own_groups(tab, [4, 6])
+  for button in ["Undo", "Undo"] { tab.click(button) }
+  expect shown(tab) == "{nested} = A+ B+ C+ / C− B− A− (proposed)"
+  for button in ["Redo", "Redo"] { tab.click(button) }
+  expect shown(tab) == "{nested} = A+ B+ C+ / C− B− / A− (own)"
+}
+
+test "a long walk among other edits is undone and redone exactly, and another tab follows it" {
+  set_time_limit(4m)
+  tab = cut_before([2, 3, 4, 6])
+  beside = open_tab("/")
+  var seen: List<Text> = [shown(tab)]
+  for (target, key) in [
+    ("A+ in step 1", "right"),
+    ("A− in step 5", "left"),
+    ("Add a cylinder", "enter"),
+    ("D+ in step 5", "left"),
+    ("Examples|Clamp and drill", ""),
+    ("B+ in step 2", "left"),
+  ] {
+    if key.is_empty() {
+      for part in target.split('|') { tab.click(part) }
+    } else {
+      tab.press_in(target, key)
+    }
+
+    seen.push(shown(tab))
+  }
+
+  expect seen[2] == "(A+ B+) C+ C− (A− B−) = A+ B+ / C+ / C− A− B− (own)"
+  for (button, stops) in [("Undo", seen.reversed()), ("Redo", seen)] {
+    for stop in stops[1..] {
+      tab.click(button)
+      wait(100ms)
+      expect shown(tab) == stop and shown(beside) == stop
+    }
+  }
+}
+
+test "a stroke is moved among twenty groups" {
+  set_time_limit(2m)
+  strokes = ["A", "B", "C", "D", "E"].map(rod => "{rod}%2B{rod}-".repeat(2)).join("")
+  cuts = List.filled_by(20, step => "{step + 1}").join("+")
+  tab = open_tab("/?strokes={strokes}&cuts={cuts}")
+  tab.click("Cascade")
+  tab.press_in("A− in step 4", "right")
+  expect tab.is_visible("A group has gone, since A− was its only stroke.")
+  expect groups(tab).starts_with("A+ / A− / A+ / A− B+ / B− / ") and tab.count(css(".band")) == 19
+}
