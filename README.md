@@ -12,6 +12,7 @@ cascade method, which divides the cycle into groups that each have their own air
 - **Cure.** Let the page divide the sequence, or choose "Try it yourself" and have your cuts marked.
   While that exercise is open, the page behind it is wired directly, so as not to give the answer away.
   Your own cuts are labelled whenever they differ from the proposal, with a button that goes back to it.
+  They stay when you move a stroke.
 - **Build.** "Build sheet" has the parts, settings and hoses for the wiring on show, ready to print.
 
 The sequence is saved in the browser, "Copy a link" shares it, and Recent has those that were replaced.
@@ -23,6 +24,12 @@ It's written in Stet, whose pages are experimental. It has only been tried in Ch
     stet test           # needs Node 22.15 or later, and Chromium
     stet prove
     stet release        # writes site/dist, to be served at the top of a site
+
+## An open question
+
+What should happen when a stroke is moved into a group that has its opposite? It can't just join, since no
+group may have both. For now the page keeps every cut, adds one and says so. It could instead go back to
+its proposal, but that would cost the apprentice their cuts.
 
 ## What is saved
 
@@ -50,7 +57,7 @@ It's written in Stet, whose pages are experimental. It has only been tried in Ch
   every cut stays and one is added, right beside the step of the stroke that didn't move. A notice says
   so, and the new cut counts as one's own from then on.
 - A move and what it does to the cuts are one step for Undo. Redo brings back the strokes and cuts that
-  were there just before that Undo.
+  were there just before that Undo, and undoing it again gives those from just before the Redo.
 - Typing and the other edits set one's own cuts aside while the strokes differ from those that were cut.
   Until they're back, a move gets the proposal, even if it arrives at those strokes.
 
@@ -114,6 +121,8 @@ These are proved for every sequence, in site/src/rules.
 | No way of dividing the cycle has fewer groups than the page proposes. | `Grouping.propose` |
 | An attempt is turned down only if opposite strokes of a cylinder have no cut between them. One that passes is grouped just as it was cut. | `marking.mark` |
 | Cuts that have been read from a save or a link are used just as they are, or dropped because the exercise would turn them down. | `Drawing.with_cuts` |
+| With one's own cuts, a stroke goes just where it would without. If there are then fewer groups, not counting any added cut, that's reported. | `regroup` |
+| Given the group that each step came from, a move leaves a cut wherever two such groups meet. Any other cut is reported, with two opposite strokes that had no cut between them. | `regrouping.divide` |
 | Recent has ten entries at most, and no two are the same. Cutting the list to ten drops a drawing only if ten newer ones are kept. | shelf.stet |
 | Every reported jam has two switches with different names, which are pressed at once and send one valve opposite ways. No stroke that's opposed when it's due goes unreported. They're listed in the cycle's order, each stroke once. | `faults.jams` |
 | The preview's clock stops in just the steps that have a reported jam, with no valve shifted and no rod moved. It's stalled as soon as a valve that's due has air on both pilots, and is given all of that step's jams. | playhead.stet, `faults.jams_in` |
@@ -138,7 +147,7 @@ This is where those proofs stop.
 - Each is about one instant or one shift. That they add up to a whole cycle on a real bench is tested.
 - They end at the values that the views are given. No claim covers a sentence or a drawing.
 - They're about calls that return. Finding the faults, grouping, marking and the preview's clock are
-  proved never to panic, but reading the notation, editing and making the sheet aren't.
+  proved never to panic, but reading the notation, editing, regrouping and making the sheet aren't.
 - That each cylinder has two or four strokes, and that no step is idle, is checked whenever a sequence
   is made. What's proved is that no sequence gets round that check.
 
@@ -159,8 +168,11 @@ These are only tested.
 - Where a rod is drawn while it travels.
 - Every well-formed sequence is accepted, and dragging, typing and the menus give the one that was
   asked for.
+- Which group each step comes from after a move, where an added cut goes, and that a group is said to have
+  gone only when it was left empty. The model in regrouping.tests moves strokes along a row of cards. It's
+  tried on every move and every sound way to cut the sequences of up to six strokes, and on generated ones.
 - Whatever is replaced gets to Recent, which is in order and leaves out unedited examples.
-- All that the page draws and says, such as a stall's caption, and Undo, saving and links.
+- All that the page draws and says, such as a stall's caption or a move's notice, and Undo, saving and links.
 - The sheet fits a phone and the width of A4. Its page breaks and its colors in print were only looked at.
 
 ## The code
