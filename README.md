@@ -170,7 +170,8 @@ These are only tested.
   asked for.
 - Which group each step comes from after a move, where an added cut goes, and that a group is said to have
   gone only when it was left empty. The model in regrouping.tests moves strokes along a row of cards. It's
-  tried on every move and every sound way to cut the sequences of up to six strokes, and on generated ones.
+  tried on every move and every sound set of cuts for the sequences of up to six strokes, not counting those
+  that only swap letters or turn a cylinder round, and on generated ones.
 - Whatever is replaced gets to Recent, which is in order and leaves out unedited examples.
 - All that the page draws and says, such as a stall's caption or a move's notice, and Undo, saving and links.
 - The sheet fits a phone and the width of A4. Its page breaks and its colors in print were only looked at.
