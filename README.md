@@ -112,42 +112,50 @@ its proposal, but that would cost the apprentice their cuts.
 
 ## The rules, and how they're checked
 
-These are proved for every sequence, in site/src/rules.
+The rules in these three tables are proved for every sequence, in site/src/rules.
 
-| Rule | Where |
+| Sequences, groups and saved work | Where |
 |-|-|
 | Each cylinder makes two or four strokes, alternately outward and back, and ends the cycle where it began. | `Sequence`, `Sequence.strokes_of` |
 | No group contains both strokes of one cylinder, wherever its cuts came from. Every stroke is in one group. | `Grouping`, `Grouping.strokes_on` |
 | No way of dividing the cycle has fewer groups than the page proposes. | `Grouping.propose` |
-| An attempt is turned down only if opposite strokes of a cylinder have no cut between them. One that passes is grouped just as it was cut. | `marking.mark` |
+| The exercise turns an attempt down only if opposite strokes of a cylinder have no cut between them. One that passes is grouped just as it was cut. | `marking.mark` |
 | Cuts that have been read from a save or a link are used just as they are, or dropped because the exercise would turn them down. | `Drawing.with_cuts` |
-| With one's own cuts, a stroke goes just where it would without. If there are then fewer groups, not counting any added cut, that's reported. | `regroup` |
-| Given the group that each step came from, a move leaves a cut wherever two such groups meet. Any other cut is reported, with two opposite strokes that had no cut between them. | `regrouping.divide` |
-| Recent has ten entries at most, and no two are the same. Cutting the list to ten drops a drawing only if ten newer ones are kept. | shelf.stet |
+| Having one's own cuts doesn't change where a moved stroke goes. A move that costs a group reports it, even if it also adds a cut. | `regroup` |
+| After a move, there's a cut wherever two of the old groups meet. Any other cut is reported as added, and is for opposite strokes that had none between them. Finding each step's old group is only tested. | `regrouping.divide` |
+| Recent has ten entries at most, and no two are the same. An entry is pushed out only by ten newer ones. | shelf.stet |
+
+| Faults in direct wiring, and the preview | Where |
+|-|-|
 | Every reported jam has two switches with different names, which are pressed at once and send one valve opposite ways. No stroke that's opposed when it's due goes unreported. They're listed in the cycle's order, each stroke once. | `faults.jams` |
-| The preview's clock stops in just the steps that have a reported jam, with no valve shifted and no rod moved. It's stalled as soon as a valve that's due has air on both pilots, and is given all of that step's jams. | playhead.stet, `faults.jams_in` |
+| The preview stalls in just the steps that have a reported jam, as soon as both pilots have air. No valve shifts and no rod moves there, and the stall comes with all of that step's jams. | playhead.stet, `faults.jams_in` |
 | In the preview, a rod presses the switches at the end that it's at, and none while it travels. No step is cut short. | `Playhead.instant`, `Playhead.after` |
 | A stroke that's reported as out of turn does set off then. In the first step that has any, up to the first jam, no stray rod is missed. | `faults.false_starts` |
-| If no fault is reported, nothing moves before Start, each stroke sets off when it's due, and no other rod does. | `faults.runs_as_drawn` |
-| If no race is reported either, no valve shifts until all of a step's rods have arrived, wherever each of them is. | `timing.first_races` |
-| A race's timing does shift that valve the wrong way, wherever the step's other rods are. No earlier step has a race, and each cylinder that can go wrong in this one gets just one. | `timing.first_races` |
-| A jam gets a stroke that frees it just when its step's rods can leave in an order that lets its valve shift. That stroke is the last of a shortest such order. | `faults.release_of` |
+| If no jam or stroke out of turn is reported, and a step's rods keep together, nothing moves before Start, each stroke sets off when it's due, and no other rod does. | `faults.runs_as_drawn` |
+| If no race is reported either, the rods needn't keep together: no valve shifts until all of a step's rods have arrived. | `timing.first_races` |
+| The timing that's given for a race does shift that valve the wrong way. No earlier step has a race, and one is reported for each cylinder that can go wrong in this step. | `timing.first_races` |
+| A jammed stroke "may only be late" just when its step's rods can leave in an order that lets its valve shift. The stroke that's named as freeing it is the last of a shortest such order. | `faults.release_of` |
+
+| The cascade and the build sheet | Where |
+|-|-|
 | A cascade stays at rest until Start. As each step begins, its strokes get their signal and none is opposed. In whatever order its rods leave and arrive, no other stroke sets off and the supply stays on its line until they all have. | cure.stet |
 | With the reversing valves settled, only the trigger that opens a group can shift one. That one shift brings the group's line on, and the line resets any valve that is then out of place. | reversing.stet |
-| Every inlet has exactly one hose, which comes from the outlet that "Parts and ports" gives it. There are no other hoses. | `hoses_for`, plan.stet |
+| Every inlet has exactly one hose, which comes from the outlet that "Parts and ports" gives it. There are no other hoses. The port numbers that are printed, such as 12 and 14, are only tested. | `hoses_for`, plan.stet |
 | The parts that are read off the hoses are just the circuit's, each once. An outlet that isn't a rail gets a tee for each hose beyond its first. | `parts_for`, `tees_for`, `nothing_is_missing_or_spare` |
 | At rest, each cylinder's valve is set to hold its rod at home, and the reversing valves as the last step leaves them. | `valves_at_rest` |
 | In a cascade that's piped with those hoses, exactly one line has air and no reversing valve has air on both pilots, wherever the rods and valves are. | flow.stet |
-| With those hoses, in either wiring, each pilot has air just when it has in the circuit that the rules above are about. Each rod is sent where its valve says. | flow.stet |
+| With those hoses, in either wiring, each pilot has air just when the rules above say that it has. Each rod is sent where its valve says. | flow.stet |
 
 This is where those proofs stop.
 
 - They're about the machine above. For direct wiring, that means that Start stays on. The cascade's
   proofs don't assume so. Hoses have no delay, and don't leak.
 - Each is about one instant or one shift. That they add up to a whole cycle on a real bench is tested.
-- They end at the values that the views are given. No claim covers a sentence or a drawing.
-- They're about calls that return. Finding the faults, grouping, marking and the preview's clock are
-  proved never to panic, but reading the notation, editing, regrouping and making the sheet aren't.
+- They cover what the rules work out, and not what the page then does with it. So no claim covers the
+  verdict, a notice, a drawing, or which cuts the page keeps, shows and saves after a move or other edit.
+- They say nothing of code that crashes or never ends. Finding the faults, proposing groups, marking and the
+  preview's clock are proved never to crash. Reading a typed sequence, editing, regrouping and making the
+  sheet aren't.
 - That each cylinder has two or four strokes, and that no step is idle, is checked whenever a sequence
   is made. What's proved is that no sequence gets round that check.
 
@@ -173,7 +181,8 @@ These are only tested.
   tried on every move and every sound set of cuts for the sequences of up to six strokes, not counting those
   that only swap letters or turn a cylinder round, and on generated ones.
 - Whatever is replaced gets to Recent, which is in order and leaves out unedited examples.
-- All that the page draws and says, such as a stall's caption or a move's notice, and Undo, saving and links.
+- All that the page draws and says, such as its verdict, a stall's caption or a move's notice.
+- That the page keeps the cuts that a move works out, and Undo, saving and links.
 - The sheet fits a phone and the width of A4. Its page breaks and its colors in print were only looked at.
 
 ## The code
