@@ -25,12 +25,6 @@ It's written in Stet, whose pages are experimental. It has only been tried in Ch
     stet prove
     stet release        # writes site/dist, to be served at the top of a site
 
-## An open question
-
-What should happen when a stroke is moved into a group that has its opposite? It can't just join, since no
-group may have both. For now the page keeps every cut, adds one and says so. It could instead go back to
-its proposal, but that would cost the apprentice their cuts.
-
 ## What is saved
 
 - The sequence is saved in the browser with its tools and one's own cuts, and is the same in every tab.
