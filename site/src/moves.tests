@@ -1,6 +1,6 @@
 // What the page does with one's own cuts when a stroke is moved.
 import test_tabs { BrowserTab, css, open_tab, wait }
-import ./visits { enter, groups, link_from, open_with, run_own_groups }
+import ./visits { enter, groups, link_from, open_with, run_own_groups, shown }
 
 with test_tabs
 
@@ -11,13 +11,6 @@ fn cut_before(steps: [Int], sequence: Str = nested) -> BrowserTab {
   tab = open_with(sequence)
   run_own_groups(tab, steps)
   tab
-}
-
-// The sequence and its groups, and whether they are labelled as one's own.
-fn shown(tab: BrowserTab) -> Text {
-  listed = groups(tab)
-  label = if tab.has_text(css(".cure"), "These are your own cuts.") { "own" } else { "proposed" }
-  "{tab.value("Sequence")} = {listed} ({label})"
 }
 
 // With its margins, a diagram of six steps is 6.5 steps wide.

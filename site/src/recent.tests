@@ -1,26 +1,9 @@
 import test_tabs { BrowserTab, css, open_tab, wait }
-import ./visits { enter, groups, open_with, run_own_groups }
+import ./visits { enter, groups, open_example, open_with, pick, recent_in, run_own_groups }
 
 with test_tabs
 
 const mine = "A+ B+ C+ C− B− A−"
-
-fn recent_in(tab: BrowserTab) -> List<Text> {
-  tab.click("Recent")
-  listed = tab.texts(css("[role=menuitem] b"))
-  tab.press("escape")
-  listed
-}
-
-fn open_example(tab: BrowserTab, title: Str) {
-  tab.click("Examples")
-  tab.click(title)
-}
-
-fn pick(tab: BrowserTab, place: Int) {
-  tab.click("Recent")
-  tab.click(css("[role=menuitem]:nth-of-type({place})"))
-}
 
 test "one's own sequence is kept in Recent when examples replace it" {
   tab = open_with(mine)

@@ -37,3 +37,27 @@ pub fn link_from(tab: BrowserTab) -> Text {
   tab.click("Copy a link")
   "/?{(tab.copied() else "").cut('?').1 else ""}"
 }
+
+// The sequence and its groups, and whether they are labelled as one's own.
+pub fn shown(tab: BrowserTab) -> Text {
+  listed = groups(tab)
+  label = if tab.has_text(css(".cure"), "These are your own cuts.") { "own" } else { "proposed" }
+  "{tab.value("Sequence")} = {listed} ({label})"
+}
+
+pub fn recent_in(tab: BrowserTab) -> List<Text> {
+  tab.click("Recent")
+  listed = tab.texts(css("[role=menuitem] b"))
+  tab.press("escape")
+  listed
+}
+
+pub fn open_example(tab: BrowserTab, title: Str) {
+  tab.click("Examples")
+  tab.click(title)
+}
+
+pub fn pick(tab: BrowserTab, place: Int) {
+  tab.click("Recent")
+  tab.click(css("[role=menuitem]:nth-of-type({place})"))
+}
