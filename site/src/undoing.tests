@@ -1,6 +1,6 @@
 // What Undo and Redo give back.
-import test_tabs { open_tab }
-import ./visits { enter, link_from, open_with, recent_in, run_own_groups, shown }
+import test_tabs { BrowserTab, css, open_tab }
+import ./visits { enter, link_from, open_example, open_with, recent_in, run_own_groups, shown }
 
 with test_tabs
 
@@ -37,4 +37,78 @@ test "cutting another sequence doesn't cost the cuts of the one before" {
   expect shown(tab) == nested_as_cut
   for _ in 0..2 { tab.click("Redo") }
   expect shown(tab) == "A+ B+ A− B− = A+ / B+ / A− B− (own)"
+}
+
+// All that one has at some moment, on the page and in the save.
+fn work_in(tab: BrowserTab) -> List<Text> {
+  [shown(tab), tab.stored(:local, "sequence") else ""] + tab.texts(css(".name .tool"))
+}
+
+type Deed =
+  | undo
+  | redo
+  | type_in(is_nested: Bool)
+  | cut(is_everywhere: Bool)
+  | give_up_cuts
+  | move
+  | change_tool
+  | open
+
+type Deeds = List<Deed> where 4 <= it.size <= 6
+
+fn carry_out(tab: BrowserTab, deed: Deed) {
+  match deed {
+    :undo => if tab.is_enabled("Undo") { tab.click("Undo") }
+    :redo => if tab.is_enabled("Redo") { tab.click("Redo") }
+    :type_in(is_nested) => enter(tab, if is_nested { "A+ B+ B- A-" } else { "A+ B+ A- B-" })
+    :cut(is_everywhere) => {
+      tab.click("Try it yourself")
+      first = if is_everywhere { 2 } else { 3 }
+      for step in first..=tab.count(css(".practice .step")) { tab.click("Cut before step {step}") }
+      tab.click(if tab.is_enabled("Run my groups") { "Run my groups" } else { "Close" })
+      tab.press("0")
+    }
+    :give_up_cuts => if tab.count(css(".cure .link")) == 1 { tab.click(css(".cure .link")) }
+    :move => tab.press_in(css(".stroke", text: "B+"), "left")
+    :change_tool => {
+      tab.click(css(".cylinder-0 .name"))
+      tab.click("Ejector")
+    }
+    :open => open_example(tab, "Clamp and drill")
+  }
+}
+
+// The model knows nothing of what a deed does. If the work is any different after it, it's a step.
+fn expect_each_change_is_a_step(deeds: [Deed]) {
+  tab = open_with("A+ B+ B- A-")
+  run_own_groups(tab, [3, 4])
+  tab.reload()
+  var had: List<List<Text>> = [work_in(tab)], at = 0
+  for deed in deeds {
+    carry_out(tab, deed)
+    now = work_in(tab)
+    match deed {
+      :undo => at = max(at - 1, 0)
+      :redo => at = min(at + 1, had.size - 1)
+      else => if now != had[at] {
+        at += 1
+        had = had[..at] + [now]
+      }
+    }
+
+    expect now == had[at]
+    expect tab.is_enabled("Undo") == (at > 0) and tab.is_enabled("Redo") == (at + 1 < had.size)
+  }
+
+  for earlier in had[..at].reversed() {
+    tab.click("Undo")
+    expect work_in(tab) == earlier
+  }
+}
+
+test "whatever changes the work is one step, and Undo and Redo give just what one had" (
+  deeds: Deeds,
+) {
+  set_time_limit(4m)
+  expect_each_change_is_a_step(deeds)
 }
