@@ -31,7 +31,7 @@ It's written in Stet, whose pages are experimental. It has only been tried in Ch
   So is Recent.
 - A link has the same three, as in `/?strokes=A%2BB%2BB-A-&tools=clamp+drill&cuts=1+3+4`. Its sequence
   replaces the saved one only once it's edited. A cylinder whose tool is unknown gets one that no other has.
-- Running one's own groups counts as an edit, and so does giving them up. Neither is a step for Undo.
+- Running one's own groups counts as an edit, and so does giving them up.
 - Saved or linked cuts that can't be read, or that the exercise would turn down, give way to the page's
   proposal.
 - When an example, an edited link or a recent sequence replaces the saved one, that goes into Recent. So
@@ -39,6 +39,13 @@ It's written in Stet, whose pages are experimental. It has only been tried in Ch
 - Recent keeps ten, newest first, with no repeats and no unedited examples. The same strokes with other
   tools or cuts aren't a repeat. Picking an entry opens it as an example is opened, and leaves it listed.
 - If the browser has no room to save Recent, the saved sequence isn't replaced.
+
+## Undo and Redo
+
+- They only ever give a sequence that one had, with the tools and cuts that it had then.
+- Each edit or opening is one step. That includes running one's own groups, and giving them up. Running
+  the cuts that are already one's own adds none.
+- All of a spell of typing is one step. Text that was refused goes at the next edit, Undo or Redo.
 
 ## Moving a stroke
 
@@ -50,8 +57,7 @@ It's written in Stet, whose pages are experimental. It has only been tried in Ch
 - No group may have two strokes of one cylinder. If a stroke lands in a group that has another of its own,
   every cut stays and one is added, right beside the step of the stroke that didn't move. A notice says
   so, and the new cut counts as one's own from then on.
-- A move and what it does to the cuts are one step for Undo. Redo brings back the strokes and cuts that
-  were there just before that Undo, and undoing it again gives those from just before the Redo.
+- A move and what it does to the cuts are one step for Undo.
 - Typing and the other edits set one's own cuts aside while the strokes differ from those that were cut.
   Until they're back, a move gets the proposal, even if it arrives at those strokes.
 

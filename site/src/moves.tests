@@ -116,15 +116,17 @@ test "cuts that matched the proposal are kept too, and without any the page prop
   expect shown(tab) == "A+ B+ C+ B− C− A− = {expected}"
 }
 
-test "Undo gives the cuts from before a move, and Redo those from just before that Undo" {
+test "a move, and giving up the cuts that it kept, are a step each" {
   set_time_limit(2m)
   tab = cut_before([4, 6])
   tab.press_in("B+ in step 2", "left")
   tab.click("Use the fewest groups")
   tab.click("Undo")
+  expect shown(tab) == "(A+ B+) C+ C− B− A− = A+ B+ C+ / C− B− / A− (own)"
+  tab.click("Undo")
   expect shown(tab) == "{nested} = A+ B+ C+ / C− B− / A− (own)"
   expect shown(open_tab("/")) == shown(tab)
-  tab.click("Redo")
+  for _ in 0..2 { tab.click("Redo") }
   expect shown(tab) == "(A+ B+) C+ C− B− A− = A+ B+ C+ / C− B− A− (proposed)"
 }
 
@@ -211,9 +213,9 @@ test "cuts that were made after a move go with Undo, and come back with Redo" {
   tab.press_in("B+ in step 2", "left")
   tab.press("right")
   run_own_groups(tab, [4, 6])
-  for button in ["Undo", "Undo"] { tab.click(button) }
+  for _ in 0..3 { tab.click("Undo") }
   expect shown(tab) == "{nested} = A+ B+ C+ / C− B− A− (proposed)"
-  for button in ["Redo", "Redo"] { tab.click(button) }
+  for _ in 0..3 { tab.click("Redo") }
   expect shown(tab) == "{nested} = A+ B+ C+ / C− B− / A− (own)"
 }
 

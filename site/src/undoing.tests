@@ -39,6 +39,23 @@ test "cutting another sequence doesn't cost the cuts of the one before" {
   expect shown(tab) == "A+ B+ A− B− = A+ / B+ / A− B− (own)"
 }
 
+test "cutting drops refused typing as any edit does, so Escape can't take the cuts back with it" {
+  tab = open_with(nested)
+  enter(tab, "A+ B+ B- A- C+")
+  run_own_groups(tab, [3, 4])
+  tab.press_in("Sequence", "escape")
+  expect shown(tab) == "A+ B+ B− A− = A+ B+ / B− / A− (own)"
+}
+
+test "undoing typing gives the cuts that another tab ran while it was half written" {
+  tab = open_with(nested)
+  tab.type("Sequence", "A+ B")
+  run_own_groups(open_tab("/"), [4, 6])
+  enter(tab, "A+ A- B+ B-")
+  tab.click("Undo")
+  expect shown(tab) == nested_as_cut and tab.is_disabled("Undo")
+}
+
 // All that one has at some moment, on the page and in the save.
 fn work_in(tab: BrowserTab) -> List<Text> {
   [shown(tab), tab.stored(:local, "sequence") else ""] + tab.texts(css(".name .tool"))
@@ -71,7 +88,7 @@ fn carry_out(tab: BrowserTab, deed: Deed) {
     :give_up_cuts => if tab.count(css(".cure .link")) == 1 { tab.click(css(".cure .link")) }
     :move => tab.press_in(css(".stroke", text: "B+"), "left")
     :change_tool => {
-      tab.click(css(".cylinder-0 .name"))
+      tab.click(css(".row-label.cylinder-0 .name"))
       tab.click("Ejector")
     }
     :open => open_example(tab, "Clamp and drill")

@@ -25,9 +25,8 @@ live saved = storage.slot("sequence", Written {}, on.outside_change: follow_othe
 // Cuts that were made by hand. They stand in for the proposal while their strokes are on show.
 pub data OwnCuts { strokes: List<Stroke>, cuts: Set<Size> }
 
-// Whatever is opened gets a sheet with a new number, and edits stay on their sheet. `moves` counts
-// the strokes that were moved on it, which tells Undo and Redo whether their step is a move.
-data Sheet { number: Int, sequence: Sequence, own: OwnCuts?, moves: Int = 0 }
+// Whatever is opened gets a sheet with a new number, and edits stay on their sheet.
+data Sheet { number: Int, sequence: Sequence, own: OwnCuts? }
 
 var sheet = sheet_for(saved_drawing(), 0)
 var saved_sheet_number = 0
@@ -40,6 +39,9 @@ pub live wiring = if @is_practicing { Wiring.direct } else { @chosen_wiring }
 
 // The sequence field starts over when this changes, even if the sequence is the same.
 pub var times_opened = 0
+
+// This counts all that is done to the work in this tab, even if it leaves the sequence the same.
+pub var times_changed = 0
 
 pub live sequence = @sheet.sequence
 
@@ -77,35 +79,37 @@ pub fn rewire(chosen: Wiring) { @chosen_wiring = chosen }
 
 pub fn show_practice(is_open: Bool) { @is_practicing = is_open }
 
+// Running the cuts that one already has adds no step, but it still saves a link.
 pub fn use_own(chosen: OwnCuts?) {
-  @sheet.own = chosen
-  save()
+  if chosen == @sheet.own { save() } else { take_step(@sequence, chosen) }
 }
 
 pub fn change_to(changed: Sequence) {
-  if changed == @sequence { return }
-  @history.record(@sheet)
-  @sheet.sequence = changed
-  save()
+  if changed != @sequence { take_step(changed, @sheet.own) }
 }
 
 // Moving a stroke is the one edit that takes one's own cuts along.
 pub fn move(handle: Handle, slot: Slot) {
   moved = editing.move(@sequence, handle, slot)
   if moved == @sequence { return }
-  @history.record(@sheet)
+  var own = copy @sheet.own
   if @drawing.own_groups is some(before) {
     after = regroup(before, handle, slot)
-    @sheet.own = OwnCuts { strokes: moved.strokes(), cuts: Set.of(after.grouping.cuts()) }
+    own = OwnCuts { strokes: moved.strokes(), cuts: Set.of(after.grouping.cuts()) }
     stroke = moved.strokes_of(handle.cylinder)[handle.nth]
     if words.regrouped(after, stroke) is some(news) { toasts.show(news, duration: 10s) }
-  } else if @sheet.own?.strokes == moved.strokes() {
+  } else if own?.strokes == moved.strokes() {
     // Another edit set these cuts aside, and a move without cuts gets the proposal.
-    @sheet.own = none
+    own = none
   }
 
-  @sheet.sequence = moved
-  @sheet.moves += 1
+  take_step(moved, own)
+}
+
+// Every edit goes through here, and is one step for Undo.
+fn take_step(changed: Sequence, own: OwnCuts?) {
+  @history.record(@sheet)
+  @sheet = Sheet { ..@sheet, sequence: changed, own }
   save()
 }
 
@@ -124,34 +128,24 @@ pub fn look_at(shown: Drawing) {
 }
 
 pub fn undo() {
-  var earlier = copy @sheet
-  if @history.undo(edit earlier) { return_to(earlier) }
+  if @history.undo(edit @sheet) { save() }
 }
 
 pub fn redo() {
-  var later = copy @sheet
-  if @history.redo(edit later) { return_to(later) }
-}
-
-// Cutting isn't a step for Undo, so the cuts only change along with the sheet, or with a move.
-fn return_to(other: Sheet) {
-  keeps_cuts = other.number == @sheet.number and other.moves == @sheet.moves
-  if keeps_cuts { @sheet.sequence = other.sequence } else { @sheet = other }
-  save()
+  if @history.redo(edit @sheet) { save() }
 }
 
 // The work at some moment, with all that Undo and Redo could then bring back.
-pub type Checkpoint { pub readonly sequence: Sequence, moves: Int, history: History<Sheet> }
+pub type Checkpoint { sheet: Sheet, history: History<Sheet> }
 
-pub fn checkpoint() -> Checkpoint {
-  Checkpoint { sequence: @sequence, moves: @sheet.moves, history: @history }
-}
+pub fn Checkpoint.sequence(self) -> Sequence { @sheet.sequence }
 
-// Takes back what has been done since then, as if it had never been.
+pub fn checkpoint() -> Checkpoint { Checkpoint { sheet: @sheet, history: @history } }
+
+// Takes back what has been typed since then, as if it had never been.
 pub fn go_back_to(earlier: Checkpoint) {
-  if earlier.sequence == @sequence { return }
-  @sheet.sequence = earlier.sequence
-  @sheet.moves = earlier.moves
+  if earlier.sequence() == @sequence { return }
+  @sheet = earlier.sheet
   @history = earlier.history
   save()
 }
@@ -159,6 +153,7 @@ pub fn go_back_to(earlier: Checkpoint) {
 // This is the only way to save, so work on another sheet is always put in Recent first. If that
 // fails, the work stays where it is.
 fn save() {
+  @times_changed += 1
   if @is_only_looking and @saved.value.drawing() is some(replaced) and replaced != @drawing {
     if not recent.keep(replaced) { return }
   }

@@ -7,15 +7,27 @@ import ../rules/sequence { Sequence }
 import ../work { Checkpoint }
 
 // `before` is the work that the typing began on, and `drawn` is what it has made of that so far.
-data Draft { text: Text, before: Checkpoint, drawn: Sequence, complaint: Text = "" }
+data Draft {
+  text: Text,
+  before: Checkpoint,
+  drawn: Sequence,
+  times_changed: Int,
+  complaint: Text = "",
+}
 
 pub view NotationField() {
   var draft: Draft? = none
 
   fn type_in(text: Str) {
-    before = @draft?.before else work.checkpoint()
+    // Typing that has drawn nothing yet begins afresh, in case another tab has changed the work.
+    before = if @draft is some(typed) and typed.drawn != typed.before.sequence() {
+      typed.before
+    } else {
+      work.checkpoint()
+    }
+
     redraw(before, text)
-    @draft = Draft { text, before, drawn: work.sequence }
+    @draft = Draft { text, before, drawn: work.sequence, times_changed: work.times_changed }
   }
 
   fn finish() {
@@ -32,9 +44,10 @@ pub view NotationField() {
     if @draft.take() is some(typed) { work.go_back_to(typed.before) }
   }
 
-  // A draft is dropped once something else has changed the sequence.
+  // A draft is dropped once something else has changed the sequence, or has been a step for Undo.
   task drop_stale_draft {
-    run while @draft is some(typed) and typed.drawn != work.sequence
+    run while @draft is some(typed)
+      and (typed.drawn != work.sequence or typed.times_changed != work.times_changed)
 
     @draft = none
   }
@@ -59,7 +72,7 @@ pub view NotationField() {
 // Text that is only half written leaves the diagram as it is. Each keystroke starts from `before`,
 // so that all of the typing is one step for Undo.
 fn redraw(before: Checkpoint, text: Str) {
-  typed = notation.read(text, before.sequence.tools()) catch _ { return }
+  typed = notation.read(text, before.sequence().tools()) catch _ { return }
   work.go_back_to(before)
   work.change_to(typed)
 }

@@ -115,9 +115,9 @@ test "after every change, another tab, a new one and a link all have the groups 
     ("Add a cylinder", "C− A+ B+ / B− A− C+"),
     ("Undo", mine),
     ("Use the fewest groups", proposed),
-    ("Undo", proposed),
+    ("Undo", mine),
+    ("Redo", proposed),
     (cutting, mine),
-    ("Redo", mine),
     ("Examples|Clamp and drill", proposed),
     ("Undo", mine),
     ("Redo", proposed),
