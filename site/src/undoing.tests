@@ -1,4 +1,5 @@
 // What Undo and Redo give back.
+import random
 import test_tabs { BrowserTab, css, open_tab }
 import ./visits { enter, link_from, open_example, open_with, recent_in, run_own_groups, shown }
 
@@ -64,23 +65,24 @@ fn work_in(tab: BrowserTab) -> List<Text> {
 type Deed =
   | undo
   | redo
-  | type_in(is_nested: Bool)
-  | cut(is_everywhere: Bool)
+  | type_nested
+  | type_crossed
+  | cut_everywhere
+  | cut_late
   | give_up_cuts
   | move
   | change_tool
   | open
 
-type Deeds = List<Deed> where 4 <= it.size <= 6
-
 fn carry_out(tab: BrowserTab, deed: Deed) {
   match deed {
     :undo => if tab.is_enabled("Undo") { tab.click("Undo") }
     :redo => if tab.is_enabled("Redo") { tab.click("Redo") }
-    :type_in(is_nested) => enter(tab, if is_nested { "A+ B+ B- A-" } else { "A+ B+ A- B-" })
-    :cut(is_everywhere) => {
+    :type_nested => enter(tab, "A+ B+ B- A-")
+    :type_crossed => enter(tab, "A+ B+ A- B-")
+    :cut_everywhere | :cut_late => {
       tab.click("Try it yourself")
-      first = if is_everywhere { 2 } else { 3 }
+      first = if deed == :cut_late { 3 } else { 2 }
       for step in first..=tab.count(css(".practice .step")) { tab.click("Cut before step {step}") }
       tab.click(if tab.is_enabled("Run my groups") { "Run my groups" } else { "Close" })
       tab.press("0")
@@ -96,7 +98,12 @@ fn carry_out(tab: BrowserTab, deed: Deed) {
 }
 
 // The model knows nothing of what a deed does. If the work is any different after it, it's a step.
-fn expect_each_change_is_a_step(deeds: [Deed]) {
+test "whatever changes the work is one step, and Undo and Redo give just what one had" {
+  set_time_limit(4m)
+  var rng = random.new(each(1, 2, 3, 4))
+  var deeds: List<Deed> = Deed.all[..] + Deed.all + [:undo, :undo, :redo]
+  rng.shuffle(edit deeds)
+
   tab = open_with("A+ B+ B- A-")
   run_own_groups(tab, [3, 4])
   tab.reload()
@@ -117,15 +124,10 @@ fn expect_each_change_is_a_step(deeds: [Deed]) {
     expect tab.is_enabled("Undo") == (at > 0) and tab.is_enabled("Redo") == (at + 1 < had.size)
   }
 
-  for earlier in had[..at].reversed() {
-    tab.click("Undo")
-    expect work_in(tab) == earlier
+  for (deed, stops) in [(Deed.undo, had[..at].reversed()), (Deed.redo, had[1..])] {
+    for stop in stops {
+      carry_out(tab, deed)
+      expect work_in(tab) == stop
+    }
   }
-}
-
-test "whatever changes the work is one step, and Undo and Redo give just what one had" (
-  deeds: Deeds,
-) {
-  set_time_limit(4m)
-  expect_each_change_is_a_step(deeds)
 }
