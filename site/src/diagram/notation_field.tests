@@ -1,5 +1,5 @@
-import test_tabs { css, open_tab, role }
-import ../visits { enter, open_with }
+import test_tabs { BrowserTab, css, open_tab, role }
+import ../visits { enter, open_with, run_own_groups, shown }
 
 with test_tabs
 
@@ -59,4 +59,54 @@ test "typing that is taken back doesn't cost the work that Redo was keeping" {
   tab.press("escape")
   tab.click("Redo")
   expect tab.value("Sequence") == "A+ B+ B− A−"
+}
+
+fn press_each(tab: BrowserTab, text: Str) {
+  for char in text.chars {
+    tab.press(if char == ' ' { "space" } else { "{char}" })
+  }
+}
+
+test "Ctrl+Z after Enter brings back the earlier sequence, however it was typed over" {
+  set_time_limit(2m)
+  tab = open_tab("/")
+  tab.click("Sequence")
+  tab.press("ctrl+a")
+  if each(true, false) { tab.press("backspace") }
+  if each(true, false) {
+    press_each(tab, "A+ B+ B- A-")
+  } else {
+    tab.paste("Sequence", "A+ B+ B- A-")
+  }
+
+  tab.press("enter")
+  for _ in 0..2 {
+    tab.press("ctrl+z")
+    expect tab.value("Sequence") == "A+ B+ C+ A− C− B−" and tab.is_visible("B− in step 6")
+    expect tab.texts(css(".name .tool")) == ["Feeder", "Clamp", "Drill"] and tab.is_disabled("Undo")
+    expect tab.stored(:local, "sequence")
+      == `{"strokes":"A+ B+ C+ A− C− B−","tools":["feeder","clamp","drill"],"cuts":[]}`
+  }
+
+  tab.press("ctrl+shift+z")
+  expect tab.value("Sequence") == "A+ B+ B− A−"
+}
+
+test "the keys undo and redo cuts in the field, but take back unfinished typing first" {
+  set_time_limit(2m)
+  as_cut = "A+ B+ B− A− = A+ B+ / B− / A− (own)"
+  tab = open_with("A+ B+ B- A-")
+  run_own_groups(tab, [3, 4])
+  tab.press_in("Sequence", "ctrl+z")
+  expect shown(tab) == "A+ B+ B− A− = A+ B+ / B− A− (proposed)"
+  tab.press_in("Sequence", "ctrl+shift+z")
+  expect shown(tab) == as_cut
+
+  tab.press_in("Sequence", "end")
+  press_each(tab, each(" C+", " C+ C-"))
+  expect tab.value("Sequence").starts_with("A+ B+ B− A− C+")
+  tab.press("ctrl+z")
+  expect shown(tab) == as_cut
+  tab.reload()
+  expect shown(tab) == as_cut
 }
