@@ -62,6 +62,34 @@ fn work_in(tab: BrowserTab) -> List<Text> {
   [shown(tab), tab.stored(:local, "sequence") else ""] + tab.texts(css(".name .tool"))
 }
 
+test "any typing that is unfinished or refused is all taken back by Ctrl+Z, and stops Ctrl+Shift+Z" {
+  set_time_limit(3m)
+  tab = open_with(nested)
+  run_own_groups(tab, [4, 6])
+  for target in ["Add a cylinder", "Undo"] { tab.click(target) }
+  before = work_in(tab)
+  for (text, key) in [
+    ("", "end"),
+    ("", "enter"),
+    ("A+ B", "end"),
+    ("A+ B", "tab"),
+    ("A+ A-", "end"),
+    ("A+ A- B+ B-", "end"),
+    ("A+ A- B+", "enter"),
+    ("A+ A- B+", "tab"),
+    ("a+b+c+c-b-a-", "end"),
+  ] {
+    tab.type("Sequence", text)
+    tab.press(key)
+    typed = tab.texts(css(".stroke, #complaint"))
+    tab.press_in("Sequence", "ctrl+shift+z")
+    expect tab.value("Sequence") == text and tab.texts(css(".stroke, #complaint")) == typed
+    tab.press("ctrl+z")
+    expect tab.is_focused("Sequence") and tab.attribute("Sequence", "aria-invalid") != "true"
+    expect work_in(tab) == before and tab.is_enabled("Redo")
+  }
+}
+
 type Deed =
   | undo
   | redo
@@ -74,8 +102,11 @@ type Deed =
   | change_tool
   | open
 
-fn carry_out(tab: BrowserTab, deed: Deed) {
+// Undo and Redo are done by key with the focus on `focused`, or else by their buttons.
+fn carry_out(tab: BrowserTab, deed: Deed, focused: Text?) {
   match deed {
+    :undo if focused is some(target) => tab.press_in(target, "ctrl+z")
+    :redo if focused is some(target) => tab.press_in(target, "ctrl+shift+z")
     :undo => if tab.is_enabled("Undo") { tab.click("Undo") }
     :redo => if tab.is_enabled("Redo") { tab.click("Redo") }
     :type_nested => enter(tab, "A+ B+ B- A-")
@@ -103,13 +134,14 @@ test "whatever changes the work is one step, and Undo and Redo give just what on
   var rng = random.new(each(1, 2, 3, 4))
   var deeds: List<Deed> = Deed.all[..] + Deed.all + [:undo, :undo, :redo]
   rng.shuffle(edit deeds)
+  ways: List<Text?> = [none, "Sequence", "Add a cylinder"]
 
   tab = open_with("A+ B+ B- A-")
   run_own_groups(tab, [3, 4])
   tab.reload()
   var had: List<List<Text>> = [work_in(tab)], at = 0
   for deed in deeds {
-    carry_out(tab, deed)
+    carry_out(tab, deed, ways[rng.below(ways.size)])
     now = work_in(tab)
     match deed {
       :undo => at = max(at - 1, 0)
@@ -126,7 +158,7 @@ test "whatever changes the work is one step, and Undo and Redo give just what on
 
   for (deed, stops) in [(Deed.undo, had[..at].reversed()), (Deed.redo, had[1..])] {
     for stop in stops {
-      carry_out(tab, deed)
+      carry_out(tab, deed, ways[rng.below(ways.size)])
       expect work_in(tab) == stop
     }
   }
