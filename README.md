@@ -46,6 +46,9 @@ It's written in Stet, whose pages are experimental. It has only been tried in Ch
 - Each edit or opening is one step. That includes running one's own groups, and giving them up. Running
   the cuts that are already one's own adds none.
 - All of a spell of typing is one step. Text that was refused goes at the next edit, Undo or Redo.
+- Ctrl+Z and Ctrl+Shift+Z do what the buttons do, in the sequence field too. But while the typing there
+  is unfinished or refused, Ctrl+Z takes all of it back, as Escape does, and Ctrl+Shift+Z does nothing.
+  The Undo in the browser's own menus does nothing in the field.
 
 ## Moving a stroke
 

@@ -6,13 +6,16 @@ import ./work
 
 pub type Action = play | step | reset | rewire | undo | redo | help
 
+pub const undo_keys = "mod+z"
+pub const redo_keys = "mod+shift+z"
+
 pub const all: List<Command<Action>> = [
   Command { id: :play, label: "Run or pause", keys: "r" },
   Command { id: :step, label: "Make one step", keys: "s" },
   Command { id: :reset, label: "Reset the machine", keys: "0" },
   Command { id: :rewire, label: "Switch between direct and cascade", keys: "w" },
-  Command { id: :undo, label: "Undo", keys: "mod+z" },
-  Command { id: :redo, label: "Redo", keys: "mod+shift+z" },
+  Command { id: :undo, label: "Undo", keys: undo_keys },
+  Command { id: :redo, label: "Redo", keys: redo_keys },
   Command { id: :help, label: "How it works", keys: "?" },
 ]
 

@@ -2,6 +2,8 @@
 //
 // Leaving the field must not move anything, or the click that left it would miss. So the diagram
 // follows each keystroke that gives a whole sequence, and a complaint floats over the page.
+import widgets/shortcuts
+import ../commands { redo_keys, undo_keys }
 import ../rules/notation
 import ../rules/sequence { Sequence }
 import ../work { Checkpoint }
@@ -44,6 +46,18 @@ pub view NotationField() {
     if @draft.take() is some(typed) { work.go_back_to(typed.before) }
   }
 
+  // The page's shortcuts leave these keys to a field.
+  fn press(event: KeyEvent) {
+    keys = shortcuts.keys_of(event) else return
+    if keys == undo_keys {
+      event.prevent_default()
+      if @draft is none { work.undo() } else { cancel() }
+    } else if keys == redo_keys {
+      event.prevent_default()
+      if @draft is none { work.redo() }
+    }
+  }
+
   // A draft is dropped once something else has changed the sequence, or has been a step for Undo.
   task drop_stale_draft {
     run while @draft is some(typed)
@@ -64,6 +78,8 @@ pub view NotationField() {
       on.input={type_in(value)}
       on.blur={finish()}
       on.keydown.escape={cancel()}
+      on.keydown={press(event)}
+      on.beforeinput={refuse_browsers_undo(event)}
     />
     <p id="complaint" role="alert">{@draft?.complaint else ""}</p>
   </form>
@@ -75,4 +91,10 @@ fn redraw(before: Checkpoint, text: Str) {
   typed = notation.read(text, before.sequence().tools()) catch _ { return }
   work.go_back_to(before)
   work.change_to(typed)
+}
+
+// The browser's menus have an undo of their own. It doesn't know that the page rewrites the field,
+// so it can give text that nobody typed.
+fn refuse_browsers_undo(event: TextEvent) {
+  if event.input_type is "historyUndo" | "historyRedo" { event.prevent_default() }
 }

@@ -110,3 +110,15 @@ test "the keys undo and redo cuts in the field, but take back unfinished typing 
   tab.reload()
   expect shown(tab) == as_cut
 }
+
+test "the browser's own undo can't reach the field from a dialog, or by Ctrl+Y" {
+  tab = open_tab("/")
+  tab.press_in("Sequence", "ctrl+a")
+  tab.press("backspace")
+  press_each(tab, "A+ B+ B- A-")
+  tab.click("How it works")
+  for key in ["ctrl+z", "ctrl+z", "escape"] { tab.press(key) }
+  expect tab.value("Sequence") == "A+ B+ B− A−"
+  tab.press_in("Sequence", "ctrl+y")
+  expect tab.value("Sequence") == "A+ B+ B− A−"
+}
