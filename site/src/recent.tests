@@ -65,12 +65,13 @@ test "a link adds to Recent only once it is edited, and then in every tab" {
   expect recent_in(tab) == [mine]
 }
 
+const typed: List<Text> = [
+  "A+ A−", "A− A+", "A+ B− A− B+", "A− B+ A+ B−", "A− B− A+ B+", "B+ A+ B− A−", "B− A+ B+ A−",
+  "B+ A− B− A+", "B− A− B+ A+", "(A+ B+) (A− B−)", mine,
+]
+
 test "Recent keeps the last ten, newest first, and a repeat moves to the top" {
   set_time_limit(2m)
-  typed: List<Text> = [
-    "A+ A−", "A− A+", "A+ B− A− B+", "A− B+ A+ B−", "A− B− A+ B+", "B+ A+ B− A−", "B− A+ B+ A−",
-    "B+ A− B− A+", "B− A− B+ A+", "(A+ B+) (A− B−)", mine,
-  ]
   tab = open_tab("/")
   for text in typed {
     enter(tab, text)
@@ -81,6 +82,23 @@ test "Recent keeps the last ten, newest first, and a repeat moves to the top" {
   pick(tab, 10)
   open_example(tab, "Peck drilling")
   expect recent_in(tab) == [typed[1]] + typed[2..].reversed()
+}
+
+test "picking the oldest of ten entries keeps it, below the work that it replaces" {
+  set_time_limit(2m)
+  tab = open_tab("/")
+  for text in typed[..10] {
+    enter(tab, text)
+    open_example(tab, "Peck drilling")
+  }
+
+  enter(tab, mine)
+  pick(tab, 10)
+  listed: List<Text> = [mine, "A+ A−"] + typed[2..10].reversed()
+  expect tab.value("Sequence") == "A+ A−" and recent_in(tab) == listed
+  tab.click("Add a cylinder")
+  tab.reload()
+  expect recent_in(tab) == listed
 }
 
 test "ordinary edits add nothing to Recent, and nor does going back from a link" {
