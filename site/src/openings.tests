@@ -1,0 +1,85 @@
+// Two tabs open and edit things by turns, beside a plain model of the save and of Recent.
+import random
+import test_tabs { BrowserTab, css, open_tab, wait }
+import ./visits { enter, open_example, pick }
+
+with test_tabs
+
+// A drawing is written here as Recent lists it, with its strokes and then its tools.
+const example = "A+ B+ B− A− Clamp, Drill"
+
+fn drawing_in(tab: BrowserTab) -> Text {
+  "{tab.value("Sequence")} {tab.texts(css(".name .tool")).join(", ")}"
+}
+
+fn entries_in(tab: BrowserTab) -> List<Text> {
+  tab.click("Recent")
+  listed = tab.texts(css("[role=menuitem]"))
+  tab.press("escape")
+  listed
+}
+
+data Model { saved: Text, recent: List<Text> }
+
+fn Model.put_on_top(edit self, entry: Text) {
+  if entry == example { return }
+  @recent.retain(other => other != entry)
+  @recent.insert(0, entry)
+  @recent.truncate(10)
+}
+
+fn Model.replace_with(edit self, drawing: Text) {
+  if @saved != drawing { @put_on_top(@saved) }
+  @saved = drawing
+}
+
+const sequences: List<Text> = [
+  "A+ B− A− B+", "A− B+ A+ B−", "A− B− A+ B+", "B+ A+ B− A−", "B− A+ B+ A−", "B+ A− B− A+",
+  "B− A− B+ A+", "A+ B− B+ A−", "A− B+ B− A+", "A− B− B+ A+", "B+ A+ A− B−", "B− A+ A− B+",
+  "B+ A− A+ B−", "B− A− A+ B+", "A+ A−", "A− A+",
+]
+
+type Deed = type_in | edit_link | open_example | pick_any | pick_oldest
+
+test "an entry only leaves Recent when ten newer ones push it out, and a picked one is new" {
+  set_time_limit(4m)
+  var rng = random.new(each(1, 2, 3))
+  var deeds = List.filled(3, Deed.all).flat_map(all => all)
+  rng.shuffle(edit deeds)
+
+  tabs = [open_tab("/"), open_tab("/")]
+  open_example(tabs[0], "Clamp and drill")
+  entries = sequences[..10].map(text => `{"strokes":"` + text + `","tools":["clamp","drill"]}`)
+  for tab in tabs { tab.store(:local, "recent", "[{entries.join(",")}]") }
+  var model = Model { saved: example, recent: sequences[..10].map(text => "{text} Clamp, Drill") }
+  for deed in deeds {
+    tab = tabs[rng.below(2)]
+    match deed {
+      :type_in => {
+        enter(tab, sequences[rng.between(8, 15)])
+        model.saved = drawing_in(tab)
+      }
+      :edit_link => {
+        tab.visit("/?strokes=(A%2BB%2B)A-B-")
+        enter(tab, sequences[rng.between(8, 15)])
+        model.replace_with(drawing_in(tab))
+      }
+      :open_example => {
+        open_example(tab, "Clamp and drill")
+        model.replace_with(example)
+      }
+      :pick_any | :pick_oldest => {
+        place = if deed == :pick_oldest { 10 } else { rng.between(1, 10) }
+        picked = model.recent[place - 1]
+        pick(tab, place)
+        model.put_on_top(picked)
+        model.replace_with(picked)
+      }
+    }
+
+    wait(100ms)
+    for each_tab in tabs {
+      expect drawing_in(each_tab) == model.saved and entries_in(each_tab) == model.recent
+    }
+  }
+}
