@@ -37,7 +37,8 @@ It's written in Stet, whose pages are experimental. It has only been tried in Ch
 - When an example, an edited link or a recent sequence replaces the saved one, that goes into Recent. So
   does whatever is replaced by undoing or redoing such an opening. Ordinary edits add nothing.
 - Recent keeps ten, newest first, with no repeats and no unedited examples. The same strokes with other
-  tools or cuts aren't a repeat. Picking an entry opens it as an example is opened, and leaves it listed.
+  tools or cuts aren't a repeat. Picking an entry opens it as an example is opened, and it counts as new.
+  It moves to the top, and any work that it replaces then goes in above it.
 - If the browser has no room to save Recent, the saved sequence isn't replaced.
 
 ## Undo and Redo

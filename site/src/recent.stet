@@ -8,10 +8,11 @@ live saved = storage.slot("recent", List<Written>())
 
 pub live drawings = Shelf.of(readable(@saved.value)).drawings
 
-// Returns false if the list couldn't be saved.
-pub fn keep(replaced: Drawing) -> Bool {
+// Puts a drawing at the top, even if it's listed already. Returns false if the list couldn't be
+// saved.
+pub fn keep(drawing: Drawing) -> Bool {
   @saved.change(entries => {
-    entries = Shelf.of([replaced] + readable(entries)).drawings.map(it => Written.of(it))
+    entries = Shelf.of([drawing] + readable(entries)).drawings.map(it => Written.of(it))
   })
 
   not @saved.has_failed

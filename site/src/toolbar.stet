@@ -46,7 +46,7 @@ view RecentMenu() {
       <Icon name={icons.chevron_down}/>
     }
     for place, drawing in recent.drawings key place {
-      <MenuItem on.click={work.open(drawing)}>
+      <MenuItem on.click={work.open_recent(drawing)}>
         <span class="choice">
           <b>{notation.write(drawing.sequence)}</b>
           <small>{words.tools_and_cuts(drawing)}</small>

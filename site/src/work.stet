@@ -120,6 +120,12 @@ pub fn open(opened: Drawing) {
   save()
 }
 
+// The entry counts as new first, or the work that it replaces could push it out of Recent.
+pub fn open_recent(picked: Drawing) {
+  _ = recent.keep(picked)
+  open(picked)
+}
+
 // Shows someone else's drawing. It isn't saved until it is edited, so looking costs no work.
 pub fn look_at(shown: Drawing) {
   if shown != @drawing { @history.record(@sheet) }
