@@ -141,3 +141,35 @@ test "a link's cuts give way to the page's if they can't be read, or would be tu
   tab.click("Undo")
   expect groups(tab) == "A+ B+ / B− / A−"
 }
+
+const cuts_notice = "The cuts in that link couldn’t be used, so the page’s groups stand in."
+
+test "a link says so as it opens if its cuts can't be used, and never changes the save" {
+  set_time_limit(2m)
+  tab = open_with("A- A+")
+  saved = tab.stored(:local, "sequence")
+  (proposed, as_cut) = ("A+ B+ / B− A−", "A+ B+ / B− / A−")
+  for (cuts, has_notice, wired) in [
+    ("&cuts=1+3+4.", true, proposed),
+    ("&cuts=1,3,4", true, proposed),
+    ("&cuts=1+3+9", true, proposed),
+    ("&cuts=2+4", true, proposed),
+    ("&cuts=1+3", false, proposed),
+    ("&cuts=", false, proposed),
+    ("", false, proposed),
+    ("&cuts=1+3+4", false, as_cut),
+  ] {
+    tab.visit(classic_link + cuts)
+    expect tab.is_visible(cuts_notice) == has_notice
+    expect tab.texts(css("#verdict"))[0].ends_with("when wired directly")
+    expect groups(tab) == wired and tab.stored(:local, "sequence") == saved
+  }
+}
+
+test "the notice is still there when a link that was opened in the background is looked at" {
+  tab = open_tab("{classic_link}&cuts=2+4")
+  tab.hide()
+  wait(5m)
+  tab.show()
+  expect tab.is_visible(cuts_notice)
+}
