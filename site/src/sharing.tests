@@ -1,6 +1,6 @@
 import test_tabs { css, open_tab, wait }
 import ./rules/tools { Tool }
-import ./visits { enter, groups, open_with, run_own_groups }
+import ./visits { enter, groups, link_from, open_with, run_own_groups }
 
 with test_tabs
 
@@ -172,4 +172,23 @@ test "the notice is still there when a link that was opened in the background is
   wait(5m)
   tab.show()
   expect tab.is_visible(cuts_notice)
+}
+
+test "whatever cuts a link has, they're used just as they are, or the page says that they weren't" {
+  set_time_limit(3m)
+  steps: List<Text> = ["1", "2", "3", "4"]
+  every_set = List.filled_by(15, set => {
+    [0, 1, 2, 3].filter(bit => ((set + 1) >> bit) & 1 == 1).map(bit => steps[bit]).join("+")
+  })
+
+  damaged = ["0+", "5", "-", ")", "%2B3", "%FF", "%", "%C2%A0"].flat_map(stray => {
+    ["{stray}1+3+4", "1+3{stray}4", "1+3+4{stray}"]
+  })
+
+  tab = open_tab("/")
+  for cuts in each(every_set, damaged) {
+    tab.visit("{classic_link}&cuts={cuts}")
+    has_notice = tab.is_visible(cuts_notice)
+    expect link_from(tab).ends_with(if has_notice { "&tools=clamp+drill" } else { "&cuts={cuts}" })
+  }
 }
