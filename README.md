@@ -33,7 +33,8 @@ It's written in Stet, whose pages are experimental. It has only been tried in Ch
   replaces the saved one only once it's edited. A cylinder whose tool is unknown gets one that no other has.
 - Running one's own groups counts as an edit, and so does giving them up.
 - Saved or linked cuts that can't be read, or that the exercise would turn down, give way to the page's
-  proposal.
+  proposal. A link then says so as it opens, in a notice that stays until it's dismissed. One whose cuts
+  are missing or blank gets no notice.
 - When an example, an edited link or a recent sequence replaces the saved one, that goes into Recent. So
   does whatever is replaced by undoing or redoing such an opening. Ordinary edits add nothing.
 - Recent keeps ten, newest first, with no repeats and no unedited examples. The same strokes with other

@@ -35,10 +35,16 @@ pub fn open_link() {
   listed = router.query("tools") else ""
   names = listed.words().list()
   tools = tools_named(names[..min(names.size, max_cylinders)])
-  cuts = numbers_in(router.query("cuts") else "").map(numbers => json.encode_raw(numbers))
+  cuts_text = router.query("cuts") else ""
+  cuts = numbers_in(cuts_text).map(numbers => json.encode_raw(numbers))
   if (Written { strokes, tools, cuts }).drawing() is some(linked) {
     work.look_at(linked)
     @is_link_in_address = true
+    if linked.own_groups is none and not cuts_text.is_blank() {
+      // It stays until it's dismissed, since the link may have been opened in the background.
+      notice = "The cuts in that link couldn’t be used, so the page’s groups stand in."
+      toasts.show(notice, kind: :warning, duration: 0s)
+    }
   } else {
     router.replace("/")
     toasts.show("The sequence in that link can’t be read.", kind: :error)
