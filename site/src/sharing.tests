@@ -1,6 +1,6 @@
 import test_tabs { css, open_tab, wait }
 import ./rules/tools { Tool }
-import ./visits { enter, groups, link_from, open_with, run_own_groups }
+import ./visits { enter, groups, link_from, open_with, recent_in, run_own_groups }
 
 with test_tabs
 
@@ -190,5 +190,25 @@ test "whatever cuts a link has, they're used just as they are, or the page says 
     tab.visit("{classic_link}&cuts={cuts}")
     has_notice = tab.is_visible(cuts_notice)
     expect link_from(tab).ends_with(if has_notice { "&tools=clamp+drill" } else { "&cuts={cuts}" })
+  }
+}
+
+test "an edit in another tab leaves a link open, with its address and its exercise" {
+  set_time_limit(2m)
+  longer = "A+ B+ C+ C− B− A− D+ D−"
+  mine = open_with("A+ B+ C+ C- B- A-")
+  linked = open_tab(classic_link)
+  for target in ["Try it yourself", "Cut before step 3"] { linked.click(target) }
+  mine.click("Add a cylinder")
+  wait(100ms)
+  expect linked.value("Sequence") == "A+ B+ B− A−" and linked.address() == classic_link
+  expect linked.count(css(".cut[aria-pressed=true]")) == 2
+
+  (clicks, sequence, listed) =
+    each(("Run my groups|Reset", "A+ B+ B− A−", longer), ("Close|Undo", longer, ""))
+  for target in clicks.split('|') { linked.click(target) }
+  wait(100ms)
+  for tab in [mine, linked] {
+    expect tab.value("Sequence") == sequence and recent_in(tab).join("|") == listed
   }
 }
