@@ -7,6 +7,8 @@ with test_tabs
 
 // A drawing is written here as Recent lists it, with its strokes and then its tools.
 const example = "A+ B+ B− A− Clamp, Drill"
+const linked = "(A+ B+) A− B− Clamp, Drill"
+const link = "/?strokes=(A%2BB%2B)A-B-"
 
 fn drawing_in(tab: BrowserTab) -> Text {
   "{tab.value("Sequence")} {tab.texts(css(".name .tool")).join(", ")}"
@@ -39,12 +41,12 @@ const sequences: List<Text> = [
   "B+ A− A+ B−", "B− A− A+ B+", "A+ A−", "A− A+",
 ]
 
-type Deed = type_in | edit_link | open_example | pick_any | pick_oldest
+type Deed = type_in | open_link | undo_link | open_example | pick_any | pick_oldest
 
-test "an entry only leaves Recent when ten newer ones push it out, and a picked one is new" {
+test "each tab has its link or the saved work, and Recent has the ten newest entries" {
   set_time_limit(4m)
   var rng = random.new(each(1, 2, 3))
-  var deeds = List.filled(3, Deed.all).flat_map(all => all)
+  var deeds = List.filled(3, Deed.all[..] + [:open_link, :type_in]).flat_map(all => all)
   rng.shuffle(edit deeds)
 
   tabs = [open_tab("/"), open_tab("/")]
@@ -52,18 +54,18 @@ test "an entry only leaves Recent when ten newer ones push it out, and a picked 
   entries = sequences[..10].map(text => `{"strokes":"` + text + `","tools":["clamp","drill"]}`)
   for tab in tabs { tab.store(:local, "recent", "[{entries.join(",")}]") }
   var model = Model { saved: example, recent: sequences[..10].map(text => "{text} Clamp, Drill") }
+  var is_looking = [false, false]
   for deed in deeds {
-    tab = tabs[rng.below(2)]
+    at = rng.below(2)
+    tab = tabs[at]
     match deed {
       :type_in => {
         enter(tab, sequences[rng.between(8, 15)])
+        if is_looking[at] { model.put_on_top(model.saved) }
         model.saved = drawing_in(tab)
       }
-      :edit_link => {
-        tab.visit("/?strokes=(A%2BB%2B)A-B-")
-        enter(tab, sequences[rng.between(8, 15)])
-        model.replace_with(drawing_in(tab))
-      }
+      :open_link => tab.visit(link)
+      :undo_link => if is_looking[at] { tab.click("Undo") }
       :open_example => {
         open_example(tab, "Clamp and drill")
         model.replace_with(example)
@@ -77,9 +79,11 @@ test "an entry only leaves Recent when ten newer ones push it out, and a picked 
       }
     }
 
+    is_looking[at] = deed == :open_link
     wait(100ms)
-    for each_tab in tabs {
-      expect drawing_in(each_tab) == model.saved and entries_in(each_tab) == model.recent
+    for place, seen in tabs {
+      expected = if is_looking[place] { (link, linked) } else { ("/", model.saved) }
+      expect (seen.address(), drawing_in(seen)) == expected and entries_in(seen) == model.recent
     }
   }
 }

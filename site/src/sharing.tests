@@ -1,6 +1,6 @@
 import test_tabs { css, open_tab, wait }
 import ./rules/tools { Tool }
-import ./visits { enter, groups, link_from, open_with, recent_in, run_own_groups }
+import ./visits { enter, groups, link_from, open_example, open_with, recent_in, run_own_groups }
 
 with test_tabs
 
@@ -211,4 +211,54 @@ test "an edit in another tab leaves a link open, with its address and its exerci
   for tab in [mine, linked] {
     expect tab.value("Sequence") == sequence and recent_in(tab).join("|") == listed
   }
+}
+
+test "whatever another tab does, a link's tab shows the same, and its Undo gives the newest work" {
+  set_time_limit(3m)
+  mine = open_tab("/")
+  open_example(mine, each("Clamp and drill", "Stamp and eject"))
+  linked = open_tab(classic_link)
+  for target in ["Cascade", "Show step 3", "Build sheet"] { linked.click(target) }
+  before = linked.texts(css("main, dialog"))
+  for clicks in [
+    "Add a cylinder",
+    "Undo",
+    "Redo",
+    "Examples|Clamp and drill",
+    "Try it yourself|Cut before step 3|Cut before step 4|Run my groups|Reset",
+    "Cylinder B, Drill|Stamp",
+  ] {
+    for target in clicks.split('|') { mine.click(target) }
+    wait(100ms)
+    expect linked.address() == classic_link and linked.texts(css("main, dialog")) == before
+  }
+
+  (saved, listed) = (mine.stored(:local, "sequence"), recent_in(mine))
+  for target in ["Close", "Undo"] { linked.click(target) }
+  expect groups(linked) == "A+ B+ / B− / A−" and linked.is_disabled("Undo")
+  expect linked.stored(:local, "sequence") == saved and recent_in(linked) == listed
+}
+
+test "typing that began on a link before another tab's edit is undone to the newer work" {
+  mine = open_with("A- A+")
+  linked = open_tab(classic_link)
+  linked.type("Sequence", "A+ B")
+  mine.click("Add a cylinder")
+  wait(100ms)
+  expect linked.value("Sequence") == "A+ B"
+  enter(linked, "A+ A- B+ B-")
+  for _ in 0..2 { linked.click("Undo") }
+  expect linked.value("Sequence") == "A− A+ B+ B−" and linked.is_disabled("Undo")
+}
+
+test "a link's tab that slept through an edit still finds the newest work" {
+  _ = open_with("A- A+")
+  linked = open_tab(classic_link)
+  linked.hide()
+  linked.store(:local, "sequence", `{"strokes":"A+ A-","cuts":[]}`, is_heard: false)
+  linked.show()
+  (target, sequence, listed) =
+    each(("Undo", "A+ A−", ""), ("Add a cylinder", "A+ B+ B− A− C+ C−", "A+ A−"))
+  linked.click(target)
+  expect linked.value("Sequence") == sequence and recent_in(linked).join("|") == listed
 }
