@@ -31,6 +31,9 @@ It's written in Stet, whose pages are experimental. It has only been tried in Ch
   So is Recent.
 - A link has the same three, as in `/?strokes=A%2BB%2BB-A-&tools=clamp+drill&cuts=1+3+4`. Its sequence
   replaces the saved one only once it's edited. A cylinder whose tool is unknown gets one that no other has.
+- A tab that's only looking at a link keeps it when another tab edits, with its address, its wiring and any
+  open exercise or sheet. Undo there goes to the work that's saved at that moment, and is off while that's
+  the same as the link. Any other tab takes the edit, and forgets its own steps.
 - Running one's own groups counts as an edit, and so does giving them up.
 - Saved or linked cuts that can't be read, or that the exercise would turn down, give way to the page's
   proposal. A link then says so as it opens, in a notice that stays until it's dismissed. One whose cuts

@@ -134,6 +134,7 @@ pub fn look_at(shown: Drawing) {
 }
 
 pub fn undo() {
+  catch_up()
   if @history.undo(edit @sheet) { save() }
 }
 
@@ -160,12 +161,19 @@ pub fn go_back_to(earlier: Checkpoint) {
 // fails, the work stays where it is.
 fn save() {
   @times_changed += 1
+  catch_up()
   if @is_only_looking and @saved.value.drawing() is some(replaced) and replaced != @drawing {
     if not recent.keep(replaced) { return }
   }
 
   @saved.set(Written.of(@drawing))
   @saved_sheet_number = @sheet.number
+}
+
+// Saved work that is about to be replaced or gone back to must be the newest, even if this tab
+// hasn't heard of it yet.
+fn catch_up() {
+  if @is_only_looking { @saved.read_again() }
 }
 
 fn saved_drawing() -> Drawing {
@@ -180,8 +188,12 @@ fn sheet_for(shown: Drawing, number: Int) -> Sheet {
 // The history is cleared, or Undo would erase what the other tab did.
 fn follow_other_tab() {
   theirs = sheet_for(saved_drawing(), @saved_sheet_number)
-
-  // A tab that has an older build of the page says nothing about cuts, so it takes none away.
-  @sheet = if @saved.value.cuts is none { Sheet { ..theirs, own: @sheet.own } } else { theirs }
   @history.clear()
+  if @is_only_looking {
+    // The link stays, as if it had just been opened over their work.
+    if saved_drawing() != @drawing { @history.record(theirs) }
+  } else {
+    // A tab that has an older build of the page says nothing about cuts, so it takes none away.
+    @sheet = if @saved.value.cuts is none { Sheet { ..theirs, own: @sheet.own } } else { theirs }
+  }
 }

@@ -101,6 +101,8 @@ test "editing goes on when nothing can be saved" {
   tab.set_storage_full(true)
   enter(tab, "A+ A-")
   expect tab.count(css(".stroke")) == 2
+  for target in ["Examples", "Peck drilling", "Undo"] { tab.click(target) }
+  expect tab.value("Sequence") == "A+ A−"
 }
 
 type Choice = Int where 0 <= it <= 3
