@@ -141,3 +141,10 @@ test "two tabs that each edit a link lose neither one's work" {
   wait(100ms)
   for tab in [one, other] { expect recent_in(tab) == ["A+ A−", "A− A+", mine] }
 }
+
+test "typing over a link keeps the saved work, even if it spells that on the way" {
+  tab = open_with("A+ A-")
+  tab.visit(link + "&tools=feeder")
+  enter(tab, "A+ A- B- B+")
+  expect recent_in(tab) == ["A+ A−"]
+}
