@@ -148,3 +148,23 @@ test "typing over a link keeps the saved work, even if it spells that on the way
   enter(tab, "A+ A- B- B+")
   expect recent_in(tab) == ["A+ A−"]
 }
+
+test "any edit of a link puts the saved work in Recent, even one that arrives at that very work" {
+  set_time_limit(2m)
+  edit_made = each(
+    "Add a cylinder",
+    "Cylinder A, Clamp|Ejector",
+    "Cascade|Use the fewest groups",
+    "Try it yourself|Cut before step 2|Cut before step 3|Cut before step 4|Run my groups|Reset",
+    "left",
+  )
+  tab = open_tab("/")
+  for times in 0..2 {
+    tab.visit(link + "&cuts=1+2+4")
+    for target in edit_made.split('|') {
+      if target == "left" { tab.press_in("B+ in step 3", target) } else { tab.click(target) }
+    }
+
+    expect recent_in(tab) == List.filled(times, tab.value("Sequence"))
+  }
+}
