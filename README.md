@@ -39,7 +39,8 @@ It's written in Stet, whose pages are experimental. It has only been tried in Ch
   proposal. A link then says so as it opens, in a notice that stays until it's dismissed. One whose cuts
   are missing or blank gets no notice.
 - When an example, an edited link or a recent sequence replaces the saved one, that goes into Recent. So
-  does whatever is replaced by undoing or redoing such an opening. Ordinary edits add nothing.
+  does whatever is replaced by undoing or redoing such an opening. A link's first change puts in the work
+  that's saved at that moment, even if it arrives at just the same. Ordinary edits add nothing.
 - Recent keeps ten, newest first, with no repeats and no unedited examples. The same strokes with other
   tools or cuts aren't a repeat. Picking an entry opens it as an example is opened, and it counts as new.
   It moves to the top, and any work that it replaces then goes in above it.

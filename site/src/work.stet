@@ -110,7 +110,7 @@ pub fn move(handle: Handle, slot: Slot) {
 fn take_step(changed: Sequence, own: OwnCuts?) {
   @history.record(@sheet)
   @sheet = Sheet { ..@sheet, sequence: changed, own }
-  save()
+  save(is_edit: true)
 }
 
 // A new sequence begins with direct wiring, so that its faults are seen before their cure.
@@ -159,10 +159,12 @@ pub fn go_back_to(earlier: Checkpoint) {
 
 // This is the only way to save, so work on another sheet is always put in Recent first. If that
 // fails, the work stays where it is.
-fn save() {
+fn save(is_edit: Bool = false) {
   @times_changed += 1
   catch_up()
-  if @is_only_looking and @saved.value.drawing() is some(replaced) and replaced != @drawing {
+
+  // An edit that arrives at the saved work may only be passing through it, as typing does.
+  if @is_only_looking and @saved.value.drawing() is some(replaced) and (is_edit or replaced != @drawing) {
     if not recent.keep(replaced) { return }
   }
 
