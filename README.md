@@ -189,9 +189,14 @@ These are only tested.
   gone only when it was left empty. The model in regrouping.tests moves strokes along a row of cards. It's
   tried on every move and every sound set of cuts for the sequences of up to six strokes, not counting those
   that only swap letters or turn a cylinder round, and on generated ones.
-- Whatever is replaced gets to Recent, which is in order and leaves out unedited examples.
+- Whatever is replaced gets to Recent, which is in order and leaves out unedited examples. A picked entry
+  counts as new, and a link stays open in its tab. The model in openings.tests follows two tabs through
+  three drawn runs of openings and edits.
+- Undo and Redo give just what one had, by button or by key. The model in undoing.tests is a list of what the
+  page showed and saved, in four drawn runs of typing, cutting, moving, changing a tool and opening an example.
+- A link's cuts are read as they're written, and the page says so when it doesn't use them.
 - All that the page draws and says, such as its verdict, a stall's caption or a move's notice.
-- That the page keeps the cuts that a move works out, and Undo, saving and links.
+- That the page keeps the cuts that a move works out, and saving and links.
 - The sheet fits a phone and the width of A4. Its page breaks and its colors in print were only looked at.
 
 ## The code
