@@ -164,7 +164,9 @@ fn save(is_edit: Bool = false) {
   catch_up()
 
   // An edit that arrives at the saved work may only be passing through it, as typing does.
-  if @is_only_looking and @saved.value.drawing() is some(replaced) and (is_edit or replaced != @drawing) {
+  if @is_only_looking
+      and @saved.value.drawing() is some(replaced)
+      and (is_edit or replaced != @drawing) {
     if not recent.keep(replaced) { return }
   }
 
