@@ -57,6 +57,17 @@ test "undoing typing gives the cuts that another tab ran while it was half writt
   expect shown(tab) == nested_as_cut and tab.is_disabled("Undo")
 }
 
+test "twenty groups are given up, and brought back from the field" {
+  set_time_limit(2m)
+  strokes = ["A", "B", "C", "D", "E"].map(rod => "{rod}%2B{rod}-".repeat(2)).join("")
+  cuts = List.filled_by(20, step => "{step + 1}").join("+")
+  tab = open_tab("/?strokes={strokes}&cuts={cuts}")
+  for target in ["Cascade", "Use the fewest groups"] { tab.click(target) }
+  expect tab.count(css(".group")) == 15
+  tab.press_in("Sequence", "ctrl+z")
+  expect tab.count(css(".group")) == 20
+}
+
 // All that one has at some moment, on the page and in the save.
 fn work_in(tab: BrowserTab) -> List<Text> {
   [shown(tab), tab.stored(:local, "sequence") else ""] + tab.texts(css(".name .tool"))
