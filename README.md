@@ -70,6 +70,14 @@ It's written in Stet, whose pages are experimental. It has only been tried in Ch
 - Typing and the other edits set one's own cuts aside while the strokes differ from those that were cut.
   Until they're back, a move gets the proposal, even if it arrives at those strokes.
 
+## Limits
+
+- With forced colors, as in Windows' contrast themes, the diagram has no bars for air on a pilot or for a
+  jam. The cards and the bench can still be read.
+- Typing a whole sequence over a link counts as editing it, even if the typing is taken back. The link's
+  sequence is then the saved one, and the earlier work is in Recent.
+- Cuts that are set aside aren't saved, so they don't come back after a reload.
+
 ## The machine that it models
 
 - Each cylinder has a 5/2 valve with two pilots, which stays put unless exactly one has air. Air on
