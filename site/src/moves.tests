@@ -1,15 +1,14 @@
 // What the page does with one's own cuts when a stroke is moved.
 import test_tabs { BrowserTab, css, open_tab, wait }
-import ./visits { enter, groups, link_from, open_with, run_own_groups, shown }
+import ./visits { enter, groups, link_from, open_with, run_cuts, shown }
 
 with test_tabs
 
 const nested = "A+ B+ C+ C− B− A−"
 
-// Each of these has a cut before step 1 as well.
 fn cut_before(steps: [Int], sequence: Str = nested) -> BrowserTab {
   tab = open_with(sequence)
-  run_own_groups(tab, steps)
+  run_cuts(tab, steps)
   tab
 }
 
@@ -28,7 +27,7 @@ fn carry(tab: BrowserTab, stroke: Str, positions: [F64]) {
 
 test "a nudge keeps the cuts, in the diagram, the bench, the sheet, the save and a link" {
   set_time_limit(2m)
-  tab = cut_before([4, 6])
+  tab = cut_before([1, 4, 6])
   beside = open_tab("/")
   tab.press_in("B+ in step 2", "left")
   kept = "(A+ B+) C+ C− B− A− = A+ B+ C+ / C− B− / A− (own)"
@@ -49,7 +48,7 @@ test "a nudge keeps the cuts, in the diagram, the bench, the sheet, the save and
 
 test "moving a stroke back needn't bring its group back, but Undo does" {
   set_time_limit(2m)
-  tab = cut_before([2, 4])
+  tab = cut_before([1, 2, 4])
   tab.press_in("B+ in step 2", "left")
   expect shown(tab) == "(A+ B+) C+ C− B− A− = A+ B+ / C+ / C− B− A− (own)"
   tab.press_in("B+ in step 1", "right")
@@ -61,7 +60,7 @@ test "moving a stroke back needn't bring its group back, but Undo does" {
 
 test "a stroke that is dropped on a cut joins the side that it came from, whatever way it went" {
   set_time_limit(2m)
-  tab = cut_before([3, 4])
+  tab = cut_before([1, 3, 4])
   carry(tab, "A+ in step 1", [4.5, 3.0])
   tab.pointer_up()
   expect shown(tab) == "B+ C+ A+ C− B− A− = B+ / C+ A+ / C− B− A− (own)"
@@ -73,7 +72,7 @@ test "a stroke that is dropped on a cut joins the side that it came from, whatev
 
 test "a drag that is cancelled, or dropped where it began, changes nothing" {
   set_time_limit(2m)
-  tab = cut_before([3, 4])
+  tab = cut_before([1, 3, 4])
   tab.reload()
   saved = tab.stored(:local, "sequence")
   for stroke in ["A+ in step 1", "A− in step 6"] {
@@ -108,7 +107,7 @@ test "cuts that matched the proposal are kept too, and without any the page prop
   (is_cut, expected) =
     each((true, "A+ B+ / C+ B− / C− A− (own)"), (false, "A+ B+ C+ / B− C− A− (proposed)"))
   tab = open_with("A+ B+ B- C+ C- A-")
-  if is_cut { run_own_groups(tab, [3, 5]) }
+  if is_cut { run_cuts(tab, [1, 3, 5]) }
   if each(false, true) { tab.reload() }
   expect shown(tab) == "A+ B+ B− C+ C− A− = A+ B+ / B− C+ / C− A− (proposed)"
   tab.press_in("C+ in step 4", "left")
@@ -118,7 +117,7 @@ test "cuts that matched the proposal are kept too, and without any the page prop
 
 test "a move, and giving up the cuts that it kept, are a step each" {
   set_time_limit(2m)
-  tab = cut_before([4, 6])
+  tab = cut_before([1, 4, 6])
   tab.press_in("B+ in step 2", "left")
   tab.click("Use the fewest groups")
   tab.click("Undo")
@@ -132,7 +131,7 @@ test "a move, and giving up the cuts that it kept, are a step each" {
 
 test "typing the same change gives the proposal, and so does a move after it" {
   set_time_limit(2m)
-  tab = cut_before([4, 6])
+  tab = cut_before([1, 4, 6])
   enter(tab, "(A+ B+) C+ C- B- A-")
   expect shown(tab) == "(A+ B+) C+ C− B− A− = A+ B+ C+ / C− B− A− (proposed)"
   tab.press_in("B+ in step 1", "right")
@@ -144,7 +143,7 @@ test "typing the same change gives the proposal, and so does a move after it" {
 
 test "cuts that typing set aside still come back with their strokes, after a move in between" {
   set_time_limit(2m)
-  tab = cut_before([4, 6])
+  tab = cut_before([1, 4, 6])
   enter(tab, "A+ B+ A- B-")
   tab.press_in("B+ in step 2", "left")
   enter(tab, nested)
@@ -153,7 +152,7 @@ test "cuts that typing set aside still come back with their strokes, after a mov
 
 test "a move is still undone with its cuts after typing is taken back, though another tab cut too" {
   set_time_limit(2m)
-  tab = cut_before([4, 6])
+  tab = cut_before([1, 4, 6])
   tab.press_in("B+ in step 2", "left")
   tab.type("Sequence", "A+ A-")
   tab.store(:local, "sequence", `{"strokes":"A+ A−","tools":["feeder"],"cuts":[1,2]}`)
@@ -165,7 +164,7 @@ test "a move is still undone with its cuts after typing is taken back, though an
 
 test "a group that is left empty goes, the page says so in either wiring, and Undo brings it back" {
   set_time_limit(2m)
-  tab = cut_before([2, 3, 4])
+  tab = cut_before([1, 2, 3, 4])
   tab.click(each("Cascade", "Direct"))
   tab.press_in("B+ in step 2", "left")
   expect tab.is_visible("A group has gone, since B+ was its only stroke.")
@@ -175,7 +174,7 @@ test "a group that is left empty goes, the page says so in either wiring, and Un
 }
 
 test "the notice outlasts the next press of a key that is held down" {
-  tab = cut_before([2, 3, 4])
+  tab = cut_before([1, 2, 3, 4])
   tab.press_in("B+ in step 2", "left")
   tab.press("left")
   expect shown(tab) == "B+ A+ C+ C− B− A− = B+ A+ / C+ / C− B− A− (own)"
@@ -184,7 +183,7 @@ test "the notice outlasts the next press of a key that is held down" {
 
 test "a stroke that lands in its opposite's group costs no cut, and the page says what it added" {
   set_time_limit(2m)
-  tab = cut_before([4, 6])
+  tab = cut_before([1, 4, 6])
   tab.press_in("B+ in step 2", "right")
   tab.press("right")
   expect shown(tab) == "A+ C+ B+ C− B− A− = A+ C+ B+ / C− B− / A− (own)"
@@ -198,7 +197,7 @@ test "a stroke that lands in its opposite's group costs no cut, and the page say
 }
 
 test "a move that empties one group and needs a cut in another says both" {
-  tab = cut_before([2, 3], sequence: "A+ B+ A- B-")
+  tab = cut_before([1, 2, 3], sequence: "A+ B+ A- B-")
   tab.press_in("B+ in step 2", "right")
   expect shown(tab) == "A+ (A− B+) B− = A+ / A− B+ / B− (own)"
   expect tab.is_visible(
@@ -212,7 +211,7 @@ test "cuts that were made after a move go with Undo, and come back with Redo" {
   tab = open_with(nested)
   tab.press_in("B+ in step 2", "left")
   tab.press("right")
-  run_own_groups(tab, [4, 6])
+  run_cuts(tab, [1, 4, 6])
   for _ in 0..3 { tab.click("Undo") }
   expect shown(tab) == "{nested} = A+ B+ C+ / C− B− A− (proposed)"
   for _ in 0..3 { tab.click("Redo") }
@@ -221,7 +220,7 @@ test "cuts that were made after a move go with Undo, and come back with Redo" {
 
 test "a long walk among other edits is undone and redone exactly, and another tab follows it" {
   set_time_limit(4m)
-  tab = cut_before([2, 3, 4, 6])
+  tab = cut_before([1, 2, 3, 4, 6])
   beside = open_tab("/")
   var seen: List<Text> = [shown(tab)]
   for (target, key) in [

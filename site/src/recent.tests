@@ -1,5 +1,5 @@
-import test_tabs { BrowserTab, css, open_tab, wait }
-import ./visits { enter, groups, open_example, open_with, pick, recent_in, run_own_groups }
+import test_tabs { css, open_tab, wait }
+import ./visits { enter, groups, open_example, open_with, pick, recent_in, run_cuts }
 
 with test_tabs
 
@@ -38,7 +38,7 @@ test "however the saved work is replaced, it comes back from Recent with its too
   )
   tab = open_with("A- A+")
   open_example(tab, "Clamp and drill")
-  run_own_groups(tab, [3, 4])
+  run_cuts(tab, [1, 3, 4])
   other = open_tab(address)
   for target in clicks.split('|') {
     if target == "A− A+" { other.click(css("[role=menuitem]")) } else { other.click(target) }
@@ -103,7 +103,7 @@ test "picking the oldest of ten entries keeps it, below the work that it replace
 
 test "ordinary edits add nothing to Recent, and nor does going back from a link" {
   tab = open_with("A+ B+ B- A-")
-  run_own_groups(tab, [3, 4])
+  run_cuts(tab, [1, 3, 4])
   for target in ["Add a cylinder", "Undo", "Redo"] { tab.click(target) }
   tab.visit(link)
   tab.click("Undo")
@@ -114,7 +114,7 @@ test "ordinary edits add nothing to Recent, and nor does going back from a link"
 test "entries with the same strokes are told apart by their tools and cuts" {
   tab = open_with("A+ B+ B- A-")
   open_example(tab, "Clamp and drill")
-  run_own_groups(tab, [4, 3])
+  run_cuts(tab, [1, 4, 3])
   open_example(tab, "Clamp and drill")
   tab.click("Recent")
   expect tab.texts(css("[role=menuitem] small"))

@@ -1,6 +1,6 @@
 import test_tabs { css, open_tab, wait }
 import ./rules/tools { Tool }
-import ./visits { enter, groups, link_from, open_example, open_with, recent_in, run_own_groups }
+import ./visits { enter, groups, link_from, open_example, open_with, recent_in, run_cuts }
 
 with test_tabs
 
@@ -115,7 +115,7 @@ const classic_link = "/?strokes=A%2BB%2BB-A-"
 test "running one's own groups is an edit of a link's sequence, even if the link has those cuts" {
   tab = open_with("A- A+")
   tab.visit(classic_link + each("", "&cuts=1+3+4"))
-  run_own_groups(tab, [3, 4])
+  run_cuts(tab, [1, 3, 4])
   expect tab.address() == "/"
   tab.reload()
   expect groups(tab) == "A+ B+ / B− / A−"
@@ -123,7 +123,7 @@ test "running one's own groups is an edit of a link's sequence, even if the link
 
 test "a link's cuts give way to the page's if they can't be read, or would be turned down" {
   tab = open_with("A+ B+ B- A-")
-  run_own_groups(tab, [3, 4])
+  run_cuts(tab, [1, 3, 4])
   for cuts in [
     "",
     "2+4",

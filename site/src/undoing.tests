@@ -1,7 +1,7 @@
 // What Undo and Redo give back.
 import random
 import test_tabs { BrowserTab, css, open_tab }
-import ./visits { enter, link_from, open_example, open_with, recent_in, run_own_groups, shown }
+import ./visits { enter, link_from, open_example, open_with, recent_in, run_cuts, shown }
 
 with test_tabs
 
@@ -11,7 +11,7 @@ const nested_as_cut = "A+ B+ C+ C− B− A− = A+ B+ C+ / C− B− / A− (ow
 test "giving up one's own cuts is a step, and so is running others, but not running the same" {
   set_time_limit(2m)
   tab = open_with(nested)
-  run_own_groups(tab, [4, 6])
+  run_cuts(tab, [1, 4, 6])
   tab.reload()
   tab.click("Cascade")
   tab.click("Use the fewest groups")
@@ -19,7 +19,7 @@ test "giving up one's own cuts is a step, and so is running others, but not runn
   tab.click("Undo")
   expect shown(tab) == nested_as_cut and link_from(tab).ends_with("&cuts=1+4+6")
 
-  for _ in 0..2 { run_own_groups(tab, [3, 4]) }
+  for _ in 0..2 { run_cuts(tab, [1, 3, 4]) }
   expect shown(tab) == "{nested} = A+ B+ / C+ / C− B− A− (own)" and tab.is_disabled("Redo")
   tab.click("Undo")
   expect shown(tab) == nested_as_cut and shown(open_tab("/")) == nested_as_cut
@@ -29,9 +29,9 @@ test "giving up one's own cuts is a step, and so is running others, but not runn
 test "cutting another sequence doesn't cost the cuts of the one before" {
   set_time_limit(2m)
   tab = open_with(nested)
-  run_own_groups(tab, [4, 6])
+  run_cuts(tab, [1, 4, 6])
   enter(tab, "A+ B+ A- B-")
-  run_own_groups(tab, [2, 3])
+  run_cuts(tab, [1, 2, 3])
   tab.click("Undo")
   expect shown(tab) == "A+ B+ A− B− = A+ B+ / A− B− (proposed)"
   tab.click("Undo")
@@ -43,7 +43,7 @@ test "cutting another sequence doesn't cost the cuts of the one before" {
 test "cutting drops refused typing as any edit does, so Escape can't take the cuts back with it" {
   tab = open_with(nested)
   enter(tab, "A+ B+ B- A- C+")
-  run_own_groups(tab, [3, 4])
+  run_cuts(tab, [1, 3, 4])
   tab.press_in("Sequence", "escape")
   expect shown(tab) == "A+ B+ B− A− = A+ B+ / B− / A− (own)"
 }
@@ -51,7 +51,7 @@ test "cutting drops refused typing as any edit does, so Escape can't take the cu
 test "undoing typing gives the cuts that another tab ran while it was half written" {
   tab = open_with(nested)
   tab.type("Sequence", "A+ B")
-  run_own_groups(open_tab("/"), [4, 6])
+  run_cuts(open_tab("/"), [1, 4, 6])
   enter(tab, "A+ A- B+ B-")
   tab.click("Undo")
   expect shown(tab) == nested_as_cut and tab.is_disabled("Undo")
@@ -76,7 +76,7 @@ fn work_in(tab: BrowserTab) -> List<Text> {
 test "any typing that is unfinished or refused is all taken back by Ctrl+Z, and stops Ctrl+Shift+Z" {
   set_time_limit(3m)
   tab = open_with(nested)
-  run_own_groups(tab, [4, 6])
+  run_cuts(tab, [1, 4, 6])
   for target in ["Add a cylinder", "Undo"] { tab.click(target) }
   before = work_in(tab)
   for (text, key) in [
@@ -148,7 +148,7 @@ test "whatever changes the work is one step, and Undo and Redo give just what on
   ways: List<Text?> = [none, "Sequence", "Add a cylinder"]
 
   tab = open_with("A+ B+ B- A-")
-  run_own_groups(tab, [3, 4])
+  run_cuts(tab, [1, 3, 4])
   tab.reload()
   var had: List<List<Text>> = [work_in(tab)], at = 0
   for deed in deeds {

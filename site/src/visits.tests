@@ -20,10 +20,16 @@ pub fn rods(tab: BrowserTab) -> List<Text> {
   })
 }
 
-// Step 1 has a cut to begin with, so naming it takes that away.
-pub fn run_own_groups(tab: BrowserTab, steps: [Int]) {
+// Runs groups that are cut before just these steps, in this order, and puts the machine at rest.
+pub fn run_cuts(tab: BrowserTab, steps: [Int]) {
   tab.click("Try it yourself")
-  for step in steps { tab.click("Cut before step {step}") }
+
+  // The exercise opens with a cut before step 1.
+  if not steps.has(1) { tab.click("Cut before step 1") }
+  for step in steps {
+    if step != 1 { tab.click("Cut before step {step}") }
+  }
+
   tab.click("Run my groups")
   tab.click("Reset")
 }

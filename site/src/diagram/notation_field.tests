@@ -1,5 +1,5 @@
-import test_tabs { BrowserTab, css, open_tab, role }
-import ../visits { enter, open_with, run_own_groups, shown }
+import test_tabs { BrowserTab, css, open_tab }
+import ../visits { enter, open_with, run_cuts, shown }
 
 with test_tabs
 
@@ -96,7 +96,7 @@ test "the keys undo and redo cuts in the field, but take back unfinished typing 
   set_time_limit(2m)
   as_cut = "A+ B+ B− A− = A+ B+ / B− / A− (own)"
   tab = open_with("A+ B+ B- A-")
-  run_own_groups(tab, [3, 4])
+  run_cuts(tab, [1, 3, 4])
   tab.press_in("Sequence", "ctrl+z")
   expect shown(tab) == "A+ B+ B− A− = A+ B+ / B− A− (proposed)"
   tab.press_in("Sequence", "ctrl+shift+z")

@@ -1,5 +1,5 @@
 import test_tabs { BrowserTab, css, open_tab, wait }
-import ../visits { groups, link_from, open_with, run_own_groups }
+import ../visits { groups, link_from, open_with, run_cuts }
 
 with test_tabs
 
@@ -94,7 +94,7 @@ test "a tool changes nothing of the circuit or the exercise, at any stage of it"
 
 test "one's own groups outlast a reload, and go in a link" {
   tab = open_with("A+ B+ B- A-")
-  run_own_groups(tab, [3, 4])
+  run_cuts(tab, [1, 3, 4])
   tab.reload()
   expect groups(tab) == "A+ B+ / B− / A−"
   link = link_from(tab)
@@ -135,7 +135,7 @@ test "after every change, another tab, a new one and a link all have the groups 
 
 test "typing that is taken back doesn't cost one's own groups" {
   tab = open_with("A+ B+ B- A-")
-  run_own_groups(tab, [3, 4])
+  run_cuts(tab, [1, 3, 4])
   tab.type("Sequence", "A+ A-")
   tab.press("escape")
   tab.reload()
@@ -144,7 +144,7 @@ test "typing that is taken back doesn't cost one's own groups" {
 
 test "one's own cuts are labelled when they make as few groups as the proposal" {
   tab = open_with("A+ B+ A- B-")
-  run_own_groups(tab, [1, 2, 4])
+  run_cuts(tab, [2, 4])
   expect groups(tab) == "B− A+ / B+ A−"
   expect tab.has_text(css(".cure"), "These are your own cuts.")
   tab.click("Use the proposed groups")
@@ -153,7 +153,7 @@ test "one's own cuts are labelled when they make as few groups as the proposal" 
 
 test "cuts that are just the proposal's aren't labelled, even over the end of the cycle" {
   tab = open_with("A+ A- B+ B-")
-  run_own_groups(tab, [1, 2, 4])
+  run_cuts(tab, [2, 4])
   expect groups(tab) == "B− A+ / A− B+" and not tab.has_text(css(".cure"), "your own cuts")
 }
 

@@ -2,7 +2,7 @@ import test_tabs { BrowserTab, becomes_true, css, open_tab, wait }
 import ../rules/notation
 import ../rules/sequence { End }
 import ../rules/workshop { Paper }
-import ../visits { enter, open_with, run_own_groups }
+import ../visits { enter, open_with, run_cuts }
 
 with test_tabs
 
@@ -90,7 +90,7 @@ test "opening and printing a link's sheet saves nothing" {
 test "an open sheet follows another tab's cuts and strokes" {
   tab = sheet_of("A+ B+ B- A-", "Cascade")
   other = open_tab("/")
-  run_own_groups(other, [3, 4])
+  run_cuts(other, [1, 3, 4])
   wait(100ms)
   expect listed(tab, ".hoses h3") == "24 hoses"
   enter(other, "A+ A-")
