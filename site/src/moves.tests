@@ -1,6 +1,8 @@
 // What the page does with one's own cuts when a stroke is moved.
 import test_tabs { BrowserTab, css, open_tab, wait }
-import ./visits { enter, groups, link_from, open_with, run_cuts, shown }
+import ./visits {
+  carry, enter, groups, link_from, open_twenty_groups, open_with, run_cuts, shown, x_of,
+}
 
 with test_tabs
 
@@ -10,19 +12,6 @@ fn cut_before(steps: [Int], sequence: Str = nested) -> BrowserTab {
   tab = open_with(sequence)
   run_cuts(tab, steps)
   tab
-}
-
-// With its margins, a diagram of six steps is 6.5 steps wide.
-fn x_of(tab: BrowserTab, position: F64) -> F64 {
-  tab.bounding_box(css("#plot")).width * (position + 0.25) / 6.5
-}
-
-// A stroke glides to its place, so it is given time to get there first.
-fn carry(tab: BrowserTab, stroke: Str, positions: [F64]) {
-  wait(300ms)
-  tab.hover(stroke)
-  tab.pointer_down()
-  for position in positions { tab.point_at(css("#plot"), x_of(tab, position), 100.0) }
 }
 
 test "a nudge keeps the cuts, in the diagram, the bench, the sheet, the save and a link" {
@@ -252,9 +241,7 @@ test "a long walk among other edits is undone and redone exactly, and another ta
 
 test "a stroke is moved among twenty groups" {
   set_time_limit(2m)
-  strokes = ["A", "B", "C", "D", "E"].map(rod => "{rod}%2B{rod}-".repeat(2)).join("")
-  cuts = List.filled_by(20, step => "{step + 1}").join("+")
-  tab = open_tab("/?strokes={strokes}&cuts={cuts}")
+  tab = open_twenty_groups()
   tab.click("Cascade")
   tab.press_in("A− in step 4", "right")
   expect tab.is_visible("A group has gone, since A− was its only stroke.")

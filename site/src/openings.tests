@@ -1,7 +1,7 @@
 // Two tabs open and edit things by turns, beside a plain model of the save and of Recent.
 import random
 import test_tabs { BrowserTab, css, open_tab, wait }
-import ./visits { enter, open_example, pick }
+import ./visits { enter, open_example, pick, recent_in }
 
 with test_tabs
 
@@ -12,13 +12,6 @@ const link = "/?strokes=(A%2BB%2B)A-B-"
 
 fn drawing_in(tab: BrowserTab) -> Text {
   "{tab.value("Sequence")} {tab.texts(css(".name .tool")).join(", ")}"
-}
-
-fn entries_in(tab: BrowserTab) -> List<Text> {
-  tab.click("Recent")
-  listed = tab.texts(css("[role=menuitem]"))
-  tab.press("escape")
-  listed
 }
 
 data Model { saved: Text, recent: List<Text> }
@@ -83,7 +76,8 @@ test "each tab has its link or the saved work, and Recent has the ten newest ent
     wait(100ms)
     for place, seen in tabs {
       expected = if is_looking[place] { (link, linked) } else { ("/", model.saved) }
-      expect (seen.address(), drawing_in(seen)) == expected and entries_in(seen) == model.recent
+      expect (seen.address(), drawing_in(seen)) == expected
+      expect recent_in(seen, with_details: true) == model.recent
     }
   }
 }

@@ -116,9 +116,8 @@ test "entries with the same strokes are told apart by their tools and cuts" {
   open_example(tab, "Clamp and drill")
   run_cuts(tab, [1, 4, 3])
   open_example(tab, "Clamp and drill")
-  tab.click("Recent")
-  expect tab.texts(css("[role=menuitem] small"))
-    == ["Clamp, Drill · cut before steps 1, 3, 4", "Feeder, Clamp"]
+  expect recent_in(tab, with_details: true)
+    == ["A+ B+ B− A− Clamp, Drill · cut before steps 1, 3, 4", "A+ B+ B− A− Feeder, Clamp"]
 }
 
 test "work that there was no room for in Recent goes there before it is saved over" {

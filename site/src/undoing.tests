@@ -1,7 +1,9 @@
 // What Undo and Redo give back.
 import random
 import test_tabs { BrowserTab, css, open_tab }
-import ./visits { enter, link_from, open_example, open_with, recent_in, run_cuts, shown }
+import ./visits {
+  enter, link_from, open_example, open_twenty_groups, open_with, recent_in, run_cuts, shown,
+}
 
 with test_tabs
 
@@ -59,9 +61,7 @@ test "undoing typing gives the cuts that another tab ran while it was half writt
 
 test "twenty groups are given up, and brought back from the field" {
   set_time_limit(2m)
-  strokes = ["A", "B", "C", "D", "E"].map(rod => "{rod}%2B{rod}-".repeat(2)).join("")
-  cuts = List.filled_by(20, step => "{step + 1}").join("+")
-  tab = open_tab("/?strokes={strokes}&cuts={cuts}")
+  tab = open_twenty_groups()
   for target in ["Cascade", "Use the fewest groups"] { tab.click(target) }
   expect tab.count(css(".group")) == 15
   tab.press_in("Sequence", "ctrl+z")

@@ -1,22 +1,11 @@
 import test_tabs { BrowserTab, becomes_true, css, wait }
-import ../visits { open_with }
+import ../visits { carry, open_with, x_of }
 
 with test_tabs
 
-// These tests use four steps, so with its margins the diagram is 4.5 steps wide.
-fn x_of(tab: BrowserTab, position: F64) -> F64 {
-  tab.bounding_box(css("#plot")).width * (position + 0.25) / 4.5
-}
-
-fn carry(tab: BrowserTab, stroke: Str, position: F64) {
-  tab.hover(stroke)
-  tab.pointer_down()
-  tab.point_at(css("#plot"), x_of(tab, position), 100.0)
-}
-
 test "a drag says what it would do, and does it only on the drop" {
   tab = open_with("A+ B+ B- A-")
-  carry(tab, "B− in step 3", 3.9)
+  carry(tab, "B− in step 3", [3.9])
   expect tab.texts(css(".hint")) == ["Let go for A+ B+ A− B−, which has no jams."]
   expect tab.value("Sequence") == "A+ B+ B− A−"
   tab.pointer_up()
@@ -25,7 +14,7 @@ test "a drag says what it would do, and does it only on the drop" {
 
 test "a stroke that is dropped inside a step shares it" {
   tab = open_with("A+ B+ B- A-")
-  carry(tab, "B− in step 3", 3.5)
+  carry(tab, "B− in step 3", [3.5])
   expect tab.texts(css(".hint")) == ["Let go for A+ B+ (A− B−), which has 1 jam."]
   tab.pointer_up()
   expect tab.value("Sequence") == "A+ B+ (A− B−)"
@@ -33,14 +22,14 @@ test "a stroke that is dropped inside a step shares it" {
 
 test "a return can't be dragged past its outward stroke" {
   tab = open_with("A+ B+ B- A-")
-  carry(tab, "A− in step 4", -0.2)
+  carry(tab, "A− in step 4", [-0.2])
   tab.pointer_up()
   expect tab.value("Sequence") == "A+ A− B+ B−"
 }
 
 test "Escape abandons a drag" {
   tab = open_with("A+ B+ B- A-")
-  carry(tab, "B− in step 3", 3.9)
+  carry(tab, "B− in step 3", [3.9])
   expect tab.count(css(".target")) == 1
   tab.press("escape")
   expect tab.count(css(".target")) == 0
@@ -50,7 +39,7 @@ test "Escape abandons a drag" {
 
 test "a drag ends if the sequence changes under it" {
   tab = open_with("A+ B+ B- A-")
-  carry(tab, "B+ in step 2", 0.0)
+  carry(tab, "B+ in step 2", [0.0])
   tab.press_in("A+ in step 1", "right")
   tab.pointer_up()
   expect tab.value("Sequence") == "(A+ B+) B− A−"

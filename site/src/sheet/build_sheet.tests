@@ -2,7 +2,7 @@ import test_tabs { BrowserTab, becomes_true, css, open_tab, wait }
 import ../rules/notation
 import ../rules/sequence { End }
 import ../rules/workshop { Paper }
-import ../visits { enter, open_with, run_cuts }
+import ../visits { enter, open_twenty_groups, open_with, rows, run_cuts }
 
 with test_tabs
 
@@ -15,10 +15,6 @@ fn sheet_of(sequence: Str, wiring: Str) -> BrowserTab {
 
 fn listed(tab: BrowserTab, selector: Str) -> Text {
   tab.texts(css(".build-sheet {selector}")).join(" | ")
-}
-
-fn rows(tab: BrowserTab, section: Str, width: Size) -> List<Text> {
-  tab.texts(css("{section} tbody td")).chunks(width).map(cells => cells.join(" | "))
 }
 
 test "Clamp and drill's sheet has its sequence, parts, settings and numbered hoses" {
@@ -155,10 +151,8 @@ test "the sheet's diagram follows each rod, and marks the groups" {
   expect listed(tab, ".numeral") == "I | II | II | I" and tab.count(css(".strip .cut")) == 2
 }
 
-// Twenty steps, with a cut before each.
 fn largest_sheet() -> BrowserTab {
-  strokes = "A%2BB%2BC%2BD%2BE%2BA-B-C-D-E-".repeat(2)
-  tab = open_tab("/?strokes={strokes}&cuts={List.filled_by(20, at => "{at + 1}").join("+")}")
+  tab = open_twenty_groups(strokes: "A+B+C+D+E+A-B-C-D-E-".repeat(2))
   tab.click("Cascade")
   tab.click("Build sheet")
   tab
