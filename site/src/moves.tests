@@ -1,7 +1,8 @@
 // What the page does with one's own cuts when a stroke is moved.
 import test_tabs { BrowserTab, css, open_tab, wait }
 import ./visits {
-  carry, enter, groups, link_from, open_twenty_groups, open_with, run_cuts, shown, x_of,
+  Gesture, carry, enter, groups, link_from, open_twenty_groups, open_with, perform, run_cuts, shown,
+  x_of,
 }
 
 with test_tabs
@@ -212,20 +213,15 @@ test "a long walk among other edits is undone and redone exactly, and another ta
   tab = cut_before([1, 2, 3, 4, 6])
   beside = open_tab("/")
   var seen: List<Text> = [shown(tab)]
-  for (target, key) in [
-    ("A+ in step 1", "right"),
-    ("A− in step 5", "left"),
-    ("Add a cylinder", "enter"),
-    ("D+ in step 5", "left"),
-    ("Examples|Clamp and drill", ""),
-    ("B+ in step 2", "left"),
+  for gesture in [
+    Gesture.press("A+ in step 1", "right"),
+    :press("A− in step 5", "left"),
+    :press("Add a cylinder", "enter"),
+    :press("D+ in step 5", "left"),
+    :choose("Examples", "Clamp and drill"),
+    :press("B+ in step 2", "left"),
   ] {
-    if key.is_empty() {
-      for part in target.split('|') { tab.click(part) }
-    } else {
-      tab.press_in(target, key)
-    }
-
+    perform(tab, [gesture])
     seen.push(shown(tab))
   }
 

@@ -1,5 +1,7 @@
 import test_tabs { css, open_tab, wait }
-import ./visits { enter, groups, open_example, open_with, pick, recent_in, run_cuts }
+import ./visits {
+  Gesture, enter, groups, open_example, open_with, perform, pick, recent_in, run_cuts,
+}
 
 with test_tabs
 
@@ -24,26 +26,23 @@ const link = "/?strokes=A%2BA-B%2BB-"
 
 test "however the saved work is replaced, it comes back from Recent with its tools and cuts" {
   set_time_limit(3m)
-  (address, clicks) = each(
-    ("/", "Examples|Peck drilling"),
-    ("/", "Examples|Clamp and drill"),
-    ("/", "Recent|A− A+"),
-    (link, "Add a cylinder"),
-    (link, "Cylinder A, Clamp|Ejector"),
-    (link, "Try it yourself|Cut before step 2|Cut before step 4|Run my groups"),
-    (link + "&cuts=1+2+4", "Cascade|Use the fewest groups"),
-    (link, "Undo|Redo"),
-    (link, "Examples|Peck drilling|Undo"),
-    (link, "Recent|A− A+"),
+  (address, gestures): (Text, List<Gesture>) = each(
+    ("/", [:choose("Examples", "Peck drilling")]),
+    ("/", [:choose("Examples", "Clamp and drill")]),
+    ("/", [:pick(1)]),
+    (link, [:click("Add a cylinder")]),
+    (link, [:choose("Cylinder A, Clamp", "Ejector")]),
+    (link, [:run_cuts([1, 2, 4])]),
+    (link + "&cuts=1+2+4", [:click("Cascade"), :click("Use the fewest groups")]),
+    (link, [:click("Undo"), :click("Redo")]),
+    (link, [:choose("Examples", "Peck drilling"), :click("Undo")]),
+    (link, [:pick(1)]),
   )
   tab = open_with("A- A+")
   open_example(tab, "Clamp and drill")
   run_cuts(tab, [1, 3, 4])
   other = open_tab(address)
-  for target in clicks.split('|') {
-    if target == "A− A+" { other.click(css("[role=menuitem]")) } else { other.click(target) }
-  }
-
+  perform(other, gestures)
   other.close()
   tab.reload()
   expect recent_in(tab) == ["A+ B+ B− A−", "A− A+"]
@@ -150,20 +149,17 @@ test "typing over a link keeps the saved work, even if it spells that on the way
 
 test "any edit of a link puts the saved work in Recent, even one that arrives at that very work" {
   set_time_limit(2m)
-  edit_made = each(
-    "Add a cylinder",
-    "Cylinder A, Clamp|Ejector",
-    "Cascade|Use the fewest groups",
-    "Try it yourself|Cut before step 2|Cut before step 3|Cut before step 4|Run my groups|Reset",
-    "left",
+  gestures: List<Gesture> = each(
+    [:click("Add a cylinder")],
+    [:choose("Cylinder A, Clamp", "Ejector")],
+    [:click("Cascade"), :click("Use the fewest groups")],
+    [:run_cuts([1, 2, 3, 4])],
+    [:press("B+ in step 3", "left")],
   )
   tab = open_tab("/")
   for times in 0..2 {
     tab.visit(link + "&cuts=1+2+4")
-    for target in edit_made.split('|') {
-      if target == "left" { tab.press_in("B+ in step 3", target) } else { tab.click(target) }
-    }
-
+    perform(tab, gestures)
     expect recent_in(tab) == List.filled(times, tab.value("Sequence"))
   }
 }

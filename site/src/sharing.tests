@@ -1,6 +1,8 @@
 import test_tabs { css, open_tab, wait }
 import ./rules/tools { Tool }
-import ./visits { enter, groups, link_from, open_example, open_with, recent_in, run_cuts }
+import ./visits {
+  Gesture, enter, groups, link_from, open_example, open_with, perform, recent_in, run_cuts,
+}
 
 with test_tabs
 
@@ -204,9 +206,9 @@ test "an edit in another tab leaves a link open, with its address and its exerci
   expect linked.value("Sequence") == "A+ B+ B− A−" and linked.address() == classic_link
   expect linked.count(css(".cut[aria-pressed=true]")) == 2
 
-  (clicks, sequence, listed) =
-    each(("Run my groups|Reset", "A+ B+ B− A−", longer), ("Close|Undo", longer, ""))
-  for target in clicks.split('|') { linked.click(target) }
+  (buttons, sequence, listed) =
+    each((["Run my groups", "Reset"], "A+ B+ B− A−", longer), (["Close", "Undo"], longer, ""))
+  for button in buttons { linked.click(button) }
   wait(100ms)
   for tab in [mine, linked] {
     expect tab.value("Sequence") == sequence and recent_in(tab).join("|") == listed
@@ -220,15 +222,15 @@ test "whatever another tab does, a link's tab shows the same, and its Undo gives
   linked = open_tab(classic_link)
   for target in ["Cascade", "Show step 3", "Build sheet"] { linked.click(target) }
   before = linked.texts(css("main, dialog"))
-  for clicks in [
-    "Add a cylinder",
-    "Undo",
-    "Redo",
-    "Examples|Clamp and drill",
-    "Try it yourself|Cut before step 3|Cut before step 4|Run my groups|Reset",
-    "Cylinder B, Drill|Stamp",
+  for gesture in [
+    Gesture.click("Add a cylinder"),
+    :click("Undo"),
+    :click("Redo"),
+    :choose("Examples", "Clamp and drill"),
+    :run_cuts([1, 3, 4]),
+    :choose("Cylinder B, Drill", "Stamp"),
   ] {
-    for target in clicks.split('|') { mine.click(target) }
+    perform(mine, [gesture])
     wait(100ms)
     expect linked.address() == classic_link and linked.texts(css("main, dialog")) == before
   }

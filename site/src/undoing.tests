@@ -1,9 +1,7 @@
 // What Undo and Redo give back.
 import random
 import test_tabs { BrowserTab, css, open_tab }
-import ./visits {
-  enter, link_from, open_example, open_twenty_groups, open_with, recent_in, run_cuts, shown,
-}
+import ./visits { enter, link_from, open_example, open_twenty_groups, open_with, recent_in, run_cuts, shown }
 
 with test_tabs
 

@@ -45,6 +45,26 @@ pub fn run_cuts(tab: BrowserTab, steps: [Int]) {
   tab.click("Reset")
 }
 
+// Something that a person does, for a test that goes through a list of such things.
+pub type Gesture =
+  | click(Text)
+  | press(target: Text, key: Text)
+  | choose(menu: Text, item: Text)
+  | pick(place: Int)
+  | run_cuts(steps: List<Int>)
+
+pub fn perform(tab: BrowserTab, gestures: [Gesture]) {
+  for gesture in gestures {
+    match gesture {
+      :click(target) => tab.click(target)
+      :press(target, key) => tab.press_in(target, key)
+      :choose(menu, item) => for target in [menu, item] { tab.click(target) }
+      :pick(place) => pick(tab, place)
+      :run_cuts(steps) => run_cuts(tab, steps)
+    }
+  }
+}
+
 // Picks a stroke up and takes it to each of these positions, without letting go. A stroke glides to
 // its place, so it is given time to get there first.
 pub fn carry(tab: BrowserTab, stroke: Str, positions: [F64]) {

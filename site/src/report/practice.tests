@@ -1,5 +1,5 @@
 import test_tabs { BrowserTab, css, open_tab, wait }
-import ../visits { groups, link_from, open_with, run_cuts }
+import ../visits { Gesture, groups, link_from, open_with, perform, run_cuts }
 
 with test_tabs
 
@@ -106,24 +106,25 @@ test "one's own groups outlast a reload, and go in a link" {
 test "after every change, another tab, a new one and a link all have the groups that are wired" {
   set_time_limit(2m)
   (proposed, mine) = ("A+ B+ / B− A−", "A+ B+ / B− / A−")
-  cutting = "Try it yourself|Cut before step 3|Cut before step 4|Run my groups|Reset"
+  cutting = Gesture.run_cuts([1, 3, 4])
   tab = open_with("A+ B+ B- A-")
   beside = open_tab("/")
-  for (clicks, wired) in [
+  stages: List<(Gesture, Text)> = [
     (cutting, mine),
-    ("Cylinder B, Clamp|Stamp", mine),
-    ("Add a cylinder", "C− A+ B+ / B− A− C+"),
-    ("Undo", mine),
-    ("Use the fewest groups", proposed),
-    ("Undo", mine),
-    ("Redo", proposed),
+    (:choose("Cylinder B, Clamp", "Stamp"), mine),
+    (:click("Add a cylinder"), "C− A+ B+ / B− A− C+"),
+    (:click("Undo"), mine),
+    (:click("Use the fewest groups"), proposed),
+    (:click("Undo"), mine),
+    (:click("Redo"), proposed),
     (cutting, mine),
-    ("Examples|Clamp and drill", proposed),
-    ("Undo", mine),
-    ("Redo", proposed),
+    (:choose("Examples", "Clamp and drill"), proposed),
+    (:click("Undo"), mine),
+    (:click("Redo"), proposed),
     (cutting, mine),
-  ] {
-    for target in clicks.split('|') { tab.click(target) }
+  ]
+  for (gesture, wired) in stages {
+    perform(tab, [gesture])
     wait(100ms)
     expect groups(tab) == wired and groups(beside) == wired
     for opened in [open_tab("/"), open_tab(link_from(tab), browser: "friend")] {
