@@ -2,7 +2,7 @@ import ./faults
 import ./hardware { Bench, Pipe, Outlet, moves_in }
 import ./notation
 import ./reversing { Shift }
-import ./samples { Row, promising_sequences, sequence_from, small_sequences }
+import ./samples { Row, grouping_from, promising_sequences, sequence_from, small_sequences }
 import ./timing { first_races }
 
 fn pipe_for(trigger: Trigger, outlet: Outlet) -> Pipe {
@@ -86,9 +86,7 @@ test "the same goes for groups that are cut by hand" (
   others: List<Row>,
   cuts: List<u8>,
 ) {
-  sequence = sequence_from(first, others)
-  steps = Set<Size>.of(cuts.map(cut => Size(Int(cut) % sequence.step_count)))
-  expect_cured(Grouping.with_cuts(sequence, steps))
+  expect_cured(grouping_from(sequence_from(first, others), cuts))
 }
 
 test "direct hardware goes wrong exactly when a fault is reported" (first: Row, others: List<Row>) {

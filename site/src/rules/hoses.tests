@@ -4,16 +4,12 @@ import ./grouping { Grouping }
 import ./hardware { Bench }
 import ./notation
 import ./parts { stock_for }
-import ./samples { Row, promising_sequences, sequence_from, small_sequences }
+import ./samples {
+  Row, cascade_of, direct_of, grouping_from, promising_sequences, sequence_from, small_sequences,
+}
 import ./setting
 import ./timing { first_races }
 import ./workshop { Paper }
-
-fn direct(text: Str) -> List<Hose> { hoses_for(Circuit.direct(notation.read(text))) }
-
-fn cascade(text: Str) -> List<Hose> {
-  hoses_for(Circuit.cascade(Grouping.propose(notation.read(text))))
-}
 
 // The hoses under this step's number, or with none those that come first.
 fn under(hoses: [Hose], number: Int?) -> Text {
@@ -28,8 +24,8 @@ fn expect_among(hoses: [Hose], labels: Str) {
 }
 
 test "Clamp and drill has twenty hoses in a cascade, and fifteen when wired directly" {
-  hoses = cascade("A+ B+ B- A-")
-  expect hoses.size == 20 and direct("A+ B+ B- A-").size == 15
+  hoses = hoses_for(cascade_of("A+ B+ B- A-"))
+  expect hoses.size == 20 and hoses_for(direct_of("A+ B+ B- A-")).size == 15
   expect under(hoses[..9], none)
     == "Air → VA:1, Air → VB:1, Air → R1:1, VA:4 → A cap end, VA:2 → A rod end, "
       + "VB:4 → B cap end, VB:2 → B rod end, R1:4 → line I, R1:2 → line II"
@@ -40,20 +36,20 @@ test "Clamp and drill has twenty hoses in a cascade, and fifteen when wired dire
 }
 
 test "three groups have a chain of two valves, and line III resets the first" {
-  hoses = cascade("A+ B+ B- C+ C- A-")
+  hoses = hoses_for(cascade_of("A+ B+ B- C+ C- A-"))
   expect hoses.size == 31
   expect_among(hoses[..15], "Air → R2:1, R2:4 → R1:1, R2:2 → line III, line III → R1:14")
   expect_among(hoses, "b1:2 → R1:12, c1:2 → R2:12, a0:2 → R2:14")
 }
 
 test "Start goes to a cylinder's valve if group I opens before the end of the cycle" {
-  hoses = cascade("A+ A- B+ B-")
+  hoses = hoses_for(cascade_of("A+ A- B+ B-"))
   expect under(hoses, 1) == "line I → Start:1, Start:2 → b0:1, b0:2 → VA:14"
   expect under(hoses, 4) == "line II → b1:1, b1:2 → R1:14, line I → VB:12"
 }
 
 test "two signals for one pilot meet in a shuttle, with the earlier at 1" {
-  hoses = cascade("A+ B+ B- B+ B- A-")
+  hoses = hoses_for(cascade_of("A+ B+ B- B+ B- A-"))
   expect hoses.size == 34
   expect under(hoses, 2) == "line I → a1:1, a1:2 → SB+:1"
   expect under(hoses, 4) == "line II → b0:1, b0:2 → R2:12, line III → SB+:3, SB+:2 → VB:14"
@@ -62,13 +58,13 @@ test "two signals for one pilot meet in a shuttle, with the earlier at 1" {
 }
 
 test "a trigger passes Start and then its switches, and goes to each valve of its step" {
-  hoses = direct("(A+ B+) (A- C+) (B- C-)")
+  hoses = hoses_for(direct_of("(A+ B+) (A- C+) (B- C-)"))
   expect hoses.size == 22
   expect under(hoses, 1) == "Air → Start:1, Start:2 → b0:1, b0:2 → c0:1, c0:2 → VA:14, c0:2 → VB:14"
 }
 
 test "in the whole cell, two switches in series shift a reversing valve" {
-  hoses = cascade(Example.whole_cell.strokes)
+  hoses = hoses_for(cascade_of(Example.whole_cell.strokes))
   expect hoses.size == 49
   expect under(hoses, 4) == "line II → a0:1, a0:2 → c1:1, c1:2 → R2:12, line III → VC:12"
 }
@@ -98,7 +94,8 @@ fn first_wrong_step(circuit: Circuit) -> Size? {
   })
 }
 
-fn expect_wrong_just_where_reported(sequence: Sequence) {
+// The bench goes wrong just if a fault is reported, and in the same step as the hardware model.
+fn expect_direct_sheet_builds_any_fault(sequence: Sequence) {
   var reported = faults.jams(sequence).map(jam => jam.stroke.step)
     + faults.false_starts(sequence).map(false_start => false_start.step)
   if reported.is_empty() { reported = first_races(sequence).map(race => race.step) }
@@ -116,8 +113,7 @@ test "a bench that is built from a cascade's sheet keeps the diagram's order" (
 ) {
   set_time_limit(2m)
   sequence = sequence_from(first, others)
-  steps = Set<Size>.of(cuts.map(cut => Size(Int(cut) % sequence.step_count)))
-  for grouping in [Grouping.propose(sequence), Grouping.with_cuts(sequence, steps)] {
+  for grouping in [Grouping.propose(sequence), grouping_from(sequence, cuts)] {
     expect first_wrong_step(Circuit.cascade(grouping)) is none
   }
 }
@@ -126,12 +122,12 @@ test "so does every small sequence's, and a direct one goes wrong just if a faul
   set_time_limit(2m)
   for sequence in small_sequences() {
     expect first_wrong_step(Circuit.cascade(Grouping.propose(sequence))) is none
-    expect_wrong_just_where_reported(sequence)
+    expect_direct_sheet_builds_any_fault(sequence)
   }
 }
 
 test "a faulty direct sheet builds the fault" (first: Row, others: List<Row>) {
-  expect_wrong_just_where_reported(sequence_from(first, others))
+  expect_direct_sheet_builds_any_fault(sequence_from(first, others))
 }
 
 test "every direct circuit that runs as drawn does so when it is built from its sheet" {

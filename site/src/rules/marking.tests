@@ -1,4 +1,4 @@
-import ./samples { Row, sequence_from }
+import ./samples { Row, cuts_from, sequence_from }
 
 test "cuts are sound exactly when the grouping needs no more of them" (
   first: Row,
@@ -6,11 +6,7 @@ test "cuts are sound exactly when the grouping needs no more of them" (
   gaps: u32,
 ) {
   sequence = sequence_from(first, others)
-  var cuts = Set<Size>()
-  for step in 0..sequence.step_count {
-    if (Int(gaps) >> step) & 1 == 0 { cuts.add(step) }
-  }
-
+  cuts = cuts_from(sequence, gaps)
   match mark(sequence, cuts) {
     :clashing(_) => expect Grouping.with_cuts(sequence, cuts).count() > cuts.size
     :sound(grouping) => {

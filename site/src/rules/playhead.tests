@@ -1,5 +1,4 @@
-import ./grouping { Grouping }
-import ./notation
+import ./samples { cascade_of, direct_of }
 
 fn play(circuit: Circuit, ms: Int) -> Playhead {
   var playhead = Playhead {}
@@ -8,7 +7,7 @@ fn play(circuit: Circuit, ms: Int) -> Playhead {
 }
 
 test "a rod halfway out presses neither of its switches" {
-  circuit = Circuit.direct(notation.read("A+ B+ A- B-"))
+  circuit = direct_of("A+ B+ A- B-")
   playhead = play(circuit, 950)
   expect (playhead.extension(circuit, 0), playhead.extension(circuit, 1)) == (0.5, 0.0)
   expect playhead.instant(circuit).ends == [none, some(End.retracted)]
@@ -16,14 +15,14 @@ test "a rod halfway out presses neither of its switches" {
 }
 
 test "the preview stalls at the first jam, with the valve where it was" {
-  circuit = Circuit.direct(notation.read("A+ B+ C+ A- C- B-"))
+  circuit = direct_of("A+ B+ C+ A- C- B-")
   playhead = play(circuit, 20_000)
   expect playhead == Playhead.at(1) and playhead.is_stalled(circuit)
   expect playhead.valve(circuit, 1) == :retracted
 }
 
 test "the supply changes line after the group's last switch, and the cycle repeats" {
-  circuit = Circuit.cascade(Grouping.propose(notation.read("A+ B+ B- A-")))
+  circuit = cascade_of("A+ B+ B- A-")
   expect Playhead {}.instant(circuit).live_line == 1
   expect play(circuit, 2800).instant(circuit).live_line == 0
   expect play(circuit, 3050).instant(circuit).live_line == 1

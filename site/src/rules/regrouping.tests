@@ -1,5 +1,5 @@
 import ./notation
-import ./samples { Row, every_sequence, sequence_from }
+import ./samples { Row, cuts_from, every_sequence, sequence_from }
 import ./sequence { letter }
 
 // Such as "|A+ B+|B− A−", with a bar for each cut.
@@ -54,8 +54,9 @@ test "a stroke that lands in a group with its opposite is cut off from it" {
   expect dropped("A+ B+ A- B-", [1, 2, 3], "B+", 2.5) == "|A+|(A− B+)|B−, lost one, added 3"
 }
 
-// The model is the ticket's words, done to a row of cards: one for each step, and one for each cut.
-// A cut before step 1 is the first card. It shares nothing with `regroup` or `editing.move`.
+// The model does README.md's rules for moving a stroke to a row of cards: one for each step, and
+// one for each cut. A cut before step 1 is the first card. It shares nothing with `regroup` or
+// `editing.move`.
 type Card = cut | step(List<Handle>)
 
 fn cards_of(grouping: Grouping) -> List<Card> {
@@ -135,11 +136,6 @@ fn compare_with_model(before: Grouping, handle: Handle, slot: Slot) {
   expect cards_of(after.grouping) == tidied(cards)
   expect after.has_lost_group == (kept < before.count()) and after.added.size == added
   expect after.grouping.line_of(0) == 0
-}
-
-// Each step has a bit in `gaps`, which is 0 if there is a cut before it.
-fn cuts_from(sequence: Sequence, gaps: Int) -> Set<Size> {
-  Set.of(List.filled_by(sequence.step_count, at => Size(at)).filter(at => (gaps >> at) & 1 == 0))
 }
 
 fn try_every_move(before: Grouping) {

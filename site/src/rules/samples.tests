@@ -1,5 +1,23 @@
-// Sequences for the tests of the rules.
+// Sequences, cuts and circuits for the tests of the rules.
+import ./circuit { Circuit }
+import ./grouping { Grouping }
+import ./notation
 import ./sequence { End, Sequence, Track }
+
+pub fn direct_of(text: Str) -> Circuit { Circuit.direct(notation.read(text)) }
+
+// The cascade that the page proposes.
+pub fn cascade_of(text: Str) -> Circuit { Circuit.cascade(Grouping.propose(notation.read(text))) }
+
+// Each step has a bit in `gaps`, which is 0 if there is a cut before it.
+pub fn cuts_from(sequence: Sequence, gaps: Int) -> Set<Size> {
+  Set.of(List.filled_by(sequence.step_count, at => Size(at)).filter(at => (gaps >> at) & 1 == 0))
+}
+
+// Cuts before the steps that any generated numbers pick, and wherever else a cut is needed.
+pub fn grouping_from(sequence: Sequence, picks: [u8]) -> Grouping {
+  Grouping.with_cuts(sequence, Set.of(picks.map(pick => Size(Int(pick) % sequence.step_count))))
+}
 
 // There are few times to choose from, so that strokes often share a step.
 type Time = Int where 0 <= it <= 11

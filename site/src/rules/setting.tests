@@ -1,9 +1,9 @@
 import ./examples { Example }
-import ./grouping { Grouping, numeral }
-import ./notation
+import ./grouping { numeral }
+import ./samples { cascade_of }
 
 fn at_rest(text: Str) -> Text {
-  circuit = Circuit.cascade(Grouping.propose(notation.read(text)))
+  circuit = cascade_of(text)
   "{valves_at_rest(circuit).map(it => it.label()).join(", ")}; {numeral(line_at_rest(circuit))}"
 }
 

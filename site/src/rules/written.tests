@@ -1,4 +1,4 @@
-import ./samples { Row, sequence_from }
+import ./samples { Row, cuts_from, sequence_from }
 
 test "a drawing reads back from its JSON with its tools and cuts" (
   first: Row,
@@ -6,8 +6,6 @@ test "a drawing reads back from its JSON with its tools and cuts" (
   gaps: u32,
 ) {
   sequence = sequence_from(first, others)
-  steps = List.filled_by(sequence.step_count, step => Size(step))
-  cuts = Set.of(steps.filter(step => (Int(gaps) >> step) & 1 == 0))
-  drawing = Drawing.with_cuts(sequence, cuts)
+  drawing = Drawing.with_cuts(sequence, cuts_from(sequence, gaps))
   expect json.decode<Written>(json.encode(Written.of(drawing))).drawing() == drawing
 }
