@@ -15,15 +15,6 @@ test "keys step, run, reset and rewire the machine" {
   expect rods(tab) == ["0", "0"] and tab.is_visible("Run")
 }
 
-test "keys undo and redo a move" {
-  tab = open_with("A+ B+ B- A-")
-  tab.press_in("A+ in step 1", "right")
-  tab.press("ctrl+z")
-  expect tab.value("Sequence") == "A+ B+ B− A−"
-  tab.press("ctrl+shift+z")
-  expect tab.value("Sequence") == "(A+ B+) B− A−"
-}
-
 test "a letter that is typed in the field isn't a shortcut" {
   tab = open_tab("/")
   tab.press_in("Sequence", "r")

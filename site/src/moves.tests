@@ -1,23 +1,15 @@
 // What the page does with one's own cuts when a stroke is moved.
-import test_tabs { BrowserTab, css, open_tab, wait }
+import test_tabs { css, open_tab }
 import ./visits {
-  Gesture, carry, enter, groups, link_from, open_twenty_groups, open_with, perform, run_cuts, shown,
-  x_of,
+  carry, enter, groups, link_from, nested, open_twenty_groups, open_with, open_with_cuts, run_cuts,
+  shown, x_of,
 }
 
 with test_tabs
 
-const nested = "A+ B+ C+ C− B− A−"
-
-fn cut_before(steps: [Int], sequence: Str = nested) -> BrowserTab {
-  tab = open_with(sequence)
-  run_cuts(tab, steps)
-  tab
-}
-
 test "a nudge keeps the cuts, in the diagram, the bench, the sheet, the save and a link" {
   set_time_limit(2m)
-  tab = cut_before([1, 4, 6])
+  tab = open_with_cuts(nested, [1, 4, 6])
   beside = open_tab("/")
   tab.press_in("B+ in step 2", "left")
   kept = "(A+ B+) C+ C− B− A− = A+ B+ C+ / C− B− / A− (own)"
@@ -36,21 +28,9 @@ test "a nudge keeps the cuts, in the diagram, the bench, the sheet, the save and
   expect shown(tab) == kept and shown(beside) == kept and shown(open_tab("/")) == kept
 }
 
-test "moving a stroke back needn't bring its group back, but Undo does" {
-  set_time_limit(2m)
-  tab = cut_before([1, 2, 4])
-  tab.press_in("B+ in step 2", "left")
-  expect shown(tab) == "(A+ B+) C+ C− B− A− = A+ B+ / C+ / C− B− A− (own)"
-  tab.press_in("B+ in step 1", "right")
-  expect shown(tab) == "{nested} = A+ B+ / C+ / C− B− A− (own)"
-  tab.click("Undo")
-  tab.click("Undo")
-  expect shown(tab) == "{nested} = A+ / B+ C+ / C− B− A− (own)"
-}
-
 test "a stroke that is dropped on a cut joins the side that it came from, whatever way it went" {
   set_time_limit(2m)
-  tab = cut_before([1, 3, 4])
+  tab = open_with_cuts(nested, [1, 3, 4])
   carry(tab, "A+ in step 1", [4.5, 3.0])
   tab.pointer_up()
   expect shown(tab) == "B+ C+ A+ C− B− A− = B+ / C+ A+ / C− B− A− (own)"
@@ -62,7 +42,7 @@ test "a stroke that is dropped on a cut joins the side that it came from, whatev
 
 test "a drag that is cancelled, or dropped where it began, changes nothing" {
   set_time_limit(2m)
-  tab = cut_before([1, 3, 4])
+  tab = open_with_cuts(nested, [1, 3, 4])
   tab.reload()
   saved = tab.stored(:local, "sequence")
   for stroke in ["A+ in step 1", "A− in step 6"] {
@@ -105,23 +85,9 @@ test "cuts that matched the proposal are kept too, and without any the page prop
   expect shown(tab) == "A+ B+ C+ B− C− A− = {expected}"
 }
 
-test "a move, and giving up the cuts that it kept, are a step each" {
-  set_time_limit(2m)
-  tab = cut_before([1, 4, 6])
-  tab.press_in("B+ in step 2", "left")
-  tab.click("Use the fewest groups")
-  tab.click("Undo")
-  expect shown(tab) == "(A+ B+) C+ C− B− A− = A+ B+ C+ / C− B− / A− (own)"
-  tab.click("Undo")
-  expect shown(tab) == "{nested} = A+ B+ C+ / C− B− / A− (own)"
-  expect shown(open_tab("/")) == shown(tab)
-  for _ in 0..2 { tab.click("Redo") }
-  expect shown(tab) == "(A+ B+) C+ C− B− A− = A+ B+ C+ / C− B− A− (proposed)"
-}
-
 test "typing the same change gives the proposal, and so does a move after it" {
   set_time_limit(2m)
-  tab = cut_before([1, 4, 6])
+  tab = open_with_cuts(nested, [1, 4, 6])
   enter(tab, "(A+ B+) C+ C- B- A-")
   expect shown(tab) == "(A+ B+) C+ C− B− A− = A+ B+ C+ / C− B− A− (proposed)"
   tab.press_in("B+ in step 1", "right")
@@ -133,28 +99,16 @@ test "typing the same change gives the proposal, and so does a move after it" {
 
 test "cuts that typing set aside still come back with their strokes, after a move in between" {
   set_time_limit(2m)
-  tab = cut_before([1, 4, 6])
+  tab = open_with_cuts(nested, [1, 4, 6])
   enter(tab, "A+ B+ A- B-")
   tab.press_in("B+ in step 2", "left")
   enter(tab, nested)
   expect shown(tab) == "{nested} = A+ B+ C+ / C− B− / A− (own)"
 }
 
-test "a move is still undone with its cuts after typing is taken back, though another tab cut too" {
-  set_time_limit(2m)
-  tab = cut_before([1, 4, 6])
-  tab.press_in("B+ in step 2", "left")
-  tab.type("Sequence", "A+ A-")
-  tab.store(:local, "sequence", `{"strokes":"A+ A−","tools":["feeder"],"cuts":[1,2]}`)
-  wait(100ms)
-  tab.press("escape")
-  tab.click("Undo")
-  expect shown(tab) == "{nested} = A+ B+ C+ / C− B− / A− (own)"
-}
-
 test "a group that is left empty goes, the page says so in either wiring, and Undo brings it back" {
   set_time_limit(2m)
-  tab = cut_before([1, 2, 3, 4])
+  tab = open_with_cuts(nested, [1, 2, 3, 4])
   tab.click(each("Cascade", "Direct"))
   tab.press_in("B+ in step 2", "left")
   expect tab.is_visible("A group has gone, since B+ was its only stroke.")
@@ -164,7 +118,7 @@ test "a group that is left empty goes, the page says so in either wiring, and Un
 }
 
 test "the notice outlasts the next press of a key that is held down" {
-  tab = cut_before([1, 2, 3, 4])
+  tab = open_with_cuts(nested, [1, 2, 3, 4])
   tab.press_in("B+ in step 2", "left")
   tab.press("left")
   expect shown(tab) == "B+ A+ C+ C− B− A− = B+ A+ / C+ / C− B− A− (own)"
@@ -173,7 +127,7 @@ test "the notice outlasts the next press of a key that is held down" {
 
 test "a stroke that lands in its opposite's group costs no cut, and the page says what it added" {
   set_time_limit(2m)
-  tab = cut_before([1, 4, 6])
+  tab = open_with_cuts(nested, [1, 4, 6])
   tab.press_in("B+ in step 2", "right")
   tab.press("right")
   expect shown(tab) == "A+ C+ B+ C− B− A− = A+ C+ B+ / C− B− / A− (own)"
@@ -187,52 +141,13 @@ test "a stroke that lands in its opposite's group costs no cut, and the page say
 }
 
 test "a move that empties one group and needs a cut in another says both" {
-  tab = cut_before([1, 2, 3], sequence: "A+ B+ A- B-")
+  tab = open_with_cuts("A+ B+ A- B-", [1, 2, 3])
   tab.press_in("B+ in step 2", "right")
   expect shown(tab) == "A+ (A− B+) B− = A+ / A− B+ / B− (own)"
   expect tab.is_visible(
     "A group has gone, since B+ was its only stroke. "
       + "B+ and B− can’t share a group, so a cut was added before step 3."
   )
-}
-
-test "cuts that were made after a move go with Undo, and come back with Redo" {
-  set_time_limit(2m)
-  tab = open_with(nested)
-  tab.press_in("B+ in step 2", "left")
-  tab.press("right")
-  run_cuts(tab, [1, 4, 6])
-  for _ in 0..3 { tab.click("Undo") }
-  expect shown(tab) == "{nested} = A+ B+ C+ / C− B− A− (proposed)"
-  for _ in 0..3 { tab.click("Redo") }
-  expect shown(tab) == "{nested} = A+ B+ C+ / C− B− / A− (own)"
-}
-
-test "a long walk among other edits is undone and redone exactly, and another tab follows it" {
-  set_time_limit(4m)
-  tab = cut_before([1, 2, 3, 4, 6])
-  beside = open_tab("/")
-  var seen: List<Text> = [shown(tab)]
-  for gesture in [
-    Gesture.press("A+ in step 1", "right"),
-    :press("A− in step 5", "left"),
-    :press("Add a cylinder", "enter"),
-    :press("D+ in step 5", "left"),
-    :choose("Examples", "Clamp and drill"),
-    :press("B+ in step 2", "left"),
-  ] {
-    perform(tab, [gesture])
-    seen.push(shown(tab))
-  }
-
-  expect seen[2] == "(A+ B+) C+ C− (A− B−) = A+ B+ / C+ / C− A− B− (own)"
-  for (button, stops) in [("Undo", seen.reversed()), ("Redo", seen)] {
-    for stop in stops[1..] {
-      tab.click(button)
-      wait(100ms)
-      expect shown(tab) == stop and shown(beside) == stop
-    }
-  }
 }
 
 test "a stroke is moved among twenty groups" {

@@ -1,7 +1,5 @@
 import test_tabs { css, open_tab, wait }
-import ./visits {
-  Gesture, enter, groups, open_example, open_with, perform, pick, recent_in, run_cuts,
-}
+import ./visits { Gesture, enter, groups, open_example, open_with, perform, pick, recent_in, run_cuts }
 
 with test_tabs
 

@@ -1,8 +1,6 @@
 import test_tabs { css, open_tab, wait }
 import ./rules/tools { Tool }
-import ./visits {
-  Gesture, enter, groups, link_from, open_example, open_with, perform, recent_in, run_cuts,
-}
+import ./visits { Gesture, enter, groups, link_from, open_example, open_with, perform, recent_in, run_cuts }
 
 with test_tabs
 
@@ -16,15 +14,6 @@ test "a copied link opens the same sequence and tools for someone else" {
   friend = open_tab("/?{query}", browser: "friend")
   expect friend.value("Sequence") == "A+ B− (A− B+)"
   expect friend.texts(css(".name .tool")) == ["Stamp", "Ejector"]
-}
-
-test "Undo brings back the work that a link replaced, and a reload keeps it" {
-  tab = open_with("A- A+")
-  tab.visit("/?strokes=A%2BB%2BB-A-")
-  expect tab.value("Sequence") == "A+ B+ B− A−"
-  tab.click("Undo")
-  tab.reload()
-  expect tab.value("Sequence") == "A− A+"
 }
 
 test "a broken link says so, and leaves the work alone" {

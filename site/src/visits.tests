@@ -1,9 +1,20 @@
 // The steps and questions that the page tests share.
 import test_tabs { BrowserTab, css, open_tab, wait }
 
+// What a fresh browser shows.
+pub const first_sequence = "A+ B+ C+ A− C− B−"
+
+pub const nested = "A+ B+ C+ C− B− A−"
+
 pub fn open_with(sequence: Str) -> BrowserTab {
   tab = open_tab("/")
   enter(tab, sequence)
+  tab
+}
+
+pub fn open_with_cuts(sequence: Str, steps: [Int]) -> BrowserTab {
+  tab = open_with(sequence)
+  run_cuts(tab, steps)
   tab
 }
 

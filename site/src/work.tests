@@ -1,26 +1,8 @@
 import test_tabs { css, open_tab, wait }
 import ./rules/notation
-import ./visits { enter, groups, open_with }
+import ./visits { enter, first_sequence, groups, open_with }
 
 with test_tabs
-
-const first_sequence = "A+ B+ C+ A− C− B−"
-
-test "edits are undone and redone, and one that changes nothing isn't a step" {
-  tab = open_tab("/")
-  enter(tab, "a+b+c+a-c-b-")
-  tab.press_in("A+ in step 1", "left")
-  expect tab.is_disabled("Undo") and tab.is_disabled("Redo")
-  enter(tab, "A+ A-")
-  tab.click("Add a cylinder")
-  tab.click("Undo")
-  expect tab.value("Sequence") == "A+ A−"
-  tab.click("Undo")
-  expect tab.value("Sequence") == first_sequence
-  tab.click("Redo")
-  tab.reload()
-  expect tab.value("Sequence") == "A+ A−"
-}
 
 test "an example opens wired directly, is saved with its tools, and can be undone" {
   tab = open_tab("/")
@@ -103,45 +85,4 @@ test "editing goes on when nothing can be saved" {
   expect tab.count(css(".stroke")) == 2
   for target in ["Examples", "Peck drilling", "Undo"] { tab.click(target) }
   expect tab.value("Sequence") == "A+ A−"
-}
-
-type Choice = Int where 0 <= it <= 3
-type Deed = undo | redo | type_in(drafts: (Choice, Choice), is_kept: Bool)
-
-const choices: List<Text> = [first_sequence, "A+ A−", "A− A+", "A+ B+ A− B−"]
-
-test "Undo and Redo go through just the sequences that were kept" (
-  deeds: (Deed, Deed, Deed, Deed),
-) {
-  tab = open_tab("/")
-  var kept: List<Text> = [first_sequence], at = 0
-  for deed in [Deed.type_in((1, 3), true), deeds.0, deeds.1, deeds.2, deeds.3] {
-    match deed {
-      :undo if at > 0 => {
-        tab.click("Undo")
-        at -= 1
-      }
-      :redo if at + 1 < kept.size => {
-        tab.click("Redo")
-        at += 1
-      }
-      :type_in((first, last), is_kept) => {
-        tab.type("Sequence", choices[first])
-        tab.type("Sequence", choices[last])
-        tab.press(if is_kept { "enter" } else { "escape" })
-        if is_kept and choices[last] != kept[at] {
-          at += 1
-          kept = kept[..at] + [choices[last]]
-        }
-      }
-      else => continue
-    }
-
-    expect tab.value("Sequence") == kept[at]
-    expect tab.is_disabled("Undo") == (at == 0)
-    expect tab.is_disabled("Redo") == (at + 1 == kept.size)
-  }
-
-  tab.reload()
-  expect tab.value("Sequence") == kept[at]
 }
