@@ -1,12 +1,54 @@
-// Two tabs open and edit things by turns, beside a plain model of the save and of Recent.
+// Opening an example, a link or an entry of Recent.
 import random
 import test_tabs { BrowserTab, css, open_tab, wait }
-import ./visits { enter, open_example, pick, recent_in }
+import ./rules/examples { Example }
+import ./rules/notation
+import ./visits { enter, first_sequence, open_example, pick, recent_in }
 
 with test_tabs
 
+test "an example opens wired directly, is saved with its tools, and can be undone" {
+  tab = open_tab("/")
+  tab.click("Cascade")
+  open_example(tab, "Stamp and eject")
+  expect tab.texts(css("#verdict")) == ["2 jams when wired directly"]
+  expect open_tab("/").texts(css(".name .tool")) == ["Stamp", "Ejector"]
+  tab.click("Undo")
+  expect tab.value("Sequence") == first_sequence
+}
+
+test "a half-typed sequence is dropped when another is opened" {
+  tab = open_tab("/")
+  tab.type("Sequence", "A+ B")
+  tab.click("Examples")
+  expect tab.texts(css("#complaint")) == ["B needs a + or a − after it."]
+  tab.click("Clamp and drill")
+  expect tab.value("Sequence") == "A+ B+ B− A−" and not tab.has_text(css("form"), "needs")
+}
+
+test "a spoiled example is put right by opening it again" {
+  tab = open_tab("/")
+  tab.type("Sequence", "A+ B+ C+ A- C-")
+  open_example(tab, "Feed, clamp and drill")
+  expect tab.value("Sequence") == first_sequence
+}
+
+test "the field shows the example that was opened, whatever was drawn or typed before" {
+  example = Example.all[each(0..Example.all.size)]
+  tab = open_tab("/")
+  for typed in ["A+ B", "", "A- A+"] {
+    tab.type("Sequence", typed)
+    open_example(tab, example.title)
+    expect tab.value("Sequence") == notation.write(example.sequence())
+    expect tab.attribute("Sequence", "aria-invalid") != "true"
+  }
+}
+
+// In the rest, two tabs open and edit things by turns, beside a plain model of the save and of
+// Recent.
+
 // A drawing is written here as Recent lists it, with its strokes and then its tools.
-const example = "A+ B+ B− A− Clamp, Drill"
+const classic = "A+ B+ B− A− Clamp, Drill"
 const linked = "(A+ B+) A− B− Clamp, Drill"
 const link = "/?strokes=(A%2BB%2B)A-B-"
 
@@ -17,7 +59,7 @@ fn drawing_in(tab: BrowserTab) -> Text {
 data Model { saved: Text, recent: List<Text> }
 
 fn Model.put_on_top(edit self, entry: Text) {
-  if entry == example { return }
+  if entry == classic { return }
   @recent.retain(other => other != entry)
   @recent.insert(0, entry)
   @recent.truncate(10)
@@ -46,7 +88,7 @@ test "each tab has its link or the saved work, and Recent has the ten newest ent
   open_example(tabs[0], "Clamp and drill")
   entries = sequences[..10].map(text => `{"strokes":"` + text + `","tools":["clamp","drill"]}`)
   for tab in tabs { tab.store(:local, "recent", "[{entries.join(",")}]") }
-  var model = Model { saved: example, recent: sequences[..10].map(text => "{text} Clamp, Drill") }
+  var model = Model { saved: classic, recent: sequences[..10].map(text => "{text} Clamp, Drill") }
   var is_looking = [false, false]
   for deed in deeds {
     at = rng.below(2)
@@ -61,7 +103,7 @@ test "each tab has its link or the saved work, and Recent has the ten newest ent
       :undo_link => if is_looking[at] { tab.click("Undo") }
       :open_example => {
         open_example(tab, "Clamp and drill")
-        model.replace_with(example)
+        model.replace_with(classic)
       }
       :pick_any | :pick_oldest => {
         place = if deed == :pick_oldest { 10 } else { rng.between(1, 10) }

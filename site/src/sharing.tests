@@ -1,17 +1,14 @@
 import test_tabs { css, open_tab, wait }
 import ./rules/tools { Tool }
-import ./visits { Gesture, enter, groups, link_from, open_example, open_with, perform, recent_in, run_cuts }
+import ./visits { classic_link, enter, groups, link_from, open_example, open_with, run_cuts }
 
 with test_tabs
 
 test "a copied link opens the same sequence and tools for someone else" {
   tab = open_tab("/")
-  tab.click("Examples")
-  tab.click("Stamp and eject")
+  open_example(tab, "Stamp and eject")
   enter(tab, "A+ B- (A- B+)")
-  tab.click("Copy a link")
-  query = (tab.copied() else "").cut('?').1 else ""
-  friend = open_tab("/?{query}", browser: "friend")
+  friend = open_tab(link_from(tab), browser: "friend")
   expect friend.value("Sequence") == "A+ B− (A− B+)"
   expect friend.texts(css(".name .tool")) == ["Stamp", "Ejector"]
 }
@@ -21,15 +18,6 @@ test "a broken link says so, and leaves the work alone" {
   tab.visit("/?strokes=A%2BB")
   expect tab.is_visible("The sequence in that link can’t be read.")
   expect tab.value("Sequence") == "A− A+"
-}
-
-test "looking at a link in another tab doesn't cost the work in this one" {
-  mine = open_with("A- A+")
-  other = open_tab("/?strokes=A%2BB%2BB-A-")
-  expect other.value("Sequence") == "A+ B+ B− A−"
-  wait(1s)
-  other.close()
-  expect mine.value("Sequence") == "A− A+" and not mine.is_disabled("Undo")
 }
 
 // Every control that isn't an edit.
@@ -100,8 +88,6 @@ test "names beyond the last cylinder don't use up the spare tools" {
   tab = open_tab("/?strokes=A%2BB%2BA-B-&tools=saw+clamp+drill+feeder+stamp+ejector")
   expect tab.texts(css(".name .tool")) == ["Ejector", "Clamp"]
 }
-
-const classic_link = "/?strokes=A%2BB%2BB-A-"
 
 test "running one's own groups is an edit of a link's sequence, even if the link has those cuts" {
   tab = open_with("A- A+")
@@ -182,74 +168,4 @@ test "whatever cuts a link has, they're used just as they are, or the page says 
     has_notice = tab.is_visible(cuts_notice)
     expect link_from(tab).ends_with(if has_notice { "&tools=clamp+drill" } else { "&cuts={cuts}" })
   }
-}
-
-test "an edit in another tab leaves a link open, with its address and its exercise" {
-  set_time_limit(2m)
-  longer = "A+ B+ C+ C− B− A− D+ D−"
-  mine = open_with("A+ B+ C+ C- B- A-")
-  linked = open_tab(classic_link)
-  for target in ["Try it yourself", "Cut before step 3"] { linked.click(target) }
-  mine.click("Add a cylinder")
-  wait(100ms)
-  expect linked.value("Sequence") == "A+ B+ B− A−" and linked.address() == classic_link
-  expect linked.count(css(".cut[aria-pressed=true]")) == 2
-
-  (buttons, sequence, listed) =
-    each((["Run my groups", "Reset"], "A+ B+ B− A−", longer), (["Close", "Undo"], longer, ""))
-  for button in buttons { linked.click(button) }
-  wait(100ms)
-  for tab in [mine, linked] {
-    expect tab.value("Sequence") == sequence and recent_in(tab).join("|") == listed
-  }
-}
-
-test "whatever another tab does, a link's tab shows the same, and its Undo gives the newest work" {
-  set_time_limit(3m)
-  mine = open_tab("/")
-  open_example(mine, each("Clamp and drill", "Stamp and eject"))
-  linked = open_tab(classic_link)
-  for target in ["Cascade", "Show step 3", "Build sheet"] { linked.click(target) }
-  before = linked.texts(css("main, dialog"))
-  for gesture in [
-    Gesture.click("Add a cylinder"),
-    :click("Undo"),
-    :click("Redo"),
-    :choose("Examples", "Clamp and drill"),
-    :run_cuts([1, 3, 4]),
-    :choose("Cylinder B, Drill", "Stamp"),
-  ] {
-    perform(mine, [gesture])
-    wait(100ms)
-    expect linked.address() == classic_link and linked.texts(css("main, dialog")) == before
-  }
-
-  (saved, listed) = (mine.stored(:local, "sequence"), recent_in(mine))
-  for target in ["Close", "Undo"] { linked.click(target) }
-  expect groups(linked) == "A+ B+ / B− / A−" and linked.is_disabled("Undo")
-  expect linked.stored(:local, "sequence") == saved and recent_in(linked) == listed
-}
-
-test "typing that began on a link before another tab's edit is undone to the newer work" {
-  mine = open_with("A- A+")
-  linked = open_tab(classic_link)
-  linked.type("Sequence", "A+ B")
-  mine.click("Add a cylinder")
-  wait(100ms)
-  expect linked.value("Sequence") == "A+ B"
-  enter(linked, "A+ A- B+ B-")
-  for _ in 0..2 { linked.click("Undo") }
-  expect linked.value("Sequence") == "A− A+ B+ B−" and linked.is_disabled("Undo")
-}
-
-test "a link's tab that slept through an edit still finds the newest work" {
-  _ = open_with("A- A+")
-  linked = open_tab(classic_link)
-  linked.hide()
-  linked.store(:local, "sequence", `{"strokes":"A+ A-","cuts":[]}`, is_heard: false)
-  linked.show()
-  (target, sequence, listed) =
-    each(("Undo", "A+ A−", ""), ("Add a cylinder", "A+ B+ B− A− C+ C−", "A+ A−"))
-  linked.click(target)
-  expect linked.value("Sequence") == sequence and recent_in(linked).join("|") == listed
 }

@@ -5,6 +5,7 @@ import test_tabs { BrowserTab, css, open_tab, wait }
 pub const first_sequence = "A+ B+ C+ A− C− B−"
 
 pub const nested = "A+ B+ C+ C− B− A−"
+pub const classic_link = "/?strokes=A%2BB%2BB-A-"
 
 pub fn open_with(sequence: Str) -> BrowserTab {
   tab = open_tab("/")

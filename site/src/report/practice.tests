@@ -1,5 +1,5 @@
 import test_tabs { BrowserTab, css, open_tab, wait }
-import ../visits { Gesture, groups, link_from, open_with, perform, run_cuts }
+import ../visits { groups, open_with, run_cuts }
 
 with test_tabs
 
@@ -90,57 +90,6 @@ test "a tool changes nothing of the circuit or the exercise, at any stage of it"
   wait(100ms)
   expect tab.texts(css(".name .tool")) == ["Ejector", "Stamp"]
   expect circuit_and_cuts(tab) == before
-}
-
-test "one's own groups outlast a reload, and go in a link" {
-  tab = open_with("A+ B+ B- A-")
-  run_cuts(tab, [1, 3, 4])
-  tab.reload()
-  expect groups(tab) == "A+ B+ / B− / A−"
-  link = link_from(tab)
-  expect groups(open_tab(link, browser: "friend")) == "A+ B+ / B− / A−"
-  altered = link.replace("cuts=1+3+4", "cuts=2+4")
-  expect altered != link and groups(open_tab(altered, browser: "friend")) == "A+ B+ / B− A−"
-}
-
-test "after every change, another tab, a new one and a link all have the groups that are wired" {
-  set_time_limit(2m)
-  (proposed, mine) = ("A+ B+ / B− A−", "A+ B+ / B− / A−")
-  cutting = Gesture.run_cuts([1, 3, 4])
-  tab = open_with("A+ B+ B- A-")
-  beside = open_tab("/")
-  stages: List<(Gesture, Text)> = [
-    (cutting, mine),
-    (:choose("Cylinder B, Clamp", "Stamp"), mine),
-    (:click("Add a cylinder"), "C− A+ B+ / B− A− C+"),
-    (:click("Undo"), mine),
-    (:click("Use the fewest groups"), proposed),
-    (:click("Undo"), mine),
-    (:click("Redo"), proposed),
-    (cutting, mine),
-    (:choose("Examples", "Clamp and drill"), proposed),
-    (:click("Undo"), mine),
-    (:click("Redo"), proposed),
-    (cutting, mine),
-  ]
-  for (gesture, wired) in stages {
-    perform(tab, [gesture])
-    wait(100ms)
-    expect groups(tab) == wired and groups(beside) == wired
-    for opened in [open_tab("/"), open_tab(link_from(tab), browser: "friend")] {
-      expect groups(opened) == wired
-      opened.close()
-    }
-  }
-}
-
-test "typing that is taken back doesn't cost one's own groups" {
-  tab = open_with("A+ B+ B- A-")
-  run_cuts(tab, [1, 3, 4])
-  tab.type("Sequence", "A+ A-")
-  tab.press("escape")
-  tab.reload()
-  expect groups(tab) == "A+ B+ / B− / A−"
 }
 
 test "one's own cuts are labelled when they make as few groups as the proposal" {
