@@ -17,6 +17,17 @@ test "an example opens wired directly, is saved with its tools, and can be undon
   expect tab.value("Sequence") == first_sequence
 }
 
+test "opening the example that is on show wires it directly, and adds no step" {
+  tab = open_tab("/")
+  open_example(tab, "Clamp and drill")
+  tab.click("Cascade")
+  open_example(tab, "Clamp and drill")
+  expect tab.texts(css("#verdict")) == ["2 jams when wired directly"]
+  tab.click("Undo")
+  expect tab.value("Sequence") == first_sequence and tab.is_disabled("Undo")
+  expect recent_in(tab).is_empty()
+}
+
 test "a half-typed sequence is dropped when another is opened" {
   tab = open_tab("/")
   tab.type("Sequence", "A+ B")

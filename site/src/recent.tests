@@ -1,19 +1,19 @@
 import test_tabs { css, open_tab, wait }
-import ./visits { Gesture, enter, groups, open_example, open_with, perform, pick, recent_in, run_cuts }
+import ./visits {
+  Gesture, enter, groups, nested, open_example, open_with, perform, pick, recent_in, run_cuts,
+}
 
 with test_tabs
 
-const mine = "A+ B+ C+ C− B− A−"
-
 test "one's own sequence is kept in Recent when examples replace it" {
-  tab = open_with(mine)
+  tab = open_with(nested)
   open_example(tab, "Peck drilling")
   open_example(tab, "Clamp and drill")
   tab.reload()
-  expect recent_in(tab) == [mine]
+  expect recent_in(tab) == [nested]
   tab.click("Cascade")
   pick(tab, 1)
-  expect tab.value("Sequence") == mine
+  expect tab.value("Sequence") == nested
   expect tab.texts(css(".name .tool")) == ["Feeder", "Clamp", "Drill"]
   expect tab.texts(css("#verdict"))[0].ends_with("when wired directly")
   tab.click("Undo")
@@ -49,7 +49,7 @@ test "however the saved work is replaced, it comes back from Recent with its too
 }
 
 test "a link adds to Recent only once it is edited, and then in every tab" {
-  tab = open_with(mine)
+  tab = open_with(nested)
   other = open_tab(link)
   wait(100ms)
   expect recent_in(tab).is_empty() and recent_in(other).is_empty()
@@ -57,14 +57,14 @@ test "a link adds to Recent only once it is edited, and then in every tab" {
   other.click("Add a cylinder")
   other.close()
   wait(100ms)
-  expect recent_in(tab) == [mine]
+  expect recent_in(tab) == [nested]
   tab.reload()
-  expect recent_in(tab) == [mine]
+  expect recent_in(tab) == [nested]
 }
 
 const typed: List<Text> = [
   "A+ A−", "A− A+", "A+ B− A− B+", "A− B+ A+ B−", "A− B− A+ B+", "B+ A+ B− A−", "B− A+ B+ A−",
-  "B+ A− B− A+", "B− A− B+ A+", "(A+ B+) (A− B−)", mine,
+  "B+ A− B− A+", "B− A− B+ A+", "(A+ B+) (A− B−)", nested,
 ]
 
 test "Recent keeps the last ten, newest first, and a repeat moves to the top" {
@@ -89,9 +89,9 @@ test "picking the oldest of ten entries keeps it, below the work that it replace
     open_example(tab, "Peck drilling")
   }
 
-  enter(tab, mine)
+  enter(tab, nested)
   pick(tab, 10)
-  listed: List<Text> = [mine, "A+ A−"] + typed[2..10].reversed()
+  listed: List<Text> = [nested, "A+ A−"] + typed[2..10].reversed()
   expect tab.value("Sequence") == "A+ A−" and recent_in(tab) == listed
   tab.click("Add a cylinder")
   tab.reload()
@@ -104,7 +104,7 @@ test "ordinary edits add nothing to Recent, and nor does going back from a link"
   for target in ["Add a cylinder", "Undo", "Redo"] { tab.click(target) }
   tab.visit(link)
   tab.click("Undo")
-  enter(tab, mine)
+  enter(tab, nested)
   expect recent_in(tab).is_empty()
 }
 
@@ -118,24 +118,24 @@ test "entries with the same strokes are told apart by their tools and cuts" {
 }
 
 test "work that there was no room for in Recent goes there before it is saved over" {
-  tab = open_with(mine)
+  tab = open_with(nested)
   tab.set_storage_full(true)
   open_example(tab, "Peck drilling")
   tab.set_storage_full(false)
   tab.click("Add a cylinder")
   tab.reload()
-  expect tab.value("Sequence") == "A+ B+ B− B+ B− A− C+ C−" and recent_in(tab) == [mine]
+  expect tab.value("Sequence") == "A+ B+ B− B+ B− A− C+ C−" and recent_in(tab) == [nested]
 }
 
 test "two tabs that each edit a link lose neither one's work" {
-  _ = open_with(mine)
+  _ = open_with(nested)
   one = open_tab(link)
   enter(one, "A- A+")
   other = open_tab(link)
   enter(other, "A+ A-")
   open_example(one, "Peck drilling")
   wait(100ms)
-  for tab in [one, other] { expect recent_in(tab) == ["A+ A−", "A− A+", mine] }
+  for tab in [one, other] { expect recent_in(tab) == ["A+ A−", "A− A+", nested] }
 }
 
 test "typing over a link keeps the saved work, even if it spells that on the way" {

@@ -1,6 +1,9 @@
 // What is saved in the browser, and what becomes of a save that is damaged.
 import test_tabs { css, open_tab, wait }
-import ./visits { Gesture, enter, first_sequence, groups, link_from, open_with, perform, run_cuts }
+import ./visits {
+  Gesture, enter, first_sequence, groups, link_from, nested, open_with, open_with_cuts, perform,
+  run_cuts, shown,
+}
 
 with test_tabs
 
@@ -53,6 +56,20 @@ test "typing that is taken back doesn't cost one's own groups" {
   tab.press("escape")
   tab.reload()
   expect groups(tab) == "A+ B+ / B− / A−"
+}
+
+test "cuts that are set aside come back with their strokes, but not after a reload" {
+  set_time_limit(2m)
+  remove_d = [Gesture.choose("Cylinder D, Stamp", "Remove cylinder D")]
+  tab = open_with_cuts(nested, [1, 4, 6])
+  tab.click("Add a cylinder")
+  perform(tab, remove_d)
+  expect shown(tab) == "{nested} = A+ B+ C+ / C− B− / A− (own)"
+
+  tab.click("Add a cylinder")
+  tab.reload()
+  perform(tab, remove_d)
+  expect shown(tab) == "{nested} = A+ B+ C+ / C− B− A− (proposed)"
 }
 
 test "a damaged save gives the first example" {

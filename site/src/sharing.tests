@@ -1,6 +1,8 @@
 import test_tabs { css, open_tab, wait }
 import ./rules/tools { Tool }
-import ./visits { classic_link, enter, groups, link_from, open_example, open_with, run_cuts }
+import ./visits {
+  classic_link, enter, groups, link_from, nested, open_example, open_with, recent_in, run_cuts,
+}
 
 with test_tabs
 
@@ -98,6 +100,20 @@ test "running one's own groups is an edit of a link's sequence, even if the link
   expect groups(tab) == "A+ B+ / B− / A−"
 }
 
+test "typing over a link is an edit once it is a whole sequence, even if it is taken back" {
+  tab = open_with(nested)
+  tab.visit(classic_link)
+  tab.type("Sequence", "A+ B")
+  tab.press("ctrl+z")
+  expect tab.value("Sequence") == "A+ B+ B− A−" and tab.address() == classic_link
+  expect recent_in(tab).is_empty()
+
+  tab.type("Sequence", "A+ A-")
+  tab.press("ctrl+z")
+  expect tab.value("Sequence") == "A+ B+ B− A−" and tab.address() == "/"
+  expect recent_in(tab) == [nested] and open_tab("/").value("Sequence") == "A+ B+ B− A−"
+}
+
 test "a link's cuts give way to the page's if they can't be read, or would be turned down" {
   tab = open_with("A+ B+ B- A-")
   run_cuts(tab, [1, 3, 4])
@@ -141,6 +157,12 @@ test "a link says so as it opens if its cuts can't be used, and never changes th
     expect tab.texts(css("#verdict"))[0].ends_with("when wired directly")
     expect groups(tab) == wired and tab.stored(:local, "sequence") == saved
   }
+}
+
+test "a link's cuts may be in any order or repeated, and only its first list of them is read" {
+  tab = open_tab(classic_link + each("&cuts=4+3+1+1", "&cuts=1+3+4&cuts=2"))
+  expect not tab.is_visible(cuts_notice) and groups(tab) == "A+ B+ / B− / A−"
+  expect link_from(tab).ends_with("&cuts=1+3+4")
 }
 
 test "the notice is still there when a link that was opened in the background is looked at" {

@@ -69,6 +69,20 @@ test "whatever another tab does, a link's tab shows the same, and its Undo gives
   expect linked.stored(:local, "sequence") == saved and recent_in(linked) == listed
 }
 
+test "a link's Undo is on just while the saved work differs from the link" {
+  mine = open_tab("/")
+  open_example(mine, "Clamp and drill")
+  linked = open_tab(classic_link)
+  expect linked.is_disabled("Undo")
+  for (button, can_undo) in [("Add a cylinder", true), ("Undo", false)] {
+    mine.click(button)
+    wait(100ms)
+    expect linked.is_enabled("Undo") == can_undo
+  }
+
+  expect linked.address() == classic_link and recent_in(linked).is_empty()
+}
+
 test "typing that began on a link before another tab's edit is undone to the newer work" {
   mine = open_with("A- A+")
   linked = open_tab(classic_link)

@@ -62,6 +62,22 @@ test "giving up one's own cuts is a step, and so is running others, but not runn
   expect tab.is_disabled("Undo") and recent_in(tab).is_empty()
 }
 
+test "running the proposal's cuts is a step, and running one's own in another order isn't" {
+  set_time_limit(2m)
+  proposed = "A+ B+ B− A− = A+ B+ / B− A− (proposed)"
+  tab = open_with("A+ B+ B- A-")
+  tab.reload()
+  run_cuts(tab, [1, 3])
+  expect shown(tab) == proposed and tab.is_enabled("Undo") and link_from(tab).ends_with("&cuts=1+3")
+  tab.click("Undo")
+  expect not link_from(tab).contains("cuts")
+
+  run_cuts(tab, [1, 3, 4])
+  run_cuts(tab, [1, 4, 3])
+  tab.click("Undo")
+  expect shown(tab) == proposed and tab.is_disabled("Undo")
+}
+
 test "cutting another sequence doesn't cost the cuts of the one before" {
   set_time_limit(2m)
   tab = open_with_cuts(nested, [1, 4, 6])

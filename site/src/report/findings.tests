@@ -185,3 +185,15 @@ test "rods may share a step without a race, and a sequence with other faults is 
   enter(tab, "A+ A- B+ B-")
   expect tab.texts(css(".fault.early h3")) == ["Step 1: B+ jumps its turn"]
 }
+
+test "with Cascade on, the verdict and the cards are for the jams alone, if there are any" {
+  tab = open_with("A+ A- B+ B-")
+  tab.click("Cascade")
+  expect tab.texts(css("#verdict")) == ["2 jams cured by the cascade"]
+  expect tab.texts(css(".fault h3")) == ["Step 2: A− is free to go", "Step 4: B− is free to go"]
+  enter(tab, "A+ B+ (A- B-)")
+  expect tab.texts(css("#verdict")) == ["1 jam cured by the cascade"]
+  enter(tab, "A+ B+ A- B-")
+  expect tab.texts(css("#verdict")) == ["No jams. It runs as drawn."]
+  expect tab.is_visible("A cascade isn’t needed")
+}

@@ -56,6 +56,25 @@ test "a sound direct circuit's sheet has tees, and no groups or verdict" {
   expect tab.count(css(".faults")) == 0
 }
 
+test "the longest trigger has its gates in one order, in the diagram, the bench and the sheet" {
+  tab = open_with("(A+ B+ C+ D+ E+) (A- B- C- D- E-)")
+  expect tab.texts(css("#verdict")) == ["No jams. It runs as drawn."]
+  expect tab.texts(css(".heading small"))[0] == "Start·a0·b0·c0·d0·e0"
+  gates = css("#valve-0 .feed:has(.start) .tag")
+  expect tab.texts(gates) == ["Start", "a0", "b0", "c0", "d0", "e0"]
+  boxes = tab.bounding_boxes(gates)
+  for at in 1..boxes.size { expect boxes[at].y < boxes[at - 1].y }
+
+  tab.click("Build sheet")
+  expect listed(tab, ".hoses h3") == "36 hoses"
+  tees = List.filled(4, "on e0:2") + List.filled(4, "on e1:2")
+  expect rows(tab, ".parts", 3).last() == "8 | Tee | {tees.join(", ")}"
+  expect tab.texts(css(".run li span"))[15..22] == [
+    "Air → Start:1", "Start:2 → a0:1", "a0:2 → b0:1", "b0:2 → c0:1", "c0:2 → d0:1", "d0:2 → e0:1",
+    "e0:2 → VA:14",
+  ]
+}
+
 test "a faulty direct circuit's sheet begins with its verdict and cards" {
   (sequence, verdict, cards) = each(
     ("A+ B+ B- A-", "2 jams when wired directly", 2),
