@@ -7,10 +7,8 @@ import ./rules/circuit { Circuit }
 import ./rules/drawing { Drawing }
 import ./rules/editing { Handle, Slot }
 import ./rules/examples { Example }
-import ./rules/faults
 import ./rules/grouping { Grouping }
 import ./rules/regrouping { regroup }
-import ./rules/timing { first_races }
 import ./rules/sequence { Sequence, Stroke }
 import ./rules/written { Written }
 import ./words
@@ -56,14 +54,6 @@ pub live is_only_looking = @sheet.number != @saved_sheet_number
 
 pub live can_undo = @history.can_undo()
 pub live can_redo = @history.can_redo()
-
-pub live jams = faults.jams(@sequence)
-pub live false_starts = faults.false_starts(@sequence)
-
-// A sequence that goes wrong when its rods keep together isn't searched for races as well.
-live fails_anyway = not @jams.is_empty() or not @false_starts.is_empty()
-pub live races = if @fails_anyway { [] } else { first_races(@sequence) }
-pub live is_faulty = @fails_anyway or not @races.is_empty()
 
 pub live proposal = Grouping.propose(@sequence)
 

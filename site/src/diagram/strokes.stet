@@ -1,5 +1,6 @@
 // Each rod's line, and a handle on each of its strokes.
 import page
+import ../diagnosis
 import ../rules/editing { Handle }
 import ../rules/sequence { Sequence, Stroke }
 import ../work
@@ -78,7 +79,7 @@ view StrokeHandle(sequence: Sequence, stroke: Stroke, handle: Handle) {
   <button
     class="stroke cylinder-{stroke.cylinder}"
     class.held={@held_at is not none}
-    class.jammed={work.wiring == :direct and work.jams.any(jam => jam.stroke == stroke)}
+    class.jammed={work.wiring == :direct and diagnosis.jams.any(jam => jam.stroke == stroke)}
     aria-label="{stroke.name()} in step {stroke.step + 1}"
     aria-describedby="drag-hint"
     style.left="{percent_at(sequence, @held_at else (F64(stroke.step) + 0.5))}%"

@@ -1,5 +1,6 @@
 // The groups that the page proposes, and the switch between the two ways of wiring.
 import icons { Icon }
+import ../diagnosis
 import ../preview
 import ../rules/grouping { numeral }
 import ../words
@@ -16,14 +17,17 @@ pub view Cure() {
 
   <section class="panel stack" aria-label="Cascade">
     <h2>
-      if work.is_faulty { "The cure: a cascade" } else { "A cascade isn’t needed" }
+      if diagnosis.is_faulty { "The cure: a cascade" } else { "A cascade isn’t needed" }
     </h2>
     <p>
       "Cut the cycle wherever a cylinder would move twice, and give each group its own air line. "
       "A switch can then only act while its group is running."
     </p>
     if work.wiring == :cascade { <Groups/> }
-    <button class.primary={work.is_faulty and work.wiring == :direct} on.click={switch_wiring()}>
+    <button
+      class.primary={diagnosis.is_faulty and work.wiring == :direct}
+      on.click={switch_wiring()}
+    >
       match work.wiring {
         :direct => "Divide into groups and run"
         :cascade => "Go back to direct wiring"

@@ -1,5 +1,6 @@
-// What is wrong with the sequence when it is wired directly.
+// The verdict on the sequence, and a card for each of its faults.
 import icons { Icon }
+import ../diagnosis
 import ../preview
 import ../rules/faults { FalseStart, Jam }
 import ../rules/sequence { letter }
@@ -10,7 +11,7 @@ import ../work
 pub view Findings() {
   <section class="panel" aria-label="Jams">
     <header><Verdict id="verdict" aria-live="polite"/></header>
-    if not work.is_faulty {
+    if not diagnosis.is_faulty {
       <p>
         "Each switch is let go before it can get in the way. Drag a stroke and see if you can jam it."
       </p>
@@ -21,45 +22,47 @@ pub view Findings() {
 
 pub view Cards() {
   <ul>
-    for false_start in work.false_starts key false_start.stroke {
+    for false_start in diagnosis.false_starts key false_start.stroke {
       if work.wiring == :direct { <FalseStartCard false_start={false_start}/> }
     }
-    for race in work.races key race.stroke {
+    for race in diagnosis.races key race.stroke {
       if work.wiring == :direct { <RaceCard race={race}/> }
     }
-    for jam in work.jams key jam.stroke {
+    for jam in diagnosis.jams key jam.stroke {
       if work.wiring == :direct { <JamCard jam={jam}/> } else { <CuredCard jam={jam}/> }
     }
   </ul>
 }
 
 pub view Verdict(...h2) {
+  jams = diagnosis.jams.size.with_noun("jam", "jams")
+
   <h2 ...>
-    if work.is_faulty and work.wiring == :cascade {
-      <span class="clear"><Icon name={icons.circle_check}/></span>
-      if not work.jams.is_empty() {
-        {work.jams.size.with_noun("jam", "jams")}
-      } else if work.races.is_empty() {
-        "Early strokes"
-      } else {
-        "Race"
-      }
-      " cured by the cascade"
-    } else if not work.jams.is_empty() {
-      <span class="jammed"><Icon name={icons.octagon_x}/></span>
-      "{work.jams.size.with_noun("jam", "jams")} when wired directly"
-    } else if work.is_faulty {
-      <span class="early"><Icon name={icons.triangle_alert}/></span>
-      if work.races.is_empty() {
-        "No jams, but a stroke won’t wait"
-      } else {
-        "No jams, but it depends on timing"
-      }
-    } else {
-      <span class="clear"><Icon name={icons.circle_check}/></span>
-      "No jams. It runs as drawn."
+    match (diagnosis.worst_fault, work.wiring) {
+      (none, _) => <Clear>"No jams. It runs as drawn."</Clear>
+      (some(:jam), :direct) => <Jammed>"{jams} when wired directly"</Jammed>
+      (some(:false_start), :direct) => <Early>"No jams, but a stroke won’t wait"</Early>
+      (some(:race), :direct) => <Early>"No jams, but it depends on timing"</Early>
+      (some(:jam), :cascade) => <Clear>"{jams} cured by the cascade"</Clear>
+      (some(:false_start), :cascade) => <Clear>"Early strokes cured by the cascade"</Clear>
+      (some(:race), :cascade) => <Clear>"Race cured by the cascade"</Clear>
     }
   </h2>
+}
+
+view Clear(children: view()) {
+  <span class="clear"><Icon name={icons.circle_check}/></span>
+  children()
+}
+
+view Jammed(children: view()) {
+  <span class="jammed"><Icon name={icons.octagon_x}/></span>
+  children()
+}
+
+view Early(children: view()) {
+  <span class="early"><Icon name={icons.triangle_alert}/></span>
+  children()
 }
 
 view JamCard(jam: Jam) {

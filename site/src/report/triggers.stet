@@ -1,6 +1,7 @@
 // The piping list: which switch starts each stroke.
 import fields
 import extra/data_table { column }
+import ../diagnosis
 import ../rules/circuit { Circuit }
 import ../rules/faults { Jam }
 import ../rules/grouping { numeral }
@@ -36,7 +37,8 @@ fn entry_for(circuit: Circuit, jams: [Jam], stroke: Stroke) -> Entry {
 }
 
 pub view Triggers() {
-  live entries = work.sequence.strokes().map(stroke => entry_for(work.circuit, work.jams, stroke))
+  live entries =
+    work.sequence.strokes().map(stroke => entry_for(work.circuit, diagnosis.jams, stroke))
 
   // The rows are in the order of the cycle, and would mean little in any other.
   live columns = [

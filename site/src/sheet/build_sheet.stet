@@ -1,6 +1,7 @@
 // All that it takes to build the wiring on show. It only reads the work, so it is never an edit.
 import icons { Icon }
 import widgets/dialog { Dialog }
+import ../diagnosis
 import ../report/findings { Cards, Verdict }
 import ../rules/grouping { numeral }
 import ../rules/hoses { Hose, hoses_for }
@@ -24,7 +25,7 @@ pub view BuildSheet() {
       <button class="primary" on.click={Window.print()}><Icon name={icons.printer}/>"Print"</button>
       <button on.click={show(false)}>"Close"</button>
     </header>
-    if work.wiring == :direct and work.is_faulty {
+    if work.wiring == :direct and diagnosis.is_faulty {
       <section class="faults">
         <Verdict/>
         <Cards/>
