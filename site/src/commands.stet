@@ -2,6 +2,7 @@
 import widgets/shortcuts { Command }
 import ./diagram/hand
 import ./preview
+import ./wiring
 import ./work
 
 pub type Action = play | step | reset | rewire | undo | redo | help
@@ -31,7 +32,7 @@ pub fn press(event: KeyEvent) {
     :play => preview.play_or_pause()
     :step => preview.step()
     :reset => preview.reset()
-    :rewire => work.rewire(if work.wiring == :direct { :cascade } else { :direct })
+    :rewire => wiring.choose(if wiring.shown == :direct { :cascade } else { :direct })
     :undo => work.undo()
     :redo => work.redo()
     :help => show_help(true)

@@ -2,6 +2,7 @@
 import ./rules/circuit { Circuit }
 import ./rules/faults
 import ./rules/playhead { Playhead }
+import ./wiring
 import ./work
 
 pub table Speed | label: Str | factor: F64 {
@@ -19,7 +20,7 @@ var latest: Run? = none
 pub var speed = Speed.normal
 
 // A run belongs to the circuit that it began on, so any edit puts the machine back at rest.
-live run = if @latest?.circuit == work.circuit { @latest } else { none }
+live run = if @latest?.circuit == wiring.circuit { @latest } else { none }
 
 pub live playhead = @run?.playhead else Playhead {}
 
@@ -27,11 +28,13 @@ pub live playhead = @run?.playhead else Playhead {}
 // that little is redrawn while a rod travels.
 pub live due_step = if @playhead.is_started { some(@playhead.step) } else { none }
 
-pub live valves =
-  List.filled_by(work.sequence.cylinders.size, cylinder => @playhead.valve(work.circuit, cylinder))
+pub live valves = List.filled_by(
+  work.sequence.cylinders.size,
+  cylinder => @playhead.valve(wiring.circuit, cylinder),
+)
 
-pub live instant = @playhead.instant(work.circuit)
-pub live is_stalled = @playhead.is_stalled(work.circuit)
+pub live instant = @playhead.instant(wiring.circuit)
+pub live is_stalled = @playhead.is_stalled(wiring.circuit)
 
 pub live stall = if @is_stalled and @due_step is some(step) {
   faults.jams_in(work.sequence, step)
@@ -57,7 +60,7 @@ pub fn play_or_pause() {
 }
 
 pub fn run_cascade() {
-  work.rewire(:cascade)
+  wiring.choose(:cascade)
   set(Playhead {}, :running)
 }
 
@@ -68,7 +71,7 @@ pub fn show_step(shown: Size, pointed_out: Size? = none) {
 }
 
 fn set(place: Playhead, motion: Motion, pointed_out: Size? = none) {
-  @latest = Run { circuit: work.circuit, playhead: place, motion, pointed_out }
+  @latest = Run { circuit: wiring.circuit, playhead: place, motion, pointed_out }
 }
 
 fn advance(ms: u16) {
@@ -95,7 +98,7 @@ task animate {
 // Without this, undoing an edit would bring back the run that the edit stopped. The exercise
 // only sets a cascade's run aside.
 task forget_old_run {
-  run while @latest is not none and @run is none and not work.is_practicing
+  run while @latest is not none and @run is none and not wiring.is_practicing
 
   reset()
 }

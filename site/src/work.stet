@@ -3,20 +3,14 @@ import storage
 import extra/undo { History }
 import widgets/toasts
 import ./recent
-import ./rules/circuit { Circuit }
 import ./rules/drawing { Drawing }
 import ./rules/editing { Handle, Slot }
 import ./rules/examples { Example }
-import ./rules/grouping { Grouping }
 import ./rules/regrouping { regroup }
 import ./rules/sequence { Sequence, Stroke }
 import ./rules/written { Written }
+import ./wiring
 import ./words
-
-pub table Wiring | label: Str {
-  direct         | "Direct"
-  cascade        | "Cascade"
-}
 
 live saved = storage.slot("sequence", Written {}, on.outside_change: follow_other_tab())
 
@@ -29,11 +23,6 @@ data Sheet { number: Int, sequence: Sequence, own: OwnCuts? }
 var sheet = sheet_for(saved_drawing(), 0)
 var saved_sheet_number = 0
 var history = History<Sheet>.new()
-var chosen_wiring = Wiring.direct
-pub var is_practicing = false
-
-// A cascade behind the exercise would give its answer away.
-pub live wiring = if @is_practicing { Wiring.direct } else { @chosen_wiring }
 
 // The sequence field starts over when this changes, even if the sequence is the same.
 pub var times_opened = 0
@@ -54,20 +43,6 @@ pub live is_only_looking = @sheet.number != @saved_sheet_number
 
 pub live can_undo = @history.can_undo()
 pub live can_redo = @history.can_redo()
-
-pub live proposal = Grouping.propose(@sequence)
-
-pub live grouping = @drawing.own_groups else @proposal
-pub live has_own_cuts = @grouping != @proposal
-
-pub live circuit = match @wiring {
-  :direct => Circuit.direct(@sequence)
-  :cascade => Circuit.cascade(@grouping)
-}
-
-pub fn rewire(chosen: Wiring) { @chosen_wiring = chosen }
-
-pub fn show_practice(is_open: Bool) { @is_practicing = is_open }
 
 // Running the cuts that one already has adds no step, but it still saves a link.
 pub fn use_own(chosen: OwnCuts?) {
@@ -106,7 +81,7 @@ fn take_step(changed: Sequence, own: OwnCuts?) {
 // A new sequence begins with direct wiring, so that its faults are seen before their cure.
 pub fn open(opened: Drawing) {
   look_at(opened)
-  @chosen_wiring = :direct
+  wiring.choose(:direct)
   save()
 }
 

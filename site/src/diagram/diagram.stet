@@ -5,6 +5,7 @@ import ../rules/editing
 import ../rules/faults
 import ../rules/notation
 import ../rules/sequence { End, Sequence }
+import ../wiring
 import ../work
 import ./bands { Bands }
 import ./hand
@@ -40,16 +41,16 @@ pub view Diagram() {
       <div id="timeline">
         <div
           class="steps"
-          class.grouped={work.wiring == :cascade}
+          class.grouped={wiring.shown == :cascade}
           style.--steps={@sequence.step_count}
         >
-          <Bands circuit={work.circuit}/>
-          <Headings circuit={work.circuit}/>
+          <Bands circuit={wiring.circuit}/>
+          <Headings circuit={wiring.circuit}/>
           <div id="plot" style.height="{@sequence.cylinders.size * row_height}px">
             <Grid sequence={@sequence}/>
             <Cursor sequence={@sequence}/>
             <div class="signals" class.faded={hand.held is not none} aria-hidden="true">
-              <Signals circuit={work.circuit}/>
+              <Signals circuit={wiring.circuit}/>
             </div>
             <Strokes sequence={@sequence}/>
           </div>

@@ -3,6 +3,7 @@ import page
 import ../diagnosis
 import ../rules/editing { Handle }
 import ../rules/sequence { Sequence, Stroke }
+import ../wiring
 import ../work
 import ./hand { Held }
 import ./layout { middle, percent_at, percent_wide, row_height }
@@ -79,7 +80,7 @@ view StrokeHandle(sequence: Sequence, stroke: Stroke, handle: Handle) {
   <button
     class="stroke cylinder-{stroke.cylinder}"
     class.held={@held_at is not none}
-    class.jammed={work.wiring == :direct and diagnosis.jams.any(jam => jam.stroke == stroke)}
+    class.jammed={wiring.shown == :direct and diagnosis.jams.any(jam => jam.stroke == stroke)}
     aria-label="{stroke.name()} in step {stroke.step + 1}"
     aria-describedby="drag-hint"
     style.left="{percent_at(sequence, @held_at else (F64(stroke.step) + 0.5))}%"

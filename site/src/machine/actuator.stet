@@ -3,6 +3,7 @@ import ../preview
 import ../rules/sequence { End, Stroke, letter }
 import ../rules/switches { Switch, switch_at }
 import ../rules/tools { Tool }
+import ../wiring
 import ../work
 
 const stroke_length = 70.0
@@ -16,7 +17,7 @@ pub view Actuator(cylinder: Size) {
   <text class="title" x="10" y="40">"{letter(cylinder)} " <tspan>{tool.label}</tspan></text>
   <rect class="part" x="238" y="50" width="26" height="44" rx="3"/>
   <rect class="barrel" x="10" y="52" width="104" height="40" rx="3"/>
-  if preview.due_step is some(step) and work.circuit.early_stroke(step, cylinder) is some(early) {
+  if preview.due_step is some(step) and wiring.circuit.early_stroke(step, cylinder) is some(early) {
     <Phantom tool={tool} stroke={early} is_due={work.sequence.moves(step, cylinder)}/>
   }
   <MovingParts cylinder={cylinder} tool={tool}/>
@@ -26,7 +27,7 @@ pub view Actuator(cylinder: Size) {
 }
 
 view MovingParts(cylinder: Size, tool: Tool) {
-  reach = stroke_length * preview.playhead.extension(work.circuit, cylinder)
+  reach = stroke_length * preview.playhead.extension(wiring.circuit, cylinder)
 
   if preview.valves[cylinder] == :extended {
     <rect class="pressure" x="12" y="54" width={10.0 + reach} height="36"/>

@@ -1,7 +1,7 @@
 // A sentence on what the machine is doing now.
 import ../preview
+import ../wiring
 import ../words
-import ../work
 
 pub view Caption() {
   <div class="caption" class.stalled={preview.is_stalled}>
@@ -12,7 +12,7 @@ pub view Caption() {
         some(step) if preview.is_stalled => <Stall step={step}/>
         some(step) => {
           <b>"Step {step + 1}."</b>
-          " {words.step(work.circuit, step)}"
+          " {words.step(wiring.circuit, step)}"
         }
       }
     </p>
@@ -32,5 +32,5 @@ pub view Caption() {
 
 view Stall(step: Size) {
   <b>"Stalled in step {step + 1}."</b>
-  for jam in preview.stall key jam.stroke { " {words.jam(work.circuit, jam)}" }
+  for jam in preview.stall key jam.stroke { " {words.jam(wiring.circuit, jam)}" }
 }

@@ -1,7 +1,7 @@
 // The cascade's reversing valves, from R1 on the left to the one that Air feeds on the right.
 import ../preview
 import ../rules/reversing { Position, Shift }
-import ../work
+import ../wiring
 import ./piping { Feed, line_y }
 import ./valve { AirSupply, Body, Pilot }
 
@@ -10,10 +10,10 @@ const pitch = 204
 // A valve is drawn about x = 135, and its pipes reach from 41 to 229.
 const overhang = 33
 
-pub live chain_width = pitch * reversing.valve_count(work.circuit)
+pub live chain_width = pitch * reversing.valve_count(wiring.circuit)
 
 pub view Chain() {
-  for valve in 1..=reversing.valve_count(work.circuit) {
+  for valve in 1..=reversing.valve_count(wiring.circuit) {
     <g transform="translate({(valve - 1) * pitch - overhang} 0)"><ReversingValve valve={valve}/></g>
   }
 }
@@ -27,7 +27,7 @@ view ReversingValve(valve: Size) {
       "{reversing.name(valve)} "
       <tspan>{position.label}</tspan>
     </text>
-    if valve == reversing.valve_count(work.circuit) { <AirSupply/> }
+    if valve == reversing.valve_count(wiring.circuit) { <AirSupply/> }
     <g class="port-4">
       if valve == 1 {
         <ToLine line={0} path="M120 146 V124 H41" x={41}/>
@@ -42,7 +42,7 @@ view ReversingValve(valve: Size) {
     <g class="port-2"><ToLine line={valve} path="M150 146 V124 H229" x={229}/></g>
     <Body position={position}>
       for to in Position.all {
-        feed = reversing.pilot_feed(work.circuit, Shift { valve, to })
+        feed = reversing.pilot_feed(wiring.circuit, Shift { valve, to })
         x = if to == :to_4 { 75 } else { 195 }
 
         <g class="to-{to.pilot}">

@@ -2,7 +2,8 @@
 import icons { Icon }
 import ../preview { Speed }
 import ../sheet/build_sheet
-import ../work { Wiring }
+import ../wiring { Wiring }
+import ../work
 import ./actuator { Actuator }
 import ./caption { Caption }
 import ./chain { Chain }
@@ -29,9 +30,9 @@ pub view Machine() {
       <h2>"Machine"</h2>
       <Controls/>
       <div class="segmented wiring" role="group" aria-label="Wiring">
-        for wiring in Wiring.all {
-          <button aria-pressed={wiring == work.wiring} on.click={work.rewire(wiring)}>
-            {wiring.label}
+        for choice in Wiring.all {
+          <button aria-pressed={choice == wiring.shown} on.click={wiring.choose(choice)}>
+            {choice.label}
           </button>
         }
       </div>

@@ -5,6 +5,7 @@ import ../rules/editing
 import ../rules/grouping { numeral }
 import ../rules/sequence { Sequence }
 import ../rules/switches { Instant, Trigger }
+import ../wiring
 import ../work
 
 const gate_spacing = 27
@@ -17,9 +18,9 @@ data Gate { name: Text, cylinder: Size?, is_pressed: Bool }
 live first_gate_y = if has_shuttles(work.sequence) { 232 } else { 216 }
 
 // The lines are low enough to leave room for the longest chain of switches.
-live first_line_y = @first_gate_y + 4 + gate_spacing * longest_chain(work.circuit)
+live first_line_y = @first_gate_y + 4 + gate_spacing * longest_chain(wiring.circuit)
 
-pub live bench_height = @first_line_y + line_spacing * work.circuit.line_count() - 4
+pub live bench_height = @first_line_y + line_spacing * wiring.circuit.line_count() - 4
 
 pub fn line_y(line: Size) -> Int { @first_line_y + line_spacing * line }
 
@@ -48,7 +49,7 @@ fn gates_of(trigger: Trigger, instant: Instant) -> List<Gate> {
 }
 
 pub view SupplyLines(width: Int) {
-  for line in 0..work.circuit.line_count() {
+  for line in 0..wiring.circuit.line_count() {
     <g class="line" class.live={line == preview.instant.live_line}>
       <path
         class="pipe"
@@ -56,7 +57,7 @@ pub view SupplyLines(width: Int) {
         d="M36 {line_y(line)} H{width - 6}"
       />
       <text x="30" y={line_y(line)}>
-        if work.wiring == :direct { "Air" } else { {numeral(line)} }
+        if wiring.shown == :direct { "Air" } else { {numeral(line)} }
       </text>
     </g>
   }

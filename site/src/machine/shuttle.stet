@@ -2,7 +2,7 @@
 import ../preview
 import ../rules/ports
 import ../rules/sequence { Stroke }
-import ../work
+import ../wiring
 import ./piping { Feed }
 
 // The earlier stroke's pipe comes in from the outside, and the later's from under the 5/2 valve.
@@ -10,7 +10,7 @@ pub view Shuttle(earlier: Stroke, later: Stroke) {
   name = (ports.Shuttle { cylinder: earlier.cylinder, to: earlier.to }).label()
   side = if earlier.to == :extended { -1 } else { 1 }
   x = 135 + side * 78
-  (outer, inner) = (work.circuit.pilot_feed(earlier.step), work.circuit.pilot_feed(later.step))
+  (outer, inner) = (wiring.circuit.pilot_feed(earlier.step), wiring.circuit.pilot_feed(later.step))
   (has_outer, has_inner) = (outer.is_live(preview.instant), inner.is_live(preview.instant))
 
   // Air at one inlet pushes the ball across to seal the other.

@@ -3,6 +3,7 @@ import ../preview
 import ../rules/ports
 import ../rules/reversing { Position }
 import ../rules/sequence { End, Stroke, letter }
+import ../wiring
 import ../work
 import ./piping { Feed }
 import ./shuttle { Shuttle }
@@ -21,7 +22,7 @@ pub view Valve(cylinder: Size) {
       for to in End.all {
         <Pilot
           to={Position.sending(to)}
-          is_live={work.circuit.order(cylinder, to, preview.instant) is not none}
+          is_live={wiring.circuit.order(cylinder, to, preview.instant) is not none}
           label="{letter(cylinder)}{to.sign}"
           x={if to == :extended { 40 } else { 230 }}
           y={154}
@@ -74,7 +75,7 @@ view PilotPipe(stroke: Stroke) {
 
   <Feed
     x={135 + side * 106}
-    trigger={work.circuit.pilot_feed(stroke.step)}
+    trigger={wiring.circuit.pilot_feed(stroke.step)}
     outlet="V164 H{135 + side * 82}"
   />
 }

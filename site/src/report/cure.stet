@@ -3,6 +3,7 @@ import icons { Icon }
 import ../diagnosis
 import ../preview
 import ../rules/grouping { numeral }
+import ../wiring
 import ../words
 import ../work
 import ./practice { Practice }
@@ -10,7 +11,7 @@ import ./practice { Practice }
 pub view Cure() {
   // One button does both, so that it keeps the focus.
   fn switch_wiring() {
-    if work.wiring == :cascade { return work.rewire(:direct) }
+    if wiring.shown == :cascade { return wiring.choose(:direct) }
     preview.run_cascade()
     Window.scroll_into_view("bench")
   }
@@ -23,33 +24,33 @@ pub view Cure() {
       "Cut the cycle wherever a cylinder would move twice, and give each group its own air line. "
       "A switch can then only act while its group is running."
     </p>
-    if work.wiring == :cascade { <Groups/> }
+    if wiring.shown == :cascade { <Groups/> }
     <button
-      class.primary={diagnosis.is_faulty and work.wiring == :direct}
+      class.primary={diagnosis.is_faulty and wiring.shown == :direct}
       on.click={switch_wiring()}
     >
-      match work.wiring {
+      match wiring.shown {
         :direct => "Divide into groups and run"
         :cascade => "Go back to direct wiring"
       }
     </button>
-    <button on.click={work.show_practice(true)}>
+    <button on.click={wiring.show_practice(true)}>
       <Icon name={icons.scissors}/>"Try it yourself"
     </button>
   </section>
-  if work.is_practicing {
+  if wiring.is_practicing {
     <Practice
       key={work.sequence.strokes()}
       sequence={work.sequence}
-      on.close={work.show_practice(false)}
+      on.close={wiring.show_practice(false)}
     />
   }
 }
 
 view Groups() {
   <ol>
-    for line in 0..work.grouping.count() {
-      strokes = work.grouping.strokes_on(line)
+    for line in 0..wiring.grouping.count() {
+      strokes = wiring.grouping.strokes_on(line)
       is_live = preview.due_step is not none and preview.instant.live_line == line
 
       <li class="group" aria-current={is_live}>
@@ -60,16 +61,16 @@ view Groups() {
               <span class="cylinder-{stroke.cylinder}">"{stroke.name()} "</span>
             }
           </div>
-          <small>"Switched on by {words.chain(work.circuit.trigger(strokes[0].step))}"</small>
+          <small>"Switched on by {words.chain(wiring.circuit.trigger(strokes[0].step))}"</small>
         </div>
       </li>
     }
   </ol>
-  if work.has_own_cuts {
+  if wiring.differs_from_proposal {
     <p>
       "These are your own cuts. "
       <button class="link" on.click={work.use_own(none)}>
-        if work.grouping.count() > work.proposal.count() {
+        if wiring.grouping.count() > wiring.proposal.count() {
           "Use the fewest groups"
         } else {
           "Use the proposed groups"

@@ -5,6 +5,7 @@ import ../preview
 import ../rules/faults { FalseStart, Jam }
 import ../rules/sequence { letter }
 import ../rules/timing { Race }
+import ../wiring
 import ../words
 import ../work
 
@@ -23,13 +24,13 @@ pub view Findings() {
 pub view Cards() {
   <ul>
     for false_start in diagnosis.false_starts key false_start.stroke {
-      if work.wiring == :direct { <FalseStartCard false_start={false_start}/> }
+      if wiring.shown == :direct { <FalseStartCard false_start={false_start}/> }
     }
     for race in diagnosis.races key race.stroke {
-      if work.wiring == :direct { <RaceCard race={race}/> }
+      if wiring.shown == :direct { <RaceCard race={race}/> }
     }
     for jam in diagnosis.jams key jam.stroke {
-      if work.wiring == :direct { <JamCard jam={jam}/> } else { <CuredCard jam={jam}/> }
+      if wiring.shown == :direct { <JamCard jam={jam}/> } else { <CuredCard jam={jam}/> }
     }
   </ul>
 }
@@ -38,7 +39,7 @@ pub view Verdict(...h2) {
   jams = diagnosis.jams.size.with_noun("jam", "jams")
 
   <h2 ...>
-    match (diagnosis.worst_fault, work.wiring) {
+    match (diagnosis.worst_fault, wiring.shown) {
       (none, _) => <Clear>"No jams. It runs as drawn."</Clear>
       (some(:jam), :direct) => <Jammed>"{jams} when wired directly"</Jammed>
       (some(:false_start), :direct) => <Early>"No jams, but a stroke won’t wait"</Early>
@@ -72,9 +73,9 @@ view JamCard(jam: Jam) {
       cylinder={jam.stroke.cylinder}
       title="valve {letter(jam.stroke.cylinder)} is told both ways"
     />
-    <p>{words.jam(work.circuit, jam)}</p>
+    <p>{words.jam(wiring.circuit, jam)}</p>
     if faults.release_of(work.sequence, jam) is some(release) {
-      <p class="muted">{words.release(work.circuit, jam, release)}</p>
+      <p class="muted">{words.release(wiring.circuit, jam, release)}</p>
     }
   </li>
 }
@@ -86,7 +87,7 @@ view CuredCard(jam: Jam) {
       cylinder={jam.stroke.cylinder}
       title="{jam.stroke.name()} is free to go"
     />
-    <p>{words.cure(work.circuit, jam)}</p>
+    <p>{words.cure(wiring.circuit, jam)}</p>
   </li>
 }
 
@@ -97,7 +98,7 @@ view FalseStartCard(false_start: FalseStart) {
       cylinder={false_start.stroke.cylinder}
       title="{false_start.stroke.name()} jumps its turn"
     />
-    <p>{words.false_start(work.circuit, false_start)}</p>
+    <p>{words.false_start(wiring.circuit, false_start)}</p>
   </li>
 }
 
@@ -108,7 +109,7 @@ view RaceCard(race: Race) {
       cylinder={race.stroke.cylinder}
       title="{race.stroke.name()} may come too soon"
     />
-    <p>{words.race(work.circuit, race)}</p>
+    <p>{words.race(wiring.circuit, race)}</p>
   </li>
 }
 

@@ -5,6 +5,7 @@ import ../preview
 import ../rules/marking { Clash, Mark }
 import ../rules/notation
 import ../rules/sequence { Sequence, letter }
+import ../wiring
 import ../work { OwnCuts }
 
 pub view Practice(sequence: Sequence, on.close) {
@@ -49,7 +50,7 @@ pub view Practice(sequence: Sequence, on.close) {
       }
     </ol>
     <p class="mark" class.sound={@mark is :sound(_)} role="status">
-      {comment(@mark, work.proposal.count())}
+      {comment(@mark, wiring.proposal.count())}
     </p>
     <footer>
       <button on.click={on.close()}>"Close"</button>

@@ -7,6 +7,7 @@ import ../rules/faults { Jam }
 import ../rules/grouping { numeral }
 import ../rules/sequence { Stroke }
 import ../rules/switches { switch_at }
+import ../wiring
 import ../words
 import ../work
 
@@ -38,14 +39,14 @@ fn entry_for(circuit: Circuit, jams: [Jam], stroke: Stroke) -> Entry {
 
 pub view Triggers() {
   live entries =
-    work.sequence.strokes().map(stroke => entry_for(work.circuit, diagnosis.jams, stroke))
+    work.sequence.strokes().map(stroke => entry_for(wiring.circuit, diagnosis.jams, stroke))
 
   // The rows are in the order of the cycle, and would mean little in any other.
   live columns = [
     column("step", "Step", sortable: false),
     column("stroke", "Stroke", sortable: false),
     column("trigger", "Started by", sortable: false),
-    match work.wiring {
+    match wiring.shown {
       :direct => column("opposed_by", "Jammed by", sortable: false)
       :cascade => column("group", "Group", sortable: false)
     },

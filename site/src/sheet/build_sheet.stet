@@ -8,6 +8,7 @@ import ../rules/hoses { Hose, hoses_for }
 import ../rules/notation
 import ../rules/sequence { letter }
 import ../rules/setting
+import ../wiring
 import ../work
 import ./strips { Strips }
 import ./tables { Checks, Parts }
@@ -17,7 +18,7 @@ pub var is_open = false
 pub fn show(is_shown: Bool) { @is_open = is_shown }
 
 pub view BuildSheet() {
-  live hoses = hoses_for(work.circuit)
+  live hoses = hoses_for(wiring.circuit)
 
   <Dialog class="build-sheet" aria-label="Build sheet" on.close={show(false)}>
     <header>
@@ -25,7 +26,7 @@ pub view BuildSheet() {
       <button class="primary" on.click={Window.print()}><Icon name={icons.printer}/>"Print"</button>
       <button on.click={show(false)}>"Close"</button>
     </header>
-    if work.wiring == :direct and diagnosis.is_faulty {
+    if wiring.shown == :direct and diagnosis.is_faulty {
       <section class="faults">
         <Verdict/>
         <Cards/>
@@ -41,13 +42,13 @@ pub view BuildSheet() {
     </section>
     <AtRest/>
     <Hoses hoses={@hoses}/>
-    if work.wiring == :cascade {
+    if wiring.shown == :cascade {
       <section class="checks">
         <h3>"Finding a wrong hose"</h3>
         <p class="key">
           "The valves should settle like this in each step. At the first step that differs, check its hoses and then the chain’s."
         </p>
-        <Checks circuit={work.circuit}/>
+        <Checks circuit={wiring.circuit}/>
       </section>
     }
   </Dialog>
@@ -62,19 +63,19 @@ view Overview() {
         <li><b>{letter(cylinder)}</b> " {tool.label}"</li>
       }
     </ul>
-    <Strips circuit={work.circuit}/>
-    if work.wiring == :direct {
+    <Strips circuit={wiring.circuit}/>
+    if wiring.shown == :direct {
       <p class="wiring">"Wired directly."</p>
     } else {
       <p class="wiring">
-        "A cascade of {work.grouping.count()} groups, "
-        if work.has_own_cuts { "with your own cuts." } else { "as the page proposes." }
+        "A cascade of {wiring.grouping.count()} groups, "
+        if wiring.differs_from_proposal { "with your own cuts." } else { "as the page proposes." }
       </p>
       <ul class="items groups">
-        for line in 0..work.grouping.count() {
+        for line in 0..wiring.grouping.count() {
           <li>
             <b>"Group {numeral(line)}:"</b>
-            for stroke in work.grouping.strokes_on(line) key stroke { " {stroke.name()}" }
+            for stroke in wiring.grouping.strokes_on(line) key stroke { " {stroke.name()}" }
           </li>
         }
       </ul>
@@ -94,15 +95,15 @@ view AtRest() {
       }
     </ul>
     <ul class="items valves">
-      for valve in setting.valves_at_rest(work.circuit) key valve.valve {
+      for valve in setting.valves_at_rest(wiring.circuit) key valve.valve {
         <li>{valve.label()}</li>
       }
     </ul>
     <p>
       "Leave Start off. "
-      match work.wiring {
+      match wiring.shown {
         :direct => "There are no lines, so every trigger is fed from Air."
-        :cascade => "Line {numeral(setting.line_at_rest(work.circuit))} will have air."
+        :cascade => "Line {numeral(setting.line_at_rest(wiring.circuit))} will have air."
       }
     </p>
   </section>
@@ -117,7 +118,7 @@ view Hoses(hoses: List<Hose>) {
     </p>
     <div class="runs">
       <Run hoses={hoses} step={none}>
-        match work.wiring {
+        match wiring.shown {
           :direct => "Supplies and cylinders"
           :cascade => "Supplies, cylinders and chain"
         }
