@@ -1,6 +1,9 @@
 // What the page does with one's own cuts when a stroke is moved.
 import test_tabs { css, open_tab }
-import ./visits { carry, enter, groups, link_from, nested, open_twenty_groups, open_with, open_with_cuts, run_cuts, shown, x_of }
+import ./visits {
+  carry, enter, groups, link_from, nested, open_twenty_groups, open_with, open_with_cuts, run_cuts,
+  shown, x_of,
+}
 
 with test_tabs
 

@@ -6,19 +6,17 @@ import ./recent
 import ./rules/drawing { Drawing }
 import ./rules/editing { Handle, Slot }
 import ./rules/examples { Example }
-import ./rules/regrouping { regroup }
-import ./rules/sequence { Sequence, Stroke }
+import ./rules/grouping { Grouping }
+import ./rules/sequence { Sequence }
+import ./rules/version { Version }
 import ./rules/written { Written }
 import ./wiring
 import ./words
 
 live saved = storage.slot("sequence", Written {}, on.outside_change: follow_other_tab())
 
-// Cuts that were made by hand. They stand in for the proposal while their strokes are on show.
-pub data OwnCuts { strokes: List<Stroke>, cuts: Set<Size> }
-
 // Whatever is opened gets a sheet with a new number, and edits stay on their sheet.
-data Sheet { number: Int, sequence: Sequence, own: OwnCuts? }
+data Sheet { number: Int, version: Version }
 
 var sheet = sheet_for(saved_drawing(), 0)
 var saved_sheet_number = 0
@@ -30,13 +28,8 @@ pub var times_opened = 0
 // This counts all that is done to the work in this tab, even if it leaves the sequence the same.
 pub var times_changed = 0
 
-pub live sequence = @sheet.sequence
-
-pub live drawing = if @sheet.own is some(own) and own.strokes == @sequence.strokes() {
-  Drawing.with_cuts(@sequence, own.cuts)
-} else {
-  Drawing(@sequence)
-}
+pub live drawing = @sheet.version.drawing
+pub live sequence = @drawing.sequence
 
 // The sheet that is on show isn't the one that is saved.
 pub live is_only_looking = @sheet.number != @saved_sheet_number
@@ -45,36 +38,30 @@ pub live can_undo = @history.can_undo()
 pub live can_redo = @history.can_redo()
 
 // Running the cuts that one already has adds no step, but it still saves a link.
-pub fn use_own(chosen: OwnCuts?) {
-  if chosen == @sheet.own { save() } else { take_step(@sequence, chosen) }
+pub fn use_own(groups: Grouping?) {
+  changed = Version(@sequence, groups)
+  if changed == @sheet.version { save() } else { take_step(changed) }
 }
 
 pub fn change_to(changed: Sequence) {
-  if changed != @sequence { take_step(changed, @sheet.own) }
+  if changed != @sequence { take_step(@sheet.version.with_sequence(changed)) }
 }
 
-// Moving a stroke is the one edit that takes one's own cuts along.
 pub fn move(handle: Handle, slot: Slot) {
-  moved = editing.move(@sequence, handle, slot)
-  if moved == @sequence { return }
-  var own = copy @sheet.own
-  if @drawing.own_groups is some(before) {
-    after = regroup(before, handle, slot)
-    own = OwnCuts { strokes: moved.strokes(), cuts: Set.of(after.grouping.cuts()) }
-    stroke = moved.strokes_of(handle.cylinder)[handle.nth]
-    if words.regrouped(after, stroke) is some(news) { toasts.show(news, duration: 10s) }
-  } else if own?.strokes == moved.strokes() {
-    // Another edit set these cuts aside, and a move without cuts gets the proposal.
-    own = none
+  (moved, regrouped) = @sheet.version.after_move(handle, slot)
+  if moved == @sheet.version { return }
+  stroke = moved.drawing.sequence.strokes_of(handle.cylinder)[handle.nth]
+  if regrouped is some(it) and words.regrouped(it, stroke) is some(news) {
+    toasts.show(news, duration: 10s)
   }
 
-  take_step(moved, own)
+  take_step(moved)
 }
 
 // Every edit goes through here, and is one step for Undo.
-fn take_step(changed: Sequence, own: OwnCuts?) {
+fn take_step(version: Version) {
   @history.record(@sheet)
-  @sheet = Sheet { ..@sheet, sequence: changed, own }
+  @sheet = Sheet { ..@sheet, version }
   save(is_edit: true)
 }
 
@@ -110,7 +97,7 @@ pub fn redo() {
 // The work at some moment, with all that Undo and Redo could then bring back.
 pub type Checkpoint { sheet: Sheet, history: History<Sheet> }
 
-pub fn Checkpoint.sequence(self) -> Sequence { @sheet.sequence }
+pub fn Checkpoint.sequence(self) -> Sequence { @sheet.version.drawing.sequence }
 
 pub fn checkpoint() -> Checkpoint { Checkpoint { sheet: @sheet, history: @history } }
 
@@ -149,10 +136,7 @@ fn saved_drawing() -> Drawing {
   @saved.value.drawing() else Drawing(Example.station.sequence())
 }
 
-fn sheet_for(shown: Drawing, number: Int) -> Sheet {
-  own = OwnCuts { strokes: shown.sequence.strokes(), cuts: Set.of(shown.cuts()) }
-  Sheet { number, sequence: shown.sequence, own }
-}
+fn sheet_for(shown: Drawing, number: Int) -> Sheet { Sheet { number, version: Version.of(shown) } }
 
 // The history is cleared, or Undo would erase what the other tab did.
 fn follow_other_tab() {
@@ -161,8 +145,10 @@ fn follow_other_tab() {
   if @is_only_looking {
     // The link stays, as if it had just been opened over their work.
     if saved_drawing() != @drawing { @history.record(theirs) }
-  } else {
+  } else if @saved.value.cuts is none {
     // A tab that has an older build of the page says nothing about cuts, so it takes none away.
-    @sheet = if @saved.value.cuts is none { Sheet { ..theirs, own: @sheet.own } } else { theirs }
+    @sheet.version = @sheet.version.with_sequence(saved_drawing().sequence)
+  } else {
+    @sheet = theirs
   }
 }

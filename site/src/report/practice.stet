@@ -6,7 +6,7 @@ import ../rules/marking { Clash, Mark }
 import ../rules/notation
 import ../rules/sequence { Sequence, letter }
 import ../wiring
-import ../work { OwnCuts }
+import ../work
 
 pub view Practice(sequence: Sequence, on.close) {
   var cuts = Set<Size>.of([0])
@@ -18,8 +18,8 @@ pub view Practice(sequence: Sequence, on.close) {
   }
 
   fn run() {
-    if @mark is not :sound(_) { return }
-    work.use_own(OwnCuts { strokes: sequence.strokes(), cuts: @cuts })
+    :sound(groups) = @mark else return
+    work.use_own(groups)
 
     // The cascade isn't wired until the exercise has closed.
     on.close()
