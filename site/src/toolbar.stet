@@ -1,6 +1,7 @@
 // The buttons at the top of the page.
 import icons { Icon }
 import widgets/menus { Menu, MenuItem }
+import ./changes
 import ./commands
 import ./recent
 import ./rules/drawing { Drawing }
@@ -18,7 +19,7 @@ pub view Toolbar() {
         <Icon name={icons.chevron_down}/>
       }
       for example in Example.all {
-        <MenuItem aria-label={example.title} on.click={work.open(Drawing(example.sequence()))}>
+        <MenuItem aria-label={example.title} on.click={changes.open(Drawing(example.sequence()))}>
           <span class="choice">{example.title} <small>{example.lesson}</small></span>
         </MenuItem>
       }
@@ -46,7 +47,7 @@ view RecentMenu() {
       <Icon name={icons.chevron_down}/>
     }
     for place, drawing in recent.drawings key place {
-      <MenuItem on.click={work.open_recent(drawing)}>
+      <MenuItem on.click={changes.open_recent(drawing)}>
         <span class="choice">
           <b>{notation.write(drawing.sequence)}</b>
           <small>{words.tools_and_cuts(drawing)}</small>

@@ -1,7 +1,10 @@
 // What Undo and Redo give back. What another tab does to them is in tabs.tests.
 import random
 import test_tabs { BrowserTab, css, open_tab, wait }
-import ./visits { Gesture, enter, first_sequence, link_from, nested, open_example, open_twenty_groups, open_with, open_with_cuts, perform, recent_in, run_cuts, shown }
+import ./visits {
+  Gesture, enter, first_sequence, link_from, nested, open_example, open_twenty_groups, open_with,
+  open_with_cuts, perform, recent_in, run_cuts, shown,
+}
 
 with test_tabs
 

@@ -1,154 +1,107 @@
-// The sequence that is being worked on, and all that follows from it.
-import storage
+// The work that is on show in this tab, and the steps that Undo and Redo go through.
 import extra/undo { History }
-import widgets/toasts
-import ./recent
 import ./rules/drawing { Drawing }
-import ./rules/editing { Handle, Slot }
-import ./rules/examples { Example }
-import ./rules/grouping { Grouping }
 import ./rules/sequence { Sequence }
 import ./rules/version { Version }
-import ./rules/written { Written }
-import ./wiring
-import ./words
+import ./saving { saved_work }
 
-live saved = storage.slot("sequence", Written {}, on.outside_change: follow_other_tab())
+// Whatever is opened gets a new number as its `opening`, and its edits keep that number.
+data State { version: Version, opening: Int }
 
-// Whatever is opened gets a sheet with a new number, and edits stay on their sheet.
-data Sheet { number: Int, version: Version }
+live saved = saved_work(on.other_tab: follow_other_tab())
 
-var sheet = sheet_for(saved_drawing(), 0)
-var saved_sheet_number = 0
-var history = History<Sheet>.new()
-
-// The sequence field starts over when this changes, even if the sequence is the same.
-pub var times_opened = 0
+var state = saved_state()
+var history = History<State>.new()
+var latest_opening = 0
 
 // This counts all that is done to the work in this tab, even if it leaves the sequence the same.
 pub var times_changed = 0
 
-pub live drawing = @sheet.version.drawing
+pub live version = @state.version
+pub live drawing = @version.drawing
 pub live sequence = @drawing.sequence
 
-// The sheet that is on show isn't the one that is saved.
-pub live is_only_looking = @sheet.number != @saved_sheet_number
+// What is on show was opened, as a link is, and hasn't replaced the saved work.
+pub live is_only_looking = @state.opening != @saved.opening
 
 pub live can_undo = @history.can_undo()
 pub live can_redo = @history.can_redo()
 
-// Running the cuts that one already has adds no step, but it still saves a link.
-pub fn use_own(groups: Grouping?) {
-  changed = Version(@sequence, groups)
-  if changed == @sheet.version { save() } else { take_step(changed) }
-}
-
-pub fn change_to(changed: Sequence) {
-  if changed != @sequence { take_step(@sheet.version.with_sequence(changed)) }
-}
-
-pub fn move(handle: Handle, slot: Slot) {
-  (moved, regrouped) = @sheet.version.after_move(handle, slot)
-  if moved == @sheet.version { return }
-  stroke = moved.drawing.sequence.strokes_of(handle.cylinder)[handle.nth]
-  if regrouped is some(it) and words.regrouped(it, stroke) is some(news) {
-    toasts.show(news, duration: 10s)
-  }
-
-  take_step(moved)
-}
-
-// Every edit goes through here, and is one step for Undo.
-fn take_step(version: Version) {
-  @history.record(@sheet)
-  @sheet = Sheet { ..@sheet, version }
-  save(is_edit: true)
-}
-
-// A new sequence begins with direct wiring, so that its faults are seen before their cure.
-pub fn open(opened: Drawing) {
-  look_at(opened)
-  wiring.choose(:direct)
-  save()
-}
-
-// The entry counts as new first, or the work that it replaces could push it out of Recent.
-pub fn open_recent(picked: Drawing) {
-  _ = recent.keep(picked)
-  open(picked)
+// Every edit goes through here. It's a step for Undo if it changes anything, and is saved anyway.
+pub fn edit_to(changed: Version) {
+  is_step = changed != @version
+  if is_step { @history.record(@state) }
+  show(State { ..@state, version: changed })
+  save(is_edit: is_step)
 }
 
 // Shows someone else's drawing. It isn't saved until it is edited, so looking costs no work.
-pub fn look_at(shown: Drawing) {
-  if shown != @drawing { @history.record(@sheet) }
-  @times_opened += 1
-  @sheet = sheet_for(shown, @times_opened)
+pub fn look_at(opened: Drawing) {
+  if opened != @drawing { @history.record(@state) }
+  @latest_opening += 1
+  show(State { version: Version.of(opened), opening: @latest_opening })
+}
+
+pub fn open(opened: Drawing) {
+  look_at(opened)
+  save()
 }
 
 pub fn undo() {
-  catch_up()
-  if @history.undo(edit @sheet) { save() }
+  // From a link, Undo goes to the newest saved work. If this tab hasn't heard of that yet, the
+  // check runs `follow_other_tab`, which makes it the step to go back to.
+  if @is_only_looking { @saved.check_for_other_tabs() }
+
+  var earlier = copy @state
+  if @history.undo(edit earlier) { restore(earlier) }
 }
 
 pub fn redo() {
-  if @history.redo(edit @sheet) { save() }
+  var later = copy @state
+  if @history.redo(edit later) { restore(later) }
 }
 
 // The work at some moment, with all that Undo and Redo could then bring back.
-pub type Checkpoint { sheet: Sheet, history: History<Sheet> }
+pub type Checkpoint { state: State, history: History<State> }
 
-pub fn Checkpoint.sequence(self) -> Sequence { @sheet.version.drawing.sequence }
+pub fn Checkpoint.sequence(self) -> Sequence { @state.version.drawing.sequence }
 
-pub fn checkpoint() -> Checkpoint { Checkpoint { sheet: @sheet, history: @history } }
+pub fn checkpoint() -> Checkpoint { Checkpoint { state: @state, history: @history } }
 
 // Takes back what has been typed since then, as if it had never been.
 pub fn go_back_to(earlier: Checkpoint) {
   if earlier.sequence() == @sequence { return }
-  @sheet = earlier.sheet
   @history = earlier.history
+  restore(earlier.state)
+}
+
+fn restore(restored: State) {
+  show(restored)
   save()
 }
 
-// This is the only way to save, so work on another sheet is always put in Recent first. If that
-// fails, the work stays where it is.
-fn save(is_edit: Bool = false) {
+fn show(changed: State) {
+  @state = changed
   @times_changed += 1
-  catch_up()
-
-  // An edit that arrives at the saved work may only be passing through it, as typing does.
-  if @is_only_looking
-      and @saved.value.drawing() is some(replaced)
-      and (is_edit or replaced != @drawing) {
-    if not recent.keep(replaced) { return }
-  }
-
-  @saved.set(Written.of(@drawing))
-  @saved_sheet_number = @sheet.number
 }
 
-// Saved work that is about to be replaced or gone back to must be the newest, even if this tab
-// hasn't heard of it yet.
-fn catch_up() {
-  if @is_only_looking { @saved.read_again() }
-}
+fn save(is_edit: Bool = false) { @saved.save(@drawing, @state.opening, is_edit) }
 
-fn saved_drawing() -> Drawing {
-  @saved.value.drawing() else Drawing(Example.station.sequence())
+fn saved_state() -> State {
+  State { version: Version.of(@saved.drawing()), opening: @saved.opening }
 }
-
-fn sheet_for(shown: Drawing, number: Int) -> Sheet { Sheet { number, version: Version.of(shown) } }
 
 // The history is cleared, or Undo would erase what the other tab did.
 fn follow_other_tab() {
-  theirs = sheet_for(saved_drawing(), @saved_sheet_number)
+  theirs = saved_state()
   @history.clear()
   if @is_only_looking {
     // The link stays, as if it had just been opened over their work.
-    if saved_drawing() != @drawing { @history.record(theirs) }
-  } else if @saved.value.cuts is none {
-    // A tab that has an older build of the page says nothing about cuts, so it takes none away.
-    @sheet.version = @sheet.version.with_sequence(saved_drawing().sequence)
+    if theirs.version.drawing != @drawing { @history.record(theirs) }
+  } else if @saved.is_from_older_build {
+    // Their save says nothing about cuts, so it takes none away.
+    @state.version = @version.with_sequence(theirs.version.drawing.sequence)
   } else {
-    @sheet = theirs
+    @state = theirs
   }
 }

@@ -1,5 +1,6 @@
 // The stroke diagram, which has a row for each cylinder and a column for each step.
 import icons { Icon }
+import ../changes
 import ../preview
 import ../rules/editing
 import ../rules/faults
@@ -22,11 +23,11 @@ pub view Diagram() {
   <section class="panel" aria-label="Stroke diagram">
     <header>
       <h2 class="wide-only">"Stroke diagram"</h2>
-      <NotationField key={work.times_opened}/>
+      <NotationField/>
       <button
         aria-label="Add a cylinder"
         disabled={not editing.can_add_cylinder(@sequence)}
-        on.click={work.change_to(editing.add_cylinder(@sequence))}
+        on.click={changes.set_sequence(editing.add_cylinder(@sequence))}
       >
         <Icon name={icons.plus}/>
         <span class="wide-only">"Add a cylinder"</span>

@@ -3,6 +3,7 @@
 import browser
 import page
 import extra/sortable/dragging
+import ../changes
 import ../rules/editing { Handle, Slot }
 import ../rules/sequence { Sequence }
 import ../work
@@ -61,7 +62,7 @@ fn follow() {
 }
 
 fn drop() {
-  if @held is some(held) { work.move(held.handle, held.slot()) }
+  if @held is some(held) { changes.move(held.handle, held.slot()) }
   @grip = none
 }
 

@@ -3,6 +3,7 @@
 // Leaving the field must not move anything, or the click that left it would miss. So the diagram
 // follows each keystroke that gives a whole sequence, and a complaint floats over the page.
 import widgets/shortcuts
+import ../changes
 import ../commands { redo_keys, undo_keys }
 import ../rules/notation
 import ../rules/sequence { Sequence }
@@ -58,7 +59,7 @@ pub view NotationField() {
     }
   }
 
-  // A draft is dropped once something else has changed the sequence, or has been a step for Undo.
+  // A draft is dropped at any other edit, opening or Undo, or if another tab changes the sequence.
   task drop_stale_draft {
     run while @draft is some(typed)
       and (typed.drawn != work.sequence or typed.times_changed != work.times_changed)
@@ -90,7 +91,7 @@ pub view NotationField() {
 fn redraw(before: Checkpoint, text: Str) {
   typed = notation.read(text, before.sequence().tools()) catch _ { return }
   work.go_back_to(before)
-  work.change_to(typed)
+  changes.set_sequence(typed)
 }
 
 // The browser's menus have an undo of their own. It doesn't know that the page rewrites the field,

@@ -1,10 +1,10 @@
 // The label at the left of a cylinder's row, with the menu that changes the cylinder.
 import icons { Icon }
 import widgets/menus { CheckboxItem, Menu, MenuItem, RadioItem }
+import ../changes
 import ../rules/editing
 import ../rules/sequence { End, Sequence, letter }
 import ../rules/tools { Tool }
-import ../work
 import ./layout { lane, level, row_height }
 
 pub view RowLabel(sequence: Sequence, cylinder: Size) {
@@ -33,7 +33,7 @@ view CylinderMenu(sequence: Sequence, cylinder: Size) {
     for choice in Tool.all {
       <RadioItem
         checked={choice == @tool}
-        on.click={work.change_to(editing.set_tool(sequence, cylinder, choice))}
+        on.click={changes.set_sequence(editing.set_tool(sequence, cylinder, choice))}
       >
         {choice.label}
       </RadioItem>
@@ -41,20 +41,20 @@ view CylinderMenu(sequence: Sequence, cylinder: Size) {
     <hr/>
     <CheckboxItem
       checked={sequence.home(cylinder) == :extended}
-      on.click={work.change_to(editing.flip(sequence, cylinder))}
+      on.click={changes.set_sequence(editing.flip(sequence, cylinder))}
     >
       "Begins with its rod out"
     </CheckboxItem>
     <CheckboxItem
       checked={editing.goes_twice(sequence, cylinder)}
-      on.click={work.change_to(editing.toggle_repeat(sequence, cylinder))}
+      on.click={changes.set_sequence(editing.toggle_repeat(sequence, cylinder))}
     >
       "Goes twice in a cycle"
     </CheckboxItem>
     <hr/>
     <MenuItem
       disabled={not editing.can_remove_cylinder(sequence)}
-      on.click={work.change_to(editing.remove_cylinder(sequence, cylinder))}
+      on.click={changes.set_sequence(editing.remove_cylinder(sequence, cylinder))}
     >
       "Remove cylinder {letter(cylinder)}"
     </MenuItem>

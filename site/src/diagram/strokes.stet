@@ -1,5 +1,6 @@
 // Each rod's line, and a handle on each of its strokes.
 import page
+import ../changes
 import ../diagnosis
 import ../rules/editing { Handle }
 import ../rules/sequence { Sequence, Stroke }
@@ -73,7 +74,7 @@ view StrokeHandle(sequence: Sequence, stroke: Stroke, handle: Handle) {
     if event.alt or event.ctrl or event.meta { return }
 
     event.prevent_default()
-    work.move(handle, editing.nudge(work.sequence, handle, direction))
+    changes.move(handle, editing.nudge(work.sequence, handle, direction))
     scroll_to_step(work.sequence.strokes_of(handle.cylinder)[handle.nth].step)
   }
 

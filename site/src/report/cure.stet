@@ -1,5 +1,6 @@
 // The groups that the page proposes, and the switch between the two ways of wiring.
 import icons { Icon }
+import ../changes
 import ../diagnosis
 import ../preview
 import ../rules/grouping { numeral }
@@ -69,7 +70,7 @@ view Groups() {
   if wiring.differs_from_proposal {
     <p>
       "These are your own cuts. "
-      <button class="link" on.click={work.use_own(none)}>
+      <button class="link" on.click={changes.use_proposal()}>
         if wiring.grouping.count() > wiring.proposal.count() {
           "Use the fewest groups"
         } else {

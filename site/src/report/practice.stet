@@ -1,12 +1,12 @@
 // An exercise: cut the sequence into groups by hand, and then run the result.
 import icons { Icon }
 import widgets/dialog { Dialog }
+import ../changes
 import ../preview
 import ../rules/marking { Clash, Mark }
 import ../rules/notation
 import ../rules/sequence { Sequence, letter }
 import ../wiring
-import ../work
 
 pub view Practice(sequence: Sequence, on.close) {
   var cuts = Set<Size>.of([0])
@@ -19,7 +19,7 @@ pub view Practice(sequence: Sequence, on.close) {
 
   fn run() {
     :sound(groups) = @mark else return
-    work.use_own(groups)
+    changes.use_own_groups(groups)
 
     // The cascade isn't wired until the exercise has closed.
     on.close()
