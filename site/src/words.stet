@@ -13,11 +13,7 @@ import ./rules/timing { Race }
 // Such as "Start·a0", where the dot means that both are needed.
 pub fn chain(trigger: Trigger) -> Text { gate_names(trigger).join("·") }
 
-fn gate_names(trigger: Trigger) -> List<Text> {
-  var names = trigger.switches.map(switch => switch.name())
-  if trigger.needs_start { names.insert(0, "Start") }
-  names
-}
+fn gate_names(trigger: Trigger) -> List<Text> { trigger.gates().map(gate => gate.label()) }
 
 // What makes a step's strokes.
 pub fn feed(circuit: Circuit, step: Size) -> Text {

@@ -108,11 +108,7 @@ fn inlets_in(circuit: Circuit, step: Size) -> List<Inlet> {
   claim result.all_distinct(inlet => inlet)
   claim every inlet: Inlet { result.has(inlet) == is_in_step(circuit, inlet, step) }
 
-  trigger = circuit.trigger(step)
-
-  var inlets = List<Inlet>()
-  if trigger.needs_start { inlets.push(:gate(:start)) }
-  inlets.append(trigger.switches.map(switch => Inlet.gate(:switch(switch))))
+  var inlets = circuit.trigger(step).gates().map(gate => Inlet.gate(gate))
   if circuit.opens_group(step) {
     shift = reversing.shift_for(circuit, circuit.lines[step])
     inlets.push(:pilot(:reversing(shift.valve), shift.to))
@@ -215,8 +211,7 @@ fn upstream_of(circuit: Circuit, switch: Switch) -> Outlet {
 
 // Where the air comes out, once it has passed all of a trigger's gates.
 fn outlet_of(circuit: Circuit, trigger: Trigger) -> Outlet {
-  if trigger.switches.last() is some(switch) { return :gate(:switch(switch)) }
-  if trigger.needs_start { :gate(:start) } else { rail(circuit, trigger.line) }
+  if trigger.gates().last() is some(gate) { :gate(gate) } else { rail(circuit, trigger.line) }
 }
 
 // A direct circuit's only line is Air itself.

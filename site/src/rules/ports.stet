@@ -2,13 +2,10 @@
 import ./grouping { numeral }
 import ./reversing { Position }
 import ./sequence { End, letter }
-import ./switches { Switch }
+import ./switches { Gate }
 
 // A 5/2 valve.
 pub type Valve = of_cylinder(cylinder: Size) | reversing(number: Size)
-
-// A 3/2 valve, which passes air while it is pressed.
-pub type Gate = start | switch(Switch)
 
 // The valve in which the signals of a cylinder's two strokes to one end meet.
 pub data Shuttle { cylinder: Size, to: End }
@@ -50,13 +47,6 @@ pub fn Valve.label(self) -> Text {
   match self {
     :of_cylinder(cylinder) => "V{letter(cylinder)}"
     :reversing(number) => reversing.name(number)
-  }
-}
-
-pub fn Gate.label(self) -> Text {
-  match self {
-    :start => "Start"
-    :switch(switch) => switch.name()
   }
 }
 

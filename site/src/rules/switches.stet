@@ -5,6 +5,9 @@ import ./sequence { End, Sequence, Stroke, letter, max_cylinders }
 // has two switches there, such as a1 and a1′, and presses them both each time.
 pub data Switch { arrival: Stroke, is_second: Bool }
 
+// A 3/2 valve, which passes air while it is pressed.
+pub type Gate = start | switch(Switch)
+
 // What the circuit can sense at one instant. A rod that is travelling is at neither end.
 pub data Instant { ends: List<End?>, live_line: Size, is_started: Bool }
 
@@ -17,6 +20,32 @@ pub fn Switch.name(self) -> Text {
 
 pub fn Switch.is_pressed(self, instant: Instant) -> Bool {
   instant.ends[@arrival.cylinder] == @arrival.to
+}
+
+pub fn Gate.label(self) -> Text {
+  match self {
+    :start => "Start"
+    :switch(switch) => switch.name()
+  }
+}
+
+pub fn Gate.is_pressed(self, instant: Instant) -> Bool {
+  match self {
+    :start => instant.is_started
+    :switch(switch) => switch.is_pressed(instant)
+  }
+}
+
+// The gates in the order that the air meets them, which is Start and then the switches.
+pub fn Trigger.gates(self) -> List<Gate> {
+  claim result.size == Int(@needs_start) + @switches.size
+  claim if @needs_start { result[0] == :start }
+  claim every at, switch in @switches { result[Int(@needs_start) + at] == :switch(switch) }
+
+  var gates = List<Gate>()
+  if @needs_start { gates.push(:start) }
+  for switch in @switches { gates.push(:switch(switch)) }
+  gates
 }
 
 pub fn Trigger.is_live(self, instant: Instant) -> Bool {
