@@ -43,13 +43,13 @@ pub view Machine() {
     </header>
     // The caption can slide up within this, and so never covers the controls.
     <div>
-      <div id="bench-window" tabindex="0" role="group" aria-label="The circuit"><Drawing/></div>
+      <div id="bench-window" tabindex="0" role="group" aria-label="The circuit"><Schematic/></div>
       <Caption/>
     </div>
   </section>
 }
 
-view Drawing() {
+view Schematic() {
   count = work.sequence.cylinders.size
   chain_x = left_margin + count * station_width
   width = chain_x + chain.chain_width

@@ -73,11 +73,7 @@ fn gate_y(count: Size, at: Size) -> Int { @first_gate_y + gate_spacing * (count 
 view GateTag(x: Int, y: Int, gate: Gate, is_pressed: Bool) {
   cylinder = if gate is :switch(switch) { switch.arrival.cylinder } else { 0 }
 
-  <g
-    class="tag cylinder-{cylinder}"
-    class.start={gate == :start}
-    class.pressed={is_pressed}
-  >
+  <g class="tag cylinder-{cylinder}" class.start={gate == :start} class.pressed={is_pressed}>
     <rect x={x - 24} y={y - 10} width="48" height="20" rx="4"/>
     <text x={x} y={y}>{gate.label()}</text>
   </g>

@@ -7,7 +7,7 @@ import ./piping { Feed }
 
 // The earlier stroke's pipe comes in from the outside, and the later's from under the 5/2 valve.
 pub view Shuttle(earlier: Stroke, later: Stroke) {
-  name = (ports.Shuttle { cylinder: earlier.cylinder, to: earlier.to }).label()
+  name = (ports.CylinderPilot { cylinder: earlier.cylinder, to: earlier.to }).shuttle_label()
   side = if earlier.to == :extended { -1 } else { 1 }
   x = 135 + side * 78
   (outer, inner) = (wiring.circuit.pilot_feed(earlier.step), wiring.circuit.pilot_feed(later.step))

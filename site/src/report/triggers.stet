@@ -1,4 +1,4 @@
-// The piping list: which switch starts each stroke.
+// The table of triggers, which says what starts each stroke and what jams it.
 import fields
 import extra/data_table { column }
 import ../diagnosis

@@ -7,7 +7,7 @@ import ./plan {
   build, carries, comes_in, ends_trigger, feeds, gives_signal, has_inlet, has_line, has_outlet,
   has_shuttle, is_right, signals,
 }
-import ./ports { Inlet, Outlet, Shuttle }
+import ./ports { CylinderPilot, Inlet, Outlet }
 import ./reversing {
   Position, Shift, is_called, is_made_by, is_reset, never_told_both_ways, reaches, valve_count,
 }
@@ -42,7 +42,7 @@ spec fn Rig.gives_air(self, outlet: Outlet) -> Bool {
     :gate(:switch(switch)) => switch.arrival.cylinder < @ends.size
       and @ends[switch.arrival.cylinder] == switch.arrival.to
       and @is_fed(:gate(:switch(switch)))
-    :shuttle(shuttle) => @is_fed(:shuttle(shuttle, false)) or @is_fed(:shuttle(shuttle, true))
+    :shuttle(pilot) => @is_fed(:shuttle(pilot, false)) or @is_fed(:shuttle(pilot, true))
   }
 }
 
@@ -114,7 +114,7 @@ pub proof fn cylinder_is_piped(
     == (circuit.order(cylinder, to, instant) is not none)
   claim rig.is_fed(:chamber(cylinder, to)) == (rig.valves[cylinder] == position)
 
-  pilot_has_air(circuit, rig, instant, Shuttle { cylinder, to })
+  pilot_has_air(circuit, rig, instant, CylinderPilot { cylinder, to })
   chamber_has_air(circuit, rig, cylinder, to)
 }
 
@@ -244,10 +244,15 @@ proof fn shift_has_air(circuit: Circuit, rig: Rig, instant: Instant, shift: Shif
   }
 }
 
-// The signal for a cylinder's first stroke to one end has air, or that for its second.
-spec fn is_signalled(circuit: Circuit, shuttle: Shuttle, is_later: Bool, instant: Instant) -> Bool {
+// The signal for the first of a pilot's strokes has air, or that for the second.
+spec fn is_signalled(
+  circuit: Circuit,
+  pilot: CylinderPilot,
+  is_later: Bool,
+  instant: Instant,
+) -> Bool {
   any step in 0..circuit.sequence.step_count {
-    comes_in(circuit.sequence, shuttle, is_later, step) and circuit.is_fed(step, instant)
+    comes_in(circuit.sequence, pilot, is_later, step) and circuit.is_fed(step, instant)
   }
 }
 
@@ -266,7 +271,7 @@ proof fn signal_has_air(
   circuit: Circuit,
   rig: Rig,
   instant: Instant,
-  shuttle: Shuttle,
+  pilot: CylinderPilot,
   is_later: Bool,
 ) {
   spec sequence = circuit.sequence
@@ -274,20 +279,19 @@ proof fn signal_has_air(
   require rig.is_built(circuit) and rig.is_at(instant)
 
   claim every outlet: Outlet {
-    if signals(circuit, shuttle, is_later, outlet) {
-      rig.air.has(outlet) == is_signalled(circuit, shuttle, is_later, instant)
+    if signals(circuit, pilot, is_later, outlet) {
+      rig.air.has(outlet) == is_signalled(circuit, pilot, is_later, instant)
     }
   }
 
   prove every step in 0..sequence.step_count {
     every other in 0..sequence.step_count {
-      if comes_in(sequence, shuttle, is_later, step)
-          and comes_in(sequence, shuttle, is_later, other) {
+      if comes_in(sequence, pilot, is_later, step) and comes_in(sequence, pilot, is_later, other) {
         step == other
       }
     }
   } by {
-    comes_once(sequence, shuttle, is_later, step, other)
+    comes_once(sequence, pilot, is_later, step, other)
   }
 
   prove every step in 0..sequence.step_count {
@@ -301,28 +305,26 @@ proof fn signal_has_air(
   }
 }
 
-proof fn pilot_has_air(circuit: Circuit, rig: Rig, instant: Instant, shuttle: Shuttle) {
+proof fn pilot_has_air(circuit: Circuit, rig: Rig, instant: Instant, pilot: CylinderPilot) {
   spec sequence = circuit.sequence
-  spec inlet = Inlet.pilot(:of_cylinder(shuttle.cylinder), Position.sending(shuttle.to))
+  spec inlet = Inlet.pilot(:of_cylinder(pilot.cylinder), Position.sending(pilot.to))
 
-  require rig.is_built(circuit)
-    and rig.is_at(instant)
-    and shuttle.cylinder < sequence.cylinders.size
+  require rig.is_built(circuit) and rig.is_at(instant) and pilot.cylinder < sequence.cylinders.size
 
   claim rig.is_fed(inlet) == any step in 0..sequence.step_count {
-    sequence.has(Stroke { step, cylinder: shuttle.cylinder, to: shuttle.to })
+    sequence.has(Stroke { step, cylinder: pilot.cylinder, to: pilot.to })
       and circuit.is_fed(step, instant)
   }
 
-  spec first = is_signalled(circuit, shuttle, false, instant)
-  spec second = is_signalled(circuit, shuttle, true, instant)
+  spec first = is_signalled(circuit, pilot, false, instant)
+  spec second = is_signalled(circuit, pilot, true, instant)
 
   // The first signal is always piped, and a shuttle adds the second.
-  signal_has_air(circuit, rig, instant, shuttle, false)
-  if has_shuttle(sequence, shuttle) {
-    signal_has_air(circuit, rig, instant, shuttle, true)
-    is_fed_if(circuit, rig, :shuttle(shuttle, false), first)
-    is_fed_if(circuit, rig, :shuttle(shuttle, true), second)
+  signal_has_air(circuit, rig, instant, pilot, false)
+  if has_shuttle(sequence, pilot) {
+    signal_has_air(circuit, rig, instant, pilot, true)
+    is_fed_if(circuit, rig, :shuttle(pilot, false), first)
+    is_fed_if(circuit, rig, :shuttle(pilot, true), second)
   }
 
   is_fed_if(circuit, rig, inlet, first or second)

@@ -7,7 +7,7 @@ import ./plan {
   build, carries, comes_in, ends_trigger, feeds, has_inlet, has_outlet, is_right, has_shuttle,
   is_rail, signals,
 }
-import ./ports { Inlet, Outlet, Shuttle, Valve }
+import ./ports { CylinderPilot, Inlet, Outlet, Valve }
 import ./reversing { Position, Shift, is_made_by, is_reset }
 import ./sequence { End, Sequence, Stroke }
 import ./switches { Switch, Trigger, is_fitted }
@@ -148,15 +148,15 @@ fn inlets_of(sequence: Sequence, stroke: Stroke) -> List<Inlet> {
       == (cylinder_of(inlet) == stroke.cylinder and is_for_strokes(sequence, inlet, stroke.step))
   }
 
-  proof has_strokes(sequence, Shuttle { cylinder: stroke.cylinder, to: stroke.to })
-  pilot = Inlet.pilot(:of_cylinder(stroke.cylinder), Position.sending(stroke.to))
-  if not goes_twice(sequence, stroke.cylinder) { return [pilot] }
+  proof has_strokes(sequence, CylinderPilot { cylinder: stroke.cylinder, to: stroke.to })
+  valve_inlet = Inlet.pilot(:of_cylinder(stroke.cylinder), Position.sending(stroke.to))
+  if not goes_twice(sequence, stroke.cylinder) { return [valve_inlet] }
 
-  shuttle = Shuttle { cylinder: stroke.cylinder, to: stroke.to }
+  pilot = CylinderPilot { cylinder: stroke.cylinder, to: stroke.to }
   if stroke == stroke_to(sequence, stroke.cylinder, stroke.to, false) {
-    [:shuttle(shuttle, false)]
+    [:shuttle(pilot, false)]
   } else {
-    [:shuttle(shuttle, true), pilot]
+    [:shuttle(pilot, true), valve_inlet]
   }
 }
 
@@ -177,15 +177,16 @@ fn source(circuit: Circuit, inlet: Inlet) -> Outlet {
     :pilot(:reversing(valve), to) =>
       outlet_of(circuit, reversing.pilot_feed(circuit, Shift { valve, to }))
     :pilot(:of_cylinder(cylinder), position) if goes_twice(circuit.sequence, cylinder) =>
-      :shuttle(Shuttle { cylinder, to: position.end() })
+      :shuttle(CylinderPilot { cylinder, to: position.end() })
     :pilot(:of_cylinder(cylinder), position) => signal(circuit, cylinder, position.end(), false)
-    :shuttle(shuttle, is_later) => signal(circuit, shuttle.cylinder, shuttle.to, is_later)
+    :shuttle(pilot, is_later) => signal(circuit, pilot.cylinder, pilot.to, is_later)
   }
 }
 
 fn signal(circuit: Circuit, cylinder: Size, to: End, is_later: Bool) -> Outlet {
   proved require cylinder < circuit.sequence.cylinders.size
-  claim has_outlet(circuit, result) and signals(circuit, Shuttle { cylinder, to }, is_later, result)
+  claim has_outlet(circuit, result)
+    and signals(circuit, CylinderPilot { cylinder, to }, is_later, result)
 
   outlet_of(circuit, circuit.pilot_feed(stroke_to(circuit.sequence, cylinder, to, is_later).step))
 }
@@ -194,7 +195,7 @@ fn signal(circuit: Circuit, cylinder: Size, to: End, is_later: Bool) -> Outlet {
 fn stroke_to(sequence: Sequence, cylinder: Size, to: End, is_later: Bool) -> Stroke {
   proved require cylinder < sequence.cylinders.size
   claim result.cylinder == cylinder and result.to == to
-  claim comes_in(sequence, Shuttle { cylinder, to }, is_later, result.step)
+  claim comes_in(sequence, CylinderPilot { cylinder, to }, is_later, result.step)
 
   sequence.strokes_of(cylinder)[Int(to == sequence.home(cylinder)) + 2 * Int(is_later)]
 }

@@ -101,7 +101,7 @@ pub proof fn nothing_is_missing_or_spare(
     :cylinder(cylinder) => :chamber(cylinder, :extended)
     :valve(valve) => :supply(valve)
     :gate(gate) => :gate(gate)
-    :shuttle(shuttle) => :shuttle(shuttle, false)
+    :shuttle(pilot) => :shuttle(pilot, false)
   }
 
   prove inlet.part() == part and has_inlet(circuit, inlet) == has_part(circuit, part)

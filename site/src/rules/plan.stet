@@ -1,19 +1,19 @@
 // README.md's parts and ports, in words that claims can use. Nothing here is built into the page.
 import ./circuit { Circuit }
 import ./hoses { Hose }
-import ./ports { Inlet, Outlet, Part, Shuttle }
+import ./ports { CylinderPilot, Inlet, Outlet, Part }
 import ./reversing { Position, Shift, is_made_by, is_reset, valve_count }
 import ./sequence { Sequence, Stroke }
 import ./switches { Switch, is_fitted }
 
-// The cylinder makes its first stroke to that end in this step, or its second.
-pub spec fn comes_in(sequence: Sequence, shuttle: Shuttle, is_later: Bool, step: Size) -> Bool {
-  arrival = Stroke { step, cylinder: shuttle.cylinder, to: shuttle.to }
+// The first of this pilot's strokes is made in this step, or the second.
+pub spec fn comes_in(sequence: Sequence, pilot: CylinderPilot, is_later: Bool, step: Size) -> Bool {
+  arrival = Stroke { step, cylinder: pilot.cylinder, to: pilot.to }
   is_fitted(sequence, Switch { arrival, is_second: is_later })
 }
 
-pub spec fn has_shuttle(sequence: Sequence, shuttle: Shuttle) -> Bool {
-  any step in 0..sequence.step_count { comes_in(sequence, shuttle, true, step) }
+pub spec fn has_shuttle(sequence: Sequence, pilot: CylinderPilot) -> Bool {
+  any step in 0..sequence.step_count { comes_in(sequence, pilot, true, step) }
 }
 
 pub spec fn has_part(circuit: Circuit, part: Part) -> Bool {
@@ -23,7 +23,7 @@ pub spec fn has_part(circuit: Circuit, part: Part) -> Bool {
     :valve(:reversing(valve)) => 1 <= valve <= valve_count(circuit)
     :gate(:start) => true
     :gate(:switch(switch)) => is_fitted(circuit.sequence, switch)
-    :shuttle(shuttle) => has_shuttle(circuit.sequence, shuttle)
+    :shuttle(pilot) => has_shuttle(circuit.sequence, pilot)
   }
 }
 
@@ -82,9 +82,14 @@ pub spec fn gives_signal(circuit: Circuit, step: Size, outlet: Outlet) -> Bool {
     }
 }
 
-pub spec fn signals(circuit: Circuit, shuttle: Shuttle, is_later: Bool, outlet: Outlet) -> Bool {
+pub spec fn signals(
+  circuit: Circuit,
+  pilot: CylinderPilot,
+  is_later: Bool,
+  outlet: Outlet,
+) -> Bool {
   any step in 0..circuit.sequence.step_count {
-    comes_in(circuit.sequence, shuttle, is_later, step) and gives_signal(circuit, step, outlet)
+    comes_in(circuit.sequence, pilot, is_later, step) and gives_signal(circuit, step, outlet)
   }
 }
 
@@ -108,14 +113,14 @@ pub spec fn feeds(circuit: Circuit, outlet: Outlet, inlet: Inlet) -> Bool {
       is_made_by(circuit, Shift { valve, to }, step) and ends_trigger(circuit, step, outlet)
     }
     :pilot(:of_cylinder(cylinder), position) => {
-      shuttle = Shuttle { cylinder, to: if position == :to_4 { :extended } else { :retracted } }
-      if has_shuttle(sequence, shuttle) {
-        outlet == :shuttle(shuttle)
+      pilot = CylinderPilot { cylinder, to: if position == :to_4 { :extended } else { :retracted } }
+      if has_shuttle(sequence, pilot) {
+        outlet == :shuttle(pilot)
       } else {
-        signals(circuit, shuttle, false, outlet)
+        signals(circuit, pilot, false, outlet)
       }
     }
-    :shuttle(shuttle, is_later) => signals(circuit, shuttle, is_later, outlet)
+    :shuttle(pilot, is_later) => signals(circuit, pilot, is_later, outlet)
   }
 }
 

@@ -7,12 +7,13 @@ import ./switches { Gate }
 // A 5/2 valve.
 pub type Valve = of_cylinder(cylinder: Size) | reversing(number: Size)
 
-// The valve in which the signals of a cylinder's two strokes to one end meet.
-pub data Shuttle { cylinder: Size, to: End }
+// The pilot of a cylinder's valve that sends its rod to this end. If the rod goes twice, the two
+// signals for it meet in a shuttle valve, which is known by the pilot that it feeds.
+pub data CylinderPilot { cylinder: Size, to: End }
 
-pub type Part = cylinder(Size) | valve(Valve) | gate(Gate) | shuttle(Shuttle)
+pub type Part = cylinder(Size) | valve(Valve) | gate(Gate) | shuttle(CylinderPilot)
 
-pub type Outlet = air | line(Size) | valve(Valve, Position) | gate(Gate) | shuttle(Shuttle)
+pub type Outlet = air | line(Size) | valve(Valve, Position) | gate(Gate) | shuttle(CylinderPilot)
 
 // A `chamber` is the end of a cylinder at which air sends its rod that way.
 pub type Inlet =
@@ -21,7 +22,7 @@ pub type Inlet =
   | supply(Valve)
   | pilot(Valve, Position)
   | gate(Gate)
-  | shuttle(Shuttle, is_later: Bool)
+  | shuttle(CylinderPilot, is_later: Bool)
 
 // Air and the lines are rails, which belong to no part.
 pub fn Outlet.part(self) -> Part? {
@@ -29,7 +30,7 @@ pub fn Outlet.part(self) -> Part? {
     :air | :line(_) => none
     :valve(valve, _) => Part.valve(valve)
     :gate(gate) => Part.gate(gate)
-    :shuttle(shuttle) => Part.shuttle(shuttle)
+    :shuttle(pilot) => Part.shuttle(pilot)
   }
 }
 
@@ -39,7 +40,7 @@ pub fn Inlet.part(self) -> Part? {
     :chamber(cylinder, _) => Part.cylinder(cylinder)
     :supply(valve) | :pilot(valve, _) => Part.valve(valve)
     :gate(gate) => Part.gate(gate)
-    :shuttle(shuttle, _) => Part.shuttle(shuttle)
+    :shuttle(pilot, _) => Part.shuttle(pilot)
   }
 }
 
@@ -50,14 +51,14 @@ pub fn Valve.label(self) -> Text {
   }
 }
 
-pub fn Shuttle.label(self) -> Text { "S{letter(@cylinder)}{@to.sign}" }
+pub fn CylinderPilot.shuttle_label(self) -> Text { "S{letter(@cylinder)}{@to.sign}" }
 
 pub fn Part.label(self) -> Text {
   match self {
     :cylinder(cylinder) => letter(cylinder)
     :valve(valve) => valve.label()
     :gate(gate) => gate.label()
-    :shuttle(shuttle) => shuttle.label()
+    :shuttle(pilot) => pilot.shuttle_label()
   }
 }
 
@@ -67,7 +68,7 @@ pub fn Outlet.label(self) -> Text {
     :line(line) => "line {numeral(line)}"
     :valve(valve, position) => "{valve.label()}:{position.outlet}"
     :gate(gate) => "{gate.label()}:2"
-    :shuttle(shuttle) => "{shuttle.label()}:2"
+    :shuttle(pilot) => "{pilot.shuttle_label()}:2"
   }
 }
 
@@ -78,6 +79,6 @@ pub fn Inlet.label(self) -> Text {
     :supply(valve) => "{valve.label()}:1"
     :pilot(valve, position) => "{valve.label()}:{position.pilot}"
     :gate(gate) => "{gate.label()}:1"
-    :shuttle(shuttle, is_later) => "{shuttle.label()}:{if is_later { 3 } else { 1 }}"
+    :shuttle(pilot, is_later) => "{pilot.shuttle_label()}:{if is_later { 3 } else { 1 }}"
   }
 }

@@ -16,11 +16,11 @@ spec fn is_in_step(circuit: Circuit, inlet: Inlet, step: Size) -> Bool {
 spec fn is_for_strokes(sequence: Sequence, inlet: Inlet, step: Size) -> Bool {
   match inlet {
     :pilot(:of_cylinder(cylinder), position) => {
-      shuttle = Shuttle { cylinder, to: position.end() }
-      comes_in(sequence, shuttle, has_shuttle(sequence, shuttle), step)
+      pilot = CylinderPilot { cylinder, to: position.end() }
+      comes_in(sequence, pilot, has_shuttle(sequence, pilot), step)
     }
-    :shuttle(shuttle, is_later) =>
-      has_shuttle(sequence, shuttle) and comes_in(sequence, shuttle, is_later, step)
+    :shuttle(pilot, is_later) =>
+      has_shuttle(sequence, pilot) and comes_in(sequence, pilot, is_later, step)
     else => false
   }
 }
@@ -28,7 +28,7 @@ spec fn is_for_strokes(sequence: Sequence, inlet: Inlet, step: Size) -> Bool {
 spec fn cylinder_of(inlet: Inlet) -> Size? {
   match inlet {
     :pilot(:of_cylinder(cylinder), _) => cylinder
-    :shuttle(shuttle, _) => shuttle.cylinder
+    :shuttle(pilot, _) => pilot.cylinder
     else => none
   }
 }
@@ -85,10 +85,10 @@ proof fn has_one_step(circuit: Circuit, inlet: Inlet, step: Size, other: Size) {
 
   match inlet {
     :pilot(:of_cylinder(cylinder), position) => {
-      spec shuttle = Shuttle { cylinder, to: position.end() }
-      comes_once(circuit.sequence, shuttle, has_shuttle(circuit.sequence, shuttle), step, other)
+      spec pilot = CylinderPilot { cylinder, to: position.end() }
+      comes_once(circuit.sequence, pilot, has_shuttle(circuit.sequence, pilot), step, other)
     }
-    :shuttle(shuttle, is_later) => comes_once(circuit.sequence, shuttle, is_later, step, other)
+    :shuttle(pilot, is_later) => comes_once(circuit.sequence, pilot, is_later, step, other)
     else => {}
   }
 }
@@ -106,8 +106,8 @@ proof fn has_a_step(circuit: Circuit, inlet: Inlet) {
     }
     :pilot(:reversing(valve), to) => has_a_maker(circuit, Shift { valve, to })
     :pilot(:of_cylinder(cylinder), position) =>
-      has_strokes(sequence, Shuttle { cylinder, to: position.end() })
-    :shuttle(shuttle, _) => has_strokes(sequence, shuttle)
+      has_strokes(sequence, CylinderPilot { cylinder, to: position.end() })
+    :shuttle(pilot, _) => has_strokes(sequence, pilot)
     else => {}
   }
 }
@@ -127,31 +127,31 @@ proof fn has_a_maker(circuit: Circuit, shift: Shift) {
 }
 
 // A rod goes to each end, and has a shuttle for it just if it goes twice.
-proof fn has_strokes(sequence: Sequence, shuttle: Shuttle) {
-  require shuttle.cylinder < sequence.cylinders.size
-  claim any step in 0..sequence.step_count { comes_in(sequence, shuttle, false, step) }
-  claim goes_twice(sequence, shuttle.cylinder) == has_shuttle(sequence, shuttle)
+proof fn has_strokes(sequence: Sequence, pilot: CylinderPilot) {
+  require pilot.cylinder < sequence.cylinders.size
+  claim any step in 0..sequence.step_count { comes_in(sequence, pilot, false, step) }
+  claim goes_twice(sequence, pilot.cylinder) == has_shuttle(sequence, pilot)
 
-  spec strokes = sequence.strokes_of(shuttle.cylinder)
-  spec first = Int(shuttle.to == sequence.home(shuttle.cylinder))
-  prove comes_in(sequence, shuttle, false, strokes[first].step)
-  prove if strokes.size == 4 { comes_in(sequence, shuttle, true, strokes[first + 2].step) }
+  spec strokes = sequence.strokes_of(pilot.cylinder)
+  spec first = Int(pilot.to == sequence.home(pilot.cylinder))
+  prove comes_in(sequence, pilot, false, strokes[first].step)
+  prove if strokes.size == 4 { comes_in(sequence, pilot, true, strokes[first + 2].step) }
 }
 
 pub proof fn comes_once(
   sequence: Sequence,
-  shuttle: Shuttle,
+  pilot: CylinderPilot,
   is_later: Bool,
   step: Size,
   other: Size,
 ) {
-  claim if comes_in(sequence, shuttle, is_later, step)
-      and comes_in(sequence, shuttle, is_later, other) {
+  claim if comes_in(sequence, pilot, is_later, step)
+      and comes_in(sequence, pilot, is_later, other) {
     step == other
   }
 
-  if comes_in(sequence, shuttle, is_later, step) {
-    spec strokes = sequence.strokes_of(shuttle.cylinder)
+  if comes_in(sequence, pilot, is_later, step) {
+    spec strokes = sequence.strokes_of(pilot.cylinder)
     prove strokes.size is 2 | 4
   }
 }
