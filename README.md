@@ -1,43 +1,135 @@
 # Cylinder Sequence Trainer
 
-A stroke diagram editor for air cylinders. It works out which end switch starts each stroke, runs the
-circuit on a bench, and stalls where a valve is told to go both ways. Then it cures the jam by the
-cascade method, which divides the cycle into groups that each have their own air line.
+This is a web page for apprentices who are learning to make air cylinders move in order, and for their
+teachers. You draw or type the order of the strokes. The page works out which end switch starts each one,
+runs the circuit on a drawn bench, and shows where it jams because a valve is told to go both ways. It then
+cures the jams by the cascade method, which divides the cycle into groups that each have their own air line,
+and gives you a sheet from which to build the circuit.
 
-- **Draw.** Drag a stroke along the timeline, move it with the arrow keys, or type a sequence such as
-  `A+ B+ (A- B-)`, where brackets hold strokes made together. A cylinder's menu sets its tool, starts
-  it extended or makes it go twice. There can be five cylinders.
-- **Run.** Press Run or Step, or a step's number. The pipes light up where they have air.
+The page runs in the browser, and has no server of its own. It's written in Stet, whose pages are
+experimental, and it has only been tried in Chromium.
+
+## Starting it
+
+You need Stet, and Node 22.15 or later. Run this in the project's folder, and open http://127.0.0.1:8080.
+
+    stet run --watch
+
+To publish the page, run `stet release`, and serve site/dist at the top of a site.
+
+## From a sequence to a build sheet
+
+In this example, cylinder A holds a part while cylinder B goes out and comes back.
+
+1. **Type the sequence.** Replace the text above the stroke diagram with `A+ B+ B- A-`, and press Enter.
+   `A+` is A's outward stroke, and `A-` is its return. A's rod presses the switch a0 when it's in, and a1
+   when it's out.
+
+2. **Read its jams.** The page says "2 jams when wired directly", and has a card for each.
+
+       Step 1: valve A is told both ways
+       a0 (with Start) calls for A+, but b0 is still pressed and calls for A−.
+
+       Step 3: valve B is told both ways
+       b1 calls for B−, but a1 is still pressed and calls for B+.
+
+   Press "Run", and the machine stalls in step 1.
+
+3. **Cure them.** Press "Divide into groups and run". The page says "2 jams cured by the cascade", and the
+   machine goes round its cycle with these two groups. Only one group's line has air at a time, so a switch
+   that stays pressed can no longer oppose a stroke of the other.
+
+       I    A+ B+    Switched on by Start·a0
+       II   B− A−    Switched on by b1
+
+4. **Get the build sheet.** Press "Build sheet", and then "Print" if you want it on paper. It lists two
+   cylinders, their valves VA and VB, the reversing valve R1, four end switches and Start. It says how to
+   set them before the air goes on, and numbers the 20 hoses. Here are step 3's, where `b1:2` is port 2 of b1.
+
+       16. line I → b1:1
+       17. b1:2 → R1:12
+       18. line II → VB:12
+
+## What else you can do
+
+- You can have up to five cylinders, and brackets hold strokes that are made together, as in `A+ B+ (A- B-)`.
+  A cylinder's menu sets its tool, starts it extended or makes it go twice.
+- You can drag a stroke along the timeline, or move it with the arrow keys. Arrow keys with Alt, Ctrl or Meta
+  are left to the browser.
+- "Step" makes one step, and a step's number takes the machine there. The pipes light up where they have air.
   On a laptop the bench shrinks to fit the window, and its caption stays in view.
-- **Cure.** Let the page divide the sequence, or choose "Try it yourself" and have your cuts marked.
-  While that exercise is open, the page behind it is wired directly, so as not to give the answer away.
-  Your own cuts are labelled whenever they differ from the proposal, with a button that goes back to it.
-  They stay when you move a stroke.
-- **Build.** "Build sheet" has the parts, settings and hoses for the wiring on show, ready to print.
+- "Try it yourself" lets you cut the cycle into groups by hand, and marks your cuts.
+- Your work is saved in the browser. "Copy a link" shares it, and "Recent" has the work that was replaced.
+- "Examples" has sequences to start from, and pressing `?` gives a short lesson.
 
-The sequence is saved in the browser, "Copy a link" shares it, and Recent has those that were replaced.
-Press `?` for a short lesson. Arrow keys with Alt, Ctrl or Meta are left to the browser.
+## What is proved, and what is only tested
 
-It's written in Stet, whose pages are experimental. It has only been tried in Chromium.
+These things are proved for every sequence, on the ideal machine that's described below.
 
-    stet run --watch    # serves it at http://127.0.0.1:8080
-    stet test           # needs Node 22.15 or later, and Chromium
-    stet prove
-    stet release        # writes site/dist, to be served at the top of a site
+- Each cylinder alternates outward and return strokes, and ends the cycle where it began.
+- Every jam that's found has two switches that are pressed at once, and no jam is missed.
+- No group has both strokes of one cylinder, and no division has fewer groups than the one that's proposed.
+- A cascade waits for Start. As each step begins, its strokes get their signal and none is opposed. No other
+  stroke sets off until they have all arrived.
+- The list of hoses has just one for each inlet, from the right outlet.
 
-## What is saved
+The proofs take the machine one instant at a time. That a whole cycle runs is only tested, on models of the
+hardware. So is all that the page draws and says, and so are typing, dragging, Undo, saving and links.
+The full lists are in [The proofs and tests in detail](#the-proofs-and-tests-in-detail).
+
+## Limits
+
+- With forced colors, as in Windows' contrast themes, the diagram has no bars for air on a pilot or for a
+  jam. The cards and the bench can still be read.
+- Typing a whole sequence over a link counts as editing it, even if the typing is taken back. The link's
+  sequence is then the saved one, and the earlier work is in Recent.
+- An edit that changes the strokes, other than a move, sets your own cuts aside until those strokes are back.
+  Cuts that are set aside aren't saved, so a reload loses them.
+
+## The rules
+
+### Edits, Undo and Redo
+
+- Typing, a move, adding a cylinder and a change from a cylinder's menu are edits. So are running one's own
+  groups and giving them up.
+- Each edit or opening is one step for Undo. All of a spell of typing is one step, and so is a move with what
+  it does to the cuts. Running the cuts that are already one's own adds none.
+- Undo and Redo only ever give a sequence that one had, with the tools and cuts that it had then.
+- Text that was refused goes at the next edit, Undo or Redo.
+- Ctrl+Z and Ctrl+Shift+Z do what the buttons do, in the sequence field too. But while the typing there
+  is unfinished or refused, Ctrl+Z takes all of it back, as Escape does, and Ctrl+Shift+Z does nothing.
+  The Undo in the browser's own menus does nothing in the field.
+
+### One's own cuts
+
+- While "Try it yourself" is open, the page behind it is wired directly, so as not to give the answer away.
+- One's own cuts are labelled whenever they differ from the proposal, with a button that goes back to it.
+- They outlast a move by dragging or by the arrow keys, in either wiring, even if they matched the proposal.
+  Each stays where it was among the other strokes, and the moved stroke joins the group that it lands in. On a
+  grid line that has a cut, that's the group on the side that it came from.
+- A group that a move leaves empty goes, and its neighbours stay apart. A notice says so. Groups are numbered
+  afresh, with step 1 in group I.
+- No group may have two strokes of one cylinder. If a stroke lands in a group that has another of its own,
+  every cut stays and one is added, right beside the step of the stroke that didn't move. A notice says
+  so, and the new cut counts as one's own from then on.
+- Typing and the other edits set one's own cuts aside while the strokes differ from those that were cut.
+  Until they're back, a move gets the proposal, even if it arrives at those strokes.
+
+### Saving, links and other tabs
 
 - The sequence is saved in the browser with its tools and one's own cuts, and is the same in every tab.
   So is Recent.
 - A link has the same three, as in `/?strokes=A%2BB%2BB-A-&tools=clamp+drill&cuts=1+3+4`. Its sequence
   replaces the saved one only once it's edited. A cylinder whose tool is unknown gets one that no other has.
-- A tab that's only looking at a link keeps it when another tab edits, with its address, its wiring and any
-  open exercise or sheet. Undo there goes to the work that's saved at that moment, and is off while that's
-  the same as the link. Any other tab takes the edit, and forgets its own steps.
-- Running one's own groups counts as an edit, and so does giving them up.
 - Saved or linked cuts that can't be read, or that the exercise would turn down, give way to the page's
   proposal. A link then says so as it opens, in a notice that stays until it's dismissed. One whose cuts
   are missing or blank gets no notice.
+- A tab that's only looking at a link keeps it when another tab edits, with its address, its wiring and any
+  open exercise or sheet. Undo there goes to the work that's saved at that moment, and is off while that's
+  the same as the link. Any other tab takes the edit, and forgets its own steps.
+
+### Recent
+
 - When an example, an edited link or a recent sequence replaces the saved one, that goes into Recent. So
   does whatever is replaced by undoing or redoing such an opening. A link's first change puts in the work
   that's saved at that moment, even if it arrives at just the same. Ordinary edits add nothing.
@@ -46,39 +138,7 @@ It's written in Stet, whose pages are experimental. It has only been tried in Ch
   It moves to the top, and any work that it replaces then goes in above it.
 - If the browser has no room to save Recent, the saved sequence isn't replaced.
 
-## Undo and Redo
-
-- They only ever give a sequence that one had, with the tools and cuts that it had then.
-- Each edit or opening is one step. That includes running one's own groups, and giving them up. Running
-  the cuts that are already one's own adds none.
-- All of a spell of typing is one step. Text that was refused goes at the next edit, Undo or Redo.
-- Ctrl+Z and Ctrl+Shift+Z do what the buttons do, in the sequence field too. But while the typing there
-  is unfinished or refused, Ctrl+Z takes all of it back, as Escape does, and Ctrl+Shift+Z does nothing.
-  The Undo in the browser's own menus does nothing in the field.
-
-## Moving a stroke
-
-- One's own cuts outlast a move by dragging or by the arrow keys, in either wiring, even if they matched
-  the proposal. Each stays where it was among the other strokes, and the moved stroke joins the group that
-  it lands in. On a grid line that has a cut, that's the group on the side that it came from.
-- A group that's left empty goes, and its neighbours stay apart. A notice says so. Groups are numbered
-  afresh, with step 1 in group I.
-- No group may have two strokes of one cylinder. If a stroke lands in a group that has another of its own,
-  every cut stays and one is added, right beside the step of the stroke that didn't move. A notice says
-  so, and the new cut counts as one's own from then on.
-- A move and what it does to the cuts are one step for Undo.
-- Typing and the other edits set one's own cuts aside while the strokes differ from those that were cut.
-  Until they're back, a move gets the proposal, even if it arrives at those strokes.
-
-## Limits
-
-- With forced colors, as in Windows' contrast themes, the diagram has no bars for air on a pilot or for a
-  jam. The cards and the bench can still be read.
-- Typing a whole sequence over a link counts as editing it, even if the typing is taken back. The link's
-  sequence is then the saved one, and the earlier work is in Recent.
-- Cuts that are set aside aren't saved, so they don't come back after a reload.
-
-## The machine that it models
+### The machine that it models
 
 - Each cylinder has a 5/2 valve with two pilots, which stays put unless exactly one has air. Air on
   both pilots of a rod that should stand still is no jam.
@@ -104,7 +164,7 @@ It's written in Stet, whose pages are experimental. It has only been tried in Ch
 - The cycle is a ring, so its last strokes join group I if that saves a line.
 - Valves finish shifting before a rod moves.
 
-## Parts and ports
+### Parts and ports
 
 - Cylinder A's 5/2 valve is VA. Pilot 14 joins its port 1 to 4, which feeds the cap end. Pilot 12 joins 1
   to 2, which feeds the rod end.
@@ -119,7 +179,7 @@ It's written in Stet, whose pages are experimental. It has only been tried in Ch
 - Rk's port 2 feeds line k + 1, and that group's trigger goes to its pilot 12. Group I's trigger goes to
   the last valve's pilot 14, and every other Rk is reset at 14 by line k + 2.
 
-## The build sheet
+### The build sheet
 
 - It's for the wiring on show, and follows changes from another tab. Opening or printing it isn't an edit.
 - A faulty direct circuit gets one too, headed by its verdict and cards.
@@ -127,7 +187,9 @@ It's written in Stet, whose pages are experimental. It has only been tried in Ch
   the chain. Then come each step's hoses, in order of flow. A shuttle's outlet goes with its later step.
 - A tee is named by the outlet that it's on, and adds no hose to the count. Rails aren't counted as parts.
 
-## The rules, and how they're checked
+## The proofs and tests in detail
+
+### What is proved
 
 The rules in these three tables are proved for every sequence, in site/src/rules.
 
@@ -155,7 +217,7 @@ The rules in these three tables are proved for every sequence, in site/src/rules
 
 | The cascade and the build sheet | Where |
 |-|-|
-| A cascade stays at rest until Start. As each step begins, its strokes get their signal and none is opposed. In whatever order its rods leave and arrive, no other stroke sets off and the supply stays on its line until they all have. | cure.stet |
+| A cascade stays at rest until Start. As each step begins, its strokes get their signal and none is opposed. In whatever order its rods leave and arrive, no other stroke sets off and the supply stays on its line until they all have. | The four proofs in cure.stet |
 | With the reversing valves settled, only the trigger that opens a group can shift one. That one shift brings the group's line on, and the line resets any valve that is then out of place. | reversing.stet |
 | Every inlet has exactly one hose, which comes from the outlet that "Parts and ports" gives it. There are no other hoses. The port numbers that are printed, such as 12 and 14, are only tested. | `hoses_for`, plan.stet |
 | The parts that are read off the hoses are just the circuit's, each once. An outlet that isn't a rail gets a tee for each hose beyond its first. | `parts_for`, `tees_for`, `nothing_is_missing_or_spare` |
@@ -163,7 +225,7 @@ The rules in these three tables are proved for every sequence, in site/src/rules
 | In a cascade that's piped with those hoses, exactly one line has air and no reversing valve has air on both pilots, wherever the rods and valves are. | flow.stet |
 | With those hoses, in either wiring, each pilot has air just when the rules above say that it has. Each rod is sent where its valve says. | flow.stet |
 
-This is where those proofs stop.
+### Where the proofs stop
 
 - They're about the machine above. For direct wiring, that means that Start stays on. The cascade's
   proofs don't assume so. Hoses have no delay, and don't leak.
@@ -176,7 +238,7 @@ This is where those proofs stop.
 - That each cylinder has two or four strokes, and that no step is idle, is checked whenever a sequence
   is made. What's proved is that no sequence gets round that check.
 
-These are only tested.
+### What is only tested
 
 - The circuit works as hardware. The model in hardware.tests pipes itself from the diagram and then
   runs freely, on generated sequences and on all the small ones. It follows the diagram with any
@@ -199,9 +261,9 @@ These are only tested.
   that only swap letters or turn a cylinder round, and on generated ones.
 - Whatever is replaced gets to Recent, which is in order and leaves out unedited examples. A picked entry
   counts as new, and a link stays open in its tab. The model in openings.tests follows two tabs through
-  three drawn runs of openings and edits.
+  three random runs of openings and edits.
 - Undo and Redo give just what one had, by button or by key. The model in undoing.tests is a list of what the
-  page showed and saved, in four drawn runs of typing, cutting, moving, changing a tool and opening an example.
+  page showed and saved, in four random runs of typing, cutting, moving, changing a tool and opening an example.
 - A link's cuts are read as they're written, and the page says so when it doesn't use them.
 - All that the page draws and says, such as its verdict, a stall's caption or a move's notice.
 - That the page keeps the cuts that a move works out, and saving and links.
@@ -209,11 +271,23 @@ These are only tested.
 
 ## The code
 
-In site/src, rules/ has no vars or views, and rules/proofs/ has some of its lemmas. work.stet holds the
-sequence, recent.stet keeps those that it replaced, and preview.stet runs it. diagram/, machine/ and
-report/ draw the page, and sheet/ draws the build sheet.
+Run `stet test` for the tests, which need Chromium too, and `stet prove` for the proofs. The code is in site/src.
 
-It uses Stet's look, icons, data table, menus, dialog, toasts, tooltips, shortcuts, undo and
+| Where | What it has |
+|-|-|
+| rules/ | The rules and their claims, with no vars or views. rules/proofs/ has some of the lemmas. |
+| work.stet | The work that's on show, with Undo and Redo, and what another tab's save does to them. |
+| changes.stet | The edits and openings that the controls ask for. What an edit does to one's own cuts is in rules/version.stet. |
+| saving.stet, recent.stet, sharing.stet | The save, Recent and links. |
+| diagnosis.stet, wiring.stet, preview.stet | The sequence's faults, its groups and circuit, and running it. |
+| diagram/, machine/, report/, sheet/ | The views of the stroke diagram, the bench, the findings and the build sheet. |
+
+A file's tests are beside it. Subjects that cross several files have theirs in undoing.tests, moves.tests,
+openings.tests and tabs.tests. The page tests share the helpers in visits.tests, and the rules' tests those in
+rules/samples.tests. The spec functions and the tests' models may look like copies of the code that they check.
+They're kept apart from it on purpose, so that one slip can't change both.
+
+The page uses Stet's look, icons, data table, menus, dialog, toasts, tooltips, shortcuts, undo and
 extra/sortable's dragging. Three parts were left out.
 
 - extra/sortable's list, since a stroke can join a step as well as go between two.

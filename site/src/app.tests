@@ -7,6 +7,32 @@ with test_tabs
 
 const longest = "A+ B+ B- B+ B- C+ C- C+ C- D+ D- D+ D- E+ E- E+ E- A- A+ A-"
 
+test "README.md's example runs as it is shown" {
+  tab = open_with("A+ B+ B- A-")
+  expect tab.texts(css("#verdict, .fault :is(h3, p)")) == [
+    "2 jams when wired directly",
+    "Step 1: valve A is told both ways",
+    "a0 (with Start) calls for A+, but b0 is still pressed and calls for A−.",
+    "Step 3: valve B is told both ways",
+    "b1 calls for B−, but a1 is still pressed and calls for B+.",
+  ]
+  tab.click("Run")
+  wait(1s)
+  expect tab.texts(css(".caption b")) == ["Stalled in step 1."]
+
+  tab.click("Divide into groups and run")
+  expect tab.texts(css("#verdict")) == ["2 jams cured by the cascade"]
+  expect tab.texts(css(".group :is(.numeral, .strokes, small)"))
+    == ["I", "A+ B+", "Switched on by Start·a0", "II", "B− A−", "Switched on by b1"]
+
+  tab.click("Build sheet")
+  expect tab.texts(css(".parts td:last-child"))
+    == ["A, B", "VA, VB", "R1", "a0, a1, b0, b1", "Start"]
+  expect tab.texts(css(".hoses h3")) == ["20 hoses"] and tab.is_visible("Print")
+  expect tab.texts(css(".run:nth-child(4) :is(h4, li)"))
+    == ["Step 3: B−", "16. line I → b1:1", "17. b1:2 → R1:12", "18. line II → VB:12"]
+}
+
 test "the longest sequence runs, and can be swapped for the shortest on the way" {
   tab = open_with(longest)
   tab.click("Cascade")
